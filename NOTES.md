@@ -1,0 +1,24 @@
+# Notes
+
+## Open questions about the spec
+
+- **What follows a discard?** The spec joins two workers' output only when all the repeated pages
+  match, and also lets the relay go on by discarding pages. Here the caller discards from the first
+  page that differs, so all the repeated pages that it keeps do match, and at least one has to. The
+  pages before the restart point stay, though the new worker never repeated them. A stricter reading
+  would send that worker back to page 1.
+- **When is it "another worker", and when a discard?** The relay tries another worker if a
+  compatible one is free at that moment. It doesn't wait for a busy one.
+- **Does an answer outlive the relay, or its caller's connection?** The spec only speaks of workers
+  failing, so it doesn't. The caller asks again.
+
+## Rules that must always hold
+
+1. My finished copy has every page exactly once and in order.
+2. Two workers' pages are joined only when the second has repeated at least one page of mine, and
+   every repeated page that I keep matches byte for byte.
+3. I never get half a page, and no worker is restarted from half a restart point.
+4. When pages have to go, I'm told exactly which, before I get any that replace them.
+5. A restart point goes only to a compatible worker, and only while the pages before it still stand.
+6. A worker that has been replaced can't add to my answer, and I never get a page of someone else's.
+7. If a worker dies and a compatible one is free, my answer goes on from the latest usable point.

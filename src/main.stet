@@ -1,0 +1,54 @@
+// relay --callers HOST:PORT --workers HOST:PORT
+//
+// Streams an answer's pages from a worker to a caller, and has another worker finish the answer if
+// the first one dies. PROTOCOL.md says what callers and workers send.
+
+import cli
+import net
+import tasks
+import server/config
+import server/listener
+import ./caller
+import ./session
+import ./worker
+
+data Options is cli.Cli {
+  callers: net.Address,  // where callers connect, with a token from CALLER_TOKENS
+  workers: net.Address,  // where workers connect, with a token from WORKER_TOKENS
+}
+
+fn main() {
+  options = cli.read<Options>("relay")
+  caller_tokens = config.tokens_from_env("CALLER_TOKENS")
+  worker_tokens = config.tokens_from_env("WORKER_TOKENS")
+
+  // Each side has a listener of its own, so that waiting callers can't keep the workers out.
+  _ = tasks.all(
+    () => serve_workers(options.workers, worker_tokens),
+    () => serve_callers(options.callers, caller_tokens),
+  )
+}
+
+fn serve_workers(address: net.Address, tokens: config.Tokens) {
+  has_listened = listener.serve(
+    address.host,
+    address.port,
+    session.options,
+    port => Console.line("listening for workers on {address.line_with_port(port)}"),
+    connection => worker.handle_connection(edit connection, tokens),
+    session.send_goodbye,
+  )
+  if not has_listened { tasks.quit(1) }
+}
+
+fn serve_callers(address: net.Address, tokens: config.Tokens) {
+  has_listened = listener.serve(
+    address.host,
+    address.port,
+    session.options,
+    port => Console.line("listening for callers on {address.line_with_port(port)}"),
+    connection => caller.handle_connection(edit connection, tokens),
+    session.send_goodbye,
+  )
+  if not has_listened { tasks.quit(1) }
+}

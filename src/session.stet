@@ -1,0 +1,58 @@
+// What callers' and workers' connections have in common: reading a line, signing in and ending.
+import net
+import tasks
+import server/auth_throttle
+import server/config
+import server/listener
+
+pub const max_line_size = 1024
+
+pub const options: listener.Options = listener.Options {
+  files_per_connection: 0,
+  shutdown_timeout: 4s,
+}
+
+// Why the relay closes a connection on a client that has done something wrong.
+pub table Refusal | word: Str {
+  bad_message     | "bad-message"
+  bad_token       | "bad-token"
+  try_later       | "try-later"
+}
+
+pub fn refuse(edit connection: listener.Connection, refusal: Refusal) {
+  connection.send("failed {refusal.word}\n")
+}
+
+pub fn read_line(edit connection: listener.Connection) -> Text {
+  connection.read_line(max_line_size).into_text() else fail Refusal.bad_message
+}
+
+// Reads a connection's first line, and returns the name of the token's owner.
+pub fn sign_in(edit connection: listener.Connection, tokens: config.Tokens) -> Text {
+  connection.mark_idle()
+  line = read_line(edit connection)
+  ["hello", token] = line.words().list() else fail Refusal.bad_message
+  name = match auth_throttle.verify_token_text(connection.socket, token, tokens) {
+    :valid(owner) => owner
+    :invalid => fail Refusal.bad_token
+    :try_later => fail Refusal.try_later
+  }
+
+  connection.send("welcome\n")
+  connection.mark_idle()
+  name
+}
+
+// The listener calls this when a connection ends in any way but by its handler returning.
+pub fn send_goodbye(socket: net.Conn, reason: listener.EndReason) {
+  word = match reason {
+    :full => "relay-full"
+    :idle => "timed-out"
+    :draining => "shutting-down"
+    :too_long => "too-large"
+    // A stop can come partway through a page, where a line would pass for some of its bytes.
+    :stopped(_) | :closed | :aborted => return
+  }
+
+  _ = Net.write(socket, "failed {word}\n")
+}

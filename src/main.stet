@@ -9,6 +9,7 @@ import tasks
 import server/config
 import server/listener
 import ./caller
+import ./relay { Shared }
 import ./session
 import ./worker
 
@@ -23,10 +24,12 @@ fn main() {
   worker_tokens = config.tokens_from_env("WORKER_TOKENS")
 
   // Each side has a listener of its own, so that waiting callers can't keep the workers out.
-  _ = tasks.all(
-    () => serve_workers(options.workers, worker_tokens),
-    () => serve_callers(options.callers, caller_tokens),
-  )
+  with Shared = relay.new() {
+    _ = tasks.all(
+      () => serve_workers(options.workers, worker_tokens),
+      () => serve_callers(options.callers, caller_tokens),
+    )
+  }
 }
 
 fn serve_workers(address: net.Address, tokens: config.Tokens) {

@@ -1,5 +1,5 @@
 // These tests run the real main on a simulated network and clock, and play its callers and workers.
-import server/scenarios { connect_to, write_bytes }
+import server/scenarios { close, connect_to, write_bytes }
 
 const caller_token = "caller-token-0123456789"
 const worker_token = "worker-token-0123456789"
@@ -30,6 +30,29 @@ fn send_last(connection: Str, text: Str) -> Text {
   reply.bytes().utf8_lossy()
 }
 
+fn receive(connection: Str) -> Text { send(connection, "") }
+
+fn tell(connection: Str, text: Str) { expect send(connection, text) == "" }
+
+// Connects a worker that's ready to lay out a book, and returns any order that it gets at once.
+fn add_worker(name: Str, format: Str = "v1") -> Text {
+  connect_to(name, worker_port)
+  send(name, "hello {worker_token}\nready book {format}\n").trim_prefix("welcome\n")
+}
+
+fn ask(caller: Str, input: Str = "tex") {
+  expect send(caller, "hello {caller_token}\nask book {input.size}\n{input}") == "welcome\n"
+}
+
+// Has the worker "a" begin an answer for "caller", and send these messages. Returns what the caller
+// gets.
+fn begin_answer(messages: Str) -> Text {
+  ask("caller")
+  expect add_worker("a") == "start 1 3\ntex"
+  tell("a", messages)
+  receive("caller")
+}
+
 test "callers and workers sign in on their own ports" with scenarios {
   with_relay(() => {
     expect send("caller", "hello {caller_token}\n") == "welcome\n"
@@ -50,5 +73,64 @@ test "a connection has to begin by signing in" with scenarios {
   with_relay(() => {
     expect send_last("rude", "ask book 0\n") == "failed bad-message\n"
     expect send_last("wordy", "hello {"x".repeat(2000)}\n") == "failed too-large\n"
+  })
+}
+
+test "pages reach the caller as they come, and the worker goes on to the next caller"
+    with scenarios {
+  with_relay(() => {
+    expect begin_answer("page 1 1 3\none") == "page 1 3\none"
+    ask("second", "other")
+    expect send("a", "page 1 2 4\nt\nwoend 1 2\nready book v1\n") == "start 2 5\nother"
+    expect send_last("caller", "") == "page 2 4\nt\nwodone 2\n"
+    tell("a", "end 2 0\n")
+    expect send_last("second", "") == "done 0\n"
+  })
+}
+
+test "a question waits for a worker of its kind" with scenarios {
+  with_relay(() => {
+    expect add_worker("a") == ""
+    expect send("caller", "hello {caller_token}\nask map 0\n") == "welcome\n"
+    expect receive("a") == ""
+    expect send("a", "ready map v1\n") == "start 1 0\n"
+  })
+}
+
+test "a page is held back until its last byte has come" with scenarios {
+  with_relay(() => {
+    expect begin_answer("page 1 1 3\non") == ""
+    tell("a", "e")
+    expect receive("caller") == "page 1 3\none"
+  })
+}
+
+test "a caller that leaves stops its worker, whose late pages go to nobody" with scenarios {
+  with_relay(() => {
+    _ = begin_answer("")
+    ask("second", "other")
+    close("caller")
+    expect receive("a") == "stop 1\n"
+    expect send("a", "page 1 1 4\nlateready book v1\n") == "start 2 5\nother"
+    tell("a", "page 1 1 4\nlatepage 2 1 3\nnew")
+    expect receive("second") == "page 1 3\nnew"
+  })
+}
+
+test "a worker that breaks the protocol is dropped, and the caller gets nothing of it"
+    with scenarios {
+  with_relay(() => {
+    _ = begin_answer("page 1 1 3\none")
+    message = each(
+      "page 1 1 3\none",
+      "page 1 3 5\nthree",
+      "page 2 2 3\ntwo",
+      "page 1 2 -3\n",
+      "page 1 2 99999999999999999999\n",
+      "end 1 2\n",
+      "ready book v1\n",
+    )
+    expect send_last("a", message) == "failed bad-message\n"
+    expect receive("caller") == "failed workers-failing\n"
   })
 }

@@ -17,6 +17,7 @@ pub table Refusal | word: Str {
   bad_message     | "bad-message"
   bad_token       | "bad-token"
   try_later       | "try-later"
+  too_large       | "too-large"
 }
 
 pub fn refuse(edit connection: listener.Connection, refusal: Refusal) {

@@ -1,7 +1,17 @@
-// Handles one worker's connection.
+// Handles one worker's connection: it passes on the relay's orders and the worker's messages.
+import shared_state
 import server/config
 import server/listener
+import ./relay { Shared, WorkerId }
 import ./session { Refusal }
+import ./wire
+
+// However the connection ends, this is dropped, which is how the relay learns of a worker's death.
+unique type OnlineWorker { id: WorkerId } cleanup remove_worker(id)
+
+fn remove_worker(id: WorkerId) {
+  shared_state.change(Shared, (state, tx) => state.remove_worker(edit tx, id))
+}
 
 pub fn handle_connection(edit connection: listener.Connection, tokens: config.Tokens) {
   serve(edit connection, tokens) catch Refusal(refusal) { session.refuse(edit connection, refusal) }
@@ -9,6 +19,21 @@ pub fn handle_connection(edit connection: listener.Connection, tokens: config.To
 
 fn serve(edit connection: listener.Connection, tokens: config.Tokens) {
   _ = session.sign_in(edit connection, tokens)
-  _ = session.read_line(edit connection)
-  fail Refusal.bad_message
+  worker = OnlineWorker { id: shared_state.change(Shared, (state, _) => state.add_worker()) }
+  loop {
+    for order in shared_state.change(Shared, (state, _) => state.take_orders(worker.id)) {
+      wire.send_order(edit connection, order)
+    }
+
+    connection.mark_idle()
+    woken_by = connection.wait_for_input_or(
+      relay.notify_worker(worker.id),
+      forever,
+      () => shared_state.read(Shared, state => state.has_orders(worker.id)),
+    )
+    if woken_by is not :input { continue }
+
+    message = wire.read_worker_message(edit connection)
+    shared_state.change(Shared, (state, tx) => state.hear(edit tx, worker.id, message))
+  }
 }

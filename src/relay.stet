@@ -1,0 +1,174 @@
+// The state that all connections share: which worker is on which caller's answer.
+import shared_state { SharedState, Table, Tx, Visitor }
+import tasks
+import ./session { Refusal }
+import ./transcript { Notice, Transcript }
+import ./wire { Order, Question, Report, Skill, WorkerMessage }
+
+const notice_added = tasks.Notify.new()
+const order_added = tasks.Notify.new()
+
+// Both count up, so a lower one is older.
+pub type JobId = distinct Int
+pub type WorkerId = distinct Int
+
+pub fn notify_caller(id: JobId) -> tasks.Notify { notice_added.derive(Int(id)) }
+pub fn notify_worker(id: WorkerId) -> tasks.Notify { order_added.derive(Int(id)) }
+
+// A caller's question and its answer so far. It lasts as long as the caller's connection.
+type Job { question: Question, transcript: Transcript = Transcript(), worker: WorkerId? = none }
+
+fn Job.visit_tables(edit self, edit visitor: Visitor) { @transcript.visit_tables(edit visitor) }
+
+fn Job.is_waiting(self) -> Bool { @worker is none and @transcript.ending is none }
+
+type Activity = unready | ready(Skill) | working(JobId)
+
+type Worker {
+  activity: Activity = :unready,
+  run: Int = 0,  // the number of its latest run
+  orders: List<Order> = [],
+}
+
+pub shared port Shared = SharedState<Relay>
+
+pub type Relay {
+  jobs: Table<JobId, Job> = Table(),
+  workers: Table<WorkerId, Worker> = Table(),
+  last_id: Int = 0,
+}
+
+fn Relay.visit_tables(edit self, edit visitor: Visitor) {
+  @jobs.visit_with_rows(edit visitor, Job.visit_tables)
+  @workers.visit(edit visitor)
+}
+
+pub fn new() -> SharedState<Relay> { shared_state.new(Relay {}, Relay.visit_tables) }
+
+// Callers
+
+pub fn Relay.ask(edit self, edit tx: Tx, question: Question) -> JobId {
+  @last_id += 1
+  id = JobId(@last_id)
+  @jobs.put(id, Job { question })
+  @dispatch(edit tx)
+  id
+}
+
+pub fn Relay.has_notice(self, id: JobId) -> Bool { @jobs.at(id).transcript.has_notice() }
+
+pub fn Relay.take_notice(edit self, id: JobId) -> Notice? {
+  @jobs.at_to_edit(id).transcript.take_notice()
+}
+
+// Forgets a job whose caller has gone. It's safe to repeat.
+pub fn Relay.remove_job(edit self, edit tx: Tx, id: JobId) {
+  if not @jobs.has(id) { return }
+  @stop_worker(edit tx, id)
+  @jobs.remove(id)
+}
+
+// Workers
+
+pub fn Relay.add_worker(edit self) -> WorkerId {
+  @last_id += 1
+  id = WorkerId(@last_id)
+  @workers.put(id, Worker {})
+  id
+}
+
+pub fn Relay.has_orders(self, id: WorkerId) -> Bool { not @workers.at(id).orders.is_empty() }
+
+pub fn Relay.take_orders(edit self, id: WorkerId) -> List<Order> {
+  replace(edit @workers.at_to_edit(id).orders, [])
+}
+
+// Fails with a Refusal if the message breaks the protocol.
+pub fn Relay.hear(edit self, edit tx: Tx, id: WorkerId, message: WorkerMessage) {
+  worker = @workers.at(id)
+  match message {
+    :ready(skill) => {
+      if worker.activity is :working(_) { fail Refusal.bad_message }
+      @workers.at_to_edit(id).activity = :ready(skill)
+      @dispatch(edit tx)
+    }
+    :report(run, report) => {
+      if not (1 <= run <= worker.run) { fail Refusal.bad_message }
+
+      // Any other report is from a run that's over, and may have crossed its `stop` on the way.
+      if run == worker.run and worker.activity is :working(job_id) {
+        @hear_report(edit tx, job_id, report)
+      }
+    }
+  }
+}
+
+fn Relay.hear_report(edit self, edit tx: Tx, id: JobId, report: Report) {
+  edit transcript = @jobs.at_to_edit(id).transcript
+  match report {
+    :page(number, bytes) => {
+      if number != transcript.page_count + 1 { fail Refusal.bad_message }
+      transcript.add(bytes)
+    }
+    :end(page_count) => {
+      if page_count != transcript.page_count { fail Refusal.bad_message }
+      transcript.end(:complete)
+      _ = @release_worker(id)
+    }
+  }
+
+  tx.wake_all(notify_caller(id))
+}
+
+// Forgets a worker whose connection has ended. It's safe to repeat.
+pub fn Relay.remove_worker(edit self, edit tx: Tx, id: WorkerId) {
+  if @workers.get(id)?.activity is some(:working(job_id)) {
+    _ = @release_worker(job_id)
+    @jobs.at_to_edit(job_id).transcript.end(:failed(:workers_failing))
+    tx.wake_all(notify_caller(job_id))
+  }
+
+  @workers.remove(id)
+}
+
+// Pairing jobs with workers
+
+// Gives each waiting job a worker if it can, oldest first.
+fn Relay.dispatch(edit self, edit tx: Tx) {
+  for job_id in @jobs.keys_where((_, job) => job.is_waiting()).sorted_by(id => Int(id)) {
+    if @choose_worker(@jobs.at(job_id)) is some(worker_id) { @assign(edit tx, job_id, worker_id) }
+  }
+}
+
+fn Relay.choose_worker(self, job: Job) -> WorkerId? {
+  ready = @workers.keys_where((_, worker) => {
+    worker.activity is :ready(skill) and skill.kind == job.question.kind
+  })
+
+  ready.min_by(id => Int(id))
+}
+
+fn Relay.assign(edit self, edit tx: Tx, job_id: JobId, worker_id: WorkerId) {
+  edit job = @jobs.at_to_edit(job_id)
+  edit worker = @workers.at_to_edit(worker_id)
+  job.worker = worker_id
+  worker.activity = :working(job_id)
+  worker.run += 1
+  worker.orders.push(:start(worker.run, job.question.input))
+  tx.wake_all(notify_worker(worker_id))
+}
+
+// Takes the job's worker off it, if it has one, and returns that worker.
+fn Relay.release_worker(edit self, id: JobId) -> WorkerId? {
+  worker_id = try @jobs.at_to_edit(id).worker.take()
+  @workers.at_to_edit(worker_id).activity = :unready
+  worker_id
+}
+
+// Releases a worker that doesn't know yet that its run is over.
+fn Relay.stop_worker(edit self, edit tx: Tx, id: JobId) {
+  worker_id = @release_worker(id) else return
+  edit worker = @workers.at_to_edit(worker_id)
+  worker.orders.push(:stop(worker.run))
+  tx.wake_all(notify_worker(worker_id))
+}

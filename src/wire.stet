@@ -1,0 +1,70 @@
+// The messages of PROTOCOL.md, as bytes. Each is a line, and then the bodies whose sizes it gives.
+import server/listener
+import ./session { Refusal }
+import ./transcript { Blob, Notice }
+
+pub const max_body_size = 64 << 20
+
+pub data Question { kind: Text, input: Blob }
+
+// What a worker can do. It takes questions of this kind, and its restart points are in this format.
+pub data Skill { kind: Text, format: Text }
+
+// What a worker says about a run, which is one go at one answer.
+pub type Report = page(number: Int, bytes: Blob) | end(page_count: Int)
+
+pub type WorkerMessage = ready(Skill) | report(run: Int, Report)
+
+// What a worker is told.
+pub type Order = start(run: Int, input: Blob) | stop(run: Int)
+
+pub fn read_question(edit connection: listener.Connection) -> Question {
+  line = session.read_line(edit connection)
+  ["ask", kind, size] = line.words().list() else fail Refusal.bad_message
+  Question { kind, input: read_body(edit connection, size) }
+}
+
+pub fn read_worker_message(edit connection: listener.Connection) -> WorkerMessage {
+  line = session.read_line(edit connection)
+  match line.words().list() {
+    ["ready", kind, format] => :ready(Skill { kind, format })
+    ["page", run, number, size] =>
+      :report(parse_number(run), :page(parse_number(number), read_body(edit connection, size)))
+    ["end", run, page_count] => :report(parse_number(run), :end(parse_number(page_count)))
+    else => fail Refusal.bad_message
+  }
+}
+
+fn parse_number(word: Str) -> Size {
+  number = word.parse_digits(10) else fail Refusal.bad_message
+  Size.of(number) else fail Refusal.bad_message
+}
+
+// Fails unless the whole body arrives.
+fn read_body(edit connection: listener.Connection, size_word: Str) -> Blob {
+  size = parse_number(size_word)
+  if size > max_body_size { fail Refusal.too_large }
+  Frozen.of(connection.read_exact(size))
+}
+
+pub fn send_notice(edit connection: listener.Connection, notice: Notice) {
+  match notice {
+    :page(number, bytes) => {
+      connection.send("page {number} {bytes.value.size}\n")
+      connection.send(bytes.value)
+    }
+    :discard(first, last) => connection.send("discard {first} {last}\n")
+    :done(page_count) => connection.send("done {page_count}\n")
+    :failed(failure) => connection.send("failed {failure.word}\n")
+  }
+}
+
+pub fn send_order(edit connection: listener.Connection, order: Order) {
+  match order {
+    :start(run, input) => {
+      connection.send("start {run} {input.value.size}\n")
+      connection.send(input.value)
+    }
+    :stop(run) => connection.send("stop {run}\n")
+  }
+}

@@ -131,6 +131,28 @@ test "a worker that breaks the protocol is dropped, and the caller gets nothing 
       "ready book v1\n",
     )
     expect send_last("a", message) == "failed bad-message\n"
-    expect receive("caller") == "failed workers-failing\n"
+    expect add_worker("b") == "start 1 3\ntex"
+    expect receive("caller") == ""
+  })
+}
+
+test "a second worker finishes a dead one's answer, and half a page is never seen" with scenarios {
+  with_relay(() => {
+    expect begin_answer("page 1 1 3\nonepage 1 2 3\ntw") == "page 1 3\none"
+    expect add_worker("b") == ""
+    close("a")
+    expect receive("b") == "start 1 3\ntex"
+    tell("b", "page 1 1 3\nonepage 1 2 3\nTWOend 1 2\n")
+    expect send_last("caller", "") == "page 2 3\nTWOdone 2\n"
+  })
+}
+
+test "the caller discards from the first page that differs" with scenarios {
+  with_relay(() => {
+    _ = begin_answer("page 1 1 1\napage 1 2 1\nbpage 1 3 1\nc")
+    close("a")
+    _ = add_worker("b")
+    tell("b", "page 1 1 1\napage 1 2 1\nBend 1 2\n")
+    expect send_last("caller", "") == "discard 2 3\npage 2 1\nBdone 2\n"
   })
 }

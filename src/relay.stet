@@ -1,8 +1,9 @@
 // The state that all connections share: which worker is on which caller's answer.
 import shared_state { SharedState, Table, Tx, Visitor }
 import tasks
+import ./answer { Answer, Verdict }
 import ./session { Refusal }
-import ./transcript { Notice, Transcript }
+import ./transcript { Notice }
 import ./wire { Order, Question, Report, Skill, WorkerMessage }
 
 const notice_added = tasks.Notify.new()
@@ -16,11 +17,11 @@ pub fn notify_caller(id: JobId) -> tasks.Notify { notice_added.derive(Int(id)) }
 pub fn notify_worker(id: WorkerId) -> tasks.Notify { order_added.derive(Int(id)) }
 
 // A caller's question and its answer so far. It lasts as long as the caller's connection.
-type Job { question: Question, transcript: Transcript = Transcript(), worker: WorkerId? = none }
+type Job { question: Question, answer: Answer = Answer(), worker: WorkerId? = none }
 
-fn Job.visit_tables(edit self, edit visitor: Visitor) { @transcript.visit_tables(edit visitor) }
+fn Job.visit_tables(edit self, edit visitor: Visitor) { @answer.visit_tables(edit visitor) }
 
-fn Job.is_waiting(self) -> Bool { @worker is none and @transcript.ending is none }
+fn Job.is_waiting(self) -> Bool { @worker is none and @answer.transcript.ending is none }
 
 type Activity = unready | ready(Skill) | working(JobId)
 
@@ -55,10 +56,10 @@ pub fn Relay.ask(edit self, edit tx: Tx, question: Question) -> JobId {
   id
 }
 
-pub fn Relay.has_notice(self, id: JobId) -> Bool { @jobs.at(id).transcript.has_notice() }
+pub fn Relay.has_notice(self, id: JobId) -> Bool { @jobs.at(id).answer.transcript.has_notice() }
 
 pub fn Relay.take_notice(edit self, id: JobId) -> Notice? {
-  @jobs.at_to_edit(id).transcript.take_notice()
+  @jobs.at_to_edit(id).answer.take_notice()
 }
 
 // Forgets a job whose caller has gone. It's safe to repeat.
@@ -104,28 +105,33 @@ pub fn Relay.hear(edit self, edit tx: Tx, id: WorkerId, message: WorkerMessage) 
 }
 
 fn Relay.hear_report(edit self, edit tx: Tx, id: JobId, report: Report) {
-  edit transcript = @jobs.at_to_edit(id).transcript
-  match report {
-    :page(number, bytes) => {
-      if number != transcript.page_count + 1 { fail Refusal.bad_message }
-      transcript.add(bytes)
-    }
-    :end(page_count) => {
-      if page_count != transcript.page_count { fail Refusal.bad_message }
-      transcript.end(:complete)
-      _ = @release_worker(id)
+  match offer(edit @jobs.at_to_edit(id).answer, report) {
+    :out_of_order => fail Refusal.bad_message
+    :accepted => {}
+    :differs => {
+      edit answer = @jobs.at_to_edit(id).answer
+      answer.discard_unmatched()
+      if offer(edit answer, report) is not :accepted { panic("nothing is left to differ from") }
     }
   }
 
+  if @jobs.at(id).answer.transcript.ending is not none { _ = @release_worker(id) }
   tx.wake_all(notify_caller(id))
 }
 
-// Forgets a worker whose connection has ended. It's safe to repeat.
+fn offer(edit answer: Answer, report: Report) -> Verdict {
+  match report {
+    :page(number, bytes) => answer.offer_page(number, bytes)
+    :end(page_count) => answer.offer_end(page_count)
+  }
+}
+
+// Forgets a worker whose connection has ended, and finds another for its job. It's safe to repeat.
 pub fn Relay.remove_worker(edit self, edit tx: Tx, id: WorkerId) {
   if @workers.get(id)?.activity is some(:working(job_id)) {
+    tx.log_after_commit("job {Int(job_id)} lost worker {Int(id)}")
     _ = @release_worker(job_id)
-    @jobs.at_to_edit(job_id).transcript.end(:failed(:workers_failing))
-    tx.wake_all(notify_caller(job_id))
+    @dispatch(edit tx)
   }
 
   @workers.remove(id)
@@ -152,6 +158,7 @@ fn Relay.assign(edit self, edit tx: Tx, job_id: JobId, worker_id: WorkerId) {
   edit job = @jobs.at_to_edit(job_id)
   edit worker = @workers.at_to_edit(worker_id)
   job.worker = worker_id
+  job.answer.begin_run()
   worker.activity = :working(job_id)
   worker.run += 1
   worker.orders.push(:start(worker.run, job.question.input))

@@ -127,6 +127,7 @@ test "a worker that breaks the protocol is dropped, and the caller gets nothing 
       "page 2 2 3\ntwo",
       "page 1 2 -3\n",
       "page 1 2 99999999999999999999\n",
+      "point 1 2 1\nS",
       "end 1 2\n",
       "ready book v1\n",
     )
@@ -154,5 +155,45 @@ test "the caller discards from the first page that differs" with scenarios {
     _ = add_worker("b")
     tell("b", "page 1 1 1\napage 1 2 1\nBend 1 2\n")
     expect send_last("caller", "") == "discard 2 3\npage 2 1\nBdone 2\n"
+  })
+}
+
+// Has "a" send the pages a to d, with the points P and Q after the first two, and then die.
+fn lose_first_worker() {
+  _ = begin_answer(
+    "page 1 1 1\napoint 1 1 1\nPpage 1 2 1\nbpoint 1 2 1\nQpage 1 3 1\ncpage 1 4 1\nd"
+  )
+  close("a")
+}
+
+test "the next worker resumes from the latest point, and its repeats aren't forwarded"
+    with scenarios {
+  with_relay(() => {
+    lose_first_worker()
+    expect add_worker("b") == "resume 1 2 3 1\ntexQ"
+    tell("b", "page 1 3 1\ncpage 1 4 1\nd")
+    expect receive("caller") == ""
+    tell("b", "page 1 5 1\neend 1 5\n")
+    expect send_last("caller", "") == "page 5 1\nedone 5\n"
+  })
+}
+
+test "half a restart point is never used" with scenarios {
+  with_relay(() => {
+    _ = begin_answer("page 1 1 1\napoint 1 1 1\nPpage 1 2 1\nbpoint 1 2 2\nQ")
+    close("a")
+    expect add_worker("b") == "resume 1 1 3 1\ntexP"
+  })
+}
+
+test "a worker whose first repeat differs is sent back to an earlier point" with scenarios {
+  with_relay(() => {
+    lose_first_worker()
+    _ = add_worker("b")
+    expect send("b", "page 1 3 1\nCpage 1 4 1\nD") == "stop 1\n"
+    expect receive("caller") == ""
+    expect send("b", "ready book v1\n") == "resume 2 1 3 1\ntexP"
+    tell("b", "page 2 2 1\nbpage 2 3 1\nCend 2 3\n")
+    expect send_last("caller", "") == "discard 3 4\npage 3 1\nCdone 3\n"
   })
 }

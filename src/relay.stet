@@ -108,20 +108,32 @@ fn Relay.hear_report(edit self, edit tx: Tx, id: JobId, report: Report) {
   match offer(edit @jobs.at_to_edit(id).answer, report) {
     :out_of_order => fail Refusal.bad_message
     :accepted => {}
-    :differs => {
-      edit answer = @jobs.at_to_edit(id).answer
-      answer.discard_unmatched()
-      if offer(edit answer, report) is not :accepted { panic("nothing is left to differ from") }
-    }
+    :differs => @settle_difference(edit tx, id, report)
   }
 
   if @jobs.at(id).answer.transcript.ending is not none { _ = @release_worker(id) }
   tx.wake_all(notify_caller(id))
 }
 
+// Deals with a report that contradicts the pages that are already there.
+fn Relay.settle_difference(edit self, edit tx: Tx, id: JobId, report: Report) {
+  edit answer = @jobs.at_to_edit(id).answer
+  if answer.discard_unmatched() {
+    tx.log_after_commit("job {Int(id)} discarded the pages after {answer.transcript.page_count}")
+    if offer(edit answer, report) is not :accepted { panic("nothing is left to differ from") }
+    return
+  }
+
+  // Not one page matched, so nothing says that the point itself is sound.
+  answer.distrust_point()
+  @stop_worker(edit tx, id)
+  @dispatch(edit tx)
+}
+
 fn offer(edit answer: Answer, report: Report) -> Verdict {
   match report {
     :page(number, bytes) => answer.offer_page(number, bytes)
+    :point(after, state) => answer.offer_point(after, state)
     :end(page_count) => answer.offer_end(page_count)
   }
 }
@@ -157,11 +169,15 @@ fn Relay.choose_worker(self, job: Job) -> WorkerId? {
 fn Relay.assign(edit self, edit tx: Tx, job_id: JobId, worker_id: WorkerId) {
   edit job = @jobs.at_to_edit(job_id)
   edit worker = @workers.at_to_edit(worker_id)
+  :ready(skill) = copy worker.activity else panic("only a ready worker is chosen")
   job.worker = worker_id
-  job.answer.begin_run()
   worker.activity = :working(job_id)
   worker.run += 1
-  worker.orders.push(:start(worker.run, job.question.input))
+  worker.orders.push(match job.answer.begin_run(skill.format) {
+    some(point) => :resume(worker.run, job.question.input, point)
+    none => :start(worker.run, job.question.input)
+  })
+
   tx.wake_all(notify_worker(worker_id))
 }
 

@@ -1,5 +1,6 @@
 // The messages of PROTOCOL.md, as bytes. Each is a line, and then the bodies whose sizes it gives.
 import server/listener
+import ./answer { Point }
 import ./session { Refusal }
 import ./transcript { Blob, Notice }
 
@@ -11,12 +12,18 @@ pub data Question { kind: Text, input: Blob }
 pub data Skill { kind: Text, format: Text }
 
 // What a worker says about a run, which is one go at one answer.
-pub type Report = page(number: Int, bytes: Blob) | end(page_count: Int)
+pub type Report =
+  | page(number: Int, bytes: Blob)
+  | point(after: Int, state: Blob)
+  | end(page_count: Int)
 
 pub type WorkerMessage = ready(Skill) | report(run: Int, Report)
 
 // What a worker is told.
-pub type Order = start(run: Int, input: Blob) | stop(run: Int)
+pub type Order =
+  | start(run: Int, input: Blob)
+  | resume(run: Int, input: Blob, point: Point)
+  | stop(run: Int)
 
 pub fn read_question(edit connection: listener.Connection) -> Question {
   line = session.read_line(edit connection)
@@ -30,6 +37,8 @@ pub fn read_worker_message(edit connection: listener.Connection) -> WorkerMessag
     ["ready", kind, format] => :ready(Skill { kind, format })
     ["page", run, number, size] =>
       :report(parse_number(run), :page(parse_number(number), read_body(edit connection, size)))
+    ["point", run, after, size] =>
+      :report(parse_number(run), :point(parse_number(after), read_body(edit connection, size)))
     ["end", run, page_count] => :report(parse_number(run), :end(parse_number(page_count)))
     else => fail Refusal.bad_message
   }
@@ -64,6 +73,11 @@ pub fn send_order(edit connection: listener.Connection, order: Order) {
     :start(run, input) => {
       connection.send("start {run} {input.value.size}\n")
       connection.send(input.value)
+    }
+    :resume(run, input, point) => {
+      connection.send("resume {run} {point.after} {input.value.size} {point.state.value.size}\n")
+      connection.send(input.value)
+      connection.send(point.state.value)
     }
     :stop(run) => connection.send("stop {run}\n")
   }

@@ -22,7 +22,8 @@ pub type Verdict = accepted | differs | out_of_order
 
 pub type Answer {
   pub readonly transcript: Transcript = Transcript(),
-  points: List<Point> = [],  // oldest first
+  pub readonly format: Text? = none,  // that of the worker who last added a page
+  points: List<Point> = [],           // oldest first
   run: Run? = none,
 }
 
@@ -52,6 +53,7 @@ pub fn Answer.offer_page(edit self, number: Int, bytes: Blob) -> Verdict {
   if number != run.reached + 1 { return :out_of_order }
   if number > @transcript.page_count {
     @transcript.add(bytes)
+    @format = run.format
   } else if not @transcript.matches(number, bytes) {
     return :differs
   }

@@ -1,5 +1,5 @@
 // These tests run the real main on a simulated network and clock, and play its callers and workers.
-import server/scenarios { close, connect_to, write_bytes }
+import server/scenarios { close, connect_to, wait, write_bytes }
 
 const caller_token = "caller-token-0123456789"
 const worker_token = "worker-token-0123456789"
@@ -195,5 +195,66 @@ test "a worker whose first repeat differs is sent back to an earlier point" with
     expect send("b", "ready book v1\n") == "resume 2 1 3 1\ntexP"
     tell("b", "page 2 2 1\nbpage 2 3 1\nCend 2 3\n")
     expect send_last("caller", "") == "discard 3 4\npage 3 1\nCdone 3\n"
+  })
+}
+
+test "another worker is tried before the caller is told to discard" with scenarios {
+  with_relay(() => {
+    lose_first_worker()
+    _ = add_worker("b")
+    expect add_worker("c") == ""
+    expect send("b", "page 1 3 1\ncpage 1 4 1\nDpage 1 5 1\nEend 1 5\n") == "stop 1\n"
+    expect receive("c") == "resume 1 2 3 1\ntexQ"
+    tell("c", "page 1 3 1\ncpage 1 4 1\ndpage 1 5 1\neend 1 5\n")
+    expect send_last("caller", "") == "page 5 1\nedone 5\n"
+  })
+}
+
+test "the third worker to differ is believed, though more are free" with scenarios {
+  with_relay(() => {
+    lose_first_worker()
+    for name in ["b", "c", "d", "e"] { _ = add_worker(name) }
+    for name in ["b", "c", "d"] {
+      _ = receive(name)
+      _ = send(name, "page 1 3 1\ncpage 1 4 1\n{name.upper_ascii()}")
+    }
+
+    expect receive("e") == ""
+    expect receive("caller") == "discard 4 4\npage 4 1\nD"
+  })
+}
+
+test "a worker that differed isn't asked for a second opinion, but can be the last resort"
+    with scenarios {
+  with_relay(() => {
+    lose_first_worker()
+    for name in ["b", "c"] { _ = add_worker(name) }
+    expect send("b", "page 1 3 1\ncpage 1 4 1\nDready book v1\n") == "stop 1\n"
+    close("c")
+    expect receive("b") == "resume 2 2 3 1\ntexQ"
+    tell("b", "page 2 3 1\ncpage 2 4 1\nD")
+    expect receive("caller") == "discard 4 4\npage 4 1\nD"
+  })
+}
+
+test "a compatible worker is chosen over one that has waited longer" with scenarios {
+  with_relay(() => {
+    lose_first_worker()
+    expect add_worker("other", "v2") == ""
+    expect add_worker("b") == "resume 1 2 3 1\ntexQ"
+  })
+}
+
+test "after half a minute, a worker with another format starts over and is compared"
+    with scenarios {
+  with_relay(() => {
+    lose_first_worker()
+    expect add_worker("other", "v2") == ""
+    wait(25s)
+    expect receive("other") == ""
+    wait(5s)
+    expect receive("other") == "start 1 3\ntex"
+    tell("other", "page 1 1 1\napage 1 2 1\nBend 1 2\n")
+    expect send_last("caller", "") == "discard 2 4\npage 2 1\nBdone 2\n"
   })
 }

@@ -6,6 +6,12 @@ import ./session { Refusal }
 import ./transcript { Notice }
 import ./wire { Order, Question, Report, Skill, WorkerMessage }
 
+// How many workers may differ from the pages that are there before the relay believes the last.
+const max_dissenters = 3
+
+// How long an answer waits for a compatible worker, before any other of its kind may start it over.
+const patience = 30s
+
 const notice_added = tasks.Notify.new()
 const order_added = tasks.Notify.new()
 
@@ -17,11 +23,29 @@ pub fn notify_caller(id: JobId) -> tasks.Notify { notice_added.derive(Int(id)) }
 pub fn notify_worker(id: WorkerId) -> tasks.Notify { order_added.derive(Int(id)) }
 
 // A caller's question and its answer so far. It lasts as long as the caller's connection.
-type Job { question: Question, answer: Answer = Answer(), worker: WorkerId? = none }
+type Job {
+  question: Question,
+  answer: Answer = Answer(),
+  worker: WorkerId? = none,
+  waiting_since: MonotonicTime,
+  dissenters: List<WorkerId> = [],  // the workers that differed, until that's settled
+}
 
 fn Job.visit_tables(edit self, edit visitor: Visitor) { @answer.visit_tables(edit visitor) }
 
 fn Job.is_waiting(self) -> Bool { @worker is none and @answer.transcript.ending is none }
+
+// How well a worker suits a job, best first.
+type Fit = compatible | has_differed | other_format
+
+fn Job.fit(self, id: WorkerId, skill: Skill, now: MonotonicTime) -> Fit? {
+  if skill.kind != @question.kind { return none }
+  if @answer.format is some(format) and format != skill.format {
+    return if now - @waiting_since >= patience { :other_format } else { none }
+  }
+
+  if @dissenters.has(id) { :has_differed } else { :compatible }
+}
 
 type Activity = unready | ready(Skill) | working(JobId)
 
@@ -46,12 +70,23 @@ fn Relay.visit_tables(edit self, edit visitor: Visitor) {
 
 pub fn new() -> SharedState<Relay> { shared_state.new(Relay {}, Relay.visit_tables) }
 
+// A job's patience runs out with no message to prompt a dispatch, so this one is on a timer.
+pub fn dispatch_regularly() {
+  while tasks.sleep(1s) is :woke {
+    tasks.isolated(
+      () => shared_state.change(Shared, (state, tx) => state.dispatch(edit tx))
+    ) catch why {
+      Log.line("couldn't dispatch: {why}")
+    }
+  }
+}
+
 // Callers
 
 pub fn Relay.ask(edit self, edit tx: Tx, question: Question) -> JobId {
   @last_id += 1
   id = JobId(@last_id)
-  @jobs.put(id, Job { question })
+  @jobs.put(id, Job { question, waiting_since: Clock.monotonic() })
   @dispatch(edit tx)
   id
 }
@@ -98,17 +133,19 @@ pub fn Relay.hear(edit self, edit tx: Tx, id: WorkerId, message: WorkerMessage) 
 
       // Any other report is from a run that's over, and may have crossed its `stop` on the way.
       if run == worker.run and worker.activity is :working(job_id) {
-        @hear_report(edit tx, job_id, report)
+        @hear_report(edit tx, job_id, id, report)
       }
     }
   }
 }
 
-fn Relay.hear_report(edit self, edit tx: Tx, id: JobId, report: Report) {
-  match offer(edit @jobs.at_to_edit(id).answer, report) {
+fn Relay.hear_report(edit self, edit tx: Tx, id: JobId, worker_id: WorkerId, report: Report) {
+  edit job = @jobs.at_to_edit(id)
+  pages_before = job.answer.transcript.page_count
+  match offer(edit job.answer, report) {
     :out_of_order => fail Refusal.bad_message
-    :accepted => {}
-    :differs => @settle_difference(edit tx, id, report)
+    :accepted => if job.answer.transcript.page_count > pages_before { job.dissenters.clear() }
+    :differs => @settle_difference(edit tx, id, worker_id, report)
   }
 
   if @jobs.at(id).answer.transcript.ending is not none { _ = @release_worker(id) }
@@ -116,7 +153,17 @@ fn Relay.hear_report(edit self, edit tx: Tx, id: JobId, report: Report) {
 }
 
 // Deals with a report that contradicts the pages that are already there.
-fn Relay.settle_difference(edit self, edit tx: Tx, id: JobId, report: Report) {
+fn Relay.settle_difference(edit self, edit tx: Tx, id: JobId, worker_id: WorkerId, report: Report) {
+  tx.log_after_commit("job {Int(id)} got different pages from worker {Int(worker_id)}")
+  _ = @jobs.at_to_edit(id).dissenters.push_unique(worker_id)
+  if @jobs.at(id).dissenters.size < max_dissenters
+      and @choose_worker(@jobs.at(id)) is some((other_id, :compatible)) {
+    @stop_worker(edit tx, id)
+    @assign(edit tx, id, other_id)
+    return
+  }
+
+  @jobs.at_to_edit(id).dissenters.clear()
   edit answer = @jobs.at_to_edit(id).answer
   if answer.discard_unmatched() {
     tx.log_after_commit("job {Int(id)} discarded the pages after {answer.transcript.page_count}")
@@ -154,16 +201,22 @@ pub fn Relay.remove_worker(edit self, edit tx: Tx, id: WorkerId) {
 // Gives each waiting job a worker if it can, oldest first.
 fn Relay.dispatch(edit self, edit tx: Tx) {
   for job_id in @jobs.keys_where((_, job) => job.is_waiting()).sorted_by(id => Int(id)) {
-    if @choose_worker(@jobs.at(job_id)) is some(worker_id) { @assign(edit tx, job_id, worker_id) }
+    (worker_id, _) = @choose_worker(@jobs.at(job_id)) else continue
+    @assign(edit tx, job_id, worker_id)
   }
 }
 
-fn Relay.choose_worker(self, job: Job) -> WorkerId? {
-  ready = @workers.keys_where((_, worker) => {
-    worker.activity is :ready(skill) and skill.kind == job.question.kind
+// Returns the ready worker that suits the job best, or the oldest of several.
+fn Relay.choose_worker(self, job: Job) -> (WorkerId, Fit)? {
+  now = Clock.monotonic()
+  var candidates = List<(WorkerId, Fit)>()
+  @workers.each((id, worker) => {
+    if worker.activity is :ready(skill) and job.fit(id, skill, now) is some(fit) {
+      candidates.push((id, fit))
+    }
   })
 
-  ready.min_by(id => Int(id))
+  candidates.min_by(((id, fit)) => (Int(fit), Int(id)))
 }
 
 fn Relay.assign(edit self, edit tx: Tx, job_id: JobId, worker_id: WorkerId) {
@@ -183,7 +236,9 @@ fn Relay.assign(edit self, edit tx: Tx, job_id: JobId, worker_id: WorkerId) {
 
 // Takes the job's worker off it, if it has one, and returns that worker.
 fn Relay.release_worker(edit self, id: JobId) -> WorkerId? {
-  worker_id = try @jobs.at_to_edit(id).worker.take()
+  edit job = @jobs.at_to_edit(id)
+  worker_id = try job.worker.take()
+  job.waiting_since = Clock.monotonic()
   @workers.at_to_edit(worker_id).activity = :unready
   worker_id
 }

@@ -1,4 +1,4 @@
-// relay --callers HOST:PORT --workers HOST:PORT
+// relay --callers HOST:PORT --workers HOST:PORT [--silence 30s]
 //
 // Streams an answer's pages from a worker to a caller, and has another worker finish the answer if
 // the first one dies. PROTOCOL.md says what callers and workers send.
@@ -14,29 +14,31 @@ import ./session
 import ./worker
 
 data Options is cli.Cli {
-  callers: net.Address,  // where callers connect, with a token from CALLER_TOKENS
-  workers: net.Address,  // where workers connect, with a token from WORKER_TOKENS
+  callers: net.Address,     // where callers connect, with a token from CALLER_TOKENS
+  workers: net.Address,     // where workers connect, with a token from WORKER_TOKENS
+  silence: Duration = 30s,  // how long a worker may send nothing before it counts as dead
 }
 
 fn main() {
   options = cli.read<Options>("relay")
+  if options.silence <= 0s { fail cli.invalid("relay", "--silence has to be more than 0") }
   caller_tokens = config.tokens_from_env("CALLER_TOKENS")
   worker_tokens = config.tokens_from_env("WORKER_TOKENS")
 
   // Each side has a listener of its own, so that waiting callers can't keep the workers out.
   with Shared = relay.new() {
     _ = tasks.all(
-      () => serve_workers(options.workers, worker_tokens),
+      () => serve_workers(options.workers, worker_tokens, options.silence),
       () => serve_callers(options.callers, caller_tokens),
     )
   }
 }
 
-fn serve_workers(address: net.Address, tokens: config.Tokens) {
+fn serve_workers(address: net.Address, tokens: config.Tokens, silence: Duration) {
   has_listened = listener.serve(
     address.host,
     address.port,
-    session.options,
+    listener.Options { ..session.options, idle_timeout: silence, write_timeout: silence },
     port => Console.line("listening for workers on {address.line_with_port(port)}"),
     connection => worker.handle_connection(edit connection, tokens),
     session.send_goodbye,

@@ -250,11 +250,48 @@ test "after half a minute, a worker with another format starts over and is compa
   with_relay(() => {
     lose_first_worker()
     expect add_worker("other", "v2") == ""
-    wait(25s)
-    expect receive("other") == ""
-    wait(5s)
+    wait(24s)
+    expect send("other", "alive\n") == ""
+    wait(6s)
     expect receive("other") == "start 1 3\ntex"
     tell("other", "page 1 1 1\napage 1 2 1\nBend 1 2\n")
     expect send_last("caller", "") == "discard 2 4\npage 2 1\nBdone 2\n"
+  })
+}
+
+test "a worker that goes silent is replaced, even partway through a page" with scenarios {
+  with_relay(() => {
+    _ = begin_answer(
+      "page 1 1 1\napoint 1 1 1\nPpage 1 2 1\nb" + each("", "page 1", "page 1 3 2\nc")
+    )
+    wait(20s)
+    expect add_worker("b") == ""
+    wait(10s)
+    expect receive("b") == "resume 1 1 3 1\ntexP"
+    expect send_last("a", "") == "failed timed-out\n"
+    expect receive("caller") == ""
+  })
+}
+
+test "a slow worker keeps its answer by saying that it's alive, and the caller waits"
+    with scenarios {
+  with_relay(() => {
+    _ = begin_answer("")
+    for _ in 0..20 {
+      wait(25s)
+      tell("a", "alive\n")
+    }
+
+    tell("a", "page 1 1 1\naend 1 1\n")
+    expect send_last("caller", "") == "page 1 1\nadone 1\n"
+  })
+}
+
+test "a ready worker that goes silent is given nothing" with scenarios {
+  with_relay(() => {
+    _ = add_worker("a")
+    wait(31s)
+    ask("caller")
+    expect send_last("a", "") == "failed timed-out\n"
   })
 }

@@ -128,6 +128,7 @@ pub fn Relay.hear(edit self, edit tx: Tx, id: WorkerId, message: WorkerMessage) 
       @workers.at_to_edit(id).activity = :ready(skill)
       @dispatch(edit tx)
     }
+    :alive => {}
     :report(run, report) => {
       if not (1 <= run <= worker.run) { fail Refusal.bad_message }
 

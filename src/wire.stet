@@ -17,7 +17,7 @@ pub type Report =
   | point(after: Int, state: Blob)
   | end(page_count: Int)
 
-pub type WorkerMessage = ready(Skill) | report(run: Int, Report)
+pub type WorkerMessage = ready(Skill) | alive | report(run: Int, Report)
 
 // What a worker is told.
 pub type Order =
@@ -35,6 +35,7 @@ pub fn read_worker_message(edit connection: listener.Connection) -> WorkerMessag
   line = session.read_line(edit connection)
   match line.words().list() {
     ["ready", kind, format] => :ready(Skill { kind, format })
+    ["alive"] => :alive
     ["page", run, number, size] =>
       :report(parse_number(run), :page(parse_number(number), read_body(edit connection, size)))
     ["point", run, after, size] =>

@@ -28,12 +28,16 @@ fn serve(edit connection: listener.Connection, tokens: config.Tokens) {
     connection.mark_idle()
     woken_by = connection.wait_for_input_or(
       relay.notify_worker(worker.id),
-      forever,
+      connection.idle_timeout,
       () => shared_state.read(Shared, state => state.has_orders(worker.id)),
     )
-    if woken_by is not :input { continue }
-
-    message = wire.read_worker_message(edit connection)
-    shared_state.change(Shared, (state, tx) => state.hear(edit tx, worker.id, message))
+    match woken_by {
+      :condition_met => {}
+      :timed_out => fail listener.EndReason.idle
+      :input => {
+        message = wire.read_worker_message(edit connection)
+        shared_state.change(Shared, (state, tx) => state.hear(edit tx, worker.id, message))
+      }
+    }
   }
 }

@@ -95,9 +95,11 @@ pub fn Answer.discard_unmatched(edit self) -> Bool {
 }
 
 // Forgets the point that the latest run began from, so that the next begins from an earlier one.
-pub fn Answer.distrust_point(edit self) {
-  run = @run else return
+// Returns false if it began from the start.
+pub fn Answer.distrust_point(edit self) -> ignorable Bool {
+  run = @run else return false
   @points.retain(point => point.after != run.after)
+  run.after > 0
 }
 
 pub fn Answer.give_up(edit self, failure: Failure) {

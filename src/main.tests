@@ -129,6 +129,7 @@ test "a worker that breaks the protocol is dropped, and the caller gets nothing 
       "page 1 2 99999999999999999999\n",
       "point 1 2 1\nS",
       "end 1 2\n",
+      "bad-point 1\n",
       "ready book v1\n",
     )
     expect send_last("a", message) == "failed bad-message\n"
@@ -293,5 +294,53 @@ test "a ready worker that goes silent is given nothing" with scenarios {
     wait(31s)
     ask("caller")
     expect send_last("a", "") == "failed timed-out\n"
+  })
+}
+
+test "a point that a worker can't load gives way to an earlier one" with scenarios {
+  with_relay(() => {
+    lose_first_worker()
+    _ = add_worker("b")
+    expect send("b", "bad-point 1\nready book v1\n") == "resume 2 1 3 1\ntexP"
+    expect send("b", "bad-point 2\nready book v1\n") == "start 3 3\ntex"
+  })
+}
+
+test "a question that a worker rejects goes to no other" with scenarios {
+  with_relay(() => {
+    _ = begin_answer("page 1 1 1\na")
+    _ = add_worker("b")
+    tell("a", "bad-input 1\nready book v1\n")
+    expect send_last("caller", "") == "failed bad-input\n"
+    expect receive("b") == ""
+  })
+}
+
+test "an answer that crashes every worker falls back to earlier points, and then fails"
+    with scenarios {
+  with_relay(() => {
+    lose_first_worker()
+    var orders = List<Text>()
+    for _ in 0..9 {
+      wait(2s)
+      orders.push(add_worker("doomed").lines()[0])
+      close("doomed")
+    }
+
+    expect orders
+      == List<Text>.filled(2, "resume 1 2 3 1")
+        + List<Text>.filled(3, "resume 1 1 3 1")
+        + List<Text>.filled(4, "start 1 3")
+    expect send_last("caller", "") == "failed workers-failing\n"
+  })
+}
+
+test "a machine that takes a dozen workers down costs no restart point" with scenarios {
+  with_relay(() => {
+    _ = begin_answer("page 1 1 1\napoint 1 1 1\nPpage 1 2 1\nb")
+    for n in 0..12 { _ = add_worker("w{n}") }
+    close("a")
+    for n in 0..12 { close("w{n}") }
+    expect add_worker("b") == "resume 1 1 3 1\ntexP"
   })
 }

@@ -2,9 +2,10 @@
 import shared_state { SharedState, Table, Tx, Visitor }
 import tasks
 import ./answer { Answer, Verdict }
+import ./losses { Losses }
 import ./session { Refusal }
 import ./transcript { Notice }
-import ./wire { Order, Question, Report, Skill, WorkerMessage }
+import ./wire { Order, Output, Question, Report, Skill, WorkerMessage }
 
 // How many workers may differ from the pages that are there before the relay believes the last.
 const max_dissenters = 3
@@ -28,6 +29,7 @@ type Job {
   answer: Answer = Answer(),
   worker: WorkerId? = none,
   waiting_since: MonotonicTime,
+  losses: Losses = Losses(),
   dissenters: List<WorkerId> = [],  // the workers that differed, until that's settled
 }
 
@@ -141,20 +143,36 @@ pub fn Relay.hear(edit self, edit tx: Tx, id: WorkerId, message: WorkerMessage) 
 }
 
 fn Relay.hear_report(edit self, edit tx: Tx, id: JobId, worker_id: WorkerId, report: Report) {
-  edit job = @jobs.at_to_edit(id)
-  pages_before = job.answer.transcript.page_count
-  match offer(edit job.answer, report) {
-    :out_of_order => fail Refusal.bad_message
-    :accepted => if job.answer.transcript.page_count > pages_before { job.dissenters.clear() }
-    :differs => @settle_difference(edit tx, id, worker_id, report)
+  match report {
+    :output(output) => @hear_output(edit tx, id, worker_id, output)
+    :bad_input => @jobs.at_to_edit(id).answer.give_up(:bad_input)
+    :bad_point => {
+      if not @jobs.at_to_edit(id).answer.distrust_point() { fail Refusal.bad_message }
+      _ = @release_worker(id)
+      @dispatch(edit tx)
+    }
   }
 
   if @jobs.at(id).answer.transcript.ending is not none { _ = @release_worker(id) }
   tx.wake_all(notify_caller(id))
 }
 
-// Deals with a report that contradicts the pages that are already there.
-fn Relay.settle_difference(edit self, edit tx: Tx, id: JobId, worker_id: WorkerId, report: Report) {
+fn Relay.hear_output(edit self, edit tx: Tx, id: JobId, worker_id: WorkerId, output: Output) {
+  edit job = @jobs.at_to_edit(id)
+  pages_before = job.answer.transcript.page_count
+  match offer(edit job.answer, output) {
+    :out_of_order => fail Refusal.bad_message
+    :differs => @settle_difference(edit tx, id, worker_id, output)
+    :accepted => {
+      page_count = job.answer.transcript.page_count
+      job.losses.note_progress(page_count)
+      if page_count > pages_before { job.dissenters.clear() }
+    }
+  }
+}
+
+// Deals with output that contradicts the pages that are already there.
+fn Relay.settle_difference(edit self, edit tx: Tx, id: JobId, worker_id: WorkerId, output: Output) {
   tx.log_after_commit("job {Int(id)} got different pages from worker {Int(worker_id)}")
   _ = @jobs.at_to_edit(id).dissenters.push_unique(worker_id)
   if @jobs.at(id).dissenters.size < max_dissenters
@@ -168,7 +186,7 @@ fn Relay.settle_difference(edit self, edit tx: Tx, id: JobId, worker_id: WorkerI
   edit answer = @jobs.at_to_edit(id).answer
   if answer.discard_unmatched() {
     tx.log_after_commit("job {Int(id)} discarded the pages after {answer.transcript.page_count}")
-    if offer(edit answer, report) is not :accepted { panic("nothing is left to differ from") }
+    if offer(edit answer, output) is not :accepted { panic("nothing is left to differ from") }
     return
   }
 
@@ -178,8 +196,8 @@ fn Relay.settle_difference(edit self, edit tx: Tx, id: JobId, worker_id: WorkerI
   @dispatch(edit tx)
 }
 
-fn offer(edit answer: Answer, report: Report) -> Verdict {
-  match report {
+fn offer(edit answer: Answer, output: Output) -> Verdict {
+  match output {
     :page(number, bytes) => answer.offer_page(number, bytes)
     :point(after, state) => answer.offer_point(after, state)
     :end(page_count) => answer.offer_end(page_count)
@@ -191,6 +209,14 @@ pub fn Relay.remove_worker(edit self, edit tx: Tx, id: WorkerId) {
   if @workers.get(id)?.activity is some(:working(job_id)) {
     tx.log_after_commit("job {Int(job_id)} lost worker {Int(id)}")
     _ = @release_worker(job_id)
+    edit job = @jobs.at_to_edit(job_id)
+    match job.losses.add(Clock.monotonic()) {
+      :try_again => {}
+      :try_earlier_point => _ = job.answer.distrust_point()
+      :give_up => job.answer.give_up(:workers_failing)
+    }
+
+    tx.wake_all(notify_caller(job_id))
     @dispatch(edit tx)
   }
 

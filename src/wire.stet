@@ -11,11 +11,13 @@ pub data Question { kind: Text, input: Blob }
 // What a worker can do. It takes questions of this kind, and its restart points are in this format.
 pub data Skill { kind: Text, format: Text }
 
-// What a worker says about a run, which is one go at one answer.
-pub type Report =
+pub type Output =
   | page(number: Int, bytes: Blob)
   | point(after: Int, state: Blob)
   | end(page_count: Int)
+
+// What a worker says about a run, which is one go at one answer.
+pub type Report = output(Output) | bad_input | bad_point
 
 pub type WorkerMessage = ready(Skill) | alive | report(run: Int, Report)
 
@@ -37,12 +39,18 @@ pub fn read_worker_message(edit connection: listener.Connection) -> WorkerMessag
     ["ready", kind, format] => :ready(Skill { kind, format })
     ["alive"] => :alive
     ["page", run, number, size] =>
-      :report(parse_number(run), :page(parse_number(number), read_body(edit connection, size)))
+      output(run, :page(parse_number(number), read_body(edit connection, size)))
     ["point", run, after, size] =>
-      :report(parse_number(run), :point(parse_number(after), read_body(edit connection, size)))
-    ["end", run, page_count] => :report(parse_number(run), :end(parse_number(page_count)))
+      output(run, :point(parse_number(after), read_body(edit connection, size)))
+    ["end", run, page_count] => output(run, :end(parse_number(page_count)))
+    ["bad-input", run] => :report(parse_number(run), :bad_input)
+    ["bad-point", run] => :report(parse_number(run), :bad_point)
     else => fail Refusal.bad_message
   }
+}
+
+fn output(run: Str, take sent: Output) -> WorkerMessage {
+  :report(parse_number(run), :output(sent))
 }
 
 fn parse_number(word: Str) -> Size {

@@ -1,0 +1,44 @@
+// Counts the workers that an answer has lost since it last got any further. Without that, a
+// restart point or a question that crashes its worker would go on to crash all of them for ever.
+
+const losses_per_point = 3
+
+// This leaves one try from the start, after each of an answer's three points has had its turn.
+const max_losses = 10
+
+// Workers lost this close together probably went down with one machine, so they count as one.
+const same_outage = 1s
+
+pub type Remedy = try_again | try_earlier_point | give_up
+
+pub type Losses {
+  most_pages: Size = 0,  // the most that the answer has had, so that a discard isn't a fresh start
+  count: Int = 0,
+  counted_at: MonotonicTime? = none,
+}
+
+pub fn Losses.new() -> Losses { Losses {} }
+
+pub fn Losses.note_progress(edit self, page_count: Size) {
+  if page_count > @most_pages { self = Losses { most_pages: page_count } }
+}
+
+pub fn Losses.add(edit self, now: MonotonicTime) -> Remedy {
+  if @counted_at is some(then) and now - then < same_outage { return :try_again }
+  @counted_at = now
+  @count += 1
+  if @count >= max_losses { return :give_up }
+  if @count % losses_per_point == 0 { :try_earlier_point } else { :try_again }
+}
+
+test "getting further than before clears the count, and getting as far again doesn't" {
+  var losses = Losses()
+  start = Clock.monotonic()
+  losses.note_progress(5)
+  for seconds in 0..2 { expect losses.add(start + 1s * seconds) == :try_again }
+  losses.note_progress(5)
+  expect losses.add(start + 2s) == :try_earlier_point
+  for seconds in 3..5 { expect losses.add(start + 1s * seconds) == :try_again }
+  losses.note_progress(6)
+  expect losses.add(start + 5s) == :try_again
+}

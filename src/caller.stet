@@ -18,9 +18,13 @@ pub fn handle_connection(edit connection: listener.Connection, tokens: config.To
 }
 
 fn serve(edit connection: listener.Connection, tokens: config.Tokens) {
-  _ = session.sign_in(edit connection, tokens)
+  name = session.sign_in(edit connection, tokens)
   question = wire.read_question(edit connection)
-  job = OpenJob { id: shared_state.change(Shared, (state, tx) => state.ask(edit tx, question)) }
+  if not config.has_memory_for_growth(wire.memory_to_spare) { fail listener.EndReason.full }
+  job = OpenJob {
+    id: shared_state.change(Shared, (state, tx) => state.ask(edit tx, name, question)),
+  }
+
   loop {
     connection.mark_idle()
     woken_by = connection.wait_for_input_or(

@@ -1,5 +1,5 @@
 // These tests run the real main on a simulated network and clock, and play its callers and workers.
-import server/scenarios { close, connect_to, wait, write_bytes }
+import server/scenarios { checkpoint, close, connect_to, send_sigterm, wait, write_bytes }
 
 const caller_token = "caller-token-0123456789"
 const worker_token = "worker-token-0123456789"
@@ -342,5 +342,27 @@ test "a machine that takes a dozen workers down costs no restart point" with sce
     close("a")
     for n in 0..12 { close("w{n}") }
     expect add_worker("b") == "resume 1 1 3 1\ntexP"
+  })
+}
+
+test "a body over the limit is refused before it's read" with scenarios {
+  with_relay(() => {
+    too_large = (64 << 20) + 1
+    expect send_last("greedy", "hello {caller_token}\nask book {too_large}\n")
+      == "welcome\nfailed too-large\n"
+    _ = begin_answer("")
+    expect send_last("a", "page 1 1 {too_large}\n") == "failed too-large\n"
+  })
+}
+
+test "a shutdown tells both sides, and doesn't wait for the answer" with scenarios {
+  with_relay(() => {
+    _ = begin_answer("page 1 1 1\na")
+    since = checkpoint()
+    send_sigterm()
+    expect since.exit_codes() == [0]
+    expect checkpoint().at - since.at < 3000
+    expect send_last("caller", "") == "failed shutting-down\n"
+    expect send_last("a", "").ends_with("failed shutting-down\n")
   })
 }

@@ -4,7 +4,7 @@ import tasks
 import ./answer { Answer, Verdict }
 import ./losses { Losses }
 import ./session { Refusal }
-import ./transcript { Notice }
+import ./transcript { Failure, Notice }
 import ./wire { Order, Output, Question, Report, Skill, WorkerMessage }
 
 // How many workers may differ from the pages that are there before the relay believes the last.
@@ -16,6 +16,13 @@ const patience = 30s
 const notice_added = tasks.Notify.new()
 const order_added = tasks.Notify.new()
 
+// Every page stays in memory until its caller has gone, since a worker may have to repeat it.
+pub data Quotas {
+  answer_bytes: Int = 2 << 30,
+  answer_pages: Int = 1_000_000,
+  jobs_per_caller: Int = 1000,
+}
+
 // Both count up, so a lower one is older.
 pub type JobId = distinct Int
 pub type WorkerId = distinct Int
@@ -25,6 +32,7 @@ pub fn notify_worker(id: WorkerId) -> tasks.Notify { order_added.derive(Int(id))
 
 // A caller's question and its answer so far. It lasts as long as the caller's connection.
 type Job {
+  caller: Text,
   question: Question,
   answer: Answer = Answer(),
   worker: WorkerId? = none,
@@ -60,6 +68,7 @@ type Worker {
 pub shared port Shared = SharedState<Relay>
 
 pub type Relay {
+  quotas: Quotas = Quotas {},
   jobs: Table<JobId, Job> = Table(),
   workers: Table<WorkerId, Worker> = Table(),
   last_id: Int = 0,
@@ -85,10 +94,14 @@ pub fn dispatch_regularly() {
 
 // Callers
 
-pub fn Relay.ask(edit self, edit tx: Tx, question: Question) -> JobId {
+pub fn Relay.ask(edit self, edit tx: Tx, caller: Str, question: Question) -> JobId {
+  if @jobs.count((_, job) => job.caller == caller) >= @quotas.jobs_per_caller {
+    fail Refusal.too_many_questions
+  }
+
   @last_id += 1
   id = JobId(@last_id)
-  @jobs.put(id, Job { question, waiting_since: Clock.monotonic() })
+  @jobs.put(id, Job { caller, question, waiting_since: Clock.monotonic() })
   @dispatch(edit tx)
   id
 }
@@ -121,8 +134,9 @@ pub fn Relay.take_orders(edit self, id: WorkerId) -> List<Order> {
   replace(edit @workers.at_to_edit(id).orders, [])
 }
 
-// Fails with a Refusal if the message breaks the protocol.
-pub fn Relay.hear(edit self, edit tx: Tx, id: WorkerId, message: WorkerMessage) {
+// Fails with a Refusal if the message breaks the protocol. `has_room` says whether the process has
+// the memory to keep more.
+pub fn Relay.hear(edit self, edit tx: Tx, id: WorkerId, message: WorkerMessage, has_room: Bool) {
   worker = @workers.at(id)
   match message {
     :ready(skill) => {
@@ -137,6 +151,7 @@ pub fn Relay.hear(edit self, edit tx: Tx, id: WorkerId, message: WorkerMessage) 
       // Any other report is from a run that's over, and may have crossed its `stop` on the way.
       if run == worker.run and worker.activity is :working(job_id) {
         @hear_report(edit tx, job_id, id, report)
+        @enforce_quotas(edit tx, job_id, has_room)
       }
     }
   }
@@ -202,6 +217,19 @@ fn offer(edit answer: Answer, output: Output) -> Verdict {
     :point(after, state) => answer.offer_point(after, state)
     :end(page_count) => answer.offer_end(page_count)
   }
+}
+
+fn Relay.enforce_quotas(edit self, edit tx: Tx, id: JobId, has_room: Bool) {
+  transcript = @jobs.at(id).answer.transcript
+  if transcript.ending is not none { return }
+  is_too_large =
+    transcript.byte_count > @quotas.answer_bytes or transcript.page_count > @quotas.answer_pages
+  if has_room and not is_too_large { return }
+
+  failure: Failure = if is_too_large { :too_large } else { :relay_full }
+  tx.log_after_commit("job {Int(id)} failed: {failure.word}")
+  @jobs.at_to_edit(id).answer.give_up(failure)
+  @stop_worker(edit tx, id)
 }
 
 // Forgets a worker whose connection has ended, and finds another for its job. It's safe to repeat.

@@ -13,11 +13,12 @@ pub const options: listener.Options = listener.Options {
 }
 
 // Why the relay closes a connection on a client that has done something wrong.
-pub table Refusal | word: Str {
-  bad_message     | "bad-message"
-  bad_token       | "bad-token"
-  try_later       | "try-later"
-  too_large       | "too-large"
+pub table Refusal    | word: Str {
+  bad_message        | "bad-message"
+  bad_token          | "bad-token"
+  try_later          | "try-later"
+  too_large          | "too-large"
+  too_many_questions | "too-many-questions"
 }
 
 pub fn refuse(edit connection: listener.Connection, refusal: Refusal) {

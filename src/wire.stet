@@ -6,6 +6,9 @@ import ./transcript { Blob, Notice }
 
 pub const max_body_size = 64 << 20
 
+// What has to stay free, so that the largest body can still be read.
+pub const memory_to_spare = 2 * max_body_size
+
 pub data Question { kind: Text, input: Blob }
 
 // What a worker can do. It takes questions of this kind, and its restart points are in this format.

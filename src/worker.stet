@@ -36,7 +36,11 @@ fn serve(edit connection: listener.Connection, tokens: config.Tokens) {
       :timed_out => fail listener.EndReason.idle
       :input => {
         message = wire.read_worker_message(edit connection)
-        shared_state.change(Shared, (state, tx) => state.hear(edit tx, worker.id, message))
+        has_room = config.has_memory_for_growth(wire.memory_to_spare)
+        shared_state.change(
+          Shared,
+          (state, tx) => state.hear(edit tx, worker.id, message, has_room),
+        )
       }
     }
   }

@@ -1,4 +1,5 @@
 // These tests run the real main on a simulated network and clock, and play its callers and workers.
+import tasks
 import server/scenarios { checkpoint, close, connect_to, send_sigterm, wait, write_bytes }
 
 const caller_token = "caller-token-0123456789"
@@ -364,5 +365,30 @@ test "a shutdown tells both sides, and doesn't wait for the answer" with scenari
     expect checkpoint().at - since.at < 3000
     expect send_last("caller", "") == "failed shutting-down\n"
     expect send_last("a", "").ends_with("failed shutting-down\n")
+  })
+}
+
+test "callers that lose their workers at the same time each get their own pages" with scenarios {
+  with_relay(() => {
+    for n in 0..3 {
+      ask("caller{n}", "{n}")
+      expect add_worker("first{n}") == "start 1 1\n{n}"
+    }
+
+    simulate(only: [], () => {
+      _ = tasks.map_index(3, n => {
+        tell("first{n}", "page 1 1 2\n{n}apoint 1 1 1\n{n}page 1 2 2\n{n}bpage 1 3 2\n{n}")
+        close("first{n}")
+        var order = add_worker("second{n}")
+        if order == "" { order = receive("second{n}") }
+        book = order.last_bytes(1)
+        expect order == "resume 1 1 1 1\n{book}{book}"
+        tell("second{n}", "page 1 2 2\n{book}bpage 1 3 2\n{book}cend 1 3\n")
+      })
+    })
+
+    for n in 0..3 {
+      expect send_last("caller{n}", "") == "page 1 2\n{n}apage 2 2\n{n}bpage 3 2\n{n}cdone 3\n"
+    }
   })
 }

@@ -1,0 +1,117 @@
+// Runs the built relay on real sockets, at the largest sizes that it allows and with many clients.
+import exec
+import net
+import settings
+import tasks
+import server/listener { Connection }
+
+const caller_token = "caller-token-0123456789"
+const worker_token = "worker-token-0123456789"
+const max_body_size = 64 << 20
+
+data Ports { callers: net.Port, workers: net.Port }
+
+fn main() {
+  program = Env.get("PROGRAM") else panic("PROGRAM isn't set")
+  port = settings.port("PORT") else panic("PORT isn't set")
+  ports = Ports { callers: port, workers: port + 1 }
+  command = exec.any_program(program, [
+    "--callers",
+    "127.0.0.1:{ports.callers}",
+    "--workers",
+    "127.0.0.1:{ports.workers}",
+  ])
+  start = exec.Start {
+    output: :pipe,
+    error: :inherit,
+    env: [
+      exec.Variable { name: "CALLER_TOKENS", value: "press:{caller_token}" },
+      exec.Variable { name: "WORKER_TOKENS", value: "layout:{worker_token}" },
+    ],
+  }
+
+  :started(relay) = exec.start(command, start) else panic("the relay didn't start")
+  output = Exec.stream(relay, :output) else panic("the relay has no output")
+  var printed = ""
+  while printed.count("listening") < 2 {
+    printed.add((output.next() else panic("the relay didn't start")).utf8_lossy())
+  }
+
+  fail_over(ports, Book { kind: "largest", page_count: 32, body_size: max_body_size })
+  fail_over(ports, Book { kind: "longest", page_count: 1_000_000, body_size: 16 })
+  _ = tasks.map_index(200, n => {
+    fail_over(ports, Book { kind: "crowd{n}", page_count: 100, body_size: 10_000 })
+  })
+
+  if exec.stop(relay, :term, 10s) is not :exited(0) { panic("the relay didn't stop cleanly") }
+}
+
+// Its input, its pages and its restart point all have the same size.
+data Book { kind: Text, page_count: Int, body_size: Size }
+
+fn Book.body(self, number: Int) -> List<u8> {
+  var bytes = List.filled(@body_size - 8, u8.wrap(number))
+  bytes.put_be64(u64(number))
+  bytes
+}
+
+// One worker dies halfway through a page near the book's end, and another finishes the book.
+fn fail_over(ports: Ports, book: Book) {
+  point = book.page_count / 2
+  torn_page = book.page_count - 1
+  _ = tasks.all(
+    () => read_book(ports, book),
+    () => {
+      with_client(ports.workers, worker_token, first => {
+        first.send("ready {book.kind} v1\n")
+        expect_message(edit first, "start 1 {book.body_size}", book.body(0))
+        send_pages(edit first, book, 1, point)
+        first.send("point 1 {point} {book.body_size}\n")
+        first.send(book.body(point))
+        send_pages(edit first, book, point + 1, torn_page - 1)
+        first.send("page 1 {torn_page} {book.body_size}\n")
+        first.send(List.filled(book.body_size / 2, u8('?')))
+      })
+
+      with_client(ports.workers, worker_token, second => {
+        second.send("ready {book.kind} v1\n")
+        order = "resume 1 {point} {book.body_size} {book.body_size}"
+        expect_message(edit second, order, book.body(0) + book.body(point))
+        send_pages(edit second, book, point + 1, book.page_count)
+        second.send("end 1 {book.page_count}\n")
+      })
+    },
+  )
+}
+
+fn read_book(ports: Ports, book: Book) {
+  with_client(ports.callers, caller_token, caller => {
+    caller.send("ask {book.kind} {book.body_size}\n")
+    caller.send(book.body(0))
+    for number in 1..=book.page_count {
+      expect_message(edit caller, "page {number} {book.body_size}", book.body(number))
+    }
+
+    expect_message(edit caller, "done {book.page_count}", [])
+  })
+}
+
+fn send_pages(edit worker: Connection, book: Book, first: Int, last: Int) {
+  for number in first..=last {
+    worker.send(concat(["page 1 {number} {book.body_size}\n", book.body(number)]))
+  }
+}
+
+fn with_client(port: net.Port, token: Str, talk: fn(edit Connection) fails listener.EndReason) {
+  socket = net.connect("127.0.0.1", port)
+  var connection = listener.wrap_outgoing(socket.id(), 120s)
+  connection.send("hello {token}\n")
+  expect_message(edit connection, "welcome", [])
+  talk(edit connection)
+}
+
+fn expect_message(edit connection: Connection, line: Str, body: [u8]) {
+  received = connection.read_line(1024).utf8_lossy()
+  if received != line { panic("expected {line}, but got {received}") }
+  if connection.read_exact(body.size) != body { panic("the wrong body came after {line}") }
+}

@@ -20,7 +20,7 @@ pub fn handle_connection(edit connection: listener.Connection, tokens: config.To
 fn serve(edit connection: listener.Connection, tokens: config.Tokens) {
   name = session.sign_in(edit connection, tokens)
   question = wire.read_question(edit connection)
-  if not config.has_memory_for_growth(wire.memory_to_spare) { fail listener.EndReason.full }
+  if not session.has_room_for(question.input.value.size) { fail listener.EndReason.full }
   job = OpenJob {
     id: shared_state.change(Shared, (state, tx) => state.ask(edit tx, name, question)),
   }

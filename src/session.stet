@@ -10,6 +10,10 @@ pub const max_line_size = 1024
 pub const options: listener.Options = listener.Options {
   files_per_connection: 0,
   shutdown_timeout: 4s,
+
+  // A long stream would count as a heavy request, and after one, new clients would be let in at
+  // about 50 a second even by an idle relay.
+  queues_new_callers: false,
 }
 
 // Why the relay closes a connection on a client that has done something wrong.
@@ -44,6 +48,9 @@ pub fn sign_in(edit connection: listener.Connection, tokens: config.Tokens) -> T
   connection.mark_idle()
   name
 }
+
+// Returns whether the process can keep a body of this size, and still read the next one like it.
+pub fn has_room_for(body_size: Size) -> Bool { config.has_memory_for_growth(3 * body_size) }
 
 // The listener calls this when a connection ends in any way but by its handler returning.
 pub fn send_goodbye(socket: net.Conn, reason: listener.EndReason) {

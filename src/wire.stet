@@ -6,9 +6,6 @@ import ./transcript { Blob, Notice }
 
 pub const max_body_size = 64 << 20
 
-// What has to stay free, so that the largest body can still be read.
-pub const memory_to_spare = 2 * max_body_size
-
 pub data Question { kind: Text, input: Blob }
 
 // What a worker can do. It takes questions of this kind, and its restart points are in this format.
@@ -23,6 +20,10 @@ pub type Output =
 pub type Report = output(Output) | bad_input | bad_point
 
 pub type WorkerMessage = ready(Skill) | alive | report(run: Int, Report)
+
+pub fn WorkerMessage.body_size(self) -> Size {
+  if self is :report(_, :output(:page(_, body) | :point(_, body))) { body.value.size } else { 0 }
+}
 
 // What a worker is told.
 pub type Order =

@@ -36,7 +36,7 @@ fn serve(edit connection: listener.Connection, tokens: config.Tokens) {
       :timed_out => fail listener.EndReason.idle
       :input => {
         message = wire.read_worker_message(edit connection)
-        has_room = config.has_memory_for_growth(wire.memory_to_spare)
+        has_room = session.has_room_for(message.body_size())
         shared_state.change(
           Shared,
           (state, tx) => state.hear(edit tx, worker.id, message, has_room),

@@ -28,6 +28,23 @@ pub type Transcript {
   pub readonly ending: Ending? = none,
   held: Size = 0,      // how many pages the caller has
   standing: Size = 0,  // how many of those haven't been cut since it got them
+
+  // For proofs: the pages as a list, and the copy of a caller that has obeyed every notice.
+  pub readonly pages: ProofOnly<List<Blob>> = proof_only([]),
+  callers_copy: ProofOnly<List<Blob>> = proof_only([]),
+}
+  claim @pages.size == @page_count
+  claim every index in 0..@pages.size { @by_number.get(index + 1) == @pages[index] }
+  claim @callers_copy.size == @held and @standing <= @held and @standing <= @page_count
+  claim every index in 0..@standing { @callers_copy[index] == @pages[index] }
+
+// What PROTOCOL.md tells a caller to do with a notice.
+spec fn obeyed(pages: [Blob], notice: Notice?) -> [Blob] {
+  match notice {
+    some(:page(_, bytes)) => pages + [bytes]
+    some(:discard(first, _)) if 1 <= first <= pages.size => pages[..first - 1]
+    else => pages
+  }
 }
 
 pub fn Transcript.new() -> Transcript { Transcript {} }
@@ -37,13 +54,17 @@ pub fn Transcript.visit_tables(edit self, edit visitor: Visitor) { @by_number.vi
 // Returns whether the page with this number has exactly these bytes.
 pub fn Transcript.matches(self, number: Int, bytes: Blob) -> Bool {
   require 1 <= number <= @page_count
+  claim result == (@pages[number - 1].value == bytes.value)
 
   @by_number.at(number).value == bytes.value
 }
 
 pub fn Transcript.add(edit self, bytes: Blob) {
   require @ending is none
+  claim @pages == old @pages + [bytes]
+  claim @callers_copy == old @callers_copy
 
+  @pages = proof_only(@pages + [bytes])
   @page_count += 1
   @byte_count += bytes.value.size
   @by_number.put(@page_count, bytes)
@@ -52,12 +73,17 @@ pub fn Transcript.add(edit self, bytes: Blob) {
 // Removes all but the first `kept` pages.
 pub fn Transcript.cut_back(edit self, kept: Size) {
   require @ending is none and kept <= @page_count
+  claim @pages == (old @pages)[..kept]
+  claim @callers_copy == old @callers_copy
 
   for number in kept + 1..@page_count + 1 {
+    invariant every index in 0..kept { @by_number.get(index + 1) == @pages[index] }
+
     @byte_count -= @by_number.at(number).value.size
     @by_number.remove(number)
   }
 
+  @pages = proof_only(@pages[..kept])
   @page_count = kept
   @standing = min(@standing, kept)
 }
@@ -74,13 +100,40 @@ pub fn Transcript.has_notice(self) -> Bool {
 
 // Returns the next thing to tell the caller, and counts it as told.
 pub fn Transcript.take_notice(edit self) -> Notice? {
+  claim @callers_copy == obeyed(old @callers_copy, result)
+  claim @pages == old @pages
+
+  // A page is always the next one, and never lands on top of one that should have been discarded.
+  claim if result is some(:page(number, _)) {
+    number == @callers_copy.size and number <= @pages.size and @callers_copy == @pages[..number]
+  }
+
+  // A discard runs to the end of the caller's copy, and leaves only pages that still stand.
+  claim if result is some(:discard(first, last)) {
+    1 <= first <= last
+      and last == (old @callers_copy).size
+      and first - 1 <= @pages.size
+      and @callers_copy == @pages[..first - 1]
+  }
+
+  // A finished copy has every page, once and in order.
+  claim if result is some(:done(count)) {
+    @ending is some(:complete) and @callers_copy == @pages and count == @pages.size
+  }
+
+  // Nothing is held back.
+  claim (result is not none) == (old self).has_notice()
+  claim if result is none { @callers_copy == @pages and @ending is none }
+
   if @standing < @held {
     last = @held
     @held = @standing
+    @callers_copy = proof_only(@callers_copy[..@held])
     return :discard(@standing + 1, last)
   }
 
   if @held < @page_count {
+    @callers_copy = proof_only(@callers_copy + [@pages[@held]])
     @held += 1
     @standing = @held
     return :page(@held, @by_number.at(@held))

@@ -46,7 +46,8 @@ test "a worker that ends early differs, until the rest is discarded" {
 
 test "a worker gets the latest point that leaves a page to repeat" {
   var answer = begun(["a", "b", "c", "d"], points: [1, 2, 4])
-  expect answer.begin_run("v1") == Point { after: 2, format: "v1", state: blob("at 2") }
+  point = answer.begin_run("v1") else panic("no point")
+  expect point.after == 2 and point.format == "v1" and point.state == blob("at 2")
 }
 
 test "a point isn't given to a worker with another format" {

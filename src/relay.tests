@@ -28,7 +28,7 @@ test "an answer fails once it's over a quota or memory is short, and its worker 
   expect state.notices(job) == [:page(1, blob("one"))]
   state.hear(edit tx, worker, :report(1, :output(:page(2, blob("2")))), has_room)
   expect state.notices(job) == [:page(2, blob("2")), :failed(failure)]
-  expect state.take_orders(worker).last() == :stop(1)
+  expect state.take_orders(worker).last() is some(:stop(1))
 }
 
 test "one caller's questions don't use up another's quota" {

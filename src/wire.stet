@@ -38,6 +38,13 @@ pub fn read_question(edit connection: listener.Connection) -> Question {
 }
 
 pub fn read_worker_message(edit connection: listener.Connection) -> WorkerMessage {
+  // A page or a point only ever holds a body that has arrived whole.
+  claim if succeeds {
+    if result is :report(_, :output(:page(_, body) | :point(_, body))) {
+      last read_body returned whole and whole == body
+    }
+  }
+
   line = session.read_line(edit connection)
   match line.words().list() {
     ["ready", kind, format] => :ready(Skill { kind, format })
@@ -64,6 +71,11 @@ fn parse_number(word: Str) -> Size {
 
 // Fails unless the whole body arrives.
 fn read_body(edit connection: listener.Connection, size_word: Str) -> Blob {
+  claim if succeeds {
+    size_word.parse_digits(10) == result.value.size
+      and connection.consumed == old connection.consumed + result.value
+  }
+
   size = parse_number(size_word)
   if size > max_body_size { fail Refusal.too_large }
   Frozen.of(connection.read_exact(size))

@@ -22,3 +22,22 @@
 5. A restart point goes only to a compatible worker, and only while the pages before it still stand.
 6. A worker that has been replaced can't add to my answer, and I never get a page of someone else's.
 7. If a worker dies and a compatible one is free, my answer goes on from the latest usable point.
+
+## Other rules
+
+PROTOCOL.md has the rules of the wire. Beyond those:
+
+- An answer keeps its three newest restart points. One from before page 1, or from a worker that's
+  still repeating pages, isn't kept.
+- An answer that has waited 30 s for a compatible worker may go to one of the same kind with another
+  format. That worker gets no point but one in its own format, and its repeats are compared as usual.
+- A worker that has differed can get the answer again, but only if no other compatible one is free.
+- Every third worker lost without the answer getting any further drops the point that it was given.
+  Workers lost within a second of each other count as one.
+- A question waits for a worker for as long as its caller stays, and a worker that keeps saying
+  `alive` keeps its run.
+- A caller that's behind is told to discard only the pages that it was sent. One that reads nothing
+  for a minute while pages are waiting is dropped.
+- An answer fails just after the page that takes it over a quota, so its caller gets that page.
+- When memory is short, the answer that fails is the next one that a worker reports on, whatever its
+  size.

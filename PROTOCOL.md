@@ -1,0 +1,79 @@
+# Protocol
+
+Callers and workers each connect over TCP to their own port. A message is one line of words, in
+UTF-8, that ends in LF or CR LF. If the line has sizes, that many bytes follow it, with nothing
+after them. Those bodies can hold any bytes, and the relay never looks inside one. Pages are
+numbered from 1.
+
+Both sides begin with `hello TOKEN`, and get `welcome`.
+
+## Callers
+
+A caller sends one question, and then only listens. Closing the connection, or just its sending
+side, cancels the question. Until a worker of that kind is free the question waits, oldest first.
+
+| The caller sends | Meaning |
+|-|-|
+| `ask KIND SIZE` + input | Have a worker of this kind answer this input. |
+
+| The relay sends | What the caller does |
+|-|-|
+| `page NUMBER SIZE` + page | Adds it to its copy. It's always the next one. |
+| `discard FIRST LAST` | Removes those pages and all between. LAST is always the last one that it has. |
+| `done COUNT` | Keeps its copy, which is finished and has COUNT pages. The connection closes. |
+| `failed REASON` | Treats its copy as unfinished. The connection closes. |
+
+Any page may be discarded until `done` has come. If the connection ends without `done`, the copy is
+unfinished, and so is a last page that's shorter than its SIZE.
+
+## Workers
+
+A worker does one *run* at a time, and its runs are numbered from 1 on each connection. KIND says
+which questions it can answer. FORMAT names the layout of its restart points, and workers with the
+same KIND and FORMAT are *compatible*.
+
+| The worker sends | Meaning |
+|-|-|
+| `ready KIND FORMAT` | Give me a run. Send it once at first, and once after each run. |
+| `page RUN NUMBER SIZE` + page | The next page. |
+| `point RUN AFTER SIZE` + state | A restart point: my state after page AFTER, which I've just sent. |
+| `end RUN COUNT` | Page COUNT was the last. This ends the run. |
+| `bad-point RUN` | I can't load the state that I was given. This ends the run. |
+| `bad-input RUN` | Nobody can answer this question. This ends the run, and fails the answer. |
+| `alive` | Nothing. A worker that's silent for `--silence` counts as dead, even between runs. |
+
+| The relay sends | What the worker does |
+|-|-|
+| `start RUN SIZE` + input | Answers from page 1. |
+| `resume RUN AFTER INPUT_SIZE STATE_SIZE` + input + state | Loads the state, and answers from page AFTER + 1. |
+| `stop RUN` | Finishes the message that it's sending and ends that run. If the run has already ended, it does nothing. |
+| `failed REASON` | Connects again, if it likes. The connection closes. |
+
+Whatever a worker says about a run that's over is ignored.
+
+## When a worker is lost
+
+1. The answer goes to a compatible worker, with the latest restart point that has at least one page
+   after it. If there's no such point, the worker starts from page 1.
+2. The pages that it repeats are compared with those already there, and aren't forwarded. If they
+   all match, its new pages follow them.
+3. If one differs, or the worker ends too soon, it's stopped and another compatible worker is tried,
+   if one is free and hasn't differed already. Three are tried at most.
+4. Otherwise the last one is believed. The caller is told to discard from the first page that
+   differs, and gets that worker's pages in their place.
+5. But if that's the very first page after a restart point, no overlap would be left. The point is
+   dropped instead, and it all begins again from an earlier one.
+
+## Reasons for `failed`
+
+| Reason | Cause |
+|-|-|
+| `bad-token`, `try-later` | The token is wrong, or the address has tried too many wrong ones. |
+| `bad-message` | A message can't be read, or is out of order. |
+| `bad-input` | A worker rejected the question. |
+| `workers-failing` | The answer lost ten workers without getting any further. |
+| `too-large` | A line is over 1,024 bytes, or a body over 64 MiB. Or the answer has passed 2 GiB or a million pages. |
+| `too-many-questions` | The token's owner already has 1,000 open. |
+| `relay-full` | The relay is short of memory or connections. |
+| `timed-out` | A worker was silent for too long, or a caller for a minute before it had asked. |
+| `shutting-down` | The relay is stopping. |

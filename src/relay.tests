@@ -40,6 +40,79 @@ test "one caller's questions don't use up another's quota" {
   _ = state.ask(edit tx, "press", question("b"))
 }
 
+// These tests have no timer to dispatch for them, so they see an order that comes a second late.
+
+const book_skill = Skill { kind: "book", format: "v1" }
+
+fn Relay.say(edit self, id: WorkerId, message: WorkerMessage) {
+  var tx = Tx.for_test()
+  @hear(edit tx, id, message, true)
+}
+
+fn Relay.add_ready_worker(edit self) -> WorkerId {
+  id = @add_worker()
+  @say(id, :ready(book_skill))
+  id
+}
+
+fn Relay.say_page(edit self, id: WorkerId, run: Int, number: Int, text: Str) {
+  @say(id, :report(run, :output(:page(number, blob(text)))))
+}
+
+// Returns a relay whose one answer has the pages a to c, and points after the first two. Its first
+// worker has died.
+fn after_first_loss() -> Relay {
+  var state = Relay {}, tx = Tx.for_test()
+  _ = state.ask(edit tx, "press", question("tex"))
+  first = state.add_ready_worker()
+  for index, page in ["a", "b", "c"] {
+    state.say_page(first, 1, index + 1, page)
+    if index < 2 {
+      state.say(first, :report(1, :output(:point(index + 1, blob("")))))
+    }
+  }
+
+  state.remove_worker(edit tx, first)
+  state
+}
+
+test "questions are served oldest first, and one that has lost its worker keeps its place" {
+  var state = Relay {}, tx = Tx.for_test()
+  jobs = ["gone", "a", "b", "c"].map(input => state.ask(edit tx, "press", question(input)))
+  state.remove_job(edit tx, jobs[0])
+  state.remove_worker(edit tx, state.add_ready_worker())
+  for input in ["a", "b", "c"] {
+    worker = state.add_ready_worker()
+    expect state.take_orders(worker) is [:start(1, given)] and given == blob(input)
+  }
+}
+
+test "a point that one worker can't load sends the answer to a free one at once" {
+  var state = after_first_loss()
+  unable = state.add_ready_worker()
+  spare = state.add_ready_worker()
+  state.say(unable, :report(1, :bad_point))
+  expect state.take_orders(spare) is [:resume(1, _, point)] and point.after == 1
+}
+
+test "a worker that differed is asked for a second opinion once the answer has got further" {
+  var state = after_first_loss(), tx = Tx.for_test()
+  dissenter = state.add_ready_worker()
+  finisher = state.add_ready_worker()
+  state.say_page(dissenter, 1, 3, "C")
+  expect state.take_orders(dissenter) is [:resume(1, _, _), :stop(1)]
+  state.say_page(finisher, 1, 3, "c")
+  state.say_page(finisher, 1, 4, "d")
+  state.remove_worker(edit tx, finisher)
+
+  next = state.add_ready_worker()
+  state.say(dissenter, :ready(book_skill))
+  state.say_page(next, 1, 3, "c")
+  state.say_page(next, 1, 4, "D")
+  expect state.take_orders(next) is [:resume(1, _, _), :stop(1)]
+  expect state.take_orders(dissenter) is [:resume(2, _, _)]
+}
+
 // A fleet of unreliable workers, written from PROTOCOL.md. A worker's state is all the pages that
 // it believes to have come so far, so whoever finishes an answer knows what the copy has to be.
 

@@ -392,3 +392,51 @@ test "callers that lose their workers at the same time each get their own pages"
     }
   })
 }
+
+// The simulated network holds 64 KB for a client that isn't reading.
+const large_body = "x".repeat(300_000)
+
+test "a worker that hangs while it's sent its input or its point is replaced as soon as a silent one"
+    with scenarios {
+  with_relay(() => {
+    (input, state) = each((large_body, "P"), ("tex", large_body))
+    ask("caller", input)
+    _ = add_worker("a")
+    tell("a", "page 1 1 1\napoint 1 1 {state.size}\n{state}page 1 2 1\nb")
+    _ = add_worker("hung")
+    close("a")
+    wait(25s)
+    expect add_worker("b") == ""
+    wait(6s)
+    expect receive("b") == "resume 1 1 {input.size} {state.size}\n{input}{state}"
+  })
+}
+
+test "a caller that stops reading holds up no worker, and is dropped after a minute"
+    with scenarios {
+  with_relay(() => {
+    _ = begin_answer("")
+    tell("a", "page 1 1 {large_body.size}\n{large_body}page 1 2 1\nb")
+    for _ in 0..2 {
+      wait(25s)
+      tell("a", "alive\n")
+    }
+
+    wait(10s)
+    expect receive("a") == "stop 1\n"
+    expect send_last("caller", "") == ""  // The reset takes the unread half of a page with it.
+  })
+}
+
+test "a shutdown waits for a caller to read the page that it's partway through" with scenarios {
+  with_relay(() => {
+    _ = begin_answer("")
+    tell("a", "page 1 1 {large_body.size}\n{large_body}")
+    (_, received) = tasks.all(send_sigterm, () => {
+      wait(2s)
+      send_last("caller", "")
+    })
+
+    expect received == "page 1 {large_body.size}\n{large_body}failed shutting-down\n"
+  })
+}

@@ -298,6 +298,30 @@ test "a ready worker that goes silent is given nothing" with scenarios {
   })
 }
 
+test "being given a run doesn't restart a silent worker's time" with scenarios {
+  with_relay(() => {
+    _ = add_worker("a")
+    wait(25s)
+    ask("caller")
+    expect add_worker("b") == ""
+    wait(5s)
+    expect receive("b") == "start 1 3\ntex"
+    expect send_last("a", "") == "start 1 3\ntexfailed timed-out\n"
+  })
+}
+
+test "a worker that speaks after it's given a run has its full time again" with scenarios {
+  with_relay(() => {
+    _ = add_worker("a")
+    wait(25s)
+    ask("caller")
+    expect send("a", "alive\n") == "start 1 3\ntex"
+    wait(28s)
+    tell("a", "end 1 0\n")
+    expect send_last("caller", "") == "done 0\n"
+  })
+}
+
 test "a point that a worker can't load gives way to an earlier one" with scenarios {
   with_relay(() => {
     lose_first_worker()

@@ -20,21 +20,26 @@ pub fn handle_connection(edit connection: listener.Connection, tokens: config.To
 fn serve(edit connection: listener.Connection, tokens: config.Tokens) {
   _ = session.sign_in(edit connection, tokens)
   worker = OnlineWorker { id: shared_state.change(Shared, (state, _) => state.add_worker()) }
+
+  // Only the worker's own messages restart its time. Sending it an order just pauses that.
+  var time_left = connection.idle_timeout
   loop {
     for order in shared_state.change(Shared, (state, _) => state.take_orders(worker.id)) {
       wire.send_order(edit connection, order)
     }
 
     connection.mark_idle()
+    waiting_since = Clock.monotonic()
     woken_by = connection.wait_for_input_or(
       relay.notify_worker(worker.id),
-      connection.idle_timeout,
+      time_left,
       () => shared_state.read(Shared, state => state.has_orders(worker.id)),
     )
     match woken_by {
-      :condition_met => {}
+      :condition_met => time_left = max(time_left - (Clock.monotonic() - waiting_since), 0s)
       :timed_out => fail listener.EndReason.idle
       :input => {
+        time_left = connection.idle_timeout
         message = wire.read_worker_message(edit connection)
         has_room = session.has_room_for(message.body_size())
         shared_state.change(

@@ -12,23 +12,39 @@ const max_body_size = 64 << 20
 data Ports { callers: net.Port, workers: net.Port }
 
 fn main() {
-  program = Env.get("PROGRAM") else panic("PROGRAM isn't set")
   port = settings.port("PORT") else panic("PORT isn't set")
   ports = Ports { callers: port, workers: port + 1 }
+  with_relay(ports, [], () => {
+    fail_over(ports, Book { kind: "largest", page_count: 32, body_size: max_body_size })
+    fail_over(ports, Book { kind: "longest", page_count: 1_000_000, body_size: 16 })
+    _ = tasks.map_index(200, n => {
+      fail_over(ports, Book { kind: "crowd{n}", page_count: 100, body_size: 10_000 })
+    })
+  })
+
+  with_relay(ports, [exec.Variable { name: "STET_MEMORY", value: "128M" }], () => {
+    run_out_of_memory(ports)
+
+    // The relay's next change frees the failed answer's memory, and it makes one every second.
+    _ = tasks.sleep(2s)
+    fail_over(ports, Book { kind: "next", page_count: 40, body_size: 1 << 20 })
+  })
+}
+
+fn with_relay<E>(ports: Ports, variables: [exec.Variable], use: fn() fails E) {
+  program = Env.get("PROGRAM") else panic("PROGRAM isn't set")
   command = exec.any_program(program, [
     "--callers",
     "127.0.0.1:{ports.callers}",
     "--workers",
     "127.0.0.1:{ports.workers}",
   ])
-  start = exec.Start {
-    output: :pipe,
-    error: :inherit,
-    env: [
-      exec.Variable { name: "CALLER_TOKENS", value: "press:{caller_token}" },
-      exec.Variable { name: "WORKER_TOKENS", value: "layout:{worker_token}" },
-    ],
-  }
+  var env: List<exec.Variable> = [
+    exec.Variable { name: "CALLER_TOKENS", value: "press:{caller_token}" },
+    exec.Variable { name: "WORKER_TOKENS", value: "layout:{worker_token}" },
+  ]
+  env.extend(variables)
+  start = exec.Start { output: :pipe, error: :inherit, env }
 
   :started(relay) = exec.start(command, start) else panic("the relay didn't start")
   output = Exec.stream(relay, :output) else panic("the relay has no output")
@@ -37,12 +53,7 @@ fn main() {
     printed.add((output.next() else panic("the relay didn't start")).utf8_lossy())
   }
 
-  fail_over(ports, Book { kind: "largest", page_count: 32, body_size: max_body_size })
-  fail_over(ports, Book { kind: "longest", page_count: 1_000_000, body_size: 16 })
-  _ = tasks.map_index(200, n => {
-    fail_over(ports, Book { kind: "crowd{n}", page_count: 100, body_size: 10_000 })
-  })
-
+  use()
   if exec.stop(relay, :term, 10s) is not :exited(0) { panic("the relay didn't stop cleanly") }
 }
 
@@ -81,6 +92,31 @@ fn fail_over(ports: Ports, book: Book) {
         second.send("end 1 {book.page_count}\n")
       })
     },
+  )
+}
+
+// A worker sends 200 MiB to a relay that has 128. The answer fails after a whole page, and both
+// sides are told.
+fn run_out_of_memory(ports: Ports) {
+  book = Book { kind: "endless", page_count: 200, body_size: 1 << 20 }
+  _ = tasks.all(
+    () => with_client(ports.callers, caller_token, caller => {
+      caller.send("ask {book.kind} 0\n")
+      var received = 0
+      while caller.peek(4) == "page".bytes {
+        received += 1
+        expect_message(edit caller, "page {received} {book.body_size}", book.body(received))
+      }
+
+      expect_message(edit caller, "failed relay-full", [])
+      if received < 64 { panic("the relay gave up after only {received} MiB") }
+    }),
+    () => with_client(ports.workers, worker_token, worker => {
+      worker.send("ready {book.kind} v1\n")
+      expect_message(edit worker, "start 1 0", [])
+      send_pages(edit worker, book, 1, book.page_count)
+      expect_message(edit worker, "stop 1", [])
+    }),
   )
 }
 

@@ -31,12 +31,22 @@ pub type Transcript {
 
   // For proofs: the pages as a list, and the copy of a caller that has obeyed every notice.
   pub readonly pages: ProofOnly<List<Blob>> = proof_only([]),
-  callers_copy: ProofOnly<List<Blob>> = proof_only([]),
+  pub readonly callers_copy: ProofOnly<List<Blob>> = proof_only([]),
+
+  // For proofs: the fewest pages that there have been since the caller was last told anything.
+  fewest_pages: ProofOnly<Int> = proof_only(0),
 }
-  claim @pages.size == @page_count
+  claim @pages.size == @page_count and @fewest_pages <= @page_count
   claim every index in 0..@pages.size { @by_number.get(index + 1) == @pages[index] }
   claim @callers_copy.size == @held and @standing <= @held and @standing <= @page_count
   claim every index in 0..@standing { @callers_copy[index] == @pages[index] }
+  claim @byte_count == @pages.sum(page => page.value.size)
+
+  // A page of the caller's stands unless the transcript has been too short to hold it.
+  claim @standing == min(@held, @fewest_pages)
+  claim every method except [take_notice] {
+    @callers_copy == old @callers_copy and @fewest_pages == min(old @fewest_pages, @pages.size)
+  }
 
 // What PROTOCOL.md tells a caller to do with a notice.
 spec fn obeyed(pages: [Blob], notice: Notice?) -> [Blob] {
@@ -62,7 +72,6 @@ pub fn Transcript.matches(self, number: Int, bytes: Blob) -> Bool {
 pub fn Transcript.add(edit self, bytes: Blob) {
   require @ending is none
   claim @pages == old @pages + [bytes]
-  claim @callers_copy == old @callers_copy
 
   @pages = proof_only(@pages + [bytes])
   @page_count += 1
@@ -74,16 +83,20 @@ pub fn Transcript.add(edit self, bytes: Blob) {
 pub fn Transcript.cut_back(edit self, kept: Size) {
   require @ending is none and kept <= @page_count
   claim @pages == (old @pages)[..kept]
-  claim @callers_copy == old @callers_copy
 
   for number in kept + 1..@page_count + 1 {
     invariant every index in 0..kept { @by_number.get(index + 1) == @pages[index] }
+    invariant every index in number - 1..@pages.size { @by_number.get(index + 1) == @pages[index] }
+    invariant @byte_count
+      == @pages[..kept].sum(page => page.value.size)
+        + @pages[number - 1..].sum(page => page.value.size)
 
     @byte_count -= @by_number.at(number).value.size
     @by_number.remove(number)
   }
 
   @pages = proof_only(@pages[..kept])
+  @fewest_pages = proof_only(min(@fewest_pages, kept))
   @page_count = kept
   @standing = min(@standing, kept)
 }
@@ -101,7 +114,7 @@ pub fn Transcript.has_notice(self) -> Bool {
 // Returns the next thing to tell the caller, and counts it as told.
 pub fn Transcript.take_notice(edit self) -> Notice? {
   claim @callers_copy == obeyed(old @callers_copy, result)
-  claim @pages == old @pages
+  claim @pages == old @pages and @fewest_pages == @pages.size
 
   // A page is always the next one, and never lands on top of one that should have been discarded.
   claim if result is some(:page(number, _)) {
@@ -116,15 +129,25 @@ pub fn Transcript.take_notice(edit self) -> Notice? {
       and @callers_copy == @pages[..first - 1]
   }
 
+  // It's of exactly the pages that were cut after the caller got them, and it comes first.
+  claim (result is some(:discard(_, _))) == (old @fewest_pages < (old @callers_copy).size)
+  claim if result is some(:discard(first, _)) { first == old @fewest_pages + 1 }
+
   // A finished copy has every page, once and in order.
   claim if result is some(:done(count)) {
     @ending is some(:complete) and @callers_copy == @pages and count == @pages.size
+  }
+
+  // A failure is reported as what it was, and after all the pages.
+  claim if result is some(:failed(failure)) {
+    @ending == some(:failed(failure)) and @callers_copy == @pages
   }
 
   // Nothing is held back.
   claim (result is not none) == (old self).has_notice()
   claim if result is none { @callers_copy == @pages and @ending is none }
 
+  @fewest_pages = proof_only(@page_count)
   if @standing < @held {
     last = @held
     @held = @standing

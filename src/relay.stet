@@ -73,6 +73,45 @@ pub type Relay {
   workers: Table<WorkerId, Worker> = Table(),
   last_id: Int = 0,
 }
+  // A job and its worker agree that they're paired, so neither has a second.
+  claim every id: JobId {
+    if @jobs.get(id) is some(job) and job.worker is some(worker_id) { @job_of(worker_id) == id }
+  }
+  claim every id: WorkerId {
+    if @job_of(id) is some(job_id) { @jobs.get(job_id) is some(job) and job.worker == id }
+  }
+
+  // No id is given out twice, so a newcomer never takes over someone else's row.
+  claim every id: JobId {
+    if @jobs.has(id) { Int(id) <= @last_id }
+  }
+  claim every id: WorkerId {
+    if @workers.has(id) { Int(id) <= @last_id }
+  }
+
+spec fn Relay.job_of(self, id: WorkerId) -> JobId? {
+  if @workers.get(id) is some(worker) and worker.activity is :working(job_id) {
+    job_id
+  } else {
+    none
+  }
+}
+
+spec fn Relay.is_ready(self, id: WorkerId) -> Bool {
+  @workers.get(id) is some(worker) and worker.activity is :ready(_)
+}
+
+spec fn same_jobs_but(before: Relay, after: Relay, id: JobId) -> Bool {
+  every other: JobId {
+    other == id or identical(after.jobs.get(other), before.jobs.get(other))
+  }
+}
+
+spec fn same_workers_but(before: Relay, after: Relay, id: WorkerId?) -> Bool {
+  every other: WorkerId {
+    other == id or identical(after.workers.get(other), before.workers.get(other))
+  }
+}
 
 fn Relay.visit_tables(edit self, edit visitor: Visitor) {
   @jobs.visit_with_rows(edit visitor, Job.visit_tables)
@@ -255,7 +294,17 @@ pub fn Relay.remove_worker(edit self, edit tx: Tx, id: WorkerId) {
 
 // Gives each waiting job a worker if it can, oldest first.
 fn Relay.dispatch(edit self, edit tx: Tx) {
+  claim every id: WorkerId {
+    (old self).is_ready(id) or identical(@workers.get(id), (old @workers).get(id))
+  }
+
   for job_id in @jobs.keys_where((_, job) => job.is_waiting()).sorted_by(id => Int(id)) {
+    invariant every id: WorkerId {
+      (old self).is_ready(id) or identical(@workers.get(id), (old @workers).get(id))
+    }
+
+    // No key comes twice, but a proof doesn't know that.
+    if not @jobs.at(job_id).is_waiting() { continue }
     (worker_id, _) = @choose_worker(@jobs.at(job_id)) else continue
     @assign(edit tx, job_id, worker_id)
   }
@@ -275,6 +324,10 @@ fn Relay.choose_worker(self, job: Job) -> (WorkerId, Fit)? {
 }
 
 fn Relay.assign(edit self, edit tx: Tx, job_id: JobId, worker_id: WorkerId) {
+  proved require @jobs.get(job_id) is some(job) and job.worker is none
+  claim (old self).is_ready(worker_id) and @job_of(worker_id) == job_id
+  claim same_jobs_but(old self, self, job_id) and same_workers_but(old self, self, worker_id)
+
   edit job = @jobs.at_to_edit(job_id)
   edit worker = @workers.at_to_edit(worker_id)
   :ready(skill) = copy worker.activity else panic("only a ready worker is chosen")
@@ -291,6 +344,17 @@ fn Relay.assign(edit self, edit tx: Tx, job_id: JobId, worker_id: WorkerId) {
 
 // Takes the job's worker off it, if it has one, and returns that worker.
 fn Relay.release_worker(edit self, id: JobId) -> WorkerId? {
+  claim (old @jobs).get(id) is some(before)
+    and @jobs.get(id) is some(job)
+    and result == before.worker
+    and identical(job, Job { ..before, worker: none, waiting_since: job.waiting_since })
+  claim if result is some(worker_id) {
+    (old @workers).get(worker_id) is some(before)
+      and identical(@workers.get(worker_id), some(Worker { ..before, activity: :unready }))
+  }
+
+  claim same_jobs_but(old self, self, id) and same_workers_but(old self, self, result)
+
   edit job = @jobs.at_to_edit(id)
   worker_id = try job.worker.take()
   job.waiting_since = Clock.monotonic()
@@ -300,6 +364,12 @@ fn Relay.release_worker(edit self, id: JobId) -> WorkerId? {
 
 // Releases a worker that doesn't know yet that its run is over.
 fn Relay.stop_worker(edit self, edit tx: Tx, id: JobId) {
+  claim (old @jobs).get(id) is some(before)
+    and @jobs.get(id) is some(job)
+    and identical(job, Job { ..before, worker: none, waiting_since: job.waiting_since })
+    and same_workers_but(old self, self, before.worker)
+  claim same_jobs_but(old self, self, id)
+
   worker_id = @release_worker(id) else return
   edit worker = @workers.at_to_edit(worker_id)
   worker.orders.push(:stop(worker.run))

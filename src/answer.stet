@@ -15,7 +15,7 @@ pub data Point {
 }
 
 // One worker's go at the answer. Until it has reached the transcript's end, it's repeating pages.
-type Run {
+pub data Run {
   format: Text,
   after: Size,    // the page that its restart point follows, or 0 if it had none
   reached: Size,  // the last page that it has had accepted, or `after`
@@ -32,7 +32,7 @@ pub type Answer {
   pub readonly transcript: Transcript = Transcript(),
   pub readonly format: Text? = none,  // that of the worker who last added a page
   points: List<Point> = [],           // oldest first
-  run: Run? = none,
+  pub readonly run: Run? = none,
 }
   // Every point that's kept comes after pages that still stand.
   claim every point in @points { begins_with(@transcript.pages, point.after, point.pages) }
@@ -59,7 +59,7 @@ spec fn begins_with(pages: [Blob], count: Int, start: [Blob]) -> Bool {
 
 // Whether the transcript is just what the running worker would have made of the book, and that
 // worker either made all of it or has matched at least one page beyond its restart point.
-spec fn is_joined(run: Run?, pages: [Blob]) -> Bool {
+pub spec fn is_joined(run: Run?, pages: [Blob]) -> Bool {
   run is some(running)
     and running.pages == pages
     and (running.after == 0 or running.after < pages.size)

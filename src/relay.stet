@@ -4,8 +4,10 @@ import tasks
 import ./answer { Answer, Verdict }
 import ./losses { Losses }
 import ./session { Refusal }
-import ./transcript { Failure, Notice }
+import ./transcript { Blob, Ending, Failure, Notice, Transcript }
 import ./wire { Order, Output, Question, Report, Skill, WorkerMessage }
+
+part relay_spec
 
 // How many workers may differ from the pages that are there before the relay believes the last.
 const max_dissenters = 3
@@ -64,6 +66,7 @@ type Worker {
   run: Int = 0,  // the number of its latest run
   orders: List<Order> = [],
 }
+  claim @run >= if @activity is :working(_) { 1 } else { 0 }
 
 pub shared port Shared = SharedState<Relay>
 
@@ -89,29 +92,18 @@ pub type Relay {
     if @workers.has(id) { Int(id) <= @last_id }
   }
 
-spec fn Relay.job_of(self, id: WorkerId) -> JobId? {
-  if @workers.get(id) is some(worker) and worker.activity is :working(job_id) {
-    job_id
-  } else {
-    none
+  // An answer begins empty, and only a worker's message changes its pages.
+  claim every pub method except [hear, take_notice] {
+    every id: JobId {
+      if @transcript_of(id) is some(after) {
+        if (old self).transcript_of(id) is some(before) {
+          is_left_alone(before, after)
+        } else {
+          after.pages.is_empty() and after.callers_copy.is_empty() and after.ending is none
+        }
+      }
+    }
   }
-}
-
-spec fn Relay.is_ready(self, id: WorkerId) -> Bool {
-  @workers.get(id) is some(worker) and worker.activity is :ready(_)
-}
-
-spec fn same_jobs_but(before: Relay, after: Relay, id: JobId) -> Bool {
-  every other: JobId {
-    other == id or identical(after.jobs.get(other), before.jobs.get(other))
-  }
-}
-
-spec fn same_workers_but(before: Relay, after: Relay, id: WorkerId?) -> Bool {
-  every other: WorkerId {
-    other == id or identical(after.workers.get(other), before.workers.get(other))
-  }
-}
 
 fn Relay.visit_tables(edit self, edit visitor: Visitor) {
   @jobs.visit_with_rows(edit visitor, Job.visit_tables)
@@ -148,6 +140,11 @@ pub fn Relay.ask(edit self, edit tx: Tx, caller: Str, question: Question) -> Job
 pub fn Relay.has_notice(self, id: JobId) -> Bool { @jobs.at(id).answer.transcript.has_notice() }
 
 pub fn Relay.take_notice(edit self, id: JobId) -> Notice? {
+  // The notice comes from this job's transcript, and nothing else has any bearing on it.
+  claim (old self).transcript_of(id) is some(before)
+    and identical((result, @transcript_of(id)), told(before))
+  claim same_transcripts_but(old self, self, id)
+
   @jobs.at_to_edit(id).answer.take_notice()
 }
 
@@ -176,6 +173,26 @@ pub fn Relay.take_orders(edit self, id: WorkerId) -> List<Order> {
 // Fails with a Refusal if the message breaks the protocol. `has_room` says whether the process has
 // the memory to keep more.
 pub fn Relay.hear(edit self, edit tx: Tx, id: WorkerId, message: WorkerMessage, has_room: Bool) {
+  spec subject = (old self).subject_of(id, message)
+
+  // A message touches no transcript but that of the run which its worker is doing now.
+  claim same_transcripts_but(old self, self, subject)
+
+  // A late report from a worker that has been replaced changes nothing at all.
+  claim if message is :report(run, _) and subject is none {
+    identical(self, old self) and succeeds == (1 <= run <= (old @workers).at(id).run)
+  }
+
+  // Any other only does what it says, and output that contradicts nothing is always used.
+  claim if subject is some(job_id) and message is :report(_, report) {
+    (old @jobs).get(job_id) is some(before)
+      and @transcript_of(job_id) is some(after)
+      and follows_report(before.answer, after, report)
+      and (if report is :output(output) and is_agreeable(before.answer, output) {
+        succeeds and has_output(after, output)
+      })
+  }
+
   worker = @workers.at(id)
   match message {
     :ready(skill) => {
@@ -197,6 +214,14 @@ pub fn Relay.hear(edit self, edit tx: Tx, id: WorkerId, message: WorkerMessage, 
 }
 
 fn Relay.hear_report(edit self, edit tx: Tx, id: JobId, worker_id: WorkerId, report: Report) {
+  claim same_transcripts_but(old self, self, id)
+  claim (old @jobs).get(id) is some(before)
+    and @transcript_of(id) is some(after)
+    and follows_report(before.answer, after, report)
+    and (if report is :output(output) and is_agreeable(before.answer, output) {
+      succeeds and has_output(after, output)
+    })
+
   match report {
     :output(output) => @hear_output(edit tx, id, worker_id, output)
     :bad_input => @jobs.at_to_edit(id).answer.give_up(:bad_input)
@@ -212,6 +237,12 @@ fn Relay.hear_report(edit self, edit tx: Tx, id: JobId, worker_id: WorkerId, rep
 }
 
 fn Relay.hear_output(edit self, edit tx: Tx, id: JobId, worker_id: WorkerId, output: Output) {
+  claim same_transcripts_but(old self, self, id)
+  claim (old @jobs).get(id) is some(before)
+    and @transcript_of(id) is some(after)
+    and follows_output(before.answer, after, output)
+    and (if is_agreeable(before.answer, output) { succeeds and has_output(after, output) })
+
   edit job = @jobs.at_to_edit(id)
   pages_before = job.answer.transcript.page_count
   match offer(edit job.answer, output) {
@@ -227,6 +258,12 @@ fn Relay.hear_output(edit self, edit tx: Tx, id: JobId, worker_id: WorkerId, out
 
 // Deals with output that contradicts the pages that are already there.
 fn Relay.settle_difference(edit self, edit tx: Tx, id: JobId, worker_id: WorkerId, output: Output) {
+  proved require @jobs.get(id) is some(job) and contradicts(job.answer, output)
+  claim same_transcripts_but(old self, self, id)
+  claim (old @jobs).get(id) is some(before)
+    and @transcript_of(id) is some(after)
+    and follows_output(before.answer, after, output)
+
   tx.log_after_commit("job {Int(id)} got different pages from worker {Int(worker_id)}")
   _ = @jobs.at_to_edit(id).dissenters.push_unique(worker_id)
   if @jobs.at(id).dissenters.size < max_dissenters
@@ -259,6 +296,14 @@ fn offer(edit answer: Answer, output: Output) -> Verdict {
 }
 
 fn Relay.enforce_quotas(edit self, edit tx: Tx, id: JobId, has_room: Bool) {
+  claim same_jobs_but(old self, self, id)
+
+  // It only ever fails an answer, and only one that's unfinished and too large for the room.
+  claim (old self).transcript_of(id) is some(before)
+    and @transcript_of(id) is some(after)
+    and is_left_alone(before, after)
+    and after.ending == (before.ending else quota_failure(before, old @quotas, has_room))
+
   transcript = @jobs.at(id).answer.transcript
   if transcript.ending is not none { return }
   is_too_large =
@@ -294,11 +339,13 @@ pub fn Relay.remove_worker(edit self, edit tx: Tx, id: WorkerId) {
 
 // Gives each waiting job a worker if it can, oldest first.
 fn Relay.dispatch(edit self, edit tx: Tx) {
+  claim same_transcripts_but(old self, self, none)
   claim every id: WorkerId {
     (old self).is_ready(id) or identical(@workers.get(id), (old @workers).get(id))
   }
 
   for job_id in @jobs.keys_where((_, job) => job.is_waiting()).sorted_by(id => Int(id)) {
+    invariant same_transcripts_but(old self, self, none)
     invariant every id: WorkerId {
       (old self).is_ready(id) or identical(@workers.get(id), (old @workers).get(id))
     }
@@ -326,6 +373,7 @@ fn Relay.choose_worker(self, job: Job) -> (WorkerId, Fit)? {
 fn Relay.assign(edit self, edit tx: Tx, job_id: JobId, worker_id: WorkerId) {
   proved require @jobs.get(job_id) is some(job) and job.worker is none
   claim (old self).is_ready(worker_id) and @job_of(worker_id) == job_id
+  claim identical(@transcript_of(job_id), (old self).transcript_of(job_id))
   claim same_jobs_but(old self, self, job_id) and same_workers_but(old self, self, worker_id)
 
   edit job = @jobs.at_to_edit(job_id)

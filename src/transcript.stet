@@ -34,7 +34,7 @@ pub type Transcript {
   pub readonly callers_copy: ProofOnly<List<Blob>> = proof_only([]),
 
   // For proofs: the fewest pages that there have been since the caller was last told anything.
-  fewest_pages: ProofOnly<Int> = proof_only(0),
+  pub readonly fewest_pages: ProofOnly<Int> = proof_only(0),
 }
   claim @pages.size == @page_count and @fewest_pages <= @page_count
   claim every index in 0..@pages.size { @by_number.get(index + 1) == @pages[index] }

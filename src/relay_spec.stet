@@ -1,0 +1,119 @@
+// The terms that relay.stet's claims use. None of this runs.
+part of relay
+
+spec fn Relay.job_of(self, id: WorkerId) -> JobId? {
+  if @workers.get(id)?.activity is some(:working(job_id)) { job_id } else { none }
+}
+
+spec fn Relay.is_ready(self, id: WorkerId) -> Bool { @workers.get(id)?.activity is some(:ready(_)) }
+
+spec fn Relay.transcript_of(self, id: JobId) -> Transcript? { @jobs.get(id)?.answer.transcript }
+
+// The job that a message reports on, if it's about the run that its worker is doing now.
+spec fn Relay.subject_of(self, id: WorkerId, message: WorkerMessage) -> JobId? {
+  if message is :report(run, _) and @workers.get(id)?.run == run { @job_of(id) } else { none }
+}
+
+// What a report may do to an answer
+
+// Whether the transcript was cut to its first `kept` pages and no further, and then given `added`.
+spec fn is_rewritten(before: Transcript, after: Transcript, kept: Int, added: [Blob]) -> Bool {
+  0 <= kept <= before.pages.size
+    and after.pages == before.pages[..kept] + added
+    and after.fewest_pages == min(before.fewest_pages, kept)
+    and after.callers_copy == before.callers_copy
+}
+
+// Whether the transcript has kept its pages, and hasn't been completed.
+spec fn is_left_alone(before: Transcript, after: Transcript) -> Bool {
+  is_rewritten(before, after, before.pages.size, [])
+    and (after.ending is not some(:complete) or before.ending is some(:complete))
+}
+
+// Output is only used after all the pages that its worker agrees with, and a page only replaces
+// another that has different bytes.
+spec fn follows_output(before: Answer, after: Transcript, output: Output) -> Bool {
+  pages = before.transcript.pages
+  is_left_alone(before.transcript, after) or match output {
+    :page(number, bytes) => is_rewritten(before.transcript, after, number - 1, [bytes])
+      and answer.is_joined(before.run, pages[..number - 1])
+      and pages.get(number - 1) != bytes
+      and after.ending is not some(:complete)
+    :end(page_count) => is_rewritten(before.transcript, after, page_count, [])
+      and answer.is_joined(before.run, pages[..page_count])
+      and after.ending is some(:complete)
+    :point(_, _) => false
+  }
+}
+
+spec fn follows_report(before: Answer, after: Transcript, report: Report) -> Bool {
+  match report {
+    :output(output) => follows_output(before, after, output)
+    :bad_input | :bad_point => is_left_alone(before.transcript, after)
+  }
+}
+
+// Whether this is the running worker's next page or its end, and contradicts nothing.
+spec fn is_agreeable(before: Answer, output: Output) -> Bool {
+  pages = before.transcript.pages
+  before.run is some(run) and match output {
+    :page(number, bytes) =>
+      number == run.reached + 1 and (pages.get(run.reached) else bytes) == bytes
+    :end(page_count) => page_count == run.reached == pages.size
+    :point(_, _) => false
+  }
+}
+
+// Whether it comes next, but has other bytes than the page that's there, or ends before the last.
+spec fn contradicts(before: Answer, output: Output) -> Bool {
+  pages = before.transcript.pages
+  before.run is some(run) and match output {
+    :page(number, bytes) =>
+      number == run.reached + 1 and (pages.get(run.reached) else bytes) != bytes
+    :end(page_count) => page_count == run.reached < pages.size
+    :point(_, _) => false
+  }
+}
+
+spec fn has_output(transcript: Transcript, output: Output) -> Bool {
+  match output {
+    :page(number, bytes) => transcript.pages.get(number - 1) == bytes
+    :end(_) => transcript.ending is some(:complete)
+    :point(_, _) => false
+  }
+}
+
+spec fn quota_failure(transcript: Transcript, quotas: Quotas, has_room: Bool) -> Ending? {
+  byte_count = transcript.pages.sum(page => page.value.size)
+  if byte_count > quotas.answer_bytes or transcript.pages.size > quotas.answer_pages {
+    return :failed(:too_large)
+  }
+
+  if has_room { none } else { :failed(:relay_full) }
+}
+
+// A transcript's next notice, and the transcript once that has been taken.
+fn told(transcript: Transcript) -> (Notice?, Transcript?) {
+  var after = copy transcript
+  (after.take_notice(), after)
+}
+
+// What a change leaves alone
+
+spec fn same_jobs_but(before: Relay, after: Relay, id: JobId) -> Bool {
+  every other: JobId {
+    other == id or identical(after.jobs.get(other), before.jobs.get(other))
+  }
+}
+
+spec fn same_workers_but(before: Relay, after: Relay, id: WorkerId?) -> Bool {
+  every other: WorkerId {
+    other == id or identical(after.workers.get(other), before.workers.get(other))
+  }
+}
+
+spec fn same_transcripts_but(before: Relay, after: Relay, id: JobId?) -> Bool {
+  every other: JobId {
+    other == id or identical(after.transcript_of(other), before.transcript_of(other))
+  }
+}

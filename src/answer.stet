@@ -22,6 +22,7 @@ pub data Run {
 
   // The book so far, as this worker has it: its restart point's pages, and then its own.
   pages: ProofOnly<List<Blob>>,
+  origin: ProofOnly<Point?>,  // its restart point
 }
 
 // What became of a worker's page, or of its word that there are no more. Only `accepted` changes
@@ -45,6 +46,16 @@ pub type Answer {
     run.after <= run.reached and (run.after == 0 or run.after < @transcript.page_count)
   }
 
+  // Its restart point is in its own format, and the pages before that point still stand.
+  claim if @run is some(run) {
+    match run.origin {
+      some(point) => point.format == run.format
+        and point.after == run.after
+        and begins_with(@transcript.pages, point.after, point.pages)
+      none => run.after == 0
+    }
+  }
+
   // The points are in the order of their pages.
   claim every i in 0..@points.size {
     every j in 0..i { @points[j].after < @points[i].after }
@@ -52,6 +63,13 @@ pub type Answer {
 
   // Nobody writes to an answer that has ended.
   claim @run is none or @transcript.ending is none
+
+  // A run stays the same one until another is begun.
+  claim every method except [begin_run] {
+    if @run is some(run) {
+      old @run is some(before) and run.format == before.format and run.origin == before.origin
+    }
+  }
 
 spec fn begins_with(pages: [Blob], count: Int, start: [Blob]) -> Bool {
   0 <= count <= pages.size and start == pages[..count]
@@ -80,6 +98,7 @@ pub fn Answer.begin_run(edit self, format: Str) -> Point? {
   claim @transcript.pages == old @transcript.pages
   claim @run is some(run)
     and run.format == format
+    and run.origin == result
     and run.after == run.reached == (result?.after else 0)
   claim if result is some(point) {
     @points.has(point)
@@ -98,7 +117,14 @@ pub fn Answer.begin_run(edit self, format: Str) -> Point? {
   page_count = @transcript.page_count
   point = @points.last_where(point => point.format == format and point.after < page_count)
   after = point?.after else 0
-  @run = Run { format, after, reached: after, pages: proof_only(@transcript.pages[..after]) }
+  @run = Run {
+    format,
+    after,
+    reached: after,
+    pages: proof_only(@transcript.pages[..after]),
+    origin: proof_only(point),
+  }
+
   point
 }
 

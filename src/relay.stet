@@ -1,7 +1,7 @@
 // The state that all connections share: which worker is on which caller's answer.
 import shared_state { SharedState, Table, Tx, Visitor }
 import tasks
-import ./answer { Answer, Verdict }
+import ./answer { Answer, Point, Verdict }
 import ./losses { Losses }
 import ./session { Refusal }
 import ./transcript { Blob, Ending, Failure, Notice, Transcript }
@@ -65,7 +65,12 @@ type Worker {
   activity: Activity = :unready,
   run: Int = 0,  // the number of its latest run
   orders: List<Order> = [],
+
+  // For proofs: what it last said it was ready for, and the last order that its connection took.
+  skill: ProofOnly<Skill?> = proof_only(none),
+  last_taken: ProofOnly<Order?> = proof_only(none),
 }
+  claim if @activity is :ready(skill) { @skill == skill }
   claim @run >= if @activity is :working(_) { 1 } else { 0 }
 
 pub shared port Shared = SharedState<Relay>
@@ -82,6 +87,18 @@ pub type Relay {
   }
   claim every id: WorkerId {
     if @job_of(id) is some(job_id) { @jobs.get(job_id) is some(job) and job.worker == id }
+  }
+
+  // A job's worker was last told to answer that job's question, under its present run number.
+  claim every id: JobId {
+    if @jobs.get(id) is some(job) and job.worker is some(worker_id) {
+      @workers.get(worker_id) is some(worker) and is_briefed(worker, job)
+    }
+  }
+
+  // A job keeps its question, and a run's number never comes to mean another run.
+  claim every method {
+    keeps_questions(old self, self) and keeps_run_numbers(old self, self)
   }
 
   // No id is given out twice, so a newcomer never takes over someone else's row.
@@ -126,6 +143,10 @@ pub fn dispatch_regularly() {
 // Callers
 
 pub fn Relay.ask(edit self, edit tx: Tx, caller: Str, question: Question) -> JobId {
+  claim if succeeds {
+    not (old @jobs).has(result) and @jobs.get(result)?.question == question
+  }
+
   if @jobs.count((_, job) => job.caller == caller) >= @quotas.jobs_per_caller {
     fail Refusal.too_many_questions
   }
@@ -158,6 +179,8 @@ pub fn Relay.remove_job(edit self, edit tx: Tx, id: JobId) {
 // Workers
 
 pub fn Relay.add_worker(edit self) -> WorkerId {
+  claim not (old @workers).has(result) and @workers.has(result)
+
   @last_id += 1
   id = WorkerId(@last_id)
   @workers.put(id, Worker {})
@@ -167,7 +190,13 @@ pub fn Relay.add_worker(edit self) -> WorkerId {
 pub fn Relay.has_orders(self, id: WorkerId) -> Bool { not @workers.at(id).orders.is_empty() }
 
 pub fn Relay.take_orders(edit self, id: WorkerId) -> List<Order> {
-  replace(edit @workers.at_to_edit(id).orders, [])
+  claim (old @workers).get(id)?.orders == result
+  claim @workers.get(id) is some(worker) and worker.orders.is_empty()
+  claim same_workers_but(old self, self, id)
+
+  edit worker = @workers.at_to_edit(id)
+  worker.last_taken = proof_only(worker.last_order())
+  replace(edit worker.orders, [])
 }
 
 // Fails with a Refusal if the message breaks the protocol. `has_room` says whether the process has
@@ -197,7 +226,9 @@ pub fn Relay.hear(edit self, edit tx: Tx, id: WorkerId, message: WorkerMessage, 
   match message {
     :ready(skill) => {
       if worker.activity is :working(_) { fail Refusal.bad_message }
-      @workers.at_to_edit(id).activity = :ready(skill)
+      edit ready = @workers.at_to_edit(id)
+      ready.skill = proof_only(skill)
+      ready.activity = :ready(skill)
       @dispatch(edit tx)
     }
     :alive => {}
@@ -345,6 +376,7 @@ fn Relay.dispatch(edit self, edit tx: Tx) {
   }
 
   for job_id in @jobs.keys_where((_, job) => job.is_waiting()).sorted_by(id => Int(id)) {
+    invariant keeps_questions(old self, self) and keeps_run_numbers(old self, self)
     invariant same_transcripts_but(old self, self, none)
     invariant every id: WorkerId {
       (old self).is_ready(id) or identical(@workers.get(id), (old @workers).get(id))
@@ -359,9 +391,13 @@ fn Relay.dispatch(edit self, edit tx: Tx) {
 
 // Returns the ready worker that suits the job best, or the oldest of several.
 fn Relay.choose_worker(self, job: Job) -> (WorkerId, Fit)? {
+  claim if result is some((id, _)) { @offer_of(id)?.kind == job.question.kind }
+
   now = Clock.monotonic()
   var candidates = List<(WorkerId, Fit)>()
   @workers.each((id, worker) => {
+    invariant every candidate in candidates { @offer_of(candidate.0)?.kind == job.question.kind }
+
     if worker.activity is :ready(skill) and job.fit(id, skill, now) is some(fit) {
       candidates.push((id, fit))
     }
@@ -372,6 +408,7 @@ fn Relay.choose_worker(self, job: Job) -> (WorkerId, Fit)? {
 
 fn Relay.assign(edit self, edit tx: Tx, job_id: JobId, worker_id: WorkerId) {
   proved require @jobs.get(job_id) is some(job) and job.worker is none
+  proved require @offer_of(worker_id)?.kind == @jobs.get(job_id)?.question.kind
   claim (old self).is_ready(worker_id) and @job_of(worker_id) == job_id
   claim identical(@transcript_of(job_id), (old self).transcript_of(job_id))
   claim same_jobs_but(old self, self, job_id) and same_workers_but(old self, self, worker_id)
@@ -416,6 +453,15 @@ fn Relay.stop_worker(edit self, edit tx: Tx, id: JobId) {
     and @jobs.get(id) is some(job)
     and identical(job, Job { ..before, worker: none, waiting_since: job.waiting_since })
     and same_workers_but(old self, self, before.worker)
+
+  // The worker is told which run is over.
+  claim if (old @jobs).get(id)?.worker is some(worker_id) {
+    (old @workers).get(worker_id) is some(before)
+      and @workers.get(worker_id) is some(worker)
+      and worker.activity is :unready
+      and worker.orders == before.orders + [:stop(before.run)]
+  }
+
   claim same_jobs_but(old self, self, id)
 
   worker_id = @release_worker(id) else return

@@ -7,11 +7,39 @@ spec fn Relay.job_of(self, id: WorkerId) -> JobId? {
 
 spec fn Relay.is_ready(self, id: WorkerId) -> Bool { @workers.get(id)?.activity is some(:ready(_)) }
 
+// What a worker is offering to do, if it's free.
+spec fn Relay.offer_of(self, id: WorkerId) -> Skill? {
+  if @workers.get(id)?.activity is some(:ready(skill)) { skill } else { none }
+}
+
 spec fn Relay.transcript_of(self, id: JobId) -> Transcript? { @jobs.get(id)?.answer.transcript }
 
 // The job that a message reports on, if it's about the run that its worker is doing now.
 spec fn Relay.subject_of(self, id: WorkerId, message: WorkerMessage) -> JobId? {
   if message is :report(run, _) and @workers.get(id)?.run == run { @job_of(id) } else { none }
+}
+
+// What a worker has been told
+
+spec fn Worker.last_order(self) -> Order? { @orders.last() else @last_taken }
+
+// Whether the worker is of the job's kind, and has the job's input and the restart point that its
+// pages are being compared from.
+spec fn is_briefed(worker: Worker, job: Job) -> Bool {
+  skill = worker.skill else return false
+  (number, input, origin): (Int, Blob, Point?) = match worker.last_order() {
+    some(:start(number, input)) => (number, input, none)
+    some(:resume(number, input, point)) => (number, input, some(point))
+    some(:stop(_)) | none => return false
+  }
+
+  number == worker.run
+    and skill.kind == job.question.kind
+    and input == job.question.input
+    and match job.answer.run {
+      some(run) => run.format == skill.format and run.origin == origin
+      none => job.answer.transcript.ending is not none
+    }
 }
 
 // What a report may do to an answer
@@ -115,5 +143,26 @@ spec fn same_workers_but(before: Relay, after: Relay, id: WorkerId?) -> Bool {
 spec fn same_transcripts_but(before: Relay, after: Relay, id: JobId?) -> Bool {
   every other: JobId {
     other == id or identical(after.transcript_of(other), before.transcript_of(other))
+  }
+}
+
+spec fn keeps_questions(before: Relay, after: Relay) -> Bool {
+  after.last_id >= before.last_id and every id: JobId {
+    if after.jobs.get(id) is some(job) {
+      before.jobs.get(id)?.question == job.question or Int(id) > before.last_id
+    }
+  }
+}
+
+spec fn keeps_run_numbers(before: Relay, after: Relay) -> Bool {
+  every id: WorkerId {
+    if after.workers.get(id) is some(worker) {
+      match before.workers.get(id) {
+        some(was) => worker.run > was.run
+          or (worker.run == was.run
+            and (after.job_of(id) is none or worker.activity == was.activity))
+        none => Int(id) > before.last_id
+      }
+    }
   }
 }

@@ -109,6 +109,11 @@ pub type Relay {
     if @workers.has(id) { Int(id) <= @last_id }
   }
 
+  // No change leaves a job waiting while a compatible worker is free.
+  claim every pub method {
+    if (old self).is_dispatched() and succeeds { @is_dispatched() }
+  }
+
   // An answer begins empty, and only a worker's message changes its pages.
   claim every pub method except [hear, take_notice] {
     every id: JobId {
@@ -121,6 +126,8 @@ pub type Relay {
       }
     }
   }
+
+pub proof fn new_relay_is_dispatched() { claim Relay {}.is_dispatched() }
 
 fn Relay.visit_tables(edit self, edit visitor: Visitor) {
   @jobs.visit_with_rows(edit visitor, Job.visit_tables)
@@ -245,6 +252,8 @@ pub fn Relay.hear(edit self, edit tx: Tx, id: WorkerId, message: WorkerMessage, 
 }
 
 fn Relay.hear_report(edit self, edit tx: Tx, id: JobId, worker_id: WorkerId, report: Report) {
+  proved require @job_of(worker_id) == id
+  claim if (old self).is_dispatched() and succeeds { @is_dispatched() }
   claim same_transcripts_but(old self, self, id)
   claim (old @jobs).get(id) is some(before)
     and @transcript_of(id) is some(after)
@@ -268,6 +277,8 @@ fn Relay.hear_report(edit self, edit tx: Tx, id: JobId, worker_id: WorkerId, rep
 }
 
 fn Relay.hear_output(edit self, edit tx: Tx, id: JobId, worker_id: WorkerId, output: Output) {
+  proved require @job_of(worker_id) == id
+  claim if (old self).is_dispatched() and succeeds { @is_dispatched() }
   claim same_transcripts_but(old self, self, id)
   claim (old @jobs).get(id) is some(before)
     and @transcript_of(id) is some(after)
@@ -289,6 +300,8 @@ fn Relay.hear_output(edit self, edit tx: Tx, id: JobId, worker_id: WorkerId, out
 
 // Deals with output that contradicts the pages that are already there.
 fn Relay.settle_difference(edit self, edit tx: Tx, id: JobId, worker_id: WorkerId, output: Output) {
+  proved require @job_of(worker_id) == id
+  claim if (old self).is_dispatched() and succeeds { @is_dispatched() }
   proved require @jobs.get(id) is some(job) and contradicts(job.answer, output)
   claim same_transcripts_but(old self, self, id)
   claim (old @jobs).get(id) is some(before)
@@ -327,6 +340,7 @@ fn offer(edit answer: Answer, output: Output) -> Verdict {
 }
 
 fn Relay.enforce_quotas(edit self, edit tx: Tx, id: JobId, has_room: Bool) {
+  claim if (old self).is_dispatched() { @is_dispatched() }
   claim same_jobs_but(old self, self, id)
 
   // It only ever fails an answer, and only one that's unfinished and too large for the room.
@@ -349,6 +363,11 @@ fn Relay.enforce_quotas(edit self, edit tx: Tx, id: JobId, has_room: Bool) {
 
 // Forgets a worker whose connection has ended, and finds another for its job. It's safe to repeat.
 pub fn Relay.remove_worker(edit self, edit tx: Tx, id: WorkerId) {
+  claim not @workers.has(id)
+
+  // Its job has a compatible worker again, unless none is left free or the relay has given up.
+  claim if (old self).job_of(id) is some(job_id) { @is_served(job_id) }
+
   if @workers.get(id)?.activity is some(:working(job_id)) {
     tx.log_after_commit("job {Int(job_id)} lost worker {Int(id)}")
     _ = @release_worker(job_id)
@@ -370,12 +389,32 @@ pub fn Relay.remove_worker(edit self, edit tx: Tx, id: WorkerId) {
 
 // Gives each waiting job a worker if it can, oldest first.
 fn Relay.dispatch(edit self, edit tx: Tx) {
+  claim @is_dispatched()
+  claim every id: JobId {
+    if (old self).is_waiting(id) { @is_served(id) }
+  }
+
+  claim keeps_the_line(old self, self)
   claim same_transcripts_but(old self, self, none)
   claim every id: WorkerId {
     (old self).is_ready(id) or identical(@workers.get(id), (old @workers).get(id))
   }
 
-  for job_id in @jobs.keys_where((_, job) => job.is_waiting()).sorted_by(id => Int(id)) {
+  line = @waiting_jobs()
+  for at, job_id in line {
+    invariant every id: JobId {
+      if (old self).is_waiting(id) { @is_served(id) or (line[at..].has(id) and @is_waiting(id)) }
+    }
+
+    invariant every id: JobId {
+      if @is_waiting(id) { identical(@jobs.get(id), (old @jobs).get(id)) }
+    }
+
+    invariant every id: WorkerId {
+      @offer_of(id) is none or @offer_of(id) == (old self).offer_of(id)
+    }
+
+    invariant keeps_the_line(old self, self)
     invariant keeps_questions(old self, self) and keeps_run_numbers(old self, self)
     invariant same_transcripts_but(old self, self, none)
     invariant every id: WorkerId {
@@ -385,23 +424,74 @@ fn Relay.dispatch(edit self, edit tx: Tx) {
     // No key comes twice, but a proof doesn't know that.
     if not @jobs.at(job_id).is_waiting() { continue }
     (worker_id, _) = @choose_worker(@jobs.at(job_id)) else continue
+    spec before = self
+    prove every id: JobId {
+      if Int(id) < Int(job_id) { not line[at..].has(id) }
+    }
+
+    prove every id: JobId {
+      if Int(id) < Int(job_id) and @is_waiting(id) and @jobs.get(id) is some(job) {
+        not is_compatible((old self).offer_of(worker_id), job)
+      }
+    }
+
     @assign(edit tx, job_id, worker_id)
+    prove every id: WorkerId {
+      @offer_of(id) is none or @offer_of(id) == before.offer_of(id)
+    }
+
+    prove @is_served(job_id)
+    prove every id: JobId {
+      if before.is_served(id) { @is_served(id) }
+    }
   }
+}
+
+fn Relay.waiting_jobs(self) -> List<JobId> {
+  claim every id: JobId {
+    if @is_waiting(id) { result.has(id) }
+  }
+
+  claim every i in 0..result.size {
+    every j in 0..i { Int(result[j]) <= Int(result[i]) }
+  }
+
+  ids = @jobs.keys_where((_, job) => job.is_waiting())
+  prove every id: JobId {
+    if @is_waiting(id) { ids.has(id) }
+  }
+
+  ids.sorted_by(id => Int(id))
 }
 
 // Returns the ready worker that suits the job best, or the oldest of several.
 fn Relay.choose_worker(self, job: Job) -> (WorkerId, Fit)? {
   claim if result is some((id, _)) { @offer_of(id)?.kind == job.question.kind }
 
+  // If a compatible worker is free, a compatible one is chosen.
+  claim every free: WorkerId {
+    if is_compatible(@offer_of(free), job) {
+      result is some((id, _)) and is_compatible(@offer_of(id), job)
+    }
+  }
+
   now = Clock.monotonic()
   var candidates = List<(WorkerId, Fit)>()
   @workers.each((id, worker) => {
-    invariant every candidate in candidates { @offer_of(candidate.0)?.kind == job.question.kind }
+    invariant every candidate in candidates {
+      @offer_of(candidate.0) is some(skill) and job.fit(candidate.0, skill, now) == candidate.1
+    }
 
     if worker.activity is :ready(skill) and job.fit(id, skill, now) is some(fit) {
       candidates.push((id, fit))
     }
   })
+
+  prove every id: WorkerId {
+    if @offer_of(id) is some(skill) and job.fit(id, skill, now) is some(fit) {
+      candidates.has((id, fit))
+    }
+  }
 
   candidates.min_by(((id, fit)) => (Int(fit), Int(id)))
 }
@@ -410,6 +500,8 @@ fn Relay.assign(edit self, edit tx: Tx, job_id: JobId, worker_id: WorkerId) {
   proved require @jobs.get(job_id) is some(job) and job.worker is none
   proved require @offer_of(worker_id)?.kind == @jobs.get(job_id)?.question.kind
   claim (old self).is_ready(worker_id) and @job_of(worker_id) == job_id
+  claim @workers.get(worker_id)?.skill == (old self).offer_of(worker_id)
+  claim @jobs.get(job_id)?.answer.format == (old @jobs).get(job_id)?.answer.format
   claim identical(@transcript_of(job_id), (old self).transcript_of(job_id))
   claim same_jobs_but(old self, self, job_id) and same_workers_but(old self, self, worker_id)
 

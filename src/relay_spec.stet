@@ -19,6 +19,51 @@ spec fn Relay.subject_of(self, id: WorkerId, message: WorkerMessage) -> JobId? {
   if message is :report(run, _) and @workers.get(id)?.run == run { @job_of(id) } else { none }
 }
 
+// Who gets a worker
+
+spec fn Relay.is_waiting(self, id: JobId) -> Bool {
+  @jobs.get(id) is some(job) and job.worker is none and job.answer.transcript.ending is none
+}
+
+// Whether the skill is of the job's kind, and in the format of the worker who last added a page.
+spec fn is_compatible(offered: Skill?, job: Job) -> Bool {
+  offered is some(skill)
+    and skill.kind == job.question.kind
+    and (job.answer.format is none or job.answer.format == skill.format)
+}
+
+spec fn Relay.has_nobody_for(self, job: Job) -> Bool {
+  every id: WorkerId { not is_compatible(@offer_of(id), job) }
+}
+
+spec fn Relay.is_dispatched(self) -> Bool {
+  every id: JobId {
+    if @is_waiting(id) and @jobs.get(id) is some(job) { @has_nobody_for(job) }
+  }
+}
+
+// Whether the job has ended, has a compatible worker, or has none to turn to.
+spec fn Relay.is_served(self, id: JobId) -> Bool {
+  @jobs.get(id) is some(job)
+    and (job.answer.transcript.ending is not none
+      or (job.worker is some(worker_id) and is_compatible(@workers.get(worker_id)?.skill, job))
+      or @has_nobody_for(job))
+}
+
+// Whether no free worker went to a job while an older one, which it's compatible with, was left.
+spec fn keeps_the_line(before: Relay, after: Relay) -> Bool {
+  every worker_id: WorkerId {
+    every id: JobId {
+      if after.job_of(worker_id) is some(taker)
+          and Int(id) < Int(taker)
+          and after.is_waiting(id)
+          and after.jobs.get(id) is some(job) {
+        not is_compatible(before.offer_of(worker_id), job)
+      }
+    }
+  }
+}
+
 // What a worker has been told
 
 spec fn Worker.last_order(self) -> Order? { @orders.last() else @last_taken }

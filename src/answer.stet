@@ -31,8 +31,8 @@ pub type Verdict = accepted | differs | out_of_order
 
 pub type Answer {
   pub readonly transcript: Transcript = Transcript(),
-  pub readonly format: Text? = none,  // that of the worker who last added a page
-  points: List<Point> = [],           // oldest first
+  pub readonly format: Text? = none,      // that of the worker who last added a page
+  pub readonly points: List<Point> = [],  // oldest first
   pub readonly run: Run? = none,
 }
   // Every point that's kept comes after pages that still stand.
@@ -56,6 +56,15 @@ pub type Answer {
     }
   }
 
+  // Until it has sent a page, there's no later point that it could have been given.
+  claim if @run is some(run) and run.reached == run.after {
+    every point in @points {
+      if point.format == run.format and point.after < @transcript.pages.size {
+        point.after <= run.after
+      }
+    }
+  }
+
   // The points are in the order of their pages.
   claim every i in 0..@points.size {
     every j in 0..i { @points[j].after < @points[i].after }
@@ -63,6 +72,20 @@ pub type Answer {
 
   // Nobody writes to an answer that has ended.
   claim @run is none or @transcript.ending is none
+
+  // The answer takes on a worker's format when that worker adds a page, and at no other time.
+  claim every method {
+    @format
+      == if @transcript.pages.size > (old @transcript.pages).size {
+        old @run?.format
+      } else {
+        old @format
+      }
+  }
+
+  claim every method except [offer_point, discard_unmatched, distrust_point] {
+    identical(@points, old @points)
+  }
 
   // A run stays the same one until another is begun.
   claim every method except [begin_run] {
@@ -186,6 +209,11 @@ pub fn Answer.offer_end(edit self, page_count: Int) -> Verdict {
 pub fn Answer.offer_point(edit self, after: Int, state: Blob) -> Verdict {
   claim identical(@transcript, old @transcript)
 
+  // Only the oldest of four, or one that's being replaced, makes way for a new point.
+  claim every index, point in old @points {
+    @points.has(point) or point.after == after or (index == 0 and (old @points).size >= 3)
+  }
+
   // A worker that has caught up leaves its own state, in its own format, as the newest point.
   claim if old @run is some(run) and after > 0 and after == run.reached == @transcript.page_count {
     @points.last() is some(point)
@@ -210,6 +238,7 @@ pub fn Answer.offer_point(edit self, after: Int, state: Blob) -> Verdict {
 pub fn Answer.discard_unmatched(edit self) -> Bool {
   // What's left is exactly the pages that the worker agrees with.
   claim if result { is_joined(old @run, @transcript.pages) } else { identical(self, old self) }
+  claim every point in old @points { @points.has(point) or point.after > @transcript.pages.size }
   claim result == (old @run is some(run) and (run.after == 0 or run.after < run.reached))
 
   run = @run else return false
@@ -222,6 +251,7 @@ pub fn Answer.discard_unmatched(edit self) -> Bool {
 // Forgets the point that the latest run began from, so that the next begins from an earlier one.
 // Returns false if it began from the start.
 pub fn Answer.distrust_point(edit self) -> ignorable Bool {
+  claim every point in old @points { @points.has(point) == (old @run?.after != point.after) }
   claim identical(@transcript, old @transcript)
 
   run = @run else return false

@@ -13,17 +13,23 @@ pub type Remedy = try_again | try_earlier_point | give_up
 
 pub type Losses {
   most_pages: Size = 0,  // the most that the answer has had, so that a discard isn't a fresh start
-  count: Int = 0,
+  pub readonly count: Int = 0,
   counted_at: MonotonicTime? = none,
 }
 
 pub fn Losses.new() -> Losses { Losses {} }
 
 pub fn Losses.note_progress(edit self, page_count: Size) {
+  claim @count == if page_count > old @most_pages { 0 } else { old @count }
+
   if page_count > @most_pages { self = Losses { most_pages: page_count } }
 }
 
 pub fn Losses.add(edit self, now: MonotonicTime) -> Remedy {
+  claim @count == old @count + 1 or (@count == old @count and result is :try_again)
+  claim if result is :give_up { @count >= 10 }
+  claim if result is :try_earlier_point { @count % 3 == 0 }
+
   if @counted_at is some(then) and now - then < same_outage { return :try_again }
   @counted_at = now
   @count += 1

@@ -222,8 +222,8 @@ pub fn Relay.hear(edit self, edit tx: Tx, id: WorkerId, message: WorkerMessage, 
   // Any other only does what it says, and output that contradicts nothing is always used.
   claim if subject is some(job_id) and message is :report(_, report) {
     (old @jobs).get(job_id) is some(before)
-      and @transcript_of(job_id) is some(after)
-      and follows_report(before.answer, after, report)
+      and @jobs.get(job_id)?.answer is some(after)
+      and follows_report(before.answer, after.transcript, report)
       and (if report is :output(output) and is_agreeable(before.answer, output) {
         succeeds and has_output(after, output)
       })
@@ -256,8 +256,8 @@ fn Relay.hear_report(edit self, edit tx: Tx, id: JobId, worker_id: WorkerId, rep
   claim if (old self).is_dispatched() and succeeds { @is_dispatched() }
   claim same_transcripts_but(old self, self, id)
   claim (old @jobs).get(id) is some(before)
-    and @transcript_of(id) is some(after)
-    and follows_report(before.answer, after, report)
+    and @jobs.get(id)?.answer is some(after)
+    and follows_report(before.answer, after.transcript, report)
     and (if report is :output(output) and is_agreeable(before.answer, output) {
       succeeds and has_output(after, output)
     })
@@ -281,8 +281,8 @@ fn Relay.hear_output(edit self, edit tx: Tx, id: JobId, worker_id: WorkerId, out
   claim if (old self).is_dispatched() and succeeds { @is_dispatched() }
   claim same_transcripts_but(old self, self, id)
   claim (old @jobs).get(id) is some(before)
-    and @transcript_of(id) is some(after)
-    and follows_output(before.answer, after, output)
+    and @jobs.get(id)?.answer is some(after)
+    and follows_output(before.answer, after.transcript, output)
     and (if is_agreeable(before.answer, output) { succeeds and has_output(after, output) })
 
   edit job = @jobs.at_to_edit(id)
@@ -340,6 +340,7 @@ fn offer(edit answer: Answer, output: Output) -> Verdict {
 }
 
 fn Relay.enforce_quotas(edit self, edit tx: Tx, id: JobId, has_room: Bool) {
+  claim same_points_and_losses(old self, self)
   claim if (old self).is_dispatched() { @is_dispatched() }
   claim same_jobs_but(old self, self, id)
 
@@ -368,6 +369,13 @@ pub fn Relay.remove_worker(edit self, edit tx: Tx, id: WorkerId) {
   // Its job has a compatible worker again, unless none is left free or the relay has given up.
   claim if (old self).job_of(id) is some(job_id) { @is_served(job_id) }
 
+  // Only every third loss in a row costs the job a point, and only the tenth fails it.
+  claim if (old self).job_of(id) is some(job_id) {
+    (old @jobs).get(job_id) is some(before)
+      and @jobs.get(job_id) is some(job)
+      and bears_a_loss(before, job)
+  }
+
   if @workers.get(id)?.activity is some(:working(job_id)) {
     tx.log_after_commit("job {Int(job_id)} lost worker {Int(id)}")
     _ = @release_worker(job_id)
@@ -395,6 +403,7 @@ fn Relay.dispatch(edit self, edit tx: Tx) {
   }
 
   claim keeps_the_line(old self, self)
+  claim same_points_and_losses(old self, self)
   claim same_transcripts_but(old self, self, none)
   claim every id: WorkerId {
     (old self).is_ready(id) or identical(@workers.get(id), (old @workers).get(id))
@@ -415,6 +424,7 @@ fn Relay.dispatch(edit self, edit tx: Tx) {
     }
 
     invariant keeps_the_line(old self, self)
+    invariant same_points_and_losses(old self, self)
     invariant keeps_questions(old self, self) and keeps_run_numbers(old self, self)
     invariant same_transcripts_but(old self, self, none)
     invariant every id: WorkerId {
@@ -502,6 +512,7 @@ fn Relay.assign(edit self, edit tx: Tx, job_id: JobId, worker_id: WorkerId) {
   claim (old self).is_ready(worker_id) and @job_of(worker_id) == job_id
   claim @workers.get(worker_id)?.skill == (old self).offer_of(worker_id)
   claim @jobs.get(job_id)?.answer.format == (old @jobs).get(job_id)?.answer.format
+  claim same_points_and_losses(old self, self)
   claim identical(@transcript_of(job_id), (old self).transcript_of(job_id))
   claim same_jobs_but(old self, self, job_id) and same_workers_but(old self, self, worker_id)
 

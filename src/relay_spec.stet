@@ -64,6 +64,15 @@ spec fn keeps_the_line(before: Relay, after: Relay) -> Bool {
   }
 }
 
+spec fn bears_a_loss(before: Job, after: Job) -> Bool {
+  count = after.losses.count
+  is_counted = count == before.losses.count + 1
+  (is_counted or count == before.losses.count)
+    and (identical(after.answer.points, before.answer.points) or (is_counted and count % 3 == 0))
+    and (after.answer.transcript.ending == before.answer.transcript.ending
+      or (is_counted and count >= 10))
+}
+
 // What a worker has been told
 
 spec fn Worker.last_order(self) -> Order? { @orders.last() else @last_taken }
@@ -126,14 +135,15 @@ spec fn follows_report(before: Answer, after: Transcript, report: Report) -> Boo
   }
 }
 
-// Whether this is the running worker's next page or its end, and contradicts nothing.
+// Whether it's the running worker's next page, or its end or its point after the last page, and
+// contradicts nothing.
 spec fn is_agreeable(before: Answer, output: Output) -> Bool {
   pages = before.transcript.pages
   before.run is some(run) and match output {
     :page(number, bytes) =>
       number == run.reached + 1 and (pages.get(run.reached) else bytes) == bytes
     :end(page_count) => page_count == run.reached == pages.size
-    :point(_, _) => false
+    :point(after, _) => 0 < after and after == run.reached == pages.size
   }
 }
 
@@ -148,11 +158,12 @@ spec fn contradicts(before: Answer, output: Output) -> Bool {
   }
 }
 
-spec fn has_output(transcript: Transcript, output: Output) -> Bool {
+spec fn has_output(answer: Answer, output: Output) -> Bool {
   match output {
-    :page(number, bytes) => transcript.pages.get(number - 1) == bytes
-    :end(_) => transcript.ending is some(:complete)
-    :point(_, _) => false
+    :page(number, bytes) => answer.transcript.pages.get(number - 1) == bytes
+    :end(_) => answer.transcript.ending is some(:complete)
+    :point(after, state) =>
+      answer.points.last() is some(point) and point.after == after and point.state == state
   }
 }
 
@@ -188,6 +199,13 @@ spec fn same_workers_but(before: Relay, after: Relay, id: WorkerId?) -> Bool {
 spec fn same_transcripts_but(before: Relay, after: Relay, id: JobId?) -> Bool {
   every other: JobId {
     other == id or identical(after.transcript_of(other), before.transcript_of(other))
+  }
+}
+
+spec fn same_points_and_losses(before: Relay, after: Relay) -> Bool {
+  every id: JobId {
+    identical(after.jobs.get(id)?.answer.points, before.jobs.get(id)?.answer.points)
+      and after.jobs.get(id)?.losses.count == before.jobs.get(id)?.losses.count
   }
 }
 

@@ -54,6 +54,10 @@ pub fn has_room_for(body_size: Size) -> Bool { config.has_memory_for_growth(3 * 
 
 // The listener calls this when a connection ends in any way but by its handler returning.
 pub fn send_goodbye(socket: net.Conn, reason: listener.EndReason) {
+  // These are the endings that can come partway through a message.
+  claim if reason is :stopped(_) | :aborted { Net.write never called }
+  claim never uses Net except [Net.write]
+
   word = match reason {
     :full => "relay-full"
     :idle => "timed-out"

@@ -1,5 +1,5 @@
 // The messages of PROTOCOL.md, as bytes. Each is a line, and then the bodies whose sizes it gives.
-import server/listener
+import server/listener { Connection }
 import ./answer { Point }
 import ./session { Refusal }
 import ./transcript { Blob, Notice }
@@ -31,13 +31,13 @@ pub type Order =
   | resume(run: Int, input: Blob, point: Point)
   | stop(run: Int)
 
-pub fn read_question(edit connection: listener.Connection) -> Question {
+pub fn read_question(edit connection: Connection) -> Question {
   line = session.read_line(edit connection)
   ["ask", kind, size] = line.words().list() else fail Refusal.bad_message
   Question { kind, input: read_body(edit connection, size) }
 }
 
-pub fn read_worker_message(edit connection: listener.Connection) -> WorkerMessage {
+pub fn read_worker_message(edit connection: Connection) -> WorkerMessage {
   // A page or a point only ever holds a body that has arrived whole.
   claim if succeeds {
     if result is :report(_, :output(:page(_, body) | :point(_, body))) {
@@ -70,7 +70,7 @@ fn parse_number(word: Str) -> Size {
 }
 
 // Fails unless the whole body arrives.
-fn read_body(edit connection: listener.Connection, size_word: Str) -> Blob {
+fn read_body(edit connection: Connection, size_word: Str) -> Blob {
   claim if succeeds {
     size_word.parse_digits(10) == result.value.size
       and connection.consumed == old connection.consumed + result.value
@@ -81,7 +81,70 @@ fn read_body(edit connection: listener.Connection, size_word: Str) -> Blob {
   Frozen.of(connection.read_exact(size))
 }
 
-pub fn send_notice(edit connection: listener.Connection, notice: Notice) {
+// PROTOCOL.md's two tables of what the relay sends: each message's line, and then its bodies.
+
+spec fn notice_parts(notice: Notice) -> [[u8]] {
+  match notice {
+    :page(number, page) => [line_of("page", [number, page.value.size]), page.value]
+    :discard(first, last) => [line_of("discard", [first, last])]
+    :done(count) => [line_of("done", [count])]
+    :failed(failure) => ["failed ".bytes + failure.word.bytes + ['\n']]
+  }
+}
+
+spec fn order_parts(order: Order) -> [[u8]] {
+  match order {
+    :start(run, input) => [line_of("start", [run, input.value.size]), input.value]
+    :resume(run, input, point) => [
+      line_of("resume", [run, point.after, input.value.size, point.state.value.size]),
+      input.value,
+      point.state.value,
+    ]
+    :stop(run) => [line_of("stop", [run])]
+  }
+}
+
+spec fn line_of(word: [u8], numbers: [Int]) -> [u8] {
+  word + numbers.flat_map(number => [' '] + signed_decimal(number)) + ['\n']
+}
+
+// Whatever a page holds and whatever follows it, a caller that reads one line, and then as many
+// bytes as the line's last word says, gets that page and no more.
+pub proof fn page_reads_back(number: Size, page: Blob, later: [u8]) {
+  spec parts = notice_parts(:page(number, page))
+  spec stream = parts[0] + parts[1] + later
+  claim stream.find_where(byte => byte == '\n') is some(end)
+    and stream[..end].word_list() is [word, first, second]
+    and word == "page"
+    and parsed_int(first) == number
+    and parsed_int(second) == page.value.size
+    and stream[end + 1..] == page.value + later
+
+  a = signed_decimal(number)
+  b = signed_decimal(page.value.size)
+  int_reads_back(number, 0)
+  int_reads_back(page.value.size, 0)
+  line = "page".bytes + [' '] + a + [' '] + b
+  prove parts[0] == line + ['\n']
+  prove every c in a + b { '0' <= c <= '9' }
+  prove stream.find_where(byte => byte == '\n') == line.size
+  prove stream[..line.size] == line
+  prove b.word_list() == [b]
+  prove ([' '] + b).word_list() == [b]
+  prove ([' '] + a + [' '] + b).word_list() == [a, b]
+  prove line.word_list() == ["page".bytes, a, b]
+}
+
+pub fn send_notice(edit connection: Connection, notice: Notice) {
+  // It sends just those parts, in order, and only succeeds if all of them were sent.
+  claim before Connection.send(_, bytes) {
+    notice_parts(notice).get(Connection.send.calls.size) == bytes and Connection.send never failed
+  }
+
+  claim if succeeds {
+    Connection.send.calls.size == notice_parts(notice).size and Connection.send never failed
+  }
+
   match notice {
     :page(number, bytes) => {
       connection.send("page {number} {bytes.value.size}\n")
@@ -93,7 +156,15 @@ pub fn send_notice(edit connection: listener.Connection, notice: Notice) {
   }
 }
 
-pub fn send_order(edit connection: listener.Connection, order: Order) {
+pub fn send_order(edit connection: Connection, order: Order) {
+  claim before Connection.send(_, bytes) {
+    order_parts(order).get(Connection.send.calls.size) == bytes and Connection.send never failed
+  }
+
+  claim if succeeds {
+    Connection.send.calls.size == order_parts(order).size and Connection.send never failed
+  }
+
   match order {
     :start(run, input) => {
       connection.send("start {run} {input.value.size}\n")

@@ -132,10 +132,32 @@ test "a worker that breaks the protocol is dropped, and the caller gets nothing 
       "end 1 2\n",
       "bad-point 1\n",
       "ready book v1\n",
+      "page 0 2 3\ntwo",
+      "page 1 2\n",
+      "page 1 2 {1 << 60}\n",
+      "hurry\n",
+      "\n",
     )
     expect send_last("a", message) == "failed bad-message\n"
     expect add_worker("b") == "start 1 3\ntex"
     expect receive("caller") == ""
+  })
+}
+
+test "a caller has to send one question, and nothing after it" with scenarios {
+  with_relay(() => {
+    message = each("ask book\n", "ask book x\n", "tell book 0\n", "ask book 1\nab")
+    expect send_last("caller", "hello {caller_token}\n{message}") == "welcome\nfailed bad-message\n"
+    expect add_worker("a") == ""
+  })
+}
+
+test "a line may end in CR LF, and has to be UTF-8" with scenarios {
+  with_relay(() => {
+    expect begin_answer("page 1 1 2\r\n\r\n") == "page 1 2\n\r\n"
+    _ = add_worker("b")
+    reply = write_bytes("b", concat(["ready book ", [0xff], "\n"]), 1s)
+    expect reply.is_closed() and reply.bytes() == "failed bad-message\n".bytes
   })
 }
 

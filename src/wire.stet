@@ -31,7 +31,48 @@ pub type Order =
   | resume(run: Int, input: Blob, point: Point)
   | stop(run: Int)
 
+// PROTOCOL.md's table of what a worker sends.
+spec fn spells(words: [[u8]], message: WorkerMessage) -> Bool {
+  match message {
+    :ready(skill) => words == ["ready".bytes, skill.kind.bytes, skill.format.bytes]
+    :alive => words == ["alive".bytes]
+    :report(run, report) => match report {
+      :output(:page(number, page)) => says(words, "page", [run, number, page.value.size])
+      :output(:point(after, state)) => says(words, "point", [run, after, state.value.size])
+      :output(:end(count)) => says(words, "end", [run, count])
+      :bad_input => says(words, "bad-input", [run])
+      :bad_point => says(words, "bad-point", [run])
+    }
+  }
+}
+
+spec fn says(words: [[u8]], first: [u8], numbers: [Int]) -> Bool {
+  words.size == 1 + numbers.size
+    and words[0] == first
+    and every index, number in numbers { words[1 + index].parse_digits(10) == number }
+}
+
+spec fn is_body(body: Blob, size: [u8]) -> Bool { size.parse_digits(10) == body.value.size }
+
+spec fn body_of(message: WorkerMessage) -> [u8] {
+  if message is :report(_, :output(:page(_, body) | :point(_, body))) { body.value } else { [] }
+}
+
+spec fn ending(connection: Connection) -> [u8] {
+  if connection.had_crlf { "\r\n" } else { "\n" }
+}
+
 pub fn read_question(edit connection: Connection) -> Question {
+  claim if succeeds {
+    last session.read_line returned line
+      and line.word_list() is [word, kind, size]
+      and word == "ask"
+      and result.kind == kind
+      and is_body(result.input, size)
+      and connection.consumed
+        == old connection.consumed + line.bytes + ending(connection) + result.input.value
+  }
+
   line = session.read_line(edit connection)
   ["ask", kind, size] = line.words().list() else fail Refusal.bad_message
   Question { kind, input: read_body(edit connection, size) }
@@ -43,6 +84,14 @@ pub fn read_worker_message(edit connection: Connection) -> WorkerMessage {
     if result is :report(_, :output(:page(_, body) | :point(_, body))) {
       last read_body returned whole and whole == body
     }
+  }
+
+  // The message is what its line says, and nothing is read but that line and its body.
+  claim if succeeds {
+    last session.read_line returned line
+      and spells(line.word_list(), result)
+      and connection.consumed
+        == old connection.consumed + line.bytes + ending(connection) + body_of(result)
   }
 
   line = session.read_line(edit connection)

@@ -2,7 +2,7 @@
 import shared_state
 import server/config
 import server/listener
-import ./relay { JobId, Shared }
+import ./relay { JobId, Relay, Shared }
 import ./session { Refusal }
 import ./wire
 
@@ -14,10 +14,35 @@ fn remove_job(id: JobId) {
 }
 
 pub fn handle_connection(edit connection: listener.Connection, tokens: config.Tokens) {
+  // Nothing else takes a job's notices, or writes to its caller.
+  claim never uses Relay.take_notice except [pass_on_notice]
+  claim never uses wire.send_notice except [pass_on_notice]
+  claim never uses Net.write except [
+    session.sign_in,
+    session.refuse,
+    wire.read_question,
+    wire.send_notice,
+    listener.Connection.wait_for_input_or,
+  ]
+
   serve(edit connection, tokens) catch Refusal(refusal) { session.refuse(edit connection, refusal) }
 }
 
 fn serve(edit connection: listener.Connection, tokens: config.Tokens) {
+  // A caller asks the question that it sent, and is only ever told about the job that that made.
+  claim before Relay.ask(_, _, _, question) {
+    last wire.read_question returned sent and sent == question
+  }
+
+  claim before pass_on_notice(_, id) { Relay.ask returned id }
+
+  // It goes on until the answer has ended, and sends nothing more after a write has failed.
+  claim before pass_on_notice(_, _) {
+    pass_on_notice never failed and pass_on_notice never returned true
+  }
+
+  claim if succeeds { pass_on_notice returned true }
+
   name = session.sign_in(edit connection, tokens)
   question = wire.read_question(edit connection)
   if not session.has_room_for(question.input.value.size) { fail listener.EndReason.full }
@@ -34,8 +59,25 @@ fn serve(edit connection: listener.Connection, tokens: config.Tokens) {
     )
     if woken_by is :input { fail Refusal.bad_message }
 
-    notice = shared_state.change(Shared, (state, _) => state.take_notice(job.id)) else continue
-    wire.send_notice(edit connection, notice)
-    if notice is :done(_) | :failed(_) { return }
+    if pass_on_notice(edit connection, job.id) { return }
   }
+}
+
+// Sends the job's next notice, and returns whether that was its last.
+fn pass_on_notice(edit connection: listener.Connection, id: JobId) -> Bool {
+  // The notice that's taken is this job's, and is the one that's sent.
+  claim before Relay.take_notice(_, job) { job == id }
+  claim before wire.send_notice(_, notice) {
+    last Relay.take_notice returned taken and taken == notice and wire.send_notice never called
+  }
+
+  claim if succeeds {
+    last Relay.take_notice returned taken
+      and (taken is none or wire.send_notice returned _)
+      and result == (taken is some(:done(_) | :failed(_)))
+  }
+
+  notice = shared_state.change(Shared, (state, _) => state.take_notice(id)) else return false
+  wire.send_notice(edit connection, notice)
+  notice is :done(_) | :failed(_)
 }

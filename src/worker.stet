@@ -2,7 +2,7 @@
 import shared_state
 import server/config
 import server/listener
-import ./relay { Shared, WorkerId }
+import ./relay { Relay, Shared, WorkerId }
 import ./session { Refusal }
 import ./wire
 
@@ -14,20 +14,33 @@ fn remove_worker(id: WorkerId) {
 }
 
 pub fn handle_connection(edit connection: listener.Connection, tokens: config.Tokens) {
+  // Nothing else takes a worker's orders, writes to it, or speaks for it.
+  claim never uses Relay.take_orders except [pass_on_orders]
+  claim never uses wire.send_order except [pass_on_orders]
+  claim never uses Net.write except [
+    session.sign_in,
+    session.refuse,
+    wire.read_worker_message,
+    wire.send_order,
+    listener.Connection.wait_for_input_or,
+  ]
+  claim never uses Relay.hear except [pass_on_message]
+
   serve(edit connection, tokens) catch Refusal(refusal) { session.refuse(edit connection, refusal) }
 }
 
 fn serve(edit connection: listener.Connection, tokens: config.Tokens) {
+  // A connection only ever acts as the worker that it added.
+  claim before pass_on_orders(_, id) { Relay.add_worker returned id }
+  claim before pass_on_message(_, id) { Relay.add_worker returned id }
+
   _ = session.sign_in(edit connection, tokens)
   worker = OnlineWorker { id: shared_state.change(Shared, (state, _) => state.add_worker()) }
 
   // Only the worker's own messages restart its time. Sending it an order just pauses that.
   var time_left = connection.idle_timeout
   loop {
-    for order in shared_state.change(Shared, (state, _) => state.take_orders(worker.id)) {
-      wire.send_order(edit connection, order)
-    }
-
+    pass_on_orders(edit connection, worker.id)
     connection.mark_idle()
     waiting_since = Clock.monotonic()
     woken_by = connection.wait_for_input_or(
@@ -40,13 +53,40 @@ fn serve(edit connection: listener.Connection, tokens: config.Tokens) {
       :timed_out => fail listener.EndReason.idle
       :input => {
         time_left = connection.idle_timeout
-        message = wire.read_worker_message(edit connection)
-        has_room = session.has_room_for(message.body_size())
-        shared_state.change(
-          Shared,
-          (state, tx) => state.hear(edit tx, worker.id, message, has_room),
-        )
+        pass_on_message(edit connection, worker.id)
       }
     }
   }
+}
+
+fn pass_on_orders(edit connection: listener.Connection, id: WorkerId) {
+  // The orders that are taken are this worker's, and each is sent once and in turn.
+  claim before Relay.take_orders(_, worker) { worker == id }
+  claim before wire.send_order(_, order) {
+    last Relay.take_orders returned taken and taken.get(wire.send_order.calls.size) == order
+  }
+
+  claim if succeeds {
+    last Relay.take_orders returned taken and wire.send_order.calls.size == taken.size
+  }
+
+  for order in shared_state.change(Shared, (state, _) => state.take_orders(id)) {
+    wire.send_order(edit connection, order)
+  }
+}
+
+fn pass_on_message(edit connection: listener.Connection, id: WorkerId) {
+  // The relay hears just what was read, from this worker, and is told whether there's room for it.
+  claim before Relay.hear(_, _, worker, message, has_room) {
+    worker == id
+      and last wire.read_worker_message returned sent
+      and sent == message
+      and session.has_room_for(message.body_size()) returned has_room
+  }
+
+  claim if succeeds { Relay.hear returned _ }
+
+  message = wire.read_worker_message(edit connection)
+  has_room = session.has_room_for(message.body_size())
+  shared_state.change(Shared, (state, tx) => state.hear(edit tx, id, message, has_room))
 }

@@ -49,9 +49,9 @@ fn Relay.say(edit self, id: WorkerId, message: WorkerMessage) {
   @hear(edit tx, id, message, true)
 }
 
-fn Relay.add_ready_worker(edit self) -> WorkerId {
+fn Relay.add_ready_worker(edit self, format: Str = "v1") -> WorkerId {
   id = @add_worker()
-  @say(id, :ready(book_skill))
+  @say(id, :ready(Skill { ..book_skill, format }))
   id
 }
 
@@ -59,11 +59,13 @@ fn Relay.say_page(edit self, id: WorkerId, run: Int, number: Int, text: Str) {
   @say(id, :report(run, :output(:page(number, blob(text)))))
 }
 
+const first_job = JobId(1)
+
 // Returns a relay whose one answer has the pages a to c, and points after the first two. Its first
 // worker has died.
 fn after_first_loss() -> Relay {
   var state = Relay {}, tx = Tx.for_test()
-  _ = state.ask(edit tx, "press", question("tex"))
+  expect state.ask(edit tx, "press", question("tex")) == first_job
   first = state.add_ready_worker()
   for index, page in ["a", "b", "c"] {
     state.say_page(first, 1, index + 1, page)
@@ -111,6 +113,78 @@ test "a worker that differed is asked for a second opinion once the answer has g
   state.say_page(next, 1, 4, "D")
   expect state.take_orders(next) is [:resume(1, _, _), :stop(1)]
   expect state.take_orders(dissenter) is [:resume(2, _, _)]
+}
+
+test "a worker that differed is passed over for a newer one, and chosen before another format" {
+  var state = after_first_loss(), tx = Tx.for_test()
+  foreign = state.add_ready_worker("v2")
+  dissenter = state.add_ready_worker()
+  second = state.add_ready_worker()
+  third = state.add_ready_worker()
+  state.say_page(dissenter, 1, 3, "C")
+  state.say(dissenter, :ready(book_skill))
+  state.remove_worker(edit tx, second)
+  expect state.take_orders(third) is [:resume(1, _, _)]
+  state.remove_worker(edit tx, third)
+  expect state.take_orders(dissenter) is [:resume(1, _, _), :stop(1), :resume(2, _, _)]
+  expect state.take_orders(foreign).is_empty()
+}
+
+test "a discard settles a difference, so the next one gets its three tries again" {
+  var state = after_first_loss(), tx = Tx.for_test()
+
+  // Without the latest point, there's a page to match before the one that differs.
+  state.say(state.add_ready_worker(), :report(1, :bad_point))
+  workers = List.filled_by(4, _ => state.add_ready_worker())
+  for worker in workers[..3] {
+    state.say_page(worker, 1, 2, "b")
+    state.say_page(worker, 1, 3, "C")
+  }
+
+  expect state.notices(first_job).last() == :page(3, blob("C"))
+  state.remove_worker(edit tx, workers[2])
+  state.say(workers[0], :ready(book_skill))
+  state.say_page(workers[3], 1, 2, "b")
+  state.say_page(workers[3], 1, 3, "c")
+  expect state.notices(first_job).is_empty()
+  expect state.take_orders(workers[0]).last() is some(:resume(2, _, _))
+}
+
+test "another format is only taken half a minute after the loss, however old the question is" {
+  var state = after_first_loss(), tx = Tx.for_test()
+  second = state.add_ready_worker()
+  foreign = state.add_ready_worker("v2")
+  _ = tasks.sleep(10m)
+  state.remove_worker(edit tx, second)
+  _ = tasks.sleep(29.9s)
+  state.dispatch(edit tx)
+  expect state.take_orders(foreign).is_empty()
+  _ = tasks.sleep(100ms)
+  state.dispatch(edit tx)
+  expect state.take_orders(foreign) is [:start(1, _)]
+}
+
+test "a worker with another format isn't asked for a second opinion" {
+  var state = after_first_loss()
+  second = state.add_ready_worker()
+  foreign = state.add_ready_worker("v2")
+  _ = tasks.sleep(1m)
+  state.say_page(second, 1, 3, "C")
+  expect state.take_orders(second) is [:resume(1, _, _), :stop(1)]
+  expect state.take_orders(foreign).is_empty()
+}
+
+test "an answer that keeps getting further outlasts any number of workers, and keeps its points" {
+  var state = after_first_loss(), tx = Tx.for_test()
+  for last in 3..30 {
+    _ = tasks.sleep(2s)
+    worker = state.add_ready_worker()
+    expect state.take_orders(worker) is [:resume(1, _, point)] and point.after == last - 1
+    state.say_page(worker, 1, last, "c")
+    state.say(worker, :report(1, :output(:point(last, blob("")))))
+    state.say_page(worker, 1, last + 1, "c")
+    state.remove_worker(edit tx, worker)
+  }
 }
 
 // A fleet of unreliable workers, written from PROTOCOL.md. A worker's state is all the pages that

@@ -3,6 +3,7 @@ import tasks
 import server/scenarios { checkpoint, close, connect_to, send_sigterm, wait, write_bytes }
 
 const caller_token = "caller-token-0123456789"
+const other_token = "other-token-0123456789"
 const worker_token = "worker-token-0123456789"
 const worker_port = 9000
 
@@ -10,7 +11,7 @@ fn with_relay(scenario: fn()) {
   scenarios.run(
     main,
     settings: [
-      "CALLER_TOKENS=press:{caller_token}",
+      "CALLER_TOKENS=press:{caller_token},school:{other_token}",
       "WORKER_TOKENS=layout:{worker_token}",
       "--callers=127.0.0.1:8090",
       "--workers=127.0.0.1:{worker_port}",
@@ -41,8 +42,8 @@ fn add_worker(name: Str, format: Str = "v1") -> Text {
   send(name, "hello {worker_token}\nready book {format}\n").trim_prefix("welcome\n")
 }
 
-fn ask(caller: Str, input: Str = "tex") {
-  expect send(caller, "hello {caller_token}\nask book {input.size}\n{input}") == "welcome\n"
+fn ask(caller: Str, input: Str = "tex", token: Str = caller_token) {
+  expect send(caller, "hello {token}\nask book {input.size}\n{input}") == "welcome\n"
 }
 
 // Has the worker "a" begin an answer for "caller", and send these messages. Returns what the caller
@@ -484,5 +485,46 @@ test "a shutdown waits for a caller to read the page that it's partway through" 
     })
 
     expect received == "page 1 {large_body.size}\n{large_body}failed shutting-down\n"
+  })
+}
+
+test "what a caller gets doesn't depend on what another has asked or been sent" with scenarios {
+  with_relay(() => {
+    secret = each("tex", "other")
+    ask("other", secret, other_token)
+    _ = add_worker("b")
+    tell("b", "page 1 1 {secret.size}\n{secret}point 1 1 1\nSpage 1 2 1\ns")
+    expect begin_answer("page 1 1 3\ntex") == "page 1 3\ntex"
+    tell("a", "end 1 1\n")
+    expect send_last("caller", "") == "done 1\n"
+  })
+}
+
+test "the log tells of failovers, and has no token, question, page or point" with scenarios {
+  with_relay(() => {
+    since = checkpoint()
+    _ = send_last("stranger", "hello private-guess\n")
+    ask("caller", "private-input")
+    _ = add_worker("a")
+    tell("a", "page 1 1 9\nprivate-apoint 1 1 9\nprivate-Ppage 1 2 9\nprivate-b")
+    _ = send_last("a", "private-nonsense\n")
+    _ = add_worker("b")
+    _ = send("b", "page 1 2 9\nprivate-Bready book v1\n")
+    tell("b", "page 2 1 9\nprivate-apage 2 2 9\nprivate-B")
+    expect since.was_logged("lost worker") and since.was_logged("discarded")
+    for text in ["private", caller_token, worker_token] {
+      expect since.places_reached(text).is_empty()
+    }
+  })
+}
+
+test "a token's owner may have a thousand questions open, whatever others have" with scenarios {
+  with_relay(() => {
+    _ = tasks.map_index(1000, n => ask("caller{n}"))
+    expect send_last("extra", "hello {caller_token}\nask book 0\n")
+      == "welcome\nfailed too-many-questions\n"
+    ask("other", token: other_token)
+    close("caller0")
+    ask("next")
   })
 }

@@ -150,13 +150,18 @@ pub fn dispatch_regularly() {
 // Callers
 
 pub fn Relay.ask(edit self, edit tx: Tx, caller: Str, question: Question) -> JobId {
+  // Nothing but its owner's quota can get a question refused.
+  claim if (old self).job_count(caller) < old @quotas.jobs_per_caller {
+    succeeds
+  } else {
+    fails :too_many_questions
+  }
+
   claim if succeeds {
     not (old @jobs).has(result) and @jobs.get(result)?.question == question
   }
 
-  if @jobs.count((_, job) => job.caller == caller) >= @quotas.jobs_per_caller {
-    fail Refusal.too_many_questions
-  }
+  if @job_count(caller) >= @quotas.jobs_per_caller { fail Refusal.too_many_questions }
 
   @last_id += 1
   id = JobId(@last_id)
@@ -164,6 +169,8 @@ pub fn Relay.ask(edit self, edit tx: Tx, caller: Str, question: Question) -> Job
   @dispatch(edit tx)
   id
 }
+
+fn Relay.job_count(self, caller: Str) -> Int { @jobs.count((_, job) => job.caller == caller) }
 
 pub fn Relay.has_notice(self, id: JobId) -> Bool { @jobs.at(id).answer.transcript.has_notice() }
 
@@ -213,6 +220,11 @@ pub fn Relay.hear(edit self, edit tx: Tx, id: WorkerId, message: WorkerMessage, 
 
   // A message touches no transcript but that of the run which its worker is doing now.
   claim same_transcripts_but(old self, self, subject)
+
+  // A worker that isn't on a job is always taken at its word that it's ready.
+  claim if message is :ready(skill) and (old self).job_of(id) is none {
+    succeeds and @workers.get(id)?.skill == skill and (@is_ready(id) or @job_of(id) is not none)
+  }
 
   // A late report from a worker that has been replaced changes nothing at all.
   claim if message is :report(run, _) and subject is none {
@@ -404,6 +416,7 @@ fn Relay.dispatch(edit self, edit tx: Tx) {
 
   claim keeps_the_line(old self, self)
   claim same_points_and_losses(old self, self)
+  claim keeps_offers(old self, self)
   claim same_transcripts_but(old self, self, none)
   claim every id: WorkerId {
     (old self).is_ready(id) or identical(@workers.get(id), (old @workers).get(id))
@@ -425,6 +438,7 @@ fn Relay.dispatch(edit self, edit tx: Tx) {
 
     invariant keeps_the_line(old self, self)
     invariant same_points_and_losses(old self, self)
+    invariant keeps_offers(old self, self)
     invariant keeps_questions(old self, self) and keeps_run_numbers(old self, self)
     invariant same_transcripts_but(old self, self, none)
     invariant every id: WorkerId {

@@ -209,6 +209,15 @@ spec fn same_points_and_losses(before: Relay, after: Relay) -> Bool {
   }
 }
 
+// Whether each free worker is still free or has a job, on the terms that it offered.
+spec fn keeps_offers(before: Relay, after: Relay) -> Bool {
+  every id: WorkerId {
+    if before.offer_of(id) is some(skill) {
+      after.workers.get(id)?.skill == skill and (after.is_ready(id) or after.job_of(id) is not none)
+    }
+  }
+}
+
 spec fn keeps_questions(before: Relay, after: Relay) -> Bool {
   after.last_id >= before.last_id and every id: JobId {
     if after.jobs.get(id) is some(job) {

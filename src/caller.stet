@@ -34,6 +34,11 @@ fn serve(edit connection: listener.Connection, tokens: config.Tokens) {
     last wire.read_question returned sent and sent == question
   }
 
+  claim before Relay.ask(_, _, caller, question) {
+    session.sign_in returned caller
+      and session.has_room_for(question.input.value.size) returned true
+  }
+
   claim before pass_on_notice(_, id) { Relay.ask returned id }
 
   // It goes on until the answer has ended, and sends nothing more after a write has failed.

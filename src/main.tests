@@ -1,6 +1,8 @@
 // These tests run the real main on a simulated network and clock, and play its callers and workers.
 import tasks
-import server/scenarios { checkpoint, close, connect_to, send_sigterm, wait, write_bytes }
+import server/scenarios {
+  checkpoint, close, connect_to, run_command, send_sigterm, start, wait, write_bytes,
+}
 
 const caller_token = "caller-token-0123456789"
 const other_token = "other-token-0123456789"
@@ -400,6 +402,38 @@ test "a body over the limit is refused before it's read" with scenarios {
       == "welcome\nfailed too-large\n"
     _ = begin_answer("")
     expect send_last("a", "page 1 1 {too_large}\n") == "failed too-large\n"
+  })
+}
+
+test "a line may have 1,024 bytes, and no more" with scenarios {
+  with_relay(() => {
+    _ = add_worker("a")
+    tell("a", "{"alive".pad_end(1024)}\n")
+    expect send_last("a", "{"alive".pad_end(1025)}\n") == "failed too-large\n"
+  })
+}
+
+test "a caller has a minute to ask" with scenarios {
+  with_relay(() => {
+    expect send("caller", "hello {caller_token}\n") == "welcome\n"
+    wait(58s)
+    expect receive("caller") == ""
+    wait(2s)
+    expect send_last("caller", "") == "failed timed-out\n"
+  })
+}
+
+test "--silence sets how long a worker may be silent, and can't be 0" with scenarios {
+  with_relay(() => {
+    addresses = "--callers=127.0.0.1:8090 --workers=127.0.0.1:{worker_port}"
+    start("{addresses} --silence=2m".words().map(word => copy word))
+    _ = add_worker("a")
+    wait(118s)
+    expect receive("a") == ""
+    wait(2s)
+    expect send_last("a", "") == "failed timed-out\n"
+    send_sigterm()
+    expect run_command("{addresses} --silence=0s").exit_code == 2
   })
 }
 

@@ -35,6 +35,10 @@ pub fn read_line(edit connection: listener.Connection) -> Text {
 
 // Reads a connection's first line, and returns the name of the token's owner.
 pub fn sign_in(edit connection: listener.Connection, tokens: config.Tokens) -> Text {
+  claim if succeeds {
+    last auth_throttle.verify_token_text returned :valid(owner) and owner == result
+  }
+
   connection.mark_idle()
   line = read_line(edit connection)
   ["hello", token] = line.words().list() else fail Refusal.bad_message
@@ -50,7 +54,14 @@ pub fn sign_in(edit connection: listener.Connection, tokens: config.Tokens) -> T
 }
 
 // Returns whether the process can keep a body of this size, and still read the next one like it.
-pub fn has_room_for(body_size: Size) -> Bool { config.has_memory_for_growth(3 * body_size) }
+pub fn has_room_for(body_size: Size) -> Bool {
+  // That takes its size once to keep it, and twice to read the next.
+  claim any config.has_memory_for_growth(bytes) returned has_room {
+    bytes >= 3 * body_size and has_room == result
+  }
+
+  config.has_memory_for_growth(3 * body_size)
+}
 
 // The listener calls this when a connection ends in any way but by its handler returning.
 pub fn send_goodbye(socket: net.Conn, reason: listener.EndReason) {

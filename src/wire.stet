@@ -22,6 +22,8 @@ pub type Report = output(Output) | bad_input | bad_point
 pub type WorkerMessage = ready(Skill) | alive | report(run: Int, Report)
 
 pub fn WorkerMessage.body_size(self) -> Size {
+  claim result == body_of(self).size
+
   if self is :report(_, :output(:page(_, body) | :point(_, body))) { body.value.size } else { 0 }
 }
 

@@ -30,6 +30,8 @@ pub fn handle_connection(edit connection: listener.Connection, tokens: config.To
 }
 
 fn serve(edit connection: listener.Connection, tokens: config.Tokens) {
+  claim before Relay.add_worker(_) { session.sign_in returned _ }
+
   // A connection only ever acts as the worker that it added.
   claim before pass_on_orders(_, id) { Relay.add_worker returned id }
   claim before pass_on_message(_, id) { Relay.add_worker returned id }

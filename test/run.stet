@@ -17,13 +17,25 @@ fn main() {
   with_relay(ports, [], () => {
     fail_over(ports, Book { kind: "largest", page_count: 32, body_size: max_body_size })
     fail_over(ports, Book { kind: "longest", page_count: 1_000_000, body_size: 16 })
+    overrun(
+      ports,
+      Book { kind: "large", page_count: 33, body_size: max_body_size },
+      "too-large",
+      33,
+    )
+    overrun(
+      ports,
+      Book { kind: "long", page_count: 1_000_001, body_size: 16 },
+      "too-large",
+      1_000_001,
+    )
     _ = tasks.map_index(200, n => {
       fail_over(ports, Book { kind: "crowd{n}", page_count: 100, body_size: 10_000 })
     })
   })
 
   with_relay(ports, [exec.Variable { name: "STET_MEMORY", value: "128M" }], () => {
-    run_out_of_memory(ports)
+    overrun(ports, Book { kind: "endless", page_count: 200, body_size: 1 << 20 }, "relay-full", 64)
 
     // The relay's next change frees the failed answer's memory, and it makes one every second.
     _ = tasks.sleep(2s)
@@ -95,10 +107,9 @@ fn fail_over(ports: Ports, book: Book) {
   )
 }
 
-// A worker sends 200 MiB to a relay that has 128. The answer fails after a whole page, and both
-// sides are told.
-fn run_out_of_memory(ports: Ports) {
-  book = Book { kind: "endless", page_count: 200, body_size: 1 << 20 }
+// A worker sends more than the relay will keep. The answer fails after a whole page, and both sides
+// are told.
+fn overrun(ports: Ports, book: Book, reason: Str, fewest_pages: Int) {
   _ = tasks.all(
     () => with_client(ports.callers, caller_token, caller => {
       caller.send("ask {book.kind} 0\n")
@@ -108,8 +119,8 @@ fn run_out_of_memory(ports: Ports) {
         expect_message(edit caller, "page {received} {book.body_size}", book.body(received))
       }
 
-      expect_message(edit caller, "failed relay-full", [])
-      if received < 64 { panic("the relay gave up after only {received} MiB") }
+      expect_message(edit caller, "failed {reason}", [])
+      if received < fewest_pages { panic("{book.kind} failed after only {received} pages") }
     }),
     () => with_client(ports.workers, worker_token, worker => {
       worker.send("ready {book.kind} v1\n")

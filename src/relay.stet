@@ -162,7 +162,6 @@ pub fn Relay.ask(edit self, edit tx: Tx, caller: Str, question: Question) -> Job
   }
 
   if @job_count(caller) >= @quotas.jobs_per_caller { fail Refusal.too_many_questions }
-
   @last_id += 1
   id = JobId(@last_id)
   @jobs.put(id, Job { caller, question, waiting_since: Clock.monotonic() })
@@ -185,6 +184,8 @@ pub fn Relay.take_notice(edit self, id: JobId) -> Notice? {
 
 // Forgets a job whose caller has gone. It's safe to repeat.
 pub fn Relay.remove_job(edit self, edit tx: Tx, id: JobId) {
+  claim not @jobs.has(id) and same_jobs_but(old self, self, id)
+
   if not @jobs.has(id) { return }
   @stop_worker(edit tx, id)
   @jobs.remove(id)
@@ -245,9 +246,9 @@ pub fn Relay.hear(edit self, edit tx: Tx, id: WorkerId, message: WorkerMessage, 
   match message {
     :ready(skill) => {
       if worker.activity is :working(_) { fail Refusal.bad_message }
-      edit ready = @workers.at_to_edit(id)
-      ready.skill = proof_only(skill)
-      ready.activity = :ready(skill)
+      edit free = @workers.at_to_edit(id)
+      free.skill = proof_only(skill)
+      free.activity = :ready(skill)
       @dispatch(edit tx)
     }
     :alive => {}
@@ -313,8 +314,8 @@ fn Relay.hear_output(edit self, edit tx: Tx, id: JobId, worker_id: WorkerId, out
 // Deals with output that contradicts the pages that are already there.
 fn Relay.settle_difference(edit self, edit tx: Tx, id: JobId, worker_id: WorkerId, output: Output) {
   proved require @job_of(worker_id) == id
-  claim if (old self).is_dispatched() and succeeds { @is_dispatched() }
   proved require @jobs.get(id) is some(job) and contradicts(job.answer, output)
+  claim if (old self).is_dispatched() and succeeds { @is_dispatched() }
   claim same_transcripts_but(old self, self, id)
   claim (old @jobs).get(id) is some(before)
     and @transcript_of(id) is some(after)
@@ -333,7 +334,9 @@ fn Relay.settle_difference(edit self, edit tx: Tx, id: JobId, worker_id: WorkerI
   edit answer = @jobs.at_to_edit(id).answer
   if answer.discard_unmatched() {
     tx.log_after_commit("job {Int(id)} discarded the pages after {answer.transcript.page_count}")
-    if offer(edit answer, output) is not :accepted { panic("nothing is left to differ from") }
+    verdict = offer(edit answer, output)
+    prove verdict is :accepted  // So no claim rests on this panic.
+    if verdict is not :accepted { panic("nothing is left to differ from") }
     return
   }
 
@@ -441,33 +444,42 @@ fn Relay.dispatch(edit self, edit tx: Tx) {
     invariant keeps_offers(old self, self)
     invariant keeps_questions(old self, self) and keeps_run_numbers(old self, self)
     invariant same_transcripts_but(old self, self, none)
-    invariant every id: WorkerId {
-      (old self).is_ready(id) or identical(@workers.get(id), (old @workers).get(id))
-    }
 
-    // No key comes twice, but a proof doesn't know that.
-    if not @jobs.at(job_id).is_waiting() { continue }
-    (worker_id, _) = @choose_worker(@jobs.at(job_id)) else continue
-    spec before = self
+    // The older jobs have had their turn.
     prove every id: JobId {
       if Int(id) < Int(job_id) { not line[at..].has(id) }
     }
 
-    prove every id: JobId {
-      if Int(id) < Int(job_id) and @is_waiting(id) and @jobs.get(id) is some(job) {
-        not is_compatible((old self).offer_of(worker_id), job)
-      }
-    }
+    @find_worker(edit tx, job_id)
+  }
+}
 
-    @assign(edit tx, job_id, worker_id)
-    prove every id: WorkerId {
-      @offer_of(id) is none or @offer_of(id) == before.offer_of(id)
-    }
+// Gives a job the best worker that's free, if it's waiting and there is one.
+fn Relay.find_worker(edit self, edit tx: Tx, job_id: JobId) {
+  claim if (old self).is_waiting(job_id) { @is_served(job_id) }
+  claim every id: JobId {
+    if (old self).is_served(id) { @is_served(id) }
+  }
 
-    prove @is_served(job_id)
-    prove every id: JobId {
-      if before.is_served(id) { @is_served(id) }
-    }
+  claim same_jobs_but(old self, self, job_id)
+  claim if @is_waiting(job_id) { identical(self, old self) }
+  claim every id: WorkerId {
+    identical(@workers.get(id), (old @workers).get(id))
+      or ((old self).is_ready(id)
+        and @job_of(id) == job_id
+        and @workers.get(id)?.skill == (old self).offer_of(id))
+  }
+
+  claim same_points_and_losses(old self, self) and same_transcripts_but(old self, self, none)
+
+  if not @jobs.at(job_id).is_waiting() { return }
+  (worker_id, _) = @choose_worker(@jobs.at(job_id)) else return
+  spec before = self
+  @assign(edit tx, job_id, worker_id)
+
+  // No worker has become free, so a job that had nobody to turn to still hasn't.
+  prove every id: WorkerId {
+    @offer_of(id) is none or @offer_of(id) == before.offer_of(id)
   }
 }
 
@@ -541,6 +553,10 @@ fn Relay.assign(edit self, edit tx: Tx, job_id: JobId, worker_id: WorkerId) {
     none => :start(worker.run, job.question.input)
   })
 
+  // This pair is sound, and no other has changed.
+  prove is_briefed(worker, job)
+  prove same_jobs_but(old self, self, job_id) and same_workers_but(old self, self, worker_id)
+  prove every id: WorkerId { id == worker_id or @job_of(id) == (old self).job_of(id) }
   tx.wake_all(notify_worker(worker_id))
 }
 

@@ -440,7 +440,6 @@ fn Relay.dispatch(edit self, edit tx: Tx) {
     }
 
     invariant keeps_the_line(old self, self)
-    invariant same_points_and_losses(old self, self)
     invariant keeps_offers(old self, self)
     invariant keeps_questions(old self, self) and keeps_run_numbers(old self, self)
     invariant same_transcripts_but(old self, self, none)

@@ -71,6 +71,7 @@ fn serve(edit connection: listener.Connection, tokens: config.Tokens) {
 // Sends the job's next notice, and returns whether that was its last.
 fn pass_on_notice(edit connection: listener.Connection, id: JobId) -> Bool {
   // The notice that's taken is this job's, and is the one that's sent.
+  claim shared_state.change.calls.size == 1
   claim before Relay.take_notice(_, job) { job == id }
   claim before wire.send_notice(_, notice) {
     last Relay.take_notice returned taken and taken == notice and wire.send_notice never called

@@ -125,9 +125,23 @@ test "a worker that differed is passed over for a newer one, and chosen before a
   state.say(dissenter, :ready(book_skill))
   state.remove_worker(edit tx, second)
   expect state.take_orders(third) is [:resume(1, _, _)]
+  state.say(dissenter, :ready(Skill { kind: "map", format: "v1" }))
   state.remove_worker(edit tx, third)
+  _ = tasks.sleep(1m)
+  state.say(dissenter, :ready(book_skill))
   expect state.take_orders(dissenter) is [:resume(1, _, _), :stop(1), :resume(2, _, _)]
   expect state.take_orders(foreign).is_empty()
+}
+
+test "an answer keeps its format until a worker with another has added a page" {
+  var state = after_first_loss(), tx = Tx.for_test()
+  _ = tasks.sleep(1m)
+  foreign = state.add_ready_worker("v2")
+  spare = state.add_ready_worker("v2")
+  pages = each(3, 4)
+  for index, page in ["a", "b", "c", "d"][..pages] { state.say_page(foreign, 1, index + 1, page) }
+  state.remove_worker(edit tx, foreign)
+  expect state.has_orders(spare) == (pages == 4)
 }
 
 test "a discard settles a difference, so the next one gets its three tries again" {

@@ -63,6 +63,7 @@ fn serve(edit connection: listener.Connection, tokens: config.Tokens) {
 
 fn pass_on_orders(edit connection: listener.Connection, id: WorkerId) {
   // The orders that are taken are this worker's, and each is sent once and in turn.
+  claim shared_state.change.calls.size == 1
   claim before Relay.take_orders(_, worker) { worker == id }
   claim before wire.send_order(_, order) {
     last Relay.take_orders returned taken and taken.get(wire.send_order.calls.size) == order
@@ -79,6 +80,7 @@ fn pass_on_orders(edit connection: listener.Connection, id: WorkerId) {
 
 fn pass_on_message(edit connection: listener.Connection, id: WorkerId) {
   // The relay hears just what was read, from this worker, and is told whether there's room for it.
+  claim shared_state.change.calls.size <= 1
   claim before Relay.hear(_, _, worker, message, has_room) {
     worker == id
       and last wire.read_worker_message returned sent

@@ -9,6 +9,9 @@
   would send that worker back to page 1.
 - **When is it "another worker", and when a discard?** The relay tries another worker if a
   compatible one is free at that moment. It doesn't wait for a busy one.
+- **Compatible with whom?** With the worker that last added a page, and not with the one that has
+  just died. So if a worker with another format dies while it's still repeating pages, the answer
+  waits its 30 s again, even if a second worker with that format is free.
 - **Does an answer outlive the relay, or its caller's connection?** The spec only speaks of workers
   failing, so it doesn't. The caller asks again.
 
@@ -36,6 +39,8 @@ PROTOCOL.md has the rules of the wire. Beyond those:
   Workers lost within a second of each other count as one.
 - A question waits for a worker for as long as its caller stays, and a worker that keeps saying
   `alive` keeps its run.
+- The time spent sending a worker an order doesn't count toward its silence, but doesn't restart it
+  either. One that reads none of an order for `--silence` counts as dead.
 - A caller that's behind is told to discard only the pages that it was sent. One that reads nothing
   for a minute while pages are waiting is dropped.
 - An answer fails just after the page that takes it over a quota, so its caller gets that page.

@@ -36,28 +36,62 @@ To see a failover, run this in bash while the relay is up:
 
 ## What's proved
 
-These hold for any one answer, whatever its workers send:
+These hold for any number of callers and workers, whatever they send. The numbers are those of the
+rules in [NOTES.md](NOTES.md).
 
-- A caller that obeys the relay's notices has, at `done`, every page of the answer once and in
-  order. A discard reaches to the end of its copy, and leaves only pages that still stand.
-- A worker can add a page or finish the answer only when every page past its restart point matches
-  its own byte for byte. There's at least one such page, unless it began at page 1. A page that's in
-  order and contradicts nothing is always accepted.
-- When the relay settles a difference by discarding, what's left is exactly the pages up to the last
-  one that the worker matched.
-- A worker is resumed from the latest kept point that's in its format and has a page after it, and
-  the pages before that point are the ones that its author had.
-- A page or a restart point is only passed on from a worker's connection once a body of the stated
-  size has been read in full.
+1. A caller that obeys the relay's notices has, at `done`, every page of its answer once and in
+   order.
+2. A worker can add a page or finish the answer only when every page past its restart point matches
+   its own byte for byte. There's at least one such page, unless it began at page 1. Its next page
+   is always accepted if that contradicts nothing.
+3. A page or a restart point is only passed on once a body of the size that its line states has been
+   read in full. Each notice and order is written as PROTOCOL.md spells it, and a page reads back
+   whatever bytes it holds. A connection that's stopped or aborted gets no `failed` line, which
+   could land inside a page.
+4. Pages are cut only from the first one that the answer's worker contradicts or leaves out. A
+   discard names exactly the pages that were cut after the caller got them, and comes before any
+   that replace them.
+5. The worker on an answer is of the question's kind. Any restart point that it was given is in its
+   own format, and the pages before that point are still the ones that its author had.
+6. An answer's pages change only on a report from its present worker, under the run number with
+   which that worker was given this question. A late report from a replaced worker changes nothing.
+   A caller's notices come from its own answer and no other.
+7. No change leaves an answer waiting while a compatible worker is free, and a free worker never
+   goes to a newer question while an older one that it's compatible with is left waiting. A worker
+   is given the latest kept point that's in its format and has a page after it. Losing a worker
+   costs an answer a point only on every third counted loss, and fails it only on the tenth.
+
+Also, a client can't ask or work until its token has been accepted, and the relay asks whether
+there's memory for each question, page and point before it takes one in.
+
+The proofs stop here:
+
+- They say what a step does if it finishes. They don't show that nothing panics, or that a waiting
+  connection is ever woken.
+- They assume the claims of Stet's libraries, and don't cover what the listener does with the bytes
+  that it's given, or how a token is checked.
+- They follow each change to the shared state, and each connection's loop. That the state starts
+  empty and is kept intact between changes is only tested.
+- "Its author's pages" are the ones that the worker sent or was resumed after. The relay can't see
+  inside a restart point, so comparing the overlap is its only check of one.
+
+That a worker is ready when it's assigned, and that nothing is added to an answer that has ended,
+are also checked at run time. A failed check drops that change.
 
 ## What's only tested
 
-- Getting each message to the right answer, and ignoring a worker that has been replaced.
-- Reading the words of a line, and writing notices and orders as bytes.
-- Noticing a dead worker, choosing the next, and choosing between another worker and a discard.
-- Which restart points are kept or dropped, and when the relay gives up.
-- Signing in, the quotas and shutting down.
+- Noticing a dead, silent or hung worker, and a caller that has left or stopped reading.
+- Which of several compatible workers is chosen, when one with another format may start over, and
+  choosing between another worker and a discard.
+- Counting losses, falling back from a bad point, and that the relay does give up in the end.
+- That a well-formed line is accepted, and the words that follow `failed`.
+- The quotas and size limits, running short of memory, and shutting down.
+- That the log holds no token, question, page or point.
 
 The tests play callers and workers against the real program on a simulated network, and run a random
 fleet of workers that die and disagree. test/run.stet fails over on real sockets, with a 2 GiB
-answer, a million pages, and 200 answers at once.
+answer, a million pages, and 200 answers at once. It also goes past each of those two limits, and
+runs the relay out of memory.
+
+No test has a client get `try-later`, which only a public address can, or be turned away at the door
+with `relay-full`.

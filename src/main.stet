@@ -9,9 +9,12 @@ import tasks
 import server/config
 import server/listener
 import ./caller
-import ./relay { Shared }
+import ./relay { Relay, Shared }
 import ./session
 import ./worker
+
+// Only a job that already has a worker gets one without standing in line.
+claim never uses Relay.assign except [Relay.dispatch, Relay.settle_difference]
 
 data Options is cli.Cli {
   callers: net.Address,     // where callers connect, with a token from CALLER_TOKENS

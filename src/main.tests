@@ -395,6 +395,23 @@ test "a machine that takes a dozen workers down costs no restart point" with sce
   })
 }
 
+test "nor does one that loses power, though its workers time out one by one" with scenarios {
+  with_relay(() => {
+    _ = begin_answer("page 1 1 1\napoint 1 1 1\nPpage 1 2 1\nb")
+    for n in 0..12 {
+      wait(1.5s)
+      _ = add_worker("w{n}")
+    }
+
+    _ = add_worker("b")
+    wait(20s)
+    tell("b", "alive\n")
+    wait(10s)
+    expect receive("caller") == ""
+    expect receive("b") == "resume 1 1 3 1\ntexP"
+  })
+}
+
 test "a body over the limit is refused before it's read" with scenarios {
   with_relay(() => {
     too_large = (64 << 20) + 1

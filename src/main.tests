@@ -412,6 +412,49 @@ test "nor does one that loses power, though its workers time out one by one" wit
   })
 }
 
+// A free worker on a machine that goes down. Its connection either closes or just goes quiet.
+data Casualty { pause_ms: Pause, is_closed: Bool }
+type Pause = Int where 0 <= it <= 1800
+type Casualties = List<Casualty> where it.size <= 12
+
+test "workers that go down together are one loss, however and whenever the relay finds out" (
+  casualties: Casualties,
+  is_closed: Bool,
+  has_large_input: Bool,
+) with scenarios {
+  with_relay(() => {
+    input = if has_large_input { large_body } else { "tex" }
+    order = "resume 1 1 {input.size} 1\n{input}P"
+    ask("caller", input)
+    _ = add_worker("a")
+    tell("a", "page 1 1 1\napoint 1 1 1\nPpage 1 2 1\nb")
+
+    // After this loss, the point survives just one more.
+    close("a")
+    expect add_worker("b") == order
+    wait(2s)
+    tell("b", "alive\n")
+    for n, casualty in casualties {
+      wait(1ms * casualty.pause_ms)
+      expect add_worker("w{n}") == ""
+    }
+
+    expect add_worker("healthy") == ""
+    for n, casualty in casualties {
+      if casualty.is_closed { close("w{n}") }
+    }
+
+    if is_closed { close("b") }
+    var received = ""
+    for _ in 0..7 {
+      wait(9s)
+      received.add(send("healthy", "alive\n"))
+    }
+
+    expect received == order
+  })
+}
+
 test "a body over the limit is refused before it's read" with scenarios {
   with_relay(() => {
     too_large = (64 << 20) + 1

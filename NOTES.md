@@ -36,7 +36,8 @@ PROTOCOL.md has the rules of the wire. Beyond those:
   format. That worker gets no point but one in its own format, and its repeats are compared as usual.
 - A worker that has differed can get the answer again, but only if no other compatible one is free.
 - Every third worker lost without the answer getting any further drops the point that it was given.
-  Workers lost within a second of each other count as one.
+- Workers that go down together are one loss. A worker isn't counted if it's lost within a second
+  of a counted loss, or if it times out and has said nothing since that second.
 - A question waits for a worker for as long as its caller stays, and a worker that keeps saying
   `alive` keeps its run.
 - The time spent sending a worker an order doesn't count toward its silence, but doesn't restart it

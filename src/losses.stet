@@ -6,7 +6,8 @@ const losses_per_point = 3
 // This leaves one try from the start, after each of an answer's three points has had its turn.
 const max_losses = 10
 
-// Workers lost this close together probably went down with one machine, so they count as one.
+// A worker that wasn't seen alive this long after a counted loss probably went down with the same
+// machine, so it isn't counted again.
 const same_outage = 1s
 
 pub type Remedy = try_again | try_earlier_point | give_up
@@ -25,12 +26,13 @@ pub fn Losses.note_progress(edit self, page_count: Size) {
   if page_count > @most_pages { self = Losses { most_pages: page_count } }
 }
 
-pub fn Losses.add(edit self, now: MonotonicTime) -> Remedy {
+// `last_seen` is well before `now` if the worker died silently, and had to time out.
+pub fn Losses.add(edit self, last_seen: MonotonicTime, now: MonotonicTime) -> Remedy {
   claim @count == old @count + 1 or (@count == old @count and result is :try_again)
   claim if result is :give_up { @count >= 10 }
   claim if result is :try_earlier_point { @count % 3 == 0 }
 
-  if @counted_at is some(then) and now - then < same_outage { return :try_again }
+  if @counted_at is some(then) and last_seen - then < same_outage { return :try_again }
   @counted_at = now
   @count += 1
   if @count >= max_losses { return :give_up }
@@ -40,11 +42,12 @@ pub fn Losses.add(edit self, now: MonotonicTime) -> Remedy {
 test "getting further than before clears the count, and getting as far again doesn't" {
   var losses = Losses()
   start = Clock.monotonic()
+  times = List.filled_by(6, seconds => start + 1s * seconds)
   losses.note_progress(5)
-  for seconds in 0..2 { expect losses.add(start + 1s * seconds) == :try_again }
+  for now in times[..2] { expect losses.add(now, now) == :try_again }
   losses.note_progress(5)
-  expect losses.add(start + 2s) == :try_earlier_point
-  for seconds in 3..5 { expect losses.add(start + 1s * seconds) == :try_again }
+  expect losses.add(times[2], times[2]) == :try_earlier_point
+  for now in times[3..5] { expect losses.add(now, now) == :try_again }
   losses.note_progress(6)
-  expect losses.add(start + 5s) == :try_again
+  expect losses.add(times[5], times[5]) == :try_again
 }

@@ -455,6 +455,37 @@ test "workers that go down together are one loss, however and whenever the relay
   })
 }
 
+test "an answer that hangs one worker after another still fails at the tenth" with scenarios {
+  with_relay(() => {
+    _ = begin_answer("")
+    for n in 0..9 {
+      wait(20s)
+      expect add_worker("w{n}") == ""
+      wait(12s)
+      expect send("w{n}", "alive\n") == "start 1 3\ntex"
+    }
+
+    expect receive("caller") == ""
+    wait(30s)
+    expect send_last("caller", "") == "failed workers-failing\n"
+  })
+}
+
+test "workers that crash one after another all count, though none has spoken in between"
+    with scenarios {
+  with_relay(() => {
+    _ = begin_answer("")
+    for n in 0..9 { _ = add_worker("w{n}") }
+    close("a")
+    for n in 0..9 {
+      wait(2s)
+      close("w{n}")
+    }
+
+    expect send_last("caller", "") == "failed workers-failing\n"
+  })
+}
+
 test "a body over the limit is refused before it's read" with scenarios {
   with_relay(() => {
     too_large = (64 << 20) + 1

@@ -378,7 +378,13 @@ fn Relay.enforce_quotas(edit self, edit tx: Tx, id: JobId, has_room: Bool) {
 }
 
 // Forgets a worker whose connection has ended, and finds another for its job. It's safe to repeat.
-pub fn Relay.remove_worker(edit self, edit tx: Tx, id: WorkerId) {
+// If it timed out, `silent_since` is when it was last heard from.
+pub fn Relay.remove_worker(
+  edit self,
+  edit tx: Tx,
+  id: WorkerId,
+  silent_since: MonotonicTime? = none,
+) {
   claim not @workers.has(id)
 
   // Its job has a compatible worker again, unless none is left free or the relay has given up.
@@ -395,7 +401,8 @@ pub fn Relay.remove_worker(edit self, edit tx: Tx, id: WorkerId) {
     tx.log_after_commit("job {Int(job_id)} lost worker {Int(id)}")
     _ = @release_worker(job_id)
     edit job = @jobs.at_to_edit(job_id)
-    match job.losses.add(Clock.monotonic()) {
+    now = Clock.monotonic()
+    match job.losses.add(silent_since else now, now) {
       :try_again => {}
       :try_earlier_point => _ = job.answer.distrust_point()
       :give_up => job.answer.give_up(:workers_failing)

@@ -13,6 +13,10 @@ fn remove_worker(id: WorkerId) {
   shared_state.change(Shared, (state, tx) => state.remove_worker(edit tx, id))
 }
 
+fn remove_silent_worker(id: WorkerId, silent_since: MonotonicTime) {
+  shared_state.change(Shared, (state, tx) => state.remove_worker(edit tx, id, silent_since))
+}
+
 pub fn handle_connection(edit connection: listener.Connection, tokens: config.Tokens) {
   // Nothing else takes a worker's orders, writes to it, or speaks for it.
   claim never uses Relay.take_orders except [pass_on_orders]
@@ -35,27 +39,43 @@ fn serve(edit connection: listener.Connection, tokens: config.Tokens) {
   // A connection only ever acts as the worker that it added.
   claim before pass_on_orders(_, id) { Relay.add_worker returned id }
   claim before pass_on_message(_, id) { Relay.add_worker returned id }
+  claim before remove_silent_worker(id, _) { Relay.add_worker returned id }
 
   _ = session.sign_in(edit connection, tokens)
   worker = OnlineWorker { id: shared_state.change(Shared, (state, _) => state.add_worker()) }
 
+  var heard_at = Clock.monotonic()
+  talk(edit connection, worker.id, edit heard_at) catch listener.EndReason(reason) {
+    // A read that times out ends as :idle, and a write as :aborted. Either way, the worker may have
+    // been dead for all that time.
+    if reason is :idle | :aborted and Clock.monotonic() - heard_at >= connection.idle_timeout {
+      remove_silent_worker(worker.id, heard_at)
+    }
+
+    fail reason
+  }
+}
+
+// Goes on until the connection fails, and keeps `heard_at` at the worker's latest message.
+fn talk(edit connection: listener.Connection, id: WorkerId, edit heard_at: MonotonicTime) {
   // Only the worker's own messages restart its time. Sending it an order just pauses that.
   var time_left = connection.idle_timeout
   loop {
-    pass_on_orders(edit connection, worker.id)
+    pass_on_orders(edit connection, id)
     connection.mark_idle()
     waiting_since = Clock.monotonic()
     woken_by = connection.wait_for_input_or(
-      relay.notify_worker(worker.id),
+      relay.notify_worker(id),
       time_left,
-      () => shared_state.read(Shared, state => state.has_orders(worker.id)),
+      () => shared_state.read(Shared, state => state.has_orders(id)),
     )
     match woken_by {
       :condition_met => time_left = max(time_left - (Clock.monotonic() - waiting_since), 0s)
       :timed_out => fail listener.EndReason.idle
       :input => {
+        heard_at = Clock.monotonic()
         time_left = connection.idle_timeout
-        pass_on_message(edit connection, worker.id)
+        pass_on_message(edit connection, id)
       }
     }
   }

@@ -46,8 +46,8 @@ rules in [NOTES.md](NOTES.md).
    is always accepted if that contradicts nothing.
 3. A page or a restart point is only passed on once a body of the size that its line states has been
    read in full. Each notice and order is written as PROTOCOL.md spells it, and a page reads back
-   whatever bytes it holds. A connection that's stopped or aborted gets no `failed` line, which
-   could land inside a page.
+   whatever bytes it holds. A connection that breaks off gets no `failed` line, since that could
+   land inside a page.
 4. Pages are cut only from the first one that the answer's worker contradicts or leaves out. A
    discard names exactly the pages that were cut after the caller got them, and comes before any
    that replace them.
@@ -57,15 +57,18 @@ rules in [NOTES.md](NOTES.md).
    which that worker was given this question. A late report from a replaced worker changes nothing.
    A caller's notices come from its own answer and no other.
 7. No change leaves an answer waiting while a compatible worker is free, and a free worker never
-   goes to a newer question while an older one that it's compatible with is left waiting. A worker
-   is given the latest kept point that's in its format and has a page after it. Losing a worker
-   costs an answer a point only on every third counted loss, and fails it only on the tenth.
+   goes to a newer question while an older one that it's compatible with is left waiting. Compatible
+   here means with the worker that last added a page. A worker is given the latest kept point that's
+   in its format and has a page after it. Losing a worker costs an answer points only on every third
+   counted loss, and fails it only on the tenth.
 
-Also, a client can't ask or work until its token has been accepted, and the relay asks whether
-there's memory for each question, page and point before it takes one in.
+Also, a client can't ask or work until its token has been accepted, and a question is only taken on
+if there's memory for it.
 
 The proofs stop here:
 
+- They show that a finished copy is right, and not that you'll get one. They'd still hold if a
+  worker's report failed an answer, or dropped its points, for no good reason.
 - They say what a step does if it finishes. They don't show that nothing panics, or that a waiting
   connection is ever woken.
 - They assume the claims of Stet's libraries, and don't cover what the listener does with the bytes
@@ -83,9 +86,10 @@ are also checked at run time. A failed check drops that change.
 - Noticing a dead, silent or hung worker, and a caller that has left or stopped reading.
 - Which of several compatible workers is chosen, when one with another format may start over, and
   choosing between another worker and a discard.
-- Counting losses, falling back from a bad point, and that the relay does give up in the end.
+- Which losses are counted, that a good point stays kept, falling back from a bad one, and that the
+  relay gives up when it should and not before.
 - That a well-formed line is accepted, and the words that follow `failed`.
-- The quotas and size limits, running short of memory, and shutting down.
+- The quotas and size limits, running short of memory for a page or a point, and shutting down.
 - That the log holds no token, question, page or point.
 
 The tests play callers and workers against the real program on a simulated network, and run a random

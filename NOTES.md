@@ -2,13 +2,28 @@
 
 ## Open questions about the spec
 
+- **Who pays when memory is short?** Whichever answers are running, however small. So one caller's
+  waiting questions can fill the memory and fail another's answer. A quota of bytes for each caller,
+  or room kept back for running answers, would prevent that, but would turn away some fair
+  questions.
+- **Should an answer fail for deaths that it didn't cause?** The relay can't tell them from those
+  that it did. The oldest free worker is chosen, so restarting ten workers in that order, each
+  before it adds a page, fails the answer though fresh ones are free. So does one worker that keeps
+  crashing while the rest are busy. Choosing the newest would mend the first, and feed the second.
+- **How many workers may one bad question take down?** Any number, since losses within a second
+  count as one. A question that crashes its worker at once goes through every free one, and does so
+  for 9 s. A pause after each quick loss would spare them, but would slow some failovers.
+- **Do the pages that replace discarded ones count as getting further?** Not until the answer is
+  longer than it has ever been, so that discards can't keep it going for ever. Until then ten losses
+  fail it, even if each of those workers added pages.
 - **What follows a discard?** The spec joins two workers' output only when all the repeated pages
   match, and also lets the relay go on by discarding pages. Here the caller discards from the first
   page that differs, so all the repeated pages that it keeps do match, and at least one has to. The
   pages before the restart point stay, though the new worker never repeated them. A stricter reading
   would send that worker back to page 1.
 - **When is it "another worker", and when a discard?** The relay tries another worker if a
-  compatible one is free at that moment. It doesn't wait for a busy one.
+  compatible one is free at that moment. It doesn't wait for a busy one. So a lone faulty worker is
+  believed, even if it says that the book has no pages.
 - **Compatible with whom?** With the worker that last added a page, and not with the one that has
   just died. So if a worker with another format dies while it's still repeating pages, the answer
   waits its 30 s again, even if a second worker with that format is free.
@@ -33,7 +48,8 @@ PROTOCOL.md has the rules of the wire. Beyond those:
 - An answer keeps its three newest restart points. One from before page 1, or from a worker that's
   still repeating pages, isn't kept.
 - An answer that has waited 30 s for a compatible worker may go to one of the same kind with another
-  format. That worker gets no point but one in its own format, and its repeats are compared as usual.
+  format. That worker gets no point but one in its own format, and its repeats are compared as
+  usual.
 - A worker that has differed can get the answer again, but only if no other compatible one is free.
 - Every third worker lost without the answer getting any further drops the point that it was given.
 - Workers that go down together are one loss. A worker isn't counted if it's lost within a second
@@ -43,7 +59,9 @@ PROTOCOL.md has the rules of the wire. Beyond those:
 - The time spent sending a worker an order doesn't count toward its silence, but doesn't restart it
   either. One that reads none of an order for `--silence` counts as dead.
 - A caller that's behind is told to discard only the pages that it was sent. One that reads nothing
-  for a minute while pages are waiting is dropped.
+  for a minute while pages are waiting is dropped, and so may be one that reads under 6 KB a second.
 - An answer fails just after the page that takes it over a quota, so its caller gets that page.
-- When memory is short, the answer that fails is the next one that a worker reports on, whatever its
-  size.
+- While memory is short, each answer that a worker reports on fails, whatever its size. A failed or
+  finished answer keeps its memory until its caller has been sent all of it.
+- A worker that sends a page or a point over the size limit is lost like any other, so the caller
+  ends up with `workers-failing`, and not `too-large`.

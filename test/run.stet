@@ -6,6 +6,7 @@ import tasks
 import server/listener { Connection }
 
 const caller_token = "caller-token-0123456789"
+const other_token = "other-token-0123456789"
 const worker_token = "worker-token-0123456789"
 const max_body_size = 64 << 20
 
@@ -41,6 +42,10 @@ fn main() {
     _ = tasks.sleep(2s)
     fail_over(ports, Book { kind: "next", page_count: 40, body_size: 1 << 20 })
   })
+
+  half_a_gib = exec.Variable { name: "STET_MEMORY", value: "512M" }
+  with_relay(ports, [half_a_gib], () => answer_beside_a_full_backlog(ports))
+  with_relay(ports, [half_a_gib], () => make_room_in_a_full_backlog(ports))
 }
 
 fn with_relay<E>(ports: Ports, variables: [exec.Variable], use: fn() fails E) {
@@ -52,7 +57,7 @@ fn with_relay<E>(ports: Ports, variables: [exec.Variable], use: fn() fails E) {
     "127.0.0.1:{ports.workers}",
   ])
   var env: List<exec.Variable> = [
-    exec.Variable { name: "CALLER_TOKENS", value: "press:{caller_token}" },
+    exec.Variable { name: "CALLER_TOKENS", value: "press:{caller_token},school:{other_token}" },
     exec.Variable { name: "WORKER_TOKENS", value: "layout:{worker_token}" },
   ]
   env.extend(variables)
@@ -131,16 +136,80 @@ fn overrun(ports: Ports, book: Book, reason: Str, fewest_pages: Int) {
   )
 }
 
+// Questions for a kind that nobody answers don't get in the way of someone else's answer.
+fn answer_beside_a_full_backlog(ports: Ports) {
+  var waiting = fill_backlog(ports)
+  expect_refusal(ask_typo(ports, 129))
+
+  book = Book { kind: "book", page_count: 900, body_size: 100_000 }
+  var worker = sign_in(ports.workers, worker_token)
+  worker.connection.send("ready book v1\n")
+  expect_silence(edit worker, 500ms)
+  var caller = sign_in(ports.callers, other_token)
+  caller.connection.send(concat(["ask book {typo.body_size}\n", typo.body(0)]))
+  caller.connection.flush()
+  expect_message(edit worker.connection, "start 1 {typo.body_size}", typo.body(0))
+  send_pages(edit worker.connection, book, 1, book.page_count)
+  worker.connection.send("end 1 {book.page_count}\n")
+  worker.connection.flush()
+  expect_pages(edit caller.connection, book)
+  for edit client in waiting { expect_silence(edit client, 1ms) }
+}
+
+// A question's share comes back when it's canceled, and when it's begun.
+fn make_room_in_a_full_backlog(ports: Ports) {
+  var waiting = fill_backlog(ports)
+  _ = waiting.pop()
+  _ = tasks.sleep(500ms)
+  waiting.push(ask_typo(ports, 128))
+  expect_silence(edit waiting[127], 500ms)
+  expect_refusal(ask_typo(ports, 129))
+
+  var worker = sign_in(ports.workers, worker_token)
+  worker.connection.send("ready typo v1\n")
+  expect_message(edit worker.connection, "start 1 {typo.body_size}", typo.body(1))
+  waiting.push(ask_typo(ports, 130))
+  expect_silence(edit waiting[128], 500ms)
+  expect_refusal(ask_typo(ports, 131))
+  for edit client in waiting { expect_silence(edit client, 1ms) }
+}
+
+const typo = Book { kind: "typo", page_count: 0, body_size: 1 << 20 }
+
+// Leaves 128 MiB of questions waiting. Nothing says when the relay has taken one on, so this waits
+// after the two whose place in line matters.
+fn fill_backlog(ports: Ports) -> List<Client> {
+  var waiting = List<Client>()
+  for number in 1..=128 {
+    var client = ask_typo(ports, number)
+    expect_silence(edit client, if number is 1 | 128 { 500ms } else { 1ms })
+    waiting.push(client)
+  }
+
+  waiting
+}
+
+fn ask_typo(ports: Ports, number: Int) -> Client {
+  var client = sign_in(ports.callers, caller_token)
+  client.connection.send(concat(["ask typo {typo.body_size}\n", typo.body(number)]))
+  client.connection.flush()
+  client
+}
+
 fn read_book(ports: Ports, book: Book) {
   with_client(ports.callers, caller_token, caller => {
     caller.send("ask {book.kind} {book.body_size}\n")
     caller.send(book.body(0))
-    for number in 1..=book.page_count {
-      expect_message(edit caller, "page {number} {book.body_size}", book.body(number))
-    }
-
-    expect_message(edit caller, "done {book.page_count}", [])
+    expect_pages(edit caller, book)
   })
+}
+
+fn expect_pages(edit caller: Connection, book: Book) {
+  for number in 1..=book.page_count {
+    expect_message(edit caller, "page {number} {book.body_size}", book.body(number))
+  }
+
+  expect_message(edit caller, "done {book.page_count}", [])
 }
 
 fn send_pages(edit worker: Connection, book: Book, first: Int, last: Int) {
@@ -149,12 +218,35 @@ fn send_pages(edit worker: Connection, book: Book, first: Int, last: Int) {
   }
 }
 
-fn with_client(port: net.Port, token: Str, talk: fn(edit Connection) fails listener.EndReason) {
+// Dropping this closes the connection.
+type Client { socket: net.Conn, connection: Connection }
+
+fn sign_in(port: net.Port, token: Str) -> Client {
   socket = net.connect("127.0.0.1", port)
   var connection = listener.wrap_outgoing(socket.id(), 120s)
   connection.send("hello {token}\n")
   expect_message(edit connection, "welcome", [])
-  talk(edit connection)
+  Client { socket, connection }
+}
+
+fn with_client(port: net.Port, token: Str, talk: fn(edit Connection) fails listener.EndReason) {
+  var client = sign_in(port, token)
+  talk(edit client.connection)
+}
+
+fn has_input_within(edit client: Client, time: Duration) -> Bool {
+  client.connection.wait_for_input_or(tasks.Notify.new(), time, () => false) is :input
+}
+
+fn expect_silence(edit client: Client, time: Duration) {
+  if has_input_within(edit client, time) {
+    panic("expected nothing, but got {client.connection.read_line(1024).utf8_lossy()}")
+  }
+}
+
+fn expect_refusal(take caller: Client) {
+  if not has_input_within(edit caller, 10s) { panic("a question was left waiting") }
+  expect_message(edit caller.connection, "failed relay-full", [])
 }
 
 fn expect_message(edit connection: Connection, line: Str, body: [u8]) {

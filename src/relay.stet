@@ -1,7 +1,9 @@
 // The state that all connections share: which worker is on which caller's answer.
+import runtime
 import shared_state { SharedState, Table, Tx, Visitor }
 import tasks
 import ./answer { Answer, Point, Verdict }
+import ./backlog { Backlog }
 import ./losses { Losses }
 import ./session { Refusal }
 import ./transcript { Blob, Ending, Failure, Notice, Transcript }
@@ -23,6 +25,7 @@ pub data Quotas {
   answer_bytes: Int = 2 << 30,
   answer_pages: Int = 1_000_000,
   jobs_per_caller: Int = 1000,
+  backlog_bytes: Int = Int.max_value(),  // for all the questions that no worker has begun
 }
 
 // Both count up, so a lower one is older.
@@ -46,6 +49,10 @@ type Job {
 fn Job.visit_tables(edit self, edit visitor: Visitor) { @answer.visit_tables(edit visitor) }
 
 fn Job.is_waiting(self) -> Bool { @worker is none and @answer.transcript.ending is none }
+
+fn Job.is_begun(self) -> Bool {
+  @answer.run is not none or @answer.transcript.ending is not none
+}
 
 // How well a worker suits a job, best first.
 type Fit = compatible | has_differed | other_format
@@ -79,6 +86,7 @@ pub type Relay {
   quotas: Quotas = Quotas {},
   jobs: Table<JobId, Job> = Table(),
   workers: Table<WorkerId, Worker> = Table(),
+  backlog: Backlog = Backlog(),
   last_id: Int = 0,
 }
   // A job and its worker agree that they're paired, so neither has a second.
@@ -109,6 +117,12 @@ pub type Relay {
     if @workers.has(id) { Int(id) <= @last_id }
   }
 
+  // The backlog is exactly the questions that no worker has begun, and stays within its quota.
+  claim every id: JobId { @backlog.sizes.get(id) == @unbegun_size(id) }
+  claim every pub method {
+    @quotas == old @quotas and if (old self).backlog_fits() and succeeds { @backlog_fits() }
+  }
+
   // No change leaves a job waiting while a compatible worker is free.
   claim every pub method {
     if (old self).is_dispatched() and succeeds { @is_dispatched() }
@@ -134,7 +148,11 @@ fn Relay.visit_tables(edit self, edit visitor: Visitor) {
   @workers.visit(edit visitor)
 }
 
-pub fn new() -> SharedState<Relay> { shared_state.new(Relay {}, Relay.visit_tables) }
+pub fn new() -> SharedState<Relay> {
+  var quotas = Quotas {}
+  if runtime.read(:memory_limit) is some(limit) { quotas.backlog_bytes = limit / 4 }
+  shared_state.new(Relay { quotas }, Relay.visit_tables)
+}
 
 // A job's patience runs out with no message to prompt a dispatch, so this one is on a timer.
 pub fn dispatch_regularly() {
@@ -165,6 +183,7 @@ pub fn Relay.ask(edit self, edit tx: Tx, caller: Str, question: Question) -> Job
   @last_id += 1
   id = JobId(@last_id)
   @jobs.put(id, Job { caller, question, waiting_since: Clock.monotonic() })
+  @backlog.add(id, question.input.value.size)
   @dispatch(edit tx)
   id
 }
@@ -188,6 +207,8 @@ pub fn Relay.remove_job(edit self, edit tx: Tx, id: JobId) {
 
   if not @jobs.has(id) { return }
   @stop_worker(edit tx, id)
+  job = @jobs.at(id)
+  if not job.is_begun() { @backlog.remove(id, job.question.input.value.size) }
   @jobs.remove(id)
 }
 
@@ -551,6 +572,7 @@ fn Relay.assign(edit self, edit tx: Tx, job_id: JobId, worker_id: WorkerId) {
   edit job = @jobs.at_to_edit(job_id)
   edit worker = @workers.at_to_edit(worker_id)
   :ready(skill) = copy worker.activity else panic("only a ready worker is chosen")
+  if not job.is_begun() { @backlog.remove(job_id, job.question.input.value.size) }
   job.worker = worker_id
   worker.activity = :working(job_id)
   worker.run += 1

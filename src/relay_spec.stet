@@ -19,6 +19,20 @@ spec fn Relay.subject_of(self, id: WorkerId, message: WorkerMessage) -> JobId? {
   if message is :report(run, _) and @workers.get(id)?.run == run { @job_of(id) } else { none }
 }
 
+// The backlog
+
+// The size of the job's input, if no worker has been given it yet.
+spec fn Relay.unbegun_size(self, id: JobId) -> Size? {
+  job = try @jobs.get(id)
+  if job.answer.run is none and job.answer.transcript.ending is none {
+    job.question.input.value.size
+  } else {
+    none
+  }
+}
+
+spec fn Relay.backlog_fits(self) -> Bool { @backlog.byte_count <= @quotas.backlog_bytes }
+
 // Who gets a worker
 
 spec fn Relay.is_waiting(self, id: JobId) -> Bool {

@@ -2,10 +2,6 @@
 
 ## Open questions about the spec
 
-- **Who pays when memory is short?** Whichever answers are running, however small. So one caller's
-  waiting questions can fill the memory and fail another's answer. A quota of bytes for each caller,
-  or room kept back for running answers, would prevent that, but would turn away some fair
-  questions.
 - **Should an answer fail for deaths that it didn't cause?** The relay can't tell them from those
   that it did. The oldest free worker is chosen, so restarting ten workers in that order, each
   before it adds a page, fails the answer though fresh ones are free. So does one worker that keeps
@@ -40,6 +36,8 @@
 5. A restart point goes only to a compatible worker, and only while the pages before it still stand.
 6. A worker that has been replaced can't add to my answer, and I never get a page of someone else's.
 7. If a worker dies and a compatible one is free, my answer goes on from the latest usable point.
+8. The inputs of questions that no worker has begun never hold more than a quarter of the relay's
+   memory limit.
 
 ## Other rules
 
@@ -61,6 +59,8 @@ PROTOCOL.md has the rules of the wire. Beyond those:
 - A caller that's behind is told to discard only the pages that it was sent. One that reads nothing
   for a minute while pages are waiting is dropped, and so may be one that reads under 6 KB a second.
 - An answer fails just after the page that takes it over a quota, so its caller gets that page.
+- A question counts as begun from when it's first given to a worker, even if it later waits again.
+  All callers share the quarter in rule 8, and an input only counts once all of it has arrived.
 - While memory is short, each answer that a worker reports on fails, whatever its size. A failed or
   finished answer keeps its memory until its caller has been sent all of it.
 - A worker that sends a page or a point over the size limit is lost like any other, so the caller

@@ -12,6 +12,10 @@ Both sides begin with `hello TOKEN`, and get `welcome`.
 A caller sends one question, and then only listens. Closing the connection, or just its sending
 side, cancels the question. Until a worker of that kind is free the question waits, oldest first.
 
+The inputs of questions that no worker has begun may together hold a quarter of the relay's memory
+limit. A question that would take them past that gets `failed relay-full` at once, unless a worker
+is free to begin it. Its share comes back when it's begun or canceled.
+
 | The caller sends | Meaning |
 |-|-|
 | `ask KIND SIZE` + input | Have a worker of this kind answer this input. |
@@ -74,6 +78,6 @@ Whatever a worker says about a run that's over is ignored.
 | `workers-failing` | The answer lost ten workers without getting any further. |
 | `too-large` | A line is over 1,024 bytes, or a body over 64 MiB. Or the answer has passed 2 GiB or a million pages. |
 | `too-many-questions` | The token's owner already has 1,000 open. |
-| `relay-full` | The relay is short of memory or connections. |
+| `relay-full` | The relay is short of memory or connections, or has no room for the question to wait. |
 | `timed-out` | A worker was silent for too long, or a caller for a minute before it had asked. |
 | `shutting-down` | The relay is stopping. |

@@ -41,18 +41,16 @@ type Job {
   question: Question,
   answer: Answer = Answer(),
   worker: WorkerId? = none,
+  is_begun: Bool = false,  // whether it has ever had a worker
   waiting_since: MonotonicTime,
   losses: Losses = Losses(),
   dissenters: List<WorkerId> = [],  // the workers that differed, until that's settled
 }
+  claim if @answer.transcript.ending is none { @is_begun == (@answer.run is not none) }
 
 fn Job.visit_tables(edit self, edit visitor: Visitor) { @answer.visit_tables(edit visitor) }
 
 fn Job.is_waiting(self) -> Bool { @worker is none and @answer.transcript.ending is none }
-
-fn Job.is_begun(self) -> Bool {
-  @answer.run is not none or @answer.transcript.ending is not none
-}
 
 // How well a worker suits a job, best first.
 type Fit = compatible | has_differed | other_format
@@ -119,7 +117,7 @@ pub type Relay {
 
   // The backlog is exactly the questions that no worker has begun, and stays within its quota.
   claim every id: JobId { @backlog.sizes.get(id) == @unbegun_size(id) }
-  claim every pub method {
+  claim every method {
     @quotas == old @quotas and if (old self).backlog_fits() and succeeds { @backlog_fits() }
   }
 
@@ -168,11 +166,14 @@ pub fn dispatch_regularly() {
 // Callers
 
 pub fn Relay.ask(edit self, edit tx: Tx, caller: Str, question: Question) -> JobId {
-  // Nothing but its owner's quota can get a question refused.
-  claim if (old self).job_count(caller) < old @quotas.jobs_per_caller {
-    succeeds
-  } else {
+  // A question is only refused for its owner's quota, or if it would have to wait and doesn't fit.
+  claim if (old self).job_count(caller) >= old @quotas.jobs_per_caller {
     fails :too_many_questions
+  } else {
+    succeeds
+      or (fails :relay_full
+        and old @backlog.byte_count + question.input.value.size > @quotas.backlog_bytes
+        and (if (old self).backlog_fits() { @has_no_worker_of(question.kind) }))
   }
 
   claim if succeeds {
@@ -185,6 +186,13 @@ pub fn Relay.ask(edit self, edit tx: Tx, caller: Str, question: Question) -> Job
   @jobs.put(id, Job { caller, question, waiting_since: Clock.monotonic() })
   @backlog.add(id, question.input.value.size)
   @dispatch(edit tx)
+
+  prove if (old self).backlog_fits() and not @backlog_fits() {
+    @unbegun_size(id) is not none and @is_waiting(id)
+  }
+
+  // Only now is it known whether a free worker began it. Failing drops the whole change.
+  if @backlog.byte_count > @quotas.backlog_bytes { fail Refusal.relay_full }
   id
 }
 
@@ -208,7 +216,7 @@ pub fn Relay.remove_job(edit self, edit tx: Tx, id: JobId) {
   if not @jobs.has(id) { return }
   @stop_worker(edit tx, id)
   job = @jobs.at(id)
-  if not job.is_begun() { @backlog.remove(id, job.question.input.value.size) }
+  if not job.is_begun { @backlog.remove(id, job.question.input.value.size) }
   @jobs.remove(id)
 }
 
@@ -299,15 +307,20 @@ fn Relay.hear_report(edit self, edit tx: Tx, id: JobId, worker_id: WorkerId, rep
   match report {
     :output(output) => @hear_output(edit tx, id, worker_id, output)
     :bad_input => @jobs.at_to_edit(id).answer.give_up(:bad_input)
-    :bad_point => {
-      if not @jobs.at_to_edit(id).answer.distrust_point() { fail Refusal.bad_message }
-      _ = @release_worker(id)
-      @dispatch(edit tx)
-    }
+    :bad_point => @hear_bad_point(edit tx, id)
   }
 
   if @jobs.at(id).answer.transcript.ending is not none { _ = @release_worker(id) }
   tx.wake_all(notify_caller(id))
+}
+
+fn Relay.hear_bad_point(edit self, edit tx: Tx, id: JobId) {
+  claim if succeeds { @is_dispatched() }
+  claim same_transcripts_but(old self, self, none)
+
+  if not @jobs.at_to_edit(id).answer.distrust_point() { fail Refusal.bad_message }
+  _ = @release_worker(id)
+  @dispatch(edit tx)
 }
 
 fn Relay.hear_output(edit self, edit tx: Tx, id: JobId, worker_id: WorkerId, output: Output) {
@@ -445,9 +458,13 @@ fn Relay.dispatch(edit self, edit tx: Tx) {
     if (old self).is_waiting(id) { @is_served(id) }
   }
 
+  claim every id: JobId {
+    if @is_waiting(id) { identical(@jobs.get(id), (old @jobs).get(id)) }
+  }
+
   claim keeps_the_line(old self, self)
   claim same_points_and_losses(old self, self)
-  claim keeps_offers(old self, self)
+  claim keeps_offers(old self, self) and frees_shares(old self, self)
   claim same_transcripts_but(old self, self, none)
   claim every id: WorkerId {
     (old self).is_ready(id) or identical(@workers.get(id), (old @workers).get(id))
@@ -468,7 +485,7 @@ fn Relay.dispatch(edit self, edit tx: Tx) {
     }
 
     invariant keeps_the_line(old self, self)
-    invariant keeps_offers(old self, self)
+    invariant keeps_offers(old self, self) and frees_shares(old self, self)
     invariant keeps_questions(old self, self) and keeps_run_numbers(old self, self)
     invariant same_transcripts_but(old self, self, none)
 
@@ -488,7 +505,7 @@ fn Relay.find_worker(edit self, edit tx: Tx, job_id: JobId) {
     if (old self).is_served(id) { @is_served(id) }
   }
 
-  claim same_jobs_but(old self, self, job_id)
+  claim same_jobs_but(old self, self, job_id) and frees_shares(old self, self)
   claim if @is_waiting(job_id) { identical(self, old self) }
   claim every id: WorkerId {
     identical(@workers.get(id), (old @workers).get(id))
@@ -565,14 +582,15 @@ fn Relay.assign(edit self, edit tx: Tx, job_id: JobId, worker_id: WorkerId) {
   claim (old self).is_ready(worker_id) and @job_of(worker_id) == job_id
   claim @workers.get(worker_id)?.skill == (old self).offer_of(worker_id)
   claim @jobs.get(job_id)?.answer.format == (old @jobs).get(job_id)?.answer.format
-  claim same_points_and_losses(old self, self)
+  claim same_points_and_losses(old self, self) and frees_shares(old self, self)
   claim identical(@transcript_of(job_id), (old self).transcript_of(job_id))
   claim same_jobs_but(old self, self, job_id) and same_workers_but(old self, self, worker_id)
 
   edit job = @jobs.at_to_edit(job_id)
   edit worker = @workers.at_to_edit(worker_id)
   :ready(skill) = copy worker.activity else panic("only a ready worker is chosen")
-  if not job.is_begun() { @backlog.remove(job_id, job.question.input.value.size) }
+  if not job.is_begun { @backlog.remove(job_id, job.question.input.value.size) }
+  job.is_begun = true
   job.worker = worker_id
   worker.activity = :working(job_id)
   worker.run += 1

@@ -24,10 +24,14 @@ spec fn Relay.subject_of(self, id: WorkerId, message: WorkerMessage) -> JobId? {
 // The size of the job's input, if no worker has been given it yet.
 spec fn Relay.unbegun_size(self, id: JobId) -> Size? {
   job = try @jobs.get(id)
-  if job.answer.run is none and job.answer.transcript.ending is none {
-    job.question.input.value.size
-  } else {
-    none
+  if job.is_begun { none } else { job.question.input.value.size }
+}
+
+// Whether the backlog hasn't grown, and is smaller by any question that has been begun.
+spec fn frees_shares(before: Relay, after: Relay) -> Bool {
+  freed = before.backlog.byte_count - after.backlog.byte_count
+  freed >= 0 and every id: JobId {
+    if before.unbegun_size(id) is some(size) and after.unbegun_size(id) != size { freed >= size }
   }
 }
 
@@ -48,6 +52,10 @@ spec fn is_compatible(offered: Skill?, job: Job) -> Bool {
 
 spec fn Relay.has_nobody_for(self, job: Job) -> Bool {
   every id: WorkerId { not is_compatible(@offer_of(id), job) }
+}
+
+spec fn Relay.has_no_worker_of(self, kind: Str) -> Bool {
+  every id: WorkerId { @offer_of(id)?.kind != kind }
 }
 
 spec fn Relay.is_dispatched(self) -> Bool {

@@ -16,10 +16,11 @@ pub const options: listener.Options = listener.Options {
   queues_new_callers: false,
 }
 
-// Why the relay closes a connection on a client that has done something wrong.
+// Why the relay closes a connection on a client that has done something wrong, or asks too much.
 pub table Refusal    | word: Str {
   bad_message        | "bad-message"
   bad_token          | "bad-token"
+  relay_full         | "relay-full"
   try_later          | "try-later"
   too_large          | "too-large"
   too_many_questions | "too-many-questions"

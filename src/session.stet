@@ -70,6 +70,12 @@ pub fn send_goodbye(socket: net.Conn, reason: listener.EndReason) {
   claim if reason is :stopped(_) | :aborted { Net.write never called }
   claim never uses Net except [Net.write]
 
+  // A client that's turned away for lack of memory or connections is told so, and nothing else.
+  claim if reason is :full { Net.write.calls.size == 1 }
+  claim before Net.write(to, bytes) {
+    to == socket and (reason is :full) == (bytes == "failed relay-full\n".bytes)
+  }
+
   word = match reason {
     :full => "relay-full"
     :idle => "timed-out"

@@ -36,6 +36,7 @@ fn main() {
   })
 
   with_relay(ports, [exec.Variable { name: "STET_MEMORY", value: "128M" }], () => {
+    ask_too_much(ports, 40 << 20)
     overrun(ports, Book { kind: "endless", page_count: 200, body_size: 1 << 20 }, "relay-full", 64)
 
     // The relay's next change frees the failed answer's memory, and it makes one every second.
@@ -134,6 +135,17 @@ fn overrun(ports: Ports, book: Book, reason: Str, fewest_pages: Int) {
       expect_message(edit worker, "stop 1", [])
     }),
   )
+}
+
+// There's no memory for this input, so a free worker doesn't help.
+fn ask_too_much(ports: Ports, size: Size) {
+  var worker = sign_in(ports.workers, worker_token)
+  worker.connection.send("ready book v1\n")
+  expect_silence(edit worker, 500ms)
+  var caller = sign_in(ports.callers, caller_token)
+  caller.connection.send(concat(["ask book {size}\n", List.filled(size, u8('?'))]))
+  expect_refusal(caller)
+  expect_silence(edit worker, 500ms)
 }
 
 // Questions for a kind that nobody answers don't get in the way of someone else's answer.

@@ -9,17 +9,18 @@ const other_token = "other-token-0123456789"
 const worker_token = "worker-token-0123456789"
 const worker_port = 9000
 
-fn with_relay(scenario: fn()) {
-  scenarios.run(
-    main,
-    settings: [
-      "CALLER_TOKENS=press:{caller_token},school:{other_token}",
-      "WORKER_TOKENS=layout:{worker_token}",
-      "--callers=127.0.0.1:8090",
-      "--workers=127.0.0.1:{worker_port}",
-    ],
-    scenario,
-  )
+const relay_settings: List<Text> = [
+  "CALLER_TOKENS=press:{caller_token},school:{other_token}",
+  "WORKER_TOKENS=layout:{worker_token}",
+  "--callers=127.0.0.1:8090",
+  "--workers=127.0.0.1:{worker_port}",
+]
+
+fn with_relay(scenario: fn()) { scenarios.run(main, settings: relay_settings, scenario) }
+
+// For a long scene, whose workers would otherwise have to keep saying that they're alive.
+fn with_patient_relay(scenario: fn()) {
+  scenarios.run(main, settings: relay_settings + ["--silence=1h"], scenario)
 }
 
 // Sends text on the named connection, which stays open, and returns what arrives within a second.
@@ -484,6 +485,40 @@ test "workers that crash one after another all count, though none has spoken in 
 
     expect send_last("caller", "") == "failed workers-failing\n"
   })
+}
+
+// Has "a" send page 1, the point P and page 2, for a caller that asked "in".
+fn begin_with_point() {
+  ask("caller", "in")
+  expect add_worker("a") == "start 1 2\nin"
+  tell("a", "page 1 1 1\napoint 1 1 1\nPpage 1 2 1\nb")
+  expect receive("caller") == "page 1 1\napage 2 1\nb"
+}
+
+const resume_at_point = "resume 1 1 2 1\ninP"
+
+// Restarts each worker of a fleet once, while the oldest, numbered 0, is busy with a slow page. The
+// answer has to end up on a fresh worker, with its restart point.
+fn expect_to_survive_restarts(order: [Int], interval: Duration) {
+  with_patient_relay(() => {
+    begin_with_point()
+    for n in 1..order.size { expect add_worker("old{n}") == "" }
+    var received = List<Text>()
+    for step, n in order {
+      close(if n == 0 { "a" } else { "old{n}" })
+      received.push(add_worker("fresh{step}"))
+      wait(interval)
+    }
+
+    wait(2s)
+    for step in 0..order.size { received[step].add(receive("fresh{step}")) }
+    expect receive("caller") == ""
+    expect received.filter(text => text != "") == [resume_at_point]
+  })
+}
+
+test "an answer survives twelve workers being restarted oldest first" with scenarios {
+  expect_to_survive_restarts(List.filled_by(12, n => n), 2s)
 }
 
 test "a body over the limit is refused before it's read" with scenarios {

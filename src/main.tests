@@ -1,4 +1,5 @@
 // These tests run the real main on a simulated network and clock, and play its callers and workers.
+import random
 import tasks
 import server/scenarios {
   checkpoint, close, connect_to, run_command, send_sigterm, start, wait, write_bytes,
@@ -519,6 +520,28 @@ fn expect_to_survive_restarts(order: [Int], interval: Duration) {
 
 test "an answer survives twelve workers being restarted oldest first" with scenarios {
   expect_to_survive_restarts(List.filled_by(12, n => n), 2s)
+}
+
+type FleetSize = Int where 2 <= it <= 16
+type IntervalMs = Int where 0 <= it <= 5000
+type RestartOrder = oldest_first | newest_first | shuffled(seed: u64)
+
+test "a rolling restart costs an answer nothing, in any order and at any pace" (
+  size: FleetSize,
+  restart_order: RestartOrder,
+  interval_ms: IntervalMs,
+) with scenarios {
+  var order = List.filled_by(size, n => n)
+  match restart_order {
+    :oldest_first => {}
+    :newest_first => order.reverse()
+    :shuffled(seed) => {
+      var rng = random.new(seed)
+      rng.shuffle(edit order)
+    }
+  }
+
+  expect_to_survive_restarts(order, 1ms * interval_ms)
 }
 
 test "a body over the limit is refused before it's read" with scenarios {

@@ -2,10 +2,6 @@
 
 ## Open questions about the spec
 
-- **Should an answer fail for deaths that it didn't cause?** The relay can't tell them from those
-  that it did. The oldest free worker is chosen, so restarting ten workers in that order, each
-  before it adds a page, fails the answer though fresh ones are free. So does one worker that keeps
-  crashing while the rest are busy. Choosing the newest would mend the first, and feed the second.
 - **How many workers may one bad question take down?** Any number, since losses within a second
   count as one. A question that crashes its worker at once goes through every free one, and does so
   for 9 s. A pause after each quick loss would spare them, but would slow some failovers.
@@ -48,6 +44,8 @@ PROTOCOL.md has the rules of the wire. Beyond those:
 - An answer that has waited 30 s for a compatible worker may go to one of the same kind with another
   format. That worker gets no point but one in its own format, and its repeats are compared as
   usual.
+- The turn of the oldest or the newest worker lasts until the next loss, so it also decides who
+  takes over after a difference or a `bad-point`. A worker's age runs from its `hello`.
 - A worker that has differed can get the answer again, but only if no other compatible one is free.
 - Every third worker lost without the answer getting any further drops the point that it was given.
 - Workers that go down together are one loss. A worker isn't counted if it's lost within a second

@@ -68,6 +68,10 @@ Whatever a worker says about a run that's over is ignored.
 5. But if that's the very first page after a restart point, no overlap would be left. The point is
    dropped instead, and it all begins again from an earlier one.
 
+An answer gets *further* when it becomes longer than it has ever been. After its first loss since
+then, it goes to the oldest free worker. After the second it goes to the most recently connected,
+and so on by turns. That only chooses among workers that suit it equally well.
+
 ## Reasons for `failed`
 
 | Reason | Cause |

@@ -14,7 +14,8 @@ pub type Remedy = try_again | try_earlier_point | give_up
 
 pub type Losses {
   most_pages: Size = 0,  // the most that the answer has had, so that a discard isn't a fresh start
-  pub readonly count: Int = 0,
+  pub readonly total: Int = 0,
+  pub readonly count: Int = 0,  // leaves out those that went down with another
   counted_at: MonotonicTime? = none,
 }
 
@@ -22,16 +23,23 @@ pub fn Losses.new() -> Losses { Losses {} }
 
 pub fn Losses.note_progress(edit self, page_count: Size) {
   claim @count == if page_count > old @most_pages { 0 } else { old @count }
+  claim @total == if page_count > old @most_pages { 0 } else { old @total }
 
   if page_count > @most_pages { self = Losses { most_pages: page_count } }
 }
 
+// The oldest worker may be next in a rolling restart, and the newest may be one that keeps crashing
+// and coming back, so the answer tries each by turns.
+pub fn Losses.prefers_newest(self) -> Bool { @total > 0 and @total % 2 == 0 }
+
 // `last_seen` is well before `now` if the worker died silently, and had to time out.
 pub fn Losses.add(edit self, last_seen: MonotonicTime, now: MonotonicTime) -> Remedy {
+  claim @total == old @total + 1
   claim @count == old @count + 1 or (@count == old @count and result is :try_again)
   claim if result is :give_up { @count >= 10 }
   claim if result is :try_earlier_point { @count % 3 == 0 }
 
+  @total += 1
   if @counted_at is some(then) and last_seen - then < same_outage { return :try_again }
   @counted_at = now
   @count += 1

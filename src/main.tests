@@ -405,12 +405,9 @@ test "nor does one that loses power, though its workers time out one by one" wit
       _ = add_worker("w{n}")
     }
 
-    _ = add_worker("b")
-    wait(20s)
-    tell("b", "alive\n")
-    wait(10s)
+    wait(31s)
     expect receive("caller") == ""
-    expect receive("b") == "resume 1 1 3 1\ntexP"
+    expect add_worker("b") == "resume 1 1 3 1\ntexP"
   })
 }
 
@@ -423,6 +420,7 @@ test "workers that go down together are one loss, however and whenever the relay
   casualties: Casualties,
   is_closed: Bool,
   has_large_input: Bool,
+  is_healthy_busy: Bool,
 ) with scenarios {
   with_relay(() => {
     input = if has_large_input { large_body } else { "tex" }
@@ -441,7 +439,10 @@ test "workers that go down together are one loss, however and whenever the relay
       expect add_worker("w{n}") == ""
     }
 
-    expect add_worker("healthy") == ""
+    // If this one is free, it's the newest, and gets the answer before any of the casualties do.
+    connect_to("healthy", worker_port)
+    expect send("healthy", "hello {worker_token}\n") == "welcome\n"
+    if not is_healthy_busy { tell("healthy", "ready book v1\n") }
     for n, casualty in casualties {
       if casualty.is_closed { close("w{n}") }
     }
@@ -453,6 +454,7 @@ test "workers that go down together are one loss, however and whenever the relay
       received.add(send("healthy", "alive\n"))
     }
 
+    if is_healthy_busy { received.add(send("healthy", "ready book v1\n")) }
     expect received == order
   })
 }
@@ -479,7 +481,7 @@ test "workers that crash one after another all count, though none has spoken in 
     _ = begin_answer("")
     for n in 0..9 { _ = add_worker("w{n}") }
     close("a")
-    for n in 0..9 {
+    for n in [0, 8, 1, 7, 2, 6, 3, 5, 4] {
       wait(2s)
       close("w{n}")
     }

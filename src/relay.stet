@@ -544,7 +544,7 @@ fn Relay.waiting_jobs(self) -> List<JobId> {
   ids.sorted_by(id => Int(id))
 }
 
-// Returns the ready worker that suits the job best, or the oldest of several.
+// Returns the ready worker that suits the job best. Of several, it's the oldest or the newest.
 fn Relay.choose_worker(self, job: Job) -> (WorkerId, Fit)? {
   claim if result is some((id, _)) { @offer_of(id)?.kind == job.question.kind }
 
@@ -573,7 +573,8 @@ fn Relay.choose_worker(self, job: Job) -> (WorkerId, Fit)? {
     }
   }
 
-  candidates.min_by(((id, fit)) => (Int(fit), Int(id)))
+  direction = if job.losses.prefers_newest() { -1 } else { 1 }
+  candidates.min_by(((id, fit)) => (Int(fit), direction * Int(id)))
 }
 
 fn Relay.assign(edit self, edit tx: Tx, job_id: JobId, worker_id: WorkerId) {

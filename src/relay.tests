@@ -113,6 +113,33 @@ test "a free worker doesn't excuse a question from the quota if an older one get
   expect state.ask(edit tx, "school", question("x")) fails :relay_full
 }
 
+test "an answer goes to the oldest and the newest worker by turns, whether or not a loss counts" {
+  var state = after_first_loss(), tx = Tx.for_test()
+  interval = each(0s, 2s)
+  workers = List.filled_by(6, _ => state.add_ready_worker())
+  for index in [0, 5, 1, 4, 2, 3] {
+    expect state.has_orders(workers[index])
+    _ = tasks.sleep(interval)
+    state.remove_worker(edit tx, workers[index])
+  }
+}
+
+test "the newest worker is only chosen among those that suit the answer equally well" {
+  var state = after_first_loss(), tx = Tx.for_test()
+  second = state.add_ready_worker()
+  (third, best, dissenter) = (state.add_worker(), state.add_worker(), state.add_worker())
+  _ = state.add_ready_worker("v2")
+  state.say(dissenter, :ready(book_skill))
+  state.remove_worker(edit tx, second)
+  state.say(third, :ready(book_skill))
+  state.say_page(dissenter, 1, 3, "C")
+  expect state.has_orders(third)
+
+  for worker in [best, dissenter] { state.say(worker, :ready(book_skill)) }
+  state.say(third, :report(1, :bad_point))
+  expect state.has_orders(best)
+}
+
 test "a point that one worker can't load sends the answer to a free one at once" {
   var state = after_first_loss()
   unable = state.add_ready_worker()

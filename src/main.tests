@@ -3,6 +3,7 @@ import random
 import tasks
 import server/scenarios {
   checkpoint, close, connect_to, run_command, send_sigterm, start, wait, write_bytes,
+  write_bytes_until,
 }
 
 const caller_token = "caller-token-0123456789"
@@ -37,6 +38,13 @@ fn send_last(connection: Str, text: Str) -> Text {
 }
 
 fn receive(connection: Str) -> Text { send(connection, "") }
+
+// Returns whatever arrives first within this time, and expects the connection to stay open.
+fn receive_within(connection: Str, time: Duration) -> Text {
+  reply = write_bytes_until(connection, "", time, reply => not reply.bytes().is_empty())
+  expect not reply.is_closed()
+  reply.bytes().utf8_lossy()
+}
 
 fn tell(connection: Str, text: Str) { expect send(connection, text) == "" }
 
@@ -544,6 +552,47 @@ test "a rolling restart costs an answer nothing, in any order and at any pace" (
   }
 
   expect_to_survive_restarts(order, 1ms * interval_ms)
+}
+
+// How a fleet takes a question that crashes every worker.
+data Fragility { size: Size, time_to_crash: Duration = 0s, comes_back: Bool = false }
+
+// What the caller was told and when, and how many workers crashed within a minute.
+data Damage { reply: Text, time: Duration, crashes: Int }
+
+fn ask_bad_question(fleet: Fragility) -> Damage {
+  for n in 0..fleet.size { expect add_worker("w{n}") == "" }
+  expect send("caller", "hello {caller_token}\n") == "welcome\n"
+  asked_at = Clock.monotonic()
+  ((reply, time), crashes) = tasks.all(
+    () => (write_bytes("caller", "ask book 0\n", 1m), Clock.monotonic() - asked_at),
+    () => tasks.map_index(fleet.size, n => crash_on_each_run("w{n}", fleet, asked_at + 1m)),
+  )
+  Damage { reply: reply.bytes().utf8_lossy(), time, crashes: crashes.sum() }
+}
+
+// Returns how many times the worker crashed.
+fn crash_on_each_run(name: Str, fleet: Fragility, until: MonotonicTime) -> Int {
+  var crashes = 0, order = receive_within(name, until - Clock.monotonic())
+  while order != "" {
+    expect order == "start 1 0\n"
+    wait(fleet.time_to_crash)
+    close(name)
+    crashes += 1
+    if not fleet.comes_back { break }
+    order = add_worker(name)
+    if order == "" { order = receive_within(name, until - Clock.monotonic()) }
+  }
+
+  crashes
+}
+
+test "a question that crashes its workers at once fails after eleven of forty" with scenarios {
+  with_patient_relay(() => {
+    damage = ask_bad_question(Fragility { size: 40 })
+    expect damage.crashes == 11
+    expect damage.reply == "failed workers-failing\n" and 9s <= damage.time <= 20s
+  })
 }
 
 test "a body over the limit is refused before it's read" with scenarios {

@@ -595,6 +595,24 @@ test "a question that crashes its workers at once fails after eleven of forty" w
   })
 }
 
+type CrashMs = Int where 0 <= it <= 2500
+
+test "no fleet loses more than eleven workers to one bad question" (
+  size: FleetSize,
+  crash_ms: CrashMs,
+  comes_back: Bool,
+) with scenarios {
+  with_patient_relay(() => {
+    damage = ask_bad_question(Fragility { size, time_to_crash: 1ms * crash_ms, comes_back })
+    expect damage.crashes <= 11
+    if comes_back or size >= 11 {
+      expect damage.reply == "failed workers-failing\n" and damage.crashes >= 10
+    } else {
+      expect damage.crashes == size
+    }
+  })
+}
+
 test "a body over the limit is refused before it's read" with scenarios {
   with_relay(() => {
     too_large = (64 << 20) + 1

@@ -2,9 +2,6 @@
 
 ## Open questions about the spec
 
-- **How many workers may one bad question take down?** Any number, since losses within a second
-  count as one. A question that crashes its worker at once goes through every free one, and does so
-  for 9 s. A pause after each quick loss would spare them, but would slow some failovers.
 - **Do the pages that replace discarded ones count as getting further?** Not until the answer is
   longer than it has ever been, so that discards can't keep it going for ever. Until then ten losses
   fail it, even if each of those workers added pages.
@@ -32,8 +29,11 @@
 5. A restart point goes only to a compatible worker, and only while the pages before it still stand.
 6. A worker that has been replaced can't add to my answer, and I never get a page of someone else's.
 7. If a worker dies and a compatible one is free, my answer goes on from the latest usable point.
+   It does so at once after its first loss since it last got further, and after a pause of 1 to 2 s
+   after each later one.
 8. The inputs of questions that no worker has begun never hold more than a quarter of the relay's
    memory limit.
+9. A question that crashes each worker at once fails after eleven at most.
 
 ## Other rules
 
@@ -43,7 +43,7 @@ PROTOCOL.md has the rules of the wire. Beyond those:
   still repeating pages, isn't kept.
 - An answer that has waited 30 s for a compatible worker may go to one of the same kind with another
   format. That worker gets no point but one in its own format, and its repeats are compared as
-  usual.
+  usual. A pause counts toward those 30 s.
 - The turn of the oldest or the newest worker lasts until the next loss, so it also decides who
   takes over after a difference or a `bad-point`. A worker's age runs from its `hello`.
 - A worker that has differed can get the answer again, but only if no other compatible one is free.

@@ -72,6 +72,9 @@ An answer gets *further* when it becomes longer than it has ever been. After its
 then, it goes to the oldest free worker. After the second it goes to the most recently connected,
 and so on by turns. That only chooses among workers that suit it equally well.
 
+After that first loss it goes on at once. After each later one it pauses for 1 to 2 s. Meanwhile
+free workers may go to other questions, and afterward it has its old place in line.
+
 ## Reasons for `failed`
 
 | Reason | Cause |

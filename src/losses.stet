@@ -10,6 +10,10 @@ const max_losses = 10
 // machine, so it isn't counted again.
 const same_outage = 1s
 
+// The least time that an answer pauses after each loss but the first. The next worker to crash is
+// then counted, however quickly it does so.
+const pause = same_outage + 250ms
+
 pub type Remedy = try_again | try_earlier_point | give_up
 
 pub type Losses {
@@ -17,6 +21,7 @@ pub type Losses {
   pub readonly total: Int = 0,
   pub readonly count: Int = 0,  // leaves out those that went down with another
   counted_at: MonotonicTime? = none,
+  pub readonly paused_until: MonotonicTime? = none,
 }
 
 pub fn Losses.new() -> Losses { Losses {} }
@@ -35,17 +40,26 @@ pub fn Losses.prefers_newest(self) -> Bool { @total > 0 and @total % 2 == 0 }
 // `last_seen` is well before `now` if the worker died silently, and had to time out.
 pub fn Losses.add(edit self, last_seen: MonotonicTime, now: MonotonicTime) -> Remedy {
   claim @total == old @total + 1
+  claim if @total == 1 {
+    @paused_until is none
+  } else {
+    @paused_until is some(end) and now + 1s <= end <= now + 1.5s
+  }
+
   claim @count == old @count + 1 or (@count == old @count and result is :try_again)
   claim if result is :give_up { @count >= 10 }
   claim if result is :try_earlier_point { @count % 3 == 0 }
 
   @total += 1
+  @paused_until = if @total == 1 { none } else { now + pause }
   if @counted_at is some(then) and last_seen - then < same_outage { return :try_again }
   @counted_at = now
   @count += 1
   if @count >= max_losses { return :give_up }
   if @count % losses_per_point == 0 { :try_earlier_point } else { :try_again }
 }
+
+pub fn Losses.end_pause(edit self) { @paused_until = none }
 
 test "getting further than before clears the count, and getting as far again doesn't" {
   var losses = Losses()

@@ -45,7 +45,7 @@ fn serve_workers(address: net.Address, tokens: config.Tokens, silence: Duration)
     port => Console.line("listening for workers on {address.line_with_port(port)}"),
     connection => worker.handle_connection(edit connection, tokens),
     session.send_goodbye,
-    background: relay.dispatch_regularly,
+    background: relay.tick_regularly,
   )
   if not has_listened { tasks.quit(1) }
 }

@@ -268,7 +268,7 @@ test "a worker that differed isn't asked for a second opinion, but can be the la
     for name in ["b", "c"] { _ = add_worker(name) }
     expect send("b", "page 1 3 1\ncpage 1 4 1\nDready book v1\n") == "stop 1\n"
     close("c")
-    expect receive("b") == "resume 2 2 3 1\ntexQ"
+    expect receive_within("b", 2s) == "resume 2 2 3 1\ntexQ"
     tell("b", "page 2 3 1\ncpage 2 4 1\nD")
     expect receive("caller") == "discard 4 4\npage 4 1\nD"
   })
@@ -401,6 +401,7 @@ test "a machine that takes a dozen workers down costs no restart point" with sce
     for n in 0..12 { _ = add_worker("w{n}") }
     close("a")
     for n in 0..12 { close("w{n}") }
+    wait(2s)
     expect add_worker("b") == "resume 1 1 3 1\ntexP"
   })
 }
@@ -552,6 +553,61 @@ test "a rolling restart costs an answer nothing, in any order and at any pace" (
   }
 
   expect_to_survive_restarts(order, 1ms * interval_ms)
+}
+
+// What "at once" allows for the simulated network.
+const moment = 10ms
+
+test "an answer goes on at once after its first loss, and pauses for 1 to 2 s after its second"
+    with scenarios {
+  with_relay(() => {
+    begin_with_point()
+    for name in ["b", "c", "d"] { expect add_worker(name) == "" }
+    close("a")
+    expect receive_within("b", moment) == resume_at_point
+    expect add_worker("e") == ""
+    wait(2s + 50ms * each(0..20))  // It mustn't matter when the relay's timer last ticked.
+    close("b")
+    expect receive_within("e", 1s) == ""
+    expect receive_within("e", 1s) == resume_at_point
+    for name in ["c", "d"] { expect receive(name) == "" }
+
+    // Once the answer has got further, its next loss is a first one again.
+    for name in ["f", "g"] { expect add_worker(name) == "" }
+    tell("e", "page 1 2 1\nbpage 1 3 1\nc")
+    close("e")
+    expect receive_within("c", moment) == resume_at_point
+  })
+}
+
+test "others get the free workers during a pause, and afterward the answer has its place in line"
+    with scenarios {
+  with_relay(() => {
+    begin_with_point()
+    for name in ["b", "c"] { expect add_worker(name) == "" }
+    close("a")
+    expect receive("b") == resume_at_point
+    close("b")
+    ask("second", "two")
+    expect receive_within("c", moment) == "start 1 3\ntwo"
+    ask("third", "three")
+    wait(3s)
+    expect send("c", "end 1 0\nready book v1\n") == "resume 2 1 2 1\ninP"
+    expect receive("third") == ""
+  })
+}
+
+test "a caller that leaves during a pause leaves nothing behind" with scenarios {
+  with_relay(() => {
+    begin_with_point()
+    for name in ["b", "c"] { expect add_worker(name) == "" }
+    close("a")
+    expect receive("b") == resume_at_point
+    close("b")
+    wait(500ms)
+    close("caller")
+    expect receive_within("c", 3s) == ""
+  })
 }
 
 // How a fleet takes a question that crashes every worker.

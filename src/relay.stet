@@ -17,6 +17,9 @@ const max_dissenters = 3
 // How long an answer waits for a compatible worker, before any other of its kind may start it over.
 const patience = 30s
 
+// A pause lasts until the first tick after its time is up, which has to be within 2 s of the loss.
+const tick_interval = 500ms
+
 const notice_added = tasks.Notify.new()
 const order_added = tasks.Notify.new()
 
@@ -48,9 +51,26 @@ type Job {
 }
   claim if @answer.transcript.ending is none { @is_begun == (@answer.run is not none) }
 
+  // No worker has an answer during its pause.
+  claim @losses.paused_until is none or @worker is none
+
 fn Job.visit_tables(edit self, edit visitor: Visitor) { @answer.visit_tables(edit visitor) }
 
-fn Job.is_waiting(self) -> Bool { @worker is none and @answer.transcript.ending is none }
+fn Job.is_waiting(self) -> Bool {
+  @worker is none and @answer.transcript.ending is none and @losses.paused_until is none
+}
+
+fn Job.bear_loss(edit self, last_seen: MonotonicTime, now: MonotonicTime) {
+  proved require @worker is none
+  claim bears_a_loss(old self, self)
+  claim if @losses.paused_until is some(end) { now + 1s <= end <= now + 1.5s }
+
+  match @losses.add(last_seen, now) {
+    :try_again => {}
+    :try_earlier_point => _ = @answer.distrust_point()
+    :give_up => @answer.give_up(:workers_failing)
+  }
+}
 
 // How well a worker suits a job, best first.
 type Fit = compatible | has_differed | other_format
@@ -121,7 +141,11 @@ pub type Relay {
     @quotas == old @quotas and if (old self).backlog_fits() and succeeds { @backlog_fits() }
   }
 
-  // No change leaves a job waiting while a compatible worker is free.
+  // No change leaves a job waiting while a compatible worker is free. One that's paused isn't
+  // waiting, but only a loss begins a pause, and only a tick ends it.
+  claim every method except [remove_worker, tick, end_pause] {
+    same_pauses_but(old self, self, none)
+  }
   claim every pub method {
     if (old self).is_dispatched() and succeeds { @is_dispatched() }
   }
@@ -152,15 +176,51 @@ pub fn new() -> SharedState<Relay> {
   shared_state.new(Relay { quotas }, Relay.visit_tables)
 }
 
-// A job's patience runs out with no message to prompt a dispatch, so this one is on a timer.
-pub fn dispatch_regularly() {
-  while tasks.sleep(1s) is :woke {
+// Pauses and patience run out with no message to prompt a dispatch, so this one is on a timer.
+pub fn tick_regularly() {
+  while tasks.sleep(tick_interval) is :woke {
     tasks.isolated(
-      () => shared_state.change(Shared, (state, tx) => state.dispatch(edit tx))
+      () => shared_state.change(Shared, (state, tx) => state.tick(edit tx, Clock.monotonic()))
     ) catch why {
       Log.line("couldn't dispatch: {why}")
     }
   }
+}
+
+fn Relay.tick(edit self, edit tx: Tx, now: MonotonicTime) {
+  claim @is_dispatched() and same_transcripts_but(old self, self, none)
+
+  // It ends just the pauses whose time is up.
+  claim every id: JobId { @pause_of(id) == (old self).pause_after(id, now) }
+
+  // They all end before any gets a worker, so that the oldest is served first.
+  due = @jobs_to_resume(now)
+  for at, job_id in due {
+    invariant same_transcripts_but(old self, self, none)
+    invariant keeps_questions(old self, self) and keeps_run_numbers(old self, self)
+    invariant every id: JobId {
+      @pause_of(id) == if due[..at].has(id) { none } else { (old self).pause_of(id) }
+    }
+
+    @end_pause(job_id)
+  }
+
+  @dispatch(edit tx)
+}
+
+fn Relay.jobs_to_resume(self, now: MonotonicTime) -> List<JobId> {
+  claim every id: JobId {
+    result.has(id) == (@pause_of(id) is some(end) and end <= now)
+  }
+
+  @jobs.keys_where((_, job) => job.losses.paused_until is some(end) and end <= now)
+}
+
+fn Relay.end_pause(edit self, id: JobId) {
+  claim @pause_of(id) is none and same_pauses_but(old self, self, id)
+  claim same_transcripts_but(old self, self, none)
+
+  @jobs.at_to_edit(id).losses.end_pause()
 }
 
 // Callers
@@ -421,10 +481,16 @@ pub fn Relay.remove_worker(
 ) {
   claim not @workers.has(id)
 
-  // Its job has a compatible worker again, unless none is left free or the relay has given up.
-  claim if (old self).job_of(id) is some(job_id) { @is_served(job_id) }
+  // Its job has a compatible worker again, unless it's paused, none is left free or the relay has
+  // given up.
+  claim if (old self).job_of(id) is some(job_id) {
+    @is_served(job_id) or @pause_of(job_id) is not none
+  }
 
-  // Only every third loss in a row costs the job a point, and only the tenth fails it.
+  claim same_pauses_but(old self, self, (old self).job_of(id))
+
+  // Only every third loss in a row costs the job a point, and only the tenth fails it. Each but the
+  // first pauses it.
   claim if (old self).job_of(id) is some(job_id) {
     (old @jobs).get(job_id) is some(before)
       and @jobs.get(job_id) is some(job)
@@ -434,14 +500,8 @@ pub fn Relay.remove_worker(
   if @workers.get(id)?.activity is some(:working(job_id)) {
     tx.log_after_commit("job {Int(job_id)} lost worker {Int(id)}")
     _ = @release_worker(job_id)
-    edit job = @jobs.at_to_edit(job_id)
     now = Clock.monotonic()
-    match job.losses.add(silent_since else now, now) {
-      :try_again => {}
-      :try_earlier_point => _ = job.answer.distrust_point()
-      :give_up => job.answer.give_up(:workers_failing)
-    }
-
+    @jobs.at_to_edit(job_id).bear_loss(silent_since else now, now)
     tx.wake_all(notify_caller(job_id))
     @dispatch(edit tx)
   }
@@ -578,7 +638,7 @@ fn Relay.choose_worker(self, job: Job) -> (WorkerId, Fit)? {
 }
 
 fn Relay.assign(edit self, edit tx: Tx, job_id: JobId, worker_id: WorkerId) {
-  proved require @jobs.get(job_id) is some(job) and job.worker is none
+  proved require @jobs.get(job_id) is some(job) and job.worker is none and @pause_of(job_id) is none
   proved require @offer_of(worker_id)?.kind == @jobs.get(job_id)?.question.kind
   claim (old self).is_ready(worker_id) and @job_of(worker_id) == job_id
   claim @workers.get(worker_id)?.skill == (old self).offer_of(worker_id)

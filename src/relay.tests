@@ -40,7 +40,7 @@ test "one caller's questions don't use up another's quota" {
   _ = state.ask(edit tx, "press", question("b"))
 }
 
-// These tests have no timer to dispatch for them, so they see an order that comes a second late.
+// These tests have no timer to dispatch for them, so they see an order that only a tick would give.
 
 const book_skill = Skill { kind: "book", format: "v1" }
 
@@ -57,6 +57,20 @@ fn Relay.add_ready_worker(edit self, format: Str = "v1") -> WorkerId {
 
 fn Relay.say_page(edit self, id: WorkerId, run: Int, number: Int, text: Str) {
   @say(id, :report(run, :output(:page(number, blob(text)))))
+}
+
+// Lets this much time pass, and then ticks.
+fn Relay.wait(edit self, time: Duration) {
+  var tx = Tx.for_test()
+  _ = tasks.sleep(time)
+  @tick(edit tx, Clock.monotonic())
+}
+
+// Loses a worker, and waits out any pause.
+fn Relay.lose(edit self, id: WorkerId) {
+  var tx = Tx.for_test()
+  @remove_worker(edit tx, id)
+  @wait(1.5s)
 }
 
 const first_job = JobId(1)
@@ -115,22 +129,38 @@ test "a free worker doesn't excuse a question from the quota if an older one get
 
 test "an answer goes to the oldest and the newest worker by turns, whether or not a loss counts" {
   var state = after_first_loss(), tx = Tx.for_test()
-  interval = each(0s, 2s)
+  silent_since = each(none, some(Clock.monotonic()))
+  _ = tasks.sleep(30s)
   workers = List.filled_by(6, _ => state.add_ready_worker())
   for index in [0, 5, 1, 4, 2, 3] {
     expect state.has_orders(workers[index])
-    _ = tasks.sleep(interval)
-    state.remove_worker(edit tx, workers[index])
+    state.remove_worker(edit tx, workers[index], silent_since)
+    expect not workers.any(id => state.workers.has(id) and state.has_orders(id))
+    state.wait(1.5s)
   }
 }
 
+test "answers whose pauses end at the same tick are served oldest first" {
+  var state = Relay {}, tx = Tx.for_test()
+  for input in ["older", "newer"] { _ = state.ask(edit tx, "press", question(input)) }
+  for _ in 0..2 {
+    workers = List.filled_by(2, _ => state.add_ready_worker())
+    for worker in workers.reversed() { state.remove_worker(edit tx, worker) }
+  }
+
+  worker = state.add_ready_worker()
+  expect not state.has_orders(worker)
+  state.wait(1.5s)
+  expect state.take_orders(worker) is [:start(1, input)] and input == blob("older")
+}
+
 test "the newest worker is only chosen among those that suit the answer equally well" {
-  var state = after_first_loss(), tx = Tx.for_test()
+  var state = after_first_loss()
   second = state.add_ready_worker()
   (third, best, dissenter) = (state.add_worker(), state.add_worker(), state.add_worker())
   _ = state.add_ready_worker("v2")
   state.say(dissenter, :ready(book_skill))
-  state.remove_worker(edit tx, second)
+  state.lose(second)
   state.say(third, :ready(book_skill))
   state.say_page(dissenter, 1, 3, "C")
   expect state.has_orders(third)
@@ -167,17 +197,17 @@ test "a worker that differed is asked for a second opinion once the answer has g
 }
 
 test "a worker that differed is passed over for a newer one, and chosen before another format" {
-  var state = after_first_loss(), tx = Tx.for_test()
+  var state = after_first_loss()
   foreign = state.add_ready_worker("v2")
   dissenter = state.add_ready_worker()
   second = state.add_ready_worker()
   third = state.add_ready_worker()
   state.say_page(dissenter, 1, 3, "C")
   state.say(dissenter, :ready(book_skill))
-  state.remove_worker(edit tx, second)
+  state.lose(second)
   expect state.take_orders(third) is [:resume(1, _, _)]
   state.say(dissenter, :ready(Skill { kind: "map", format: "v1" }))
-  state.remove_worker(edit tx, third)
+  state.lose(third)
   _ = tasks.sleep(1m)
   state.say(dissenter, :ready(book_skill))
   expect state.take_orders(dissenter) is [:resume(1, _, _), :stop(1), :resume(2, _, _)]
@@ -185,18 +215,18 @@ test "a worker that differed is passed over for a newer one, and chosen before a
 }
 
 test "an answer keeps its format until a worker with another has added a page" {
-  var state = after_first_loss(), tx = Tx.for_test()
+  var state = after_first_loss()
   _ = tasks.sleep(1m)
   foreign = state.add_ready_worker("v2")
   spare = state.add_ready_worker("v2")
   pages = each(3, 4)
   for index, page in ["a", "b", "c", "d"][..pages] { state.say_page(foreign, 1, index + 1, page) }
-  state.remove_worker(edit tx, foreign)
+  state.lose(foreign)
   expect state.has_orders(spare) == (pages == 4)
 }
 
 test "a discard settles a difference, so the next one gets its three tries again" {
-  var state = after_first_loss(), tx = Tx.for_test()
+  var state = after_first_loss()
 
   // Without the latest point, there's a page to match before the one that differs.
   state.say(state.add_ready_worker(), :report(1, :bad_point))
@@ -207,7 +237,7 @@ test "a discard settles a difference, so the next one gets its three tries again
   }
 
   expect state.notices(first_job).last() == :page(3, blob("C"))
-  state.remove_worker(edit tx, workers[2])
+  state.lose(workers[2])
   state.say(workers[0], :ready(book_skill))
   state.say_page(workers[3], 1, 2, "b")
   state.say_page(workers[3], 1, 3, "c")
@@ -221,11 +251,9 @@ test "another format is only taken half a minute after the loss, however old the
   foreign = state.add_ready_worker("v2")
   _ = tasks.sleep(10m)
   state.remove_worker(edit tx, second)
-  _ = tasks.sleep(29.9s)
-  state.dispatch(edit tx)
+  state.wait(29.9s)
   expect state.take_orders(foreign).is_empty()
-  _ = tasks.sleep(100ms)
-  state.dispatch(edit tx)
+  state.wait(100ms)
   expect state.take_orders(foreign) is [:start(1, _)]
 }
 
@@ -385,10 +413,7 @@ test "each copy is the one that its last worker would have made alone" (seed: u6
         fleet.state.remove_worker(edit fleet.tx, fleet.workers.remove(index).id)
         fleet.add_worker()
       }
-      1 => {
-        _ = tasks.sleep(10s)
-        fleet.state.dispatch(edit fleet.tx)
-      }
+      1 => fleet.state.wait(10s)
       2..=5 => fleet.read_orders(index)
       6..=9 => fleet.read_notice(fleet.rng.below(fleet.callers.size))
       else => fleet.work(index)

@@ -40,7 +40,17 @@ spec fn Relay.backlog_fits(self) -> Bool { @backlog.byte_count <= @quotas.backlo
 // Who gets a worker
 
 spec fn Relay.is_waiting(self, id: JobId) -> Bool {
-  @jobs.get(id) is some(job) and job.worker is none and job.answer.transcript.ending is none
+  @jobs.get(id) is some(job)
+    and job.worker is none
+    and job.answer.transcript.ending is none
+    and job.losses.paused_until is none
+}
+
+spec fn Relay.pause_of(self, id: JobId) -> MonotonicTime? { @jobs.get(id)?.losses.paused_until }
+
+// The job's pause, if it's for longer than until `now`.
+spec fn Relay.pause_after(self, id: JobId, now: MonotonicTime) -> MonotonicTime? {
+  if @pause_of(id) is some(end) and end > now { end } else { none }
 }
 
 // Whether the skill is of the job's kind, and in the format of the worker who last added a page.
@@ -93,6 +103,8 @@ spec fn bears_a_loss(before: Job, after: Job) -> Bool {
     and (identical(after.answer.points, before.answer.points) or (is_counted and count % 3 == 0))
     and (after.answer.transcript.ending == before.answer.transcript.ending
       or (is_counted and count >= 10))
+    and after.losses.total == before.losses.total + 1
+    and (after.losses.paused_until is none) == (before.losses.total == 0)
 }
 
 // What a worker has been told
@@ -227,7 +239,13 @@ spec fn same_transcripts_but(before: Relay, after: Relay, id: JobId?) -> Bool {
 spec fn same_points_and_losses(before: Relay, after: Relay) -> Bool {
   every id: JobId {
     identical(after.jobs.get(id)?.answer.points, before.jobs.get(id)?.answer.points)
-      and after.jobs.get(id)?.losses.count == before.jobs.get(id)?.losses.count
+      and identical(after.jobs.get(id)?.losses, before.jobs.get(id)?.losses)
+  }
+}
+
+spec fn same_pauses_but(before: Relay, after: Relay, id: JobId?) -> Bool {
+  every other: JobId {
+    other == id or not after.jobs.has(other) or after.pause_of(other) == before.pause_of(other)
   }
 }
 

@@ -39,7 +39,7 @@ fn main() {
     ask_too_much(ports, 40 << 20)
     overrun(ports, Book { kind: "endless", page_count: 200, body_size: 1 << 20 }, "relay-full", 64)
 
-    // The relay's next change frees the failed answer's memory, and it makes one every second.
+    // The relay's next change frees the failed answer's memory, and it makes two every second.
     _ = tasks.sleep(2s)
     fail_over(ports, Book { kind: "next", page_count: 40, body_size: 1 << 20 })
   })

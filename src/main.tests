@@ -610,6 +610,21 @@ test "a caller that leaves during a pause leaves nothing behind" with scenarios 
   })
 }
 
+test "an answer doesn't wait its half minute again when a worker with another format dies"
+    with scenarios {
+  with_patient_relay(() => {
+    begin_with_point()
+    for name in ["b", "c"] { expect add_worker(name, "v2") == "" }
+    close("a")
+    expect receive_within("b", 29.9s) == ""
+    expect receive_within("b", 1.1s) == "start 1 2\nin"
+    tell("b", "page 1 1 1\na")
+    close("b")
+    expect receive_within("c", 1s) == ""
+    expect receive_within("c", 1s) == "start 1 2\nin"
+  })
+}
+
 // How a fleet takes a question that crashes every worker.
 data Fragility { size: Size, time_to_crash: Duration = 0s, comes_back: Bool = false }
 

@@ -257,6 +257,43 @@ test "another format is only taken half a minute after the loss, however old the
   expect state.take_orders(foreign) is [:start(1, _)]
 }
 
+// How a worker's go at the pages a to c can end without a page being added.
+type Setback = dies | repeats_and_dies | differs_and_dies | rejects_point
+
+test "however its workers fail, an answer waits its half minute once until one adds a page" (
+  tries: List<(Bool, Setback)>,
+) {
+  var state = after_first_loss()
+  state.wait(30s)
+
+  // The tenth loss would fail the answer.
+  for (is_compatible, setback) in tries.first_items(7) {
+    worker = state.add_ready_worker(if is_compatible { "v1" } else { "v2" })
+    expect state.has_orders(worker)
+    after = if state.take_orders(worker) is [:resume(_, _, point)] { point.after } else { 0 }
+    match setback {
+      :dies => {}
+      :repeats_and_dies => state.say_page(worker, 1, after + 1, ["a", "b", "c"][after])
+      :differs_and_dies => if after > 0 { state.say_page(worker, 1, after + 1, "?") }
+      :rejects_point => if after > 0 { state.say(worker, :report(1, :bad_point)) }
+    }
+
+    state.lose(worker)
+  }
+
+  // The page that's added is either a fourth, or one in place of the third.
+  adder = state.add_ready_worker("v2")
+  expect state.has_orders(adder)
+  pages: List<Str> = each(["a", "b", "c", "d"], ["a", "b", "C"])
+  for index, page in pages { state.say_page(adder, 1, index + 1, page) }
+  foreign = state.add_ready_worker("v3")
+  state.lose(adder)
+  state.wait(28s)
+  expect not state.has_orders(foreign)
+  state.wait(500ms)
+  expect state.has_orders(foreign)
+}
+
 test "a worker with another format isn't asked for a second opinion" {
   var state = after_first_loss()
   second = state.add_ready_worker()

@@ -13,9 +13,6 @@
 - **When is it "another worker", and when a discard?** The relay tries another worker if a
   compatible one is free at that moment. It doesn't wait for a busy one. So a lone faulty worker is
   believed, even if it says that the book has no pages.
-- **Compatible with whom?** With the worker that last added a page, and not with the one that has
-  just died. So if a worker with another format dies while it's still repeating pages, the answer
-  waits its 30 s again, even if a second worker with that format is free.
 - **Does an answer outlive the relay, or its caller's connection?** The spec only speaks of workers
   failing, so it doesn't. The caller asks again.
 
@@ -39,11 +36,15 @@
 
 PROTOCOL.md has the rules of the wire. Beyond those:
 
+- "Compatible" is with the worker that last added a page, and not with the one that has just died.
 - An answer keeps its three newest restart points. One from before page 1, or from a worker that's
   still repeating pages, isn't kept.
 - An answer that has waited 30 s for a compatible worker may go to one of the same kind with another
   format. That worker gets no point but one in its own format, and its repeats are compared as
   usual. A pause counts toward those 30 s.
+- Once an answer has waited out its 30 s, it doesn't wait them again until a worker has added a
+  page, even one in place of a discarded page. A compatible worker is still preferred. Shorter waits
+  don't add up.
 - The turn of the oldest or the newest worker lasts until the next loss, so it also decides who
   takes over after a difference or a `bad-point`. A worker's age runs from its `hello`.
 - A worker that has differed can get the answer again, but only if no other compatible one is free.

@@ -46,6 +46,7 @@ type Job {
   worker: WorkerId? = none,
   is_begun: Bool = false,  // whether it has ever had a worker
   waiting_since: MonotonicTime,
+  has_waited_out: Bool = false,  // whether its patience has run out since a page was last added
   losses: Losses = Losses(),
   dissenters: List<WorkerId> = [],  // the workers that differed, until that's settled
 }
@@ -72,13 +73,17 @@ fn Job.bear_loss(edit self, last_seen: MonotonicTime, now: MonotonicTime) {
   }
 }
 
+fn Job.is_out_of_patience(self, now: MonotonicTime) -> Bool {
+  @has_waited_out or now - @waiting_since >= patience
+}
+
 // How well a worker suits a job, best first.
 type Fit = compatible | has_differed | other_format
 
 fn Job.fit(self, id: WorkerId, skill: Skill, now: MonotonicTime) -> Fit? {
   if skill.kind != @question.kind { return none }
   if @answer.format is some(format) and format != skill.format {
-    return if now - @waiting_since >= patience { :other_format } else { none }
+    return if @is_out_of_patience(now) { :other_format } else { none }
   }
 
   if @dissenters.has(id) { :has_differed } else { :compatible }
@@ -392,16 +397,10 @@ fn Relay.hear_output(edit self, edit tx: Tx, id: JobId, worker_id: WorkerId, out
     and follows_output(before.answer, after.transcript, output)
     and (if is_agreeable(before.answer, output) { succeeds and has_output(after, output) })
 
-  edit job = @jobs.at_to_edit(id)
-  pages_before = job.answer.transcript.page_count
-  match offer(edit job.answer, output) {
+  match @jobs.at_to_edit(id).offer(output) {
     :out_of_order => fail Refusal.bad_message
     :differs => @settle_difference(edit tx, id, worker_id, output)
-    :accepted => {
-      page_count = job.answer.transcript.page_count
-      job.losses.note_progress(page_count)
-      if page_count > pages_before { job.dissenters.clear() }
-    }
+    :accepted => {}
   }
 }
 
@@ -415,37 +414,66 @@ fn Relay.settle_difference(edit self, edit tx: Tx, id: JobId, worker_id: WorkerI
     and @transcript_of(id) is some(after)
     and follows_output(before.answer, after, output)
 
+  prove @pause_of(id) is none
   tx.log_after_commit("job {Int(id)} got different pages from worker {Int(worker_id)}")
   _ = @jobs.at_to_edit(id).dissenters.push_unique(worker_id)
   if @jobs.at(id).dissenters.size < max_dissenters
       and @choose_worker(@jobs.at(id)) is some((other_id, :compatible)) {
     @stop_worker(edit tx, id)
     @assign(edit tx, id, other_id)
-    return
+  } else {
+    @believe_worker(edit tx, id, output)
   }
+}
 
-  @jobs.at_to_edit(id).dissenters.clear()
-  edit answer = @jobs.at_to_edit(id).answer
-  if answer.discard_unmatched() {
-    tx.log_after_commit("job {Int(id)} discarded the pages after {answer.transcript.page_count}")
-    verdict = offer(edit answer, output)
+// Takes the worker's output in place of the pages that it contradicts.
+fn Relay.believe_worker(edit self, edit tx: Tx, id: JobId, output: Output) {
+  proved require @jobs.get(id) is some(job)
+    and job.worker is not none
+    and contradicts(job.answer, output)
+  claim if (old self).is_dispatched() and succeeds { @is_dispatched() }
+  claim same_transcripts_but(old self, self, id)
+  claim (old @jobs).get(id) is some(before)
+    and @transcript_of(id) is some(after)
+    and follows_output(before.answer, after, output)
+
+  edit job = @jobs.at_to_edit(id)
+  job.dissenters.clear()
+  if job.answer.discard_unmatched() {
+    kept = job.answer.transcript.page_count
+    tx.log_after_commit("job {Int(id)} discarded the pages after {kept}")
+    verdict = job.offer(output)
     prove verdict is :accepted  // So no claim rests on this panic.
     if verdict is not :accepted { panic("nothing is left to differ from") }
     return
   }
 
   // Not one page matched, so nothing says that the point itself is sound.
-  answer.distrust_point()
+  job.answer.distrust_point()
+  prove is_left_alone((old @jobs).at(id).answer.transcript, job.answer.transcript)
   @stop_worker(edit tx, id)
+  prove same_transcripts_but(old self, self, none) and same_pauses_but(old self, self, none)
   @dispatch(edit tx)
 }
 
-fn offer(edit answer: Answer, output: Output) -> Verdict {
-  match output {
-    :page(number, bytes) => answer.offer_page(number, bytes)
-    :point(after, state) => answer.offer_point(after, state)
-    :end(page_count) => answer.offer_end(page_count)
+fn Job.offer(edit self, output: Output) -> Verdict {
+  proved require @worker is not none
+  claim @losses.paused_until is none and @worker == old @worker and @question == old @question
+
+  pages_before = @answer.transcript.page_count
+  verdict = match output {
+    :page(number, bytes) => @answer.offer_page(number, bytes)
+    :point(after, state) => @answer.offer_point(after, state)
+    :end(page_count) => @answer.offer_end(page_count)
   }
+
+  if @answer.transcript.page_count > pages_before {
+    @losses.note_progress(@answer.transcript.page_count)
+    @dissenters.clear()
+    @has_waited_out = false
+  }
+
+  verdict
 }
 
 fn Relay.enforce_quotas(edit self, edit tx: Tx, id: JobId, has_room: Bool) {
@@ -650,6 +678,7 @@ fn Relay.assign(edit self, edit tx: Tx, job_id: JobId, worker_id: WorkerId) {
   edit job = @jobs.at_to_edit(job_id)
   edit worker = @workers.at_to_edit(worker_id)
   :ready(skill) = copy worker.activity else panic("only a ready worker is chosen")
+  job.has_waited_out = job.is_out_of_patience(Clock.monotonic())
   if not job.is_begun { @backlog.remove(job_id, job.question.input.value.size) }
   job.is_begun = true
   job.worker = worker_id

@@ -218,11 +218,13 @@ test "an answer keeps its format until a worker with another has added a page" {
   var state = after_first_loss()
   _ = tasks.sleep(1m)
   foreign = state.add_ready_worker("v2")
-  spare = state.add_ready_worker("v2")
+  spares = each(["v1", "v2"], ["v2", "v1"]).map(format => (format, state.add_ready_worker(format)))
   pages = each(3, 4)
   for index, page in ["a", "b", "c", "d"][..pages] { state.say_page(foreign, 1, index + 1, page) }
   state.lose(foreign)
-  expect state.has_orders(spare) == (pages == 4)
+  for (format, spare) in spares {
+    expect state.has_orders(spare) == (format == if pages == 4 { "v2" } else { "v1" })
+  }
 }
 
 test "a discard settles a difference, so the next one gets its three tries again" {

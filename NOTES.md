@@ -2,19 +2,12 @@
 
 ## Open questions about the spec
 
-- **Do the pages that replace discarded ones count as getting further?** Not until the answer is
-  longer than it has ever been, so that discards can't keep it going for ever. Until then ten losses
-  fail it, even if each of those workers added pages.
-- **What follows a discard?** The spec joins two workers' output only when all the repeated pages
-  match, and also lets the relay go on by discarding pages. Here the caller discards from the first
-  page that differs, so all the repeated pages that it keeps do match, and at least one has to. The
-  pages before the restart point stay, though the new worker never repeated them. A stricter reading
-  would send that worker back to page 1.
-- **When is it "another worker", and when a discard?** The relay tries another worker if a
-  compatible one is free at that moment. It doesn't wait for a busy one. So a lone faulty worker is
-  believed, even if it says that the book has no pages.
-- **Does an answer outlive the relay, or its caller's connection?** The spec only speaks of workers
-  failing, so it doesn't. The caller asks again.
+- **Should the quarter in rule 8 cover more than whole inputs?** It leaves out an input that's still
+  arriving, and each waiting connection's own 30 to 40 KB. With a 512 MB limit, 4,067 questions of
+  33,000 bytes from eight tokens left the relay using 279 MB. Only the general memory checks and the
+  1,000 questions for each token bound the rest.
+- **Should rule 9 cover a question that hangs its workers?** A crash closes the connection. A worker
+  that goes silent instead isn't always counted, so such a question may hang more than eleven.
 
 ## Rules that must always hold
 
@@ -37,6 +30,13 @@
 PROTOCOL.md has the rules of the wire. Beyond those:
 
 - "Compatible" is with the worker that last added a page, and not with the one that has just died.
+- "Another worker" is one that's free at that moment. The relay doesn't wait for a busy one, so a
+  lone worker is believed, even if it says that the book has no pages.
+- A discard runs from the first page that differs, and leaves at least one matched page past the
+  restart point. The pages before that point stay, though the new worker never repeated them.
+- Pages that replace discarded ones aren't further until they pass the old length. Until then ten
+  counted losses fail the answer, even if each of those workers added pages.
+- For now, an answer ends with its caller's connection or the relay. The caller asks again.
 - An answer keeps its three newest restart points. One from before page 1, or from a worker that's
   still repeating pages, isn't kept.
 - An answer that has waited 30 s for a compatible worker may go to one of the same kind with another
@@ -59,7 +59,8 @@ PROTOCOL.md has the rules of the wire. Beyond those:
   for a minute while pages are waiting is dropped, and so may be one that reads under 6 KB a second.
 - An answer fails just after the page that takes it over a quota, so its caller gets that page.
 - A question counts as begun from when it's first given to a worker, even if it later waits again.
-  All callers share the quarter in rule 8, and an input only counts once all of it has arrived.
+  All callers share the quarter in rule 8, so one can fill it, and then the others' questions are
+  refused unless a worker is free.
 - While memory is short, each answer that a worker reports on fails, whatever its size. A failed or
   finished answer keeps its memory until its caller has been sent all of it.
 - A worker that sends a page or a point over the size limit is lost like any other, so the caller

@@ -14,7 +14,8 @@ which pages to discard. [PROTOCOL.md](PROTOCOL.md) has the messages and the limi
 Each variable holds `name:token` pairs, separated by commas. Make real tokens from 16 random bytes.
 Nothing is encrypted, so keep the relay on a private network or behind a TLS tunnel. `--silence 2m`
 changes how long a worker may send nothing before it counts as dead, which is 30 s by default.
-Answers are held in memory, so they end with the relay.
+Answers are held in memory, so they end with the relay. `STET_MEMORY=2G` sets its memory limit,
+which is otherwise the container's or the machine's.
 
 To see a failover, run this in bash while the relay is up:
 
@@ -33,6 +34,13 @@ To see a failover, run this in bash while the relay is up:
     printf 'page 1 2 4\ntwo\npage 1 3 6\nthree\nend 1 3\n' >&4
 
     cat <&3    # prints welcome, pages 1 to 3 once each, and done 3
+
+## Two limits
+
+- The relay can't tell a bad question from a worker that keeps crashing while all the others are
+  busy. Either one fails the answer with `workers-failing`.
+- Questions that haven't begun only get a quarter of the memory, but running answers can still fill
+  it between them. Then any of them may fail with `relay-full`.
 
 ## What's proved
 
@@ -62,8 +70,15 @@ rules in [NOTES.md](NOTES.md).
    in its format and has a page after it. Losing a worker costs an answer points only on every third
    counted loss, and fails it only on the tenth.
 
+   The one exception is a pause, during which no worker has the answer. Each loss but the first
+   begins one, and nothing else does. It's set for 1 to 1.5 s, and the first tick of the relay's
+   timer after that ends it.
+8. The inputs of questions that no worker has begun never add up to more than their quota. That
+   quota only gets a question refused if it doesn't fit and no worker of its kind is left free.
+
 Also, a client can't ask or work until its token has been accepted, and a question is only taken on
-if there's memory for it.
+if there's memory for it. When a connection ends for lack of memory or connections, the goodbye
+that's written is `failed relay-full`.
 
 The proofs stop here:
 
@@ -84,18 +99,21 @@ are also checked at run time. A failed check drops that change.
 ## What's only tested
 
 - Noticing a dead, silent or hung worker, and a caller that has left or stopped reading.
-- Which of several compatible workers is chosen, when one with another format may start over, and
-  choosing between another worker and a discard.
+- Which of several compatible workers is chosen, and so surviving a rolling restart. When one with
+  another format may start over, and choosing between another worker and a discard.
+- That the timer ticks often enough to end a pause within 2 s, and that getting further makes the
+  next loss a first one.
 - Which losses are counted, that a good point stays kept, falling back from a bad one, and that the
-  relay gives up when it should and not before.
-- That a well-formed line is accepted, and the words that follow `failed`.
-- The quotas and size limits, running short of memory for a page or a point, and shutting down.
+  relay gives up when it should and not before. That includes rule 9's eleven workers.
+- That a well-formed line is accepted, and the other words that follow `failed`.
+- That rule 8's quota is a quarter of the memory limit. The other quotas and size limits, running
+  short of memory for a page or a point, and shutting down.
 - That the log holds no token, question, page or point.
 
 The tests play callers and workers against the real program on a simulated network, and run a random
 fleet of workers that die and disagree. test/run.stet fails over on real sockets, with a 2 GiB
-answer, a million pages, and 200 answers at once. It also goes past each of those two limits, and
-runs the relay out of memory.
+answer, a million pages, and 200 answers at once. It also goes past each of those two limits, runs
+the relay out of memory, and fills the quarter that waiting questions may have.
 
-No test has a client get `try-later`, which only a public address can, or be turned away at the door
-with `relay-full`.
+No test has a client get `try-later`, which only a public address can, or be turned away for lack
+of connections.

@@ -146,11 +146,12 @@ pub type Relay {
     @quotas == old @quotas and if (old self).backlog_fits() and succeeds { @backlog_fits() }
   }
 
-  // No change leaves a job waiting while a compatible worker is free. One that's paused isn't
-  // waiting, but only a loss begins a pause, and only a tick ends it.
+  // Only a loss begins a pause, and only a tick ends it.
   claim every method except [remove_worker, tick, end_pause] {
     same_pauses_but(old self, self, none)
   }
+
+  // No change leaves a job waiting while a compatible worker is free. A paused one isn't waiting.
   claim every pub method {
     if (old self).is_dispatched() and succeeds { @is_dispatched() }
   }
@@ -201,8 +202,6 @@ fn Relay.tick(edit self, edit tx: Tx, now: MonotonicTime) {
   // They all end before any gets a worker, so that the oldest is served first.
   due = @jobs_to_resume(now)
   for at, job_id in due {
-    invariant same_transcripts_but(old self, self, none)
-    invariant keeps_questions(old self, self) and keeps_run_numbers(old self, self)
     invariant every id: JobId {
       @pause_of(id) == if due[..at].has(id) { none } else { (old self).pause_of(id) }
     }
@@ -397,6 +396,7 @@ fn Relay.hear_output(edit self, edit tx: Tx, id: JobId, worker_id: WorkerId, out
     and follows_output(before.answer, after.transcript, output)
     and (if is_agreeable(before.answer, output) { succeeds and has_output(after, output) })
 
+  prove @pause_of(id) is none  // It has a worker.
   match @jobs.at_to_edit(id).offer(output) {
     :out_of_order => fail Refusal.bad_message
     :differs => @settle_difference(edit tx, id, worker_id, output)
@@ -414,7 +414,7 @@ fn Relay.settle_difference(edit self, edit tx: Tx, id: JobId, worker_id: WorkerI
     and @transcript_of(id) is some(after)
     and follows_output(before.answer, after, output)
 
-  prove @pause_of(id) is none
+  prove @pause_of(id) is none  // It has a worker.
   tx.log_after_commit("job {Int(id)} got different pages from worker {Int(worker_id)}")
   _ = @jobs.at_to_edit(id).dissenters.push_unique(worker_id)
   if @jobs.at(id).dissenters.size < max_dissenters

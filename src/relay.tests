@@ -127,6 +127,13 @@ test "a free worker doesn't excuse a question from the quota if an older one get
   expect state.ask(edit tx, "school", question("x")) fails :relay_full
 }
 
+test "a question that has lost no worker goes to the oldest one" {
+  var state = Relay {}, tx = Tx.for_test()
+  workers = List.filled_by(3, _ => state.add_ready_worker())
+  _ = state.ask(edit tx, "press", question("tex"))
+  expect state.has_orders(workers[0])
+}
+
 test "an answer goes to the oldest and the newest worker by turns, whether or not a loss counts" {
   var state = after_first_loss(), tx = Tx.for_test()
   silent_since = each(none, some(Clock.monotonic()))

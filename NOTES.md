@@ -2,12 +2,7 @@
 
 ## Open questions about the spec
 
-- **Should the quarter in rule 8 cover more than whole inputs?** It leaves out an input that's still
-  arriving, and each waiting connection's own 30 to 40 KB. With a 512 MB limit, 4,067 questions of
-  33,000 bytes from eight tokens left the relay using 279 MB. Only the general memory checks and the
-  1,000 questions for each token bound the rest.
-- **Should rule 9 cover a question that hangs its workers?** A crash closes the connection. A worker
-  that goes silent instead isn't always counted, so such a question may hang more than eleven.
+None.
 
 ## Rules that must always hold
 
@@ -22,8 +17,14 @@
    It does so at once after its first loss since it last got further, and after a pause of 1 to 2 s
    after each later one.
 8. The inputs of questions that no worker has begun never hold more than a quarter of the relay's
-   memory limit.
-9. A question that crashes each worker at once fails after eleven at most.
+   memory limit. That counts whole inputs only, and not one that's still arriving, or a connection's
+   own memory.
+9. A question that crashes each worker at once fails after eleven at most. One that hangs its
+   workers may hang more.
+10. However often I rejoin, and from whichever bookmark, my finished copy has every page exactly
+    once and in order, and none that was cut.
+11. Only its owner can read or cancel a kept answer.
+12. Until its ending has been sent, a kept answer is never forgotten early unless I ask.
 
 ## Other rules
 
@@ -36,7 +37,10 @@ PROTOCOL.md has the rules of the wire. Beyond those:
   restart point. The pages before that point stay, though the new worker never repeated them.
 - Pages that replace discarded ones aren't further until they pass the old length. Until then ten
   counted losses fail the answer, even if each of those workers added pages.
-- For now, an answer ends with its caller's connection or the relay. The caller asks again.
+- An answer to `ask` ends with its caller's connection. One to `keep` goes on, and is forgotten when
+  its owner says so, or after `--keep` with no connection. Both end with the relay.
+- Before the relay refuses a question or fails an answer for lack of memory, it forgets kept answers
+  that have no connection and whose ending has been sent, longest unattended first.
 - An answer keeps its three newest restart points. One from before page 1, or from a worker that's
   still repeating pages, isn't kept.
 - An answer that has waited 30 s for a compatible worker may go to one of the same kind with another
@@ -51,8 +55,8 @@ PROTOCOL.md has the rules of the wire. Beyond those:
 - Every third worker lost without the answer getting any further drops the point that it was given.
 - Workers that go down together are one loss. A worker isn't counted if it's lost within a second
   of a counted loss, or if it times out and has said nothing since that second.
-- A question waits for a worker for as long as its caller stays, and a worker that keeps saying
-  `alive` keeps its run.
+- A question waits for a worker for as long as its caller stays or it's kept, and a worker that
+  keeps saying `alive` keeps its run.
 - The time spent sending a worker an order doesn't count toward its silence, but doesn't restart it
   either. One that reads none of an order for `--silence` counts as dead.
 - A caller that's behind is told to discard only the pages that it was sent. One that reads nothing
@@ -62,6 +66,7 @@ PROTOCOL.md has the rules of the wire. Beyond those:
   All callers share the quarter in rule 8, so one can fill it, and then the others' questions are
   refused unless a worker is free.
 - While memory is short, each answer that a worker reports on fails, whatever its size. A failed or
-  finished answer keeps its memory until its caller has been sent all of it.
+  finished answer keeps its memory until its caller has been sent all of it, or if it's kept, until
+  it's forgotten.
 - A worker that sends a page or a point over the size limit is lost like any other, so the caller
   ends up with `workers-failing`, and not `too-large`.

@@ -21,8 +21,15 @@ pub type Notice =
   | done(page_count: Int)
   | failed(Failure)
 
+// Names a caller's copy: the first `page_count` pages, as they stood after `cut_count` cuts.
+pub data Place { cut_count: Size = 0, page_count: Size = 0 }
+
+// The transcript had `page_count` pages, and lost all but the first `kept`.
+pub data Cut { page_count: Size, kept: Size, pages: ProofOnly<List<Blob>> }
+
 pub type Transcript {
   by_number: Table<Int, Blob> = Table(),
+  pub readonly cuts: Frozen<List<Cut>> = Frozen.of([]),  // oldest first
   pub readonly page_count: Size = 0,
   pub readonly byte_count: Int = 0,
   pub readonly ending: Ending? = none,
@@ -44,9 +51,35 @@ pub type Transcript {
 
   // A page of the caller's stands unless the transcript has been too short to hold it.
   claim @standing == min(@held, @fewest_pages)
-  claim every method except [take_notice] {
+  claim every method except [take_notice, rewind] {
     @callers_copy == old @callers_copy and @fewest_pages == min(old @fewest_pages, @pages.size)
   }
+
+  // The pages that a cut kept are the first of those that came after it.
+  claim every index, cut in @cuts.value {
+    cut.kept <= cut.page_count == cut.pages.size
+      and cut.pages[..cut.kept].is_prefix_of(@edition(index + 1))
+  }
+
+  // A place never comes to name another copy.
+  claim every method { keeps_places(old self, self) }
+
+// All the pages that there came to be after this many cuts, and before the next.
+pub spec fn Transcript.edition(self, cut_count: Int) -> [Blob] {
+  if @cuts.value.get(cut_count) is some(cut) { cut.pages } else { @pages }
+}
+
+pub spec fn Transcript.copy_at(self, place: Place) -> [Blob]? {
+  pages = @edition(place.cut_count)
+  if place.cut_count > @cuts.value.size or place.page_count > pages.size { return none }
+  pages[..place.page_count]
+}
+
+pub spec fn keeps_places(before: Transcript, after: Transcript) -> Bool {
+  every place: Place {
+    before.copy_at(place) is none or after.copy_at(place) == before.copy_at(place)
+  }
+}
 
 // What PROTOCOL.md tells a caller to do with a notice.
 spec fn obeyed(pages: [Blob], notice: Notice?) -> [Blob] {
@@ -84,6 +117,8 @@ pub fn Transcript.cut_back(edit self, kept: Size) {
   require @ending is none and kept <= @page_count
   claim @pages == (old @pages)[..kept]
 
+  cut = Cut { page_count: @page_count, kept, pages: @pages }
+  @cuts.edit_value(cuts => cuts.push(cut))
   for number in kept + 1..@page_count + 1 {
     invariant every index in 0..kept { @by_number.get(index + 1) == @pages[index] }
     invariant every index in number - 1..@pages.size { @by_number.get(index + 1) == @pages[index] }
@@ -105,6 +140,37 @@ pub fn Transcript.end(edit self, ending: Ending) {
   require @ending is none
 
   @ending = ending
+}
+
+// Names the copy that the caller has just after a notice.
+pub fn Transcript.callers_place(self) -> Place {
+  Place { cut_count: @cuts.value.size, page_count: @held }
+}
+
+// Returns whether a caller could have had this copy.
+pub fn Transcript.has_place(self, place: Place) -> Bool {
+  claim result == (@copy_at(place) is not none)
+
+  place.cut_count <= @cuts.value.size
+    and place.page_count <= (@cuts.value.get(place.cut_count)?.page_count else @page_count)
+}
+
+// Takes the caller to have this copy, whatever it has been told.
+pub fn Transcript.rewind(edit self, place: Place) {
+  require @has_place(place)
+  claim (old self).copy_at(place) == @callers_copy
+
+  // The pages that it will be told to discard are just those that a later cut took.
+  claim every number in 1..=place.page_count {
+    (number > @fewest_pages) == any cut in @cuts.value[place.cut_count..] { number > cut.kept }
+  }
+
+  var standing = place.page_count
+  for cut in @cuts.value[place.cut_count..] { standing = min(standing, cut.kept) }
+  @held = place.page_count
+  @standing = standing
+  @callers_copy = proof_only(@edition(place.cut_count)[..@held])
+  @fewest_pages = proof_only(standing)
 }
 
 pub fn Transcript.has_notice(self) -> Bool {
@@ -142,6 +208,9 @@ pub fn Transcript.take_notice(edit self) -> Notice? {
   claim if result is some(:failed(failure)) {
     @ending == some(:failed(failure)) and @callers_copy == @pages
   }
+
+  // The caller can come back to the copy that it now has.
+  claim @copy_at(@callers_place()) == @callers_copy
 
   // Nothing is held back.
   claim (result is not none) == (old self).has_notice()

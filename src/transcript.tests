@@ -59,3 +59,67 @@ test "a caller ends with the transcript's pages, however far it lags" (steps: Li
   expect received == written
   expect transcript.byte_count == written.sum(page => page.size)
 }
+
+test "a place is only one that the transcript has reached" {
+  var transcript = with_pages(["a", "b", "c"])
+  transcript.cut_back(1)
+  expect transcript.has_place(Place { page_count: 3 })
+  expect transcript.has_place(Place { cut_count: 1, page_count: 1 })
+  expect not transcript.has_place(
+    each(Place { page_count: 4 }, Place { cut_count: 1, page_count: 2 }, Place { cut_count: 2 })
+  )
+}
+
+test "a page that was cut is discarded, even if the same bytes have taken its place" {
+  var transcript = with_pages(["a", "b"])
+  transcript.cut_back(1)
+  transcript.add(blob("b"))
+  transcript.rewind(Place { page_count: 2 })
+  expect transcript.take_notice() == :discard(2, 2)
+  expect transcript.take_notice() == :page(2, blob("b"))
+}
+
+type Visit = step(Step) | go_back(u8)
+
+// No two pages are alike here, so a page of a copy stands just if the book still has it.
+test "a caller can go back to any copy that it has had, and loses just the pages that were cut" (
+  visits: List<Visit>,
+) {
+  var transcript = Transcript(), written = List<Text>(), received = List<Text>()
+  var saved: List<(Place, List<Text>)> = [(Place {}, [])]
+  for index, visit in visits {
+    match visit {
+      :step(:add(_)) => {
+        transcript.add(blob("{index}"))
+        written.push("{index}")
+      }
+      :step(:cut(n)) => {
+        written.truncate(n % (written.size + 1))
+        transcript.cut_back(written.size)
+      }
+      :step(:tell) => if transcript.take_notice() is some(notice) {
+        obey(edit received, notice)
+        saved.push((transcript.callers_place(), received))
+      }
+      :go_back(n) => {
+        (place, pages) = saved[n % saved.size]
+        transcript.rewind(place)
+        received = pages
+      }
+    }
+  }
+
+  for (place, pages) in saved {
+    standing = pages.count(page => written.has(page))
+    transcript.rewind(place)
+    if standing < pages.size {
+      expect transcript.take_notice() == :discard(standing + 1, pages.size)
+    }
+
+    for index in standing..written.size {
+      expect transcript.take_notice() == :page(index + 1, blob(written[index]))
+    }
+
+    expect transcript.take_notice() is none
+  }
+}

@@ -9,8 +9,8 @@ Both sides begin with `hello TOKEN`, and get `welcome`.
 
 ## Callers
 
-A caller sends one question, and then only listens. Closing the connection, or just its sending
-side, cancels the question. Until a worker of that kind is free the question waits, oldest first.
+A caller sends one message, and then only listens. Closing the connection, or just its sending side,
+cancels a question unless it's kept. Until a worker of its kind is free it waits, oldest first.
 
 The inputs of questions that no worker has begun may together hold a quarter of the relay's memory
 limit. A question that would take them past that gets `failed relay-full` at once, unless a worker
@@ -19,9 +19,11 @@ is free to begin it. Its share comes back when it's begun or canceled.
 | The caller sends | Meaning |
 |-|-|
 | `ask KIND SIZE` + input | Have a worker of this kind answer this input. |
+| `keep KIND SIZE` + input | The same, but keep the answer if my connection ends. |
 
 | The relay sends | What the caller does |
 |-|-|
+| `kept BOOKMARK` | Saves the bookmark. It's the first reply to `keep`, even if the question waits. |
 | `page NUMBER SIZE` + page | Adds it to its copy. It's always the next one. |
 | `discard FIRST LAST` | Removes those pages and all between. LAST is always the last one that it has. |
 | `done COUNT` | Keeps its copy, which is finished and has COUNT pages. The connection closes. |
@@ -29,6 +31,17 @@ is free to begin it. Its share comes back when it's begun or canceled.
 
 Any page may be discarded until `done` has come. If the connection ends without `done`, the copy is
 unfinished, and so is a last page that's shorter than its SIZE.
+
+## Kept answers
+
+`keep` is refused whenever `ask` would be. Otherwise each `page`, `discard` and `done` line has a
+*bookmark* as an extra last word, as in `page 1 3 BOOKMARK`. So does a `failed` line that's the
+answer's own ending, but not one that only ends the connection. A bookmark is one word of at most
+100 printable ASCII characters. It stands for the answer, and for the caller's copy once it has
+obeyed that whole message.
+
+However its connection ends, a kept answer goes on, with its place in line and its worker. It counts
+among its owner's 1,000 questions until it's forgotten, and toward the quarter until it's begun.
 
 ## Workers
 

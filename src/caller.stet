@@ -2,15 +2,17 @@
 import shared_state
 import server/config
 import server/listener
+import ./bookmark { AnswerKey, Bookmark }
 import ./relay { JobId, Relay, Shared }
 import ./session { Refusal }
-import ./wire
+import ./wire { Question }
 
-// However the connection ends, this is dropped, which frees the job and its worker.
-unique type OpenJob { id: JobId } cleanup remove_job(id)
+// However the connection ends, this is dropped, which frees the job and its worker unless it's
+// kept.
+unique type OpenJob { id: JobId } cleanup leave(id)
 
-fn remove_job(id: JobId) {
-  shared_state.change(Shared, (state, tx) => state.remove_job(edit tx, id))
+fn leave(id: JobId) {
+  shared_state.change(Shared, (state, tx) => state.leave(edit tx, id))
 }
 
 pub fn handle_connection(edit connection: listener.Connection, tokens: config.Tokens) {
@@ -20,7 +22,8 @@ pub fn handle_connection(edit connection: listener.Connection, tokens: config.To
   claim never uses Net.write except [
     session.sign_in,
     session.refuse,
-    wire.read_question,
+    wire.read_request,
+    wire.send_kept,
     wire.send_notice,
     listener.Connection.wait_for_input_or,
   ]
@@ -30,11 +33,12 @@ pub fn handle_connection(edit connection: listener.Connection, tokens: config.To
 
 fn serve(edit connection: listener.Connection, tokens: config.Tokens) {
   // A caller asks the question that it sent, and is only ever told about the job that that made.
-  claim before Relay.ask(_, _, _, question) {
-    last wire.read_question returned sent and sent == question
+  claim before Relay.ask(_, _, _, question, key) {
+    last wire.read_request returned sent
+      and sent == if key is none { :ask(question) } else { :keep(question) }
   }
 
-  claim before Relay.ask(_, _, caller, question) {
+  claim before Relay.ask(_, _, caller, question, _) {
     session.sign_in returned caller
       and session.has_room_for(question.input.value.size) returned true
   }
@@ -49,12 +53,29 @@ fn serve(edit connection: listener.Connection, tokens: config.Tokens) {
   claim if succeeds { pass_on_notice returned true }
 
   name = session.sign_in(edit connection, tokens)
-  question = wire.read_question(edit connection)
-  if not session.has_room_for(question.input.value.size) { fail listener.EndReason.full }
-  job = OpenJob {
-    id: shared_state.change(Shared, (state, tx) => state.ask(edit tx, name, question)),
+  match wire.read_request(edit connection) {
+    :ask(question) => {
+      job = ask(name, question, none)
+      stream(edit connection, job)
+    }
+    :keep(question) => {
+      key = bookmark.new_key()
+      job = ask(name, question, key)
+      wire.send_kept(edit connection, Bookmark { key })
+      stream(edit connection, job)
+    }
   }
+}
 
+fn ask(name: Str, question: Question, key: AnswerKey?) -> OpenJob {
+  if not session.has_room_for(question.input.value.size) { fail listener.EndReason.full }
+  OpenJob {
+    id: shared_state.change(Shared, (state, tx) => state.ask(edit tx, name, question, key)),
+  }
+}
+
+// Passes on the job's notices until the answer has ended.
+fn stream(edit connection: listener.Connection, job: OpenJob) {
   loop {
     connection.mark_idle()
     woken_by = connection.wait_for_input_or(
@@ -73,7 +94,7 @@ fn pass_on_notice(edit connection: listener.Connection, id: JobId) -> Bool {
   // The notice that's taken is this job's, and is the one that's sent.
   claim shared_state.change.calls.size == 1
   claim before Relay.take_notice(_, job) { job == id }
-  claim before wire.send_notice(_, notice) {
+  claim before wire.send_notice(_, notice, _) {
     last Relay.take_notice returned taken and taken == notice and wire.send_notice never called
   }
 
@@ -83,7 +104,9 @@ fn pass_on_notice(edit connection: listener.Connection, id: JobId) -> Bool {
       and result == (taken is some(:done(_) | :failed(_)))
   }
 
-  notice = shared_state.change(Shared, (state, _) => state.take_notice(id)) else return false
-  wire.send_notice(edit connection, notice)
+  (taken, mark) =
+    shared_state.change(Shared, (state, _) => (state.take_notice(id), state.bookmark(id)))
+  notice = taken else return false
+  wire.send_notice(edit connection, notice, mark)
   notice is :done(_) | :failed(_)
 }

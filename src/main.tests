@@ -5,6 +5,7 @@ import server/scenarios {
   checkpoint, close, connect_to, run_command, send_sigterm, start, wait, write_bytes,
   write_bytes_until,
 }
+import ./bookmark
 
 const caller_token = "caller-token-0123456789"
 const other_token = "other-token-0123456789"
@@ -849,5 +850,83 @@ test "a token's owner may have a thousand questions open, whatever others have" 
     ask("other", token: other_token)
     close("caller0")
     ask("next")
+  })
+}
+
+// Kept answers
+
+// What a caller got, with the last word taken off each line that has a bookmark.
+data Marked { text: Text = "", bookmarks: List<Text> = [] }
+
+// Expects a bookmark on every line, but for `welcome`.
+fn unmark(received: Str) -> Marked {
+  var marked = Marked {}, rest = received.trim_prefix("welcome\n")
+  while not rest.is_empty() {
+    (line, after) = rest.cut('\n')
+    (start, last) = line.cut_last(' ')
+    mark = last else panic("no bookmark in {line}")
+    expect bookmark.parse(mark) is not none
+    size = if start.words().list() is ["page", _, digits] { digits.to_int() else 0 } else { 0 }
+    rest = after else panic("half a line")
+    marked.text.add("{start}\n{rest[..size]}")
+    marked.bookmarks.push(mark)
+    rest = rest[size..]
+  }
+
+  marked
+}
+
+// Returns the first bookmark.
+fn keep(caller: Str) -> Text {
+  reply = unmark(send(caller, "hello {caller_token}\nkeep book 2\nin"))
+  expect reply.text == "kept\n"
+  reply.bookmarks[0]
+}
+
+// Has "a" send three pages of a kept answer to "caller", and the point P after the first. Returns
+// the bookmark for each number of pages.
+fn begin_kept() -> List<Text> {
+  first = keep("caller")
+  expect add_worker("a") == "start 1 2\nin"
+  tell("a", "page 1 1 3\nonepoint 1 1 1\nPpage 1 2 3\ntwopage 1 3 5\nthree")
+  reply = unmark(receive("caller"))
+  expect reply.text == "page 1 3\nonepage 2 3\ntwopage 3 5\nthree"
+  [first] + reply.bookmarks
+}
+
+test "each notice of a kept answer has a bookmark" with scenarios {
+  with_relay(() => {
+    _ = begin_kept()
+    close("a")
+    _ = add_worker("b")
+    (report, ending) = each(("end 1 3\n", "done 3\n"), ("bad-input 1\n", "failed bad-input\n"))
+    tell("b", "page 1 2 3\ntwopage 1 3 1\nC{report}")
+    expect unmark(send_last("caller", "")).text == "discard 3 3\npage 3 1\nC{ending}"
+  })
+}
+
+test "a kept answer keeps its worker when its connection ends, with no bookmark on a goodbye"
+    with scenarios {
+  with_relay(() => {
+    _ = begin_kept()
+    if each(true, false) {
+      close("caller")
+    } else {
+      expect send_last("caller", "more\n") == "failed bad-message\n"
+    }
+
+    tell("a", "page 1 4 4\nfour")
+    close("a")
+    expect add_worker("b") == "resume 1 1 2 1\ninP"
+  })
+}
+
+test "a shutdown doesn't wait for a kept answer" with scenarios {
+  with_relay(() => {
+    _ = begin_kept()
+    since = checkpoint()
+    send_sigterm()
+    expect since.exit_codes() == [0] and checkpoint().at - since.at < 3000
+    expect send_last("caller", "") == "failed shutting-down\n"
   })
 }

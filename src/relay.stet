@@ -4,6 +4,7 @@ import shared_state { SharedState, Table, Tx, Visitor }
 import tasks
 import ./answer { Answer, Point, Verdict }
 import ./backlog { Backlog }
+import ./bookmark { AnswerKey, Bookmark }
 import ./losses { Losses }
 import ./session { Refusal }
 import ./transcript { Blob, Ending, Failure, Notice, Transcript }
@@ -23,7 +24,7 @@ const tick_interval = 500ms
 const notice_added = tasks.Notify.new()
 const order_added = tasks.Notify.new()
 
-// Every page stays in memory until its caller has gone, since a worker may have to repeat it.
+// Every page stays in memory for as long as its job does, since a worker may have to repeat it.
 pub data Quotas {
   answer_bytes: Int = 2 << 30,
   answer_pages: Int = 1_000_000,
@@ -38,10 +39,18 @@ pub type WorkerId = distinct Int
 pub fn notify_caller(id: JobId) -> tasks.Notify { notice_added.derive(Int(id)) }
 pub fn notify_worker(id: WorkerId) -> tasks.Notify { order_added.derive(Int(id)) }
 
-// A caller's question and its answer so far. It lasts as long as the caller's connection.
+// What lets an answer outlast its caller's connection.
+type Keeping {
+  key: AnswerKey,
+  unattended_since: MonotonicTime? = none,  // none while it has a connection
+}
+
+// A caller's question and its answer so far. Unless it's kept, it ends with the caller's
+// connection.
 type Job {
   caller: Text,
   question: Question,
+  keeping: Keeping?,
   answer: Answer = Answer(),
   worker: WorkerId? = none,
   is_begun: Bool = false,  // whether it has ever had a worker
@@ -229,7 +238,14 @@ fn Relay.end_pause(edit self, id: JobId) {
 
 // Callers
 
-pub fn Relay.ask(edit self, edit tx: Tx, caller: Str, question: Question) -> JobId {
+// With a key, the answer is kept.
+pub fn Relay.ask(
+  edit self,
+  edit tx: Tx,
+  caller: Str,
+  question: Question,
+  key: AnswerKey? = none,
+) -> JobId {
   // A question is only refused for its owner's quota, or if it would have to wait and doesn't fit.
   claim if (old self).job_count(caller) >= old @quotas.jobs_per_caller {
     fails :too_many_questions
@@ -247,7 +263,8 @@ pub fn Relay.ask(edit self, edit tx: Tx, caller: Str, question: Question) -> Job
   if @job_count(caller) >= @quotas.jobs_per_caller { fail Refusal.too_many_questions }
   @last_id += 1
   id = JobId(@last_id)
-  @jobs.put(id, Job { caller, question, waiting_since: Clock.monotonic() })
+  keeping = key.map(given => Keeping { key: given })
+  @jobs.put(id, Job { caller, question, keeping, waiting_since: Clock.monotonic() })
   @backlog.add(id, question.input.value.size)
   @dispatch(edit tx)
 
@@ -273,8 +290,22 @@ pub fn Relay.take_notice(edit self, id: JobId) -> Notice? {
   @jobs.at_to_edit(id).answer.take_notice()
 }
 
-// Forgets a job whose caller has gone. It's safe to repeat.
-pub fn Relay.remove_job(edit self, edit tx: Tx, id: JobId) {
+// Stands for the copy that the caller has just after a notice, if the answer is kept.
+pub fn Relay.bookmark(self, id: JobId) -> Bookmark? {
+  job = @jobs.at(id)
+  Bookmark { key: (try job.keeping).key, place: job.answer.transcript.callers_place() }
+}
+
+// Deals with the end of a caller's connection. It's safe to repeat.
+pub fn Relay.leave(edit self, edit tx: Tx, id: JobId) {
+  if @jobs.get(id)?.keeping is none { return @remove_job(edit tx, id) }
+  if edit @jobs.at_to_edit(id).keeping is some(keeping) {
+    keeping.unattended_since = Clock.monotonic()
+  }
+}
+
+// Cancels a job, and frees all that it held. It's safe to repeat.
+fn Relay.remove_job(edit self, edit tx: Tx, id: JobId) {
   claim not @jobs.has(id) and same_jobs_but(old self, self, id)
 
   if not @jobs.has(id) { return }

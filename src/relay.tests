@@ -40,6 +40,19 @@ test "one caller's questions don't use up another's quota" {
   _ = state.ask(edit tx, "press", question("b"))
 }
 
+const first_key = AnswerKey { high: 1, low: 1 }
+
+test "a kept question with no connection still counts toward both quotas" {
+  (quotas, refusal) = each(
+    (Quotas { jobs_per_caller: 1 }, Refusal.too_many_questions),
+    (Quotas { backlog_bytes: 1 }, Refusal.relay_full),
+  )
+  var state = Relay { quotas }, tx = Tx.for_test()
+  state.leave(edit tx, state.ask(edit tx, "press", question("a"), first_key))
+  key = each(none, some(AnswerKey { high: 2, low: 2 }))
+  expect state.ask(edit tx, "press", question("b"), key) fails given and given == refusal
+}
+
 // These tests have no timer to dispatch for them, so they see an order that only a tick would give.
 
 const book_skill = Skill { kind: "book", format: "v1" }

@@ -1,12 +1,16 @@
 // The messages of PROTOCOL.md, as bytes. Each is a line, and then the bodies whose sizes it gives.
 import server/listener { Connection }
 import ./answer { Point }
+import ./bookmark { Bookmark }
 import ./session { Refusal }
 import ./transcript { Blob, Notice }
 
 pub const max_body_size = 64 << 20
 
 pub data Question { kind: Text, input: Blob }
+
+// What a caller comes for.
+pub type Request = ask(Question) | keep(Question)
 
 // What a worker can do. It takes questions of this kind, and its restart points are in this format.
 pub data Skill { kind: Text, format: Text }
@@ -64,20 +68,41 @@ spec fn ending(connection: Connection) -> [u8] {
   if connection.had_crlf { "\r\n" } else { "\n" }
 }
 
-pub fn read_question(edit connection: Connection) -> Question {
+// PROTOCOL.md's table of what a caller sends.
+spec fn spells_request(words: [[u8]], request: Request) -> Bool {
+  match request {
+    :ask(question) => asks(words, "ask", question)
+    :keep(question) => asks(words, "keep", question)
+  }
+}
+
+spec fn asks(words: [[u8]], first: [u8], question: Question) -> Bool {
+  words is [word, kind, size]
+    and word == first
+    and question.kind == kind
+    and is_body(question.input, size)
+}
+
+spec fn input_of(request: Request) -> [u8] {
+  match request {
+    :ask(question) | :keep(question) => question.input.value
+  }
+}
+
+pub fn read_request(edit connection: Connection) -> Request {
   claim if succeeds {
     last session.read_line returned line
-      and line.word_list() is [word, kind, size]
-      and word == "ask"
-      and result.kind == kind
-      and is_body(result.input, size)
+      and spells_request(line.word_list(), result)
       and connection.consumed
-        == old connection.consumed + line.bytes + ending(connection) + result.input.value
+        == old connection.consumed + line.bytes + ending(connection) + input_of(result)
   }
 
   line = session.read_line(edit connection)
-  ["ask", kind, size] = line.words().list() else fail Refusal.bad_message
-  Question { kind, input: read_body(edit connection, size) }
+  match line.words().list() {
+    ["ask", kind, size] => :ask(Question { kind, input: read_body(edit connection, size) })
+    ["keep", kind, size] => :keep(Question { kind, input: read_body(edit connection, size) })
+    else => fail Refusal.bad_message
+  }
 }
 
 pub fn read_worker_message(edit connection: Connection) -> WorkerMessage {
@@ -134,35 +159,36 @@ fn read_body(edit connection: Connection, size_word: Str) -> Blob {
 
 // PROTOCOL.md's two tables of what the relay sends: each message's line, and then its bodies.
 
-spec fn notice_parts(notice: Notice) -> [[u8]] {
+spec fn notice_parts(notice: Notice, bookmark: Bookmark?) -> [[u8]] {
+  mark: [u8] = if bookmark is some(given) { [' '] + given.word().bytes } else { [] }
   match notice {
-    :page(number, page) => [line_of("page", [number, page.value.size]), page.value]
-    :discard(first, last) => [line_of("discard", [first, last])]
-    :done(count) => [line_of("done", [count])]
-    :failed(failure) => ["failed ".bytes + failure.word.bytes + ['\n']]
+    :page(number, page) => [line_of("page", [number, page.value.size], mark), page.value]
+    :discard(first, last) => [line_of("discard", [first, last], mark)]
+    :done(count) => [line_of("done", [count], mark)]
+    :failed(failure) => ["failed ".bytes + failure.word.bytes + mark + ['\n']]
   }
 }
 
 spec fn order_parts(order: Order) -> [[u8]] {
   match order {
-    :start(run, input) => [line_of("start", [run, input.value.size]), input.value]
+    :start(run, input) => [line_of("start", [run, input.value.size], []), input.value]
     :resume(run, input, point) => [
-      line_of("resume", [run, point.after, input.value.size, point.state.value.size]),
+      line_of("resume", [run, point.after, input.value.size, point.state.value.size], []),
       input.value,
       point.state.value,
     ]
-    :stop(run) => [line_of("stop", [run])]
+    :stop(run) => [line_of("stop", [run], [])]
   }
 }
 
-spec fn line_of(word: [u8], numbers: [Int]) -> [u8] {
-  word + numbers.flat_map(number => [' '] + signed_decimal(number)) + ['\n']
+spec fn line_of(word: [u8], numbers: [Int], mark: [u8]) -> [u8] {
+  word + numbers.flat_map(number => [' '] + signed_decimal(number)) + mark + ['\n']
 }
 
 // Whatever a page holds and whatever follows it, a caller that reads one line, and then as many
 // bytes as the line's last word says, gets that page and no more.
 pub proof fn page_reads_back(number: Size, page: Blob, later: [u8]) {
-  spec parts = notice_parts(:page(number, page))
+  spec parts = notice_parts(:page(number, page), none)
   spec stream = parts[0] + parts[1] + later
   claim stream.find_where(byte => byte == '\n') is some(end)
     and stream[..end].word_list() is [word, first, second]
@@ -186,24 +212,31 @@ pub proof fn page_reads_back(number: Size, page: Blob, later: [u8]) {
   prove line.word_list() == ["page".bytes, a, b]
 }
 
-pub fn send_notice(edit connection: Connection, notice: Notice) {
+pub fn send_kept(edit connection: Connection, bookmark: Bookmark) {
+  connection.send("kept {bookmark.word()}\n")
+}
+
+pub fn send_notice(edit connection: Connection, notice: Notice, bookmark: Bookmark?) {
   // It sends just those parts, in order, and only succeeds if all of them were sent.
   claim before Connection.send(_, bytes) {
-    notice_parts(notice).get(Connection.send.calls.size) == bytes and Connection.send never failed
+    notice_parts(notice, bookmark).get(Connection.send.calls.size) == bytes
+      and Connection.send never failed
   }
 
   claim if succeeds {
-    Connection.send.calls.size == notice_parts(notice).size and Connection.send never failed
+    Connection.send.calls.size == notice_parts(notice, bookmark).size
+      and Connection.send never failed
   }
 
+  mark = if bookmark is some(given) { " {given.word()}" } else { "" }
   match notice {
     :page(number, bytes) => {
-      connection.send("page {number} {bytes.value.size}\n")
+      connection.send("page {number} {bytes.value.size}{mark}\n")
       connection.send(bytes.value)
     }
-    :discard(first, last) => connection.send("discard {first} {last}\n")
-    :done(page_count) => connection.send("done {page_count}\n")
-    :failed(failure) => connection.send("failed {failure.word}\n")
+    :discard(first, last) => connection.send("discard {first} {last}{mark}\n")
+    :done(page_count) => connection.send("done {page_count}{mark}\n")
+    :failed(failure) => connection.send("failed {failure.word}{mark}\n")
   }
 }
 

@@ -20,10 +20,11 @@ is free to begin it. Its share comes back when it's begun or canceled.
 |-|-|
 | `ask KIND SIZE` + input | Have a worker of this kind answer this input. |
 | `keep KIND SIZE` + input | The same, but keep the answer if my connection ends. |
+| `rejoin BOOKMARK` | Carry on with a kept answer, from the copy that this stands for. |
 
 | The relay sends | What the caller does |
 |-|-|
-| `kept BOOKMARK` | Saves the bookmark. It's the first reply to `keep`, even if the question waits. |
+| `kept BOOKMARK` | Saves the bookmark. It's the first reply to `rejoin`, and to `keep` even if that waits. |
 | `page NUMBER SIZE` + page | Adds it to its copy. It's always the next one. |
 | `discard FIRST LAST` | Removes those pages and all between. LAST is always the last one that it has. |
 | `done COUNT` | Keeps its copy, which is finished and has COUNT pages. The connection closes. |
@@ -42,6 +43,14 @@ obeyed that whole message.
 
 However its connection ends, a kept answer goes on, with its place in line and its worker. It counts
 among its owner's 1,000 questions until it's forgotten, and toward the quarter until it's begun.
+
+`rejoin` gets `kept` with the same bookmark. If pages of that copy have been cut since, one `discard`
+names exactly those. Then come the pages that it lacks, and the ending. Every bookmark that the
+answer has given works, any number of times and in any order, with any token of the same owner. The
+limits on questions don't refuse it.
+
+If the answer still has a connection, the new one takes over at once. The old one is closed, with
+`failed replaced` if it's between messages.
 
 ## Workers
 
@@ -99,5 +108,7 @@ free workers may go to other questions, and afterward it has its old place in li
 | `too-large` | A line is over 1,024 bytes, or a body over 64 MiB. Or the answer has passed 2 GiB or a million pages. |
 | `too-many-questions` | The token's owner already has 1,000 open. |
 | `relay-full` | The relay is short of memory or connections, or has no room for the question to wait. |
+| `unknown-answer` | The word names none of this owner's kept answers. Nothing has changed. |
+| `replaced` | Another connection has rejoined the answer. |
 | `timed-out` | A worker was silent for too long, or a caller for a minute before it had asked. |
 | `shutting-down` | The relay is stopping. |

@@ -1,7 +1,7 @@
 // One answer, written by one worker after another. This module decides where a worker starts, and
 // whether its pages may be joined to those that are already there.
 import shared_state { Visitor }
-import ./transcript { Blob, Failure, Notice, Transcript }
+import ./transcript { Blob, Failure, Notice, Place, Transcript }
 
 // The newest may have no page after it yet, and the next may turn out to be bad.
 const max_points = 3
@@ -113,6 +113,8 @@ pub fn Answer.visit_tables(edit self, edit visitor: Visitor) {
 }
 
 pub fn Answer.take_notice(edit self) -> Notice? { @transcript.take_notice() }
+
+pub fn Answer.rewind(edit self, place: Place) { @transcript.rewind(place) }
 
 // Begins a new worker's run, in place of any other, and returns the latest point that it can use.
 // A point is usable only if a page follows it, since otherwise there'd be no overlap to check.

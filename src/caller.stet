@@ -3,16 +3,16 @@ import shared_state
 import server/config
 import server/listener
 import ./bookmark { AnswerKey, Bookmark }
-import ./relay { JobId, Relay, Shared }
+import ./relay { Relay, Seat, Shared }
 import ./session { Refusal }
 import ./wire { Question }
 
 // However the connection ends, this is dropped, which frees the job and its worker unless it's
 // kept.
-unique type OpenJob { id: JobId } cleanup leave(id)
+unique type OpenJob { seat: Seat } cleanup leave(seat)
 
-fn leave(id: JobId) {
-  shared_state.change(Shared, (state, tx) => state.leave(edit tx, id))
+fn leave(seat: Seat) {
+  shared_state.change(Shared, (state, tx) => state.leave(edit tx, seat))
 }
 
 pub fn handle_connection(edit connection: listener.Connection, tokens: config.Tokens) {
@@ -43,7 +43,7 @@ fn serve(edit connection: listener.Connection, tokens: config.Tokens) {
       and session.has_room_for(question.input.value.size) returned true
   }
 
-  claim before pass_on_notice(_, id) { Relay.ask returned id }
+  claim before pass_on_notice(_, seat) { Relay.ask returned seat.job or Relay.rejoin returned seat }
 
   // It goes on until the answer has ended, and sends nothing more after a write has failed.
   claim before pass_on_notice(_, _) {
@@ -56,57 +56,65 @@ fn serve(edit connection: listener.Connection, tokens: config.Tokens) {
   match wire.read_request(edit connection) {
     :ask(question) => {
       job = ask(name, question, none)
-      stream(edit connection, job)
+      stream(edit connection, job.seat)
     }
     :keep(question) => {
       key = bookmark.new_key()
       job = ask(name, question, key)
       wire.send_kept(edit connection, Bookmark { key })
-      stream(edit connection, job)
+      stream(edit connection, job.seat)
+    }
+    :rejoin(mark) => {
+      job = OpenJob {
+        seat: shared_state.change(Shared, (state, tx) => state.rejoin(edit tx, name, mark)),
+      }
+
+      wire.send_kept(edit connection, mark)
+      stream(edit connection, job.seat)
     }
   }
 }
 
 fn ask(name: Str, question: Question, key: AnswerKey?) -> OpenJob {
   if not session.has_room_for(question.input.value.size) { fail listener.EndReason.full }
-  OpenJob {
-    id: shared_state.change(Shared, (state, tx) => state.ask(edit tx, name, question, key)),
-  }
+  id = shared_state.change(Shared, (state, tx) => state.ask(edit tx, name, question, key))
+  OpenJob { seat: Seat { job: id } }
 }
 
 // Passes on the job's notices until the answer has ended.
-fn stream(edit connection: listener.Connection, job: OpenJob) {
+fn stream(edit connection: listener.Connection, seat: Seat) {
   loop {
     connection.mark_idle()
     woken_by = connection.wait_for_input_or(
-      relay.notify_caller(job.id),
+      relay.notify_caller(seat.job),
       forever,
-      () => shared_state.read(Shared, state => state.has_notice(job.id)),
+      () => shared_state.read(Shared, state => state.has_news(seat)),
     )
     if woken_by is :input { fail Refusal.bad_message }
 
-    if pass_on_notice(edit connection, job.id) { return }
+    if pass_on_notice(edit connection, seat) { return }
   }
 }
 
 // Sends the job's next notice, and returns whether that was its last.
-fn pass_on_notice(edit connection: listener.Connection, id: JobId) -> Bool {
-  // The notice that's taken is this job's, and is the one that's sent.
+fn pass_on_notice(edit connection: listener.Connection, seat: Seat) -> Bool {
+  // The notice that's taken is this job's, and is the one that's sent, with its own bookmark.
   claim shared_state.change.calls.size == 1
-  claim before Relay.take_notice(_, job) { job == id }
-  claim before wire.send_notice(_, notice, _) {
-    last Relay.take_notice returned taken and taken == notice and wire.send_notice never called
+  claim before Relay.take_notice(_, taker) { taker == seat }
+  claim before wire.send_notice(_, notice, mark) {
+    last Relay.take_notice returned taken
+      and taken == (notice, mark)
+      and wire.send_notice never called
   }
 
   claim if succeeds {
     last Relay.take_notice returned taken
       and (taken is none or wire.send_notice returned _)
-      and result == (taken is some(:done(_) | :failed(_)))
+      and result == (taken is some((:done(_) | :failed(_), _)))
   }
 
-  (taken, mark) =
-    shared_state.change(Shared, (state, _) => (state.take_notice(id), state.bookmark(id)))
-  notice = taken else return false
+  (notice, mark) =
+    shared_state.change(Shared, (state, _) => state.take_notice(seat)) else return false
   wire.send_notice(edit connection, notice, mark)
   notice is :done(_) | :failed(_)
 }

@@ -930,3 +930,158 @@ test "a shutdown doesn't wait for a kept answer" with scenarios {
     expect send_last("caller", "") == "failed shutting-down\n"
   })
 }
+
+// Rejoins on a new connection, and returns what comes after `kept`.
+fn rejoin(connection: Str, mark: Str) -> Marked {
+  reply = send(connection, "hello {caller_token}\nrejoin {mark}\n")
+  unmark(reply.strip_prefix("welcome\nkept {mark}\n") else panic("the reply was {reply}"))
+}
+
+// Rejoins, and closes the connection once it has gone quiet.
+fn fetch(mark: Str) -> Marked {
+  marked = rejoin("fetcher", mark)
+  close("fetcher")
+  marked
+}
+
+fn expect_unknown(message: Str, token: Str = caller_token) {
+  expect send_last("stranger", "hello {token}\n{message}\n") == "welcome\nfailed unknown-answer\n"
+  close("stranger")
+}
+
+test "a caller carries on from any of its bookmarks" with scenarios {
+  with_relay(() => {
+    marks = begin_kept()
+    close("caller")
+    tell("a", "page 1 4 4\nfourend 1 4\n")
+    expect fetch(marks[2]).text == "page 3 5\nthreepage 4 4\nfourdone 4\n"
+    whole = fetch(marks[0])
+    expect whole.text == "page 1 3\nonepage 2 3\ntwopage 3 5\nthreepage 4 4\nfourdone 4\n"
+    expect fetch(whole.bookmarks[4]).text == "done 4\n"
+  })
+}
+
+// Has "b" take over from "a" while the caller is away, and replace its third page.
+fn replace_third_page() {
+  close("caller")
+  expect add_worker("b") == ""
+  close("a")
+  expect receive("b") == resume_at_point
+  tell("b", "page 1 2 3\ntwopage 1 3 5\nTHREEpage 1 4 4\nFOUR")
+}
+
+test "a rejoin discards just the pages of that copy that have been cut since" with scenarios {
+  with_relay(() => {
+    marks = begin_kept()
+    replace_third_page()
+    new_pages = "page 3 5\nTHREEpage 4 4\nFOUR"
+    reply = fetch(marks[3])
+    expect reply.text == "discard 3 3\n{new_pages}"
+    expect fetch(marks[3]).text == reply.text
+    expect fetch(marks[2]).text == new_pages
+    expect fetch(reply.bookmarks[0]).text == new_pages
+    expect fetch(reply.bookmarks[1]).text == "page 4 4\nFOUR"
+  })
+}
+
+test "one discard covers all the cuts since a bookmark" with scenarios {
+  with_relay(() => {
+    marks = begin_kept()
+    replace_third_page()
+    later_marks = fetch(marks[3]).bookmarks
+    expect add_worker("c") == ""
+    close("b")
+    expect receive("c") == resume_at_point
+    expect send("c", "page 1 2 3\nTWO") == "stop 1\n"
+    expect send("c", "ready book v1\n") == "start 2 2\nin"
+    tell("c", "page 2 1 3\nonepage 2 2 3\nTWOend 2 2\n")
+    rest = "page 2 3\nTWOdone 2\n"
+    expect fetch(later_marks[2]).text == "discard 2 4\n{rest}"
+    expect fetch(marks[3]).text == "discard 2 3\n{rest}"
+    expect fetch(marks[1]).text == rest
+  })
+}
+
+test "a kept question holds its place in line, and its failure waits for its caller"
+    with scenarios {
+  with_relay(() => {
+    mark = keep("caller")
+    close("caller")
+    ask("other", "", other_token)
+    expect add_worker("a") == "start 1 2\nin"
+    tell("a", "page 1 1 3\nonebad-input 1\n")
+    expect fetch(mark).text == "page 1 3\nonefailed bad-input\n"
+    expect send("a", "ready book v1\n") == "start 2 0\n"
+    tell("a", "page 2 1 3\nhis")
+    expect receive("other") == "page 1 3\nhis"
+    close("other")
+    expect receive("a") == "stop 2\n"
+  })
+}
+
+test "a rejoin replaces the answer's connection, whose going has no effect" with scenarios {
+  with_relay(() => {
+    marks = begin_kept()
+    expect rejoin("second", marks[3]).text == ""
+    expect send_last("caller", "") == "failed replaced\n"
+    close("caller")
+    tell("a", "page 1 4 4\nfour")
+    expect unmark(receive("second")).text == "page 4 4\nfour"
+  })
+}
+
+test "of several that rejoin at the same time, one is left with the whole book" with scenarios {
+  with_relay(() => {
+    marks = begin_kept()
+    pages = ["page 1 3\none", "page 2 3\ntwo", "page 3 5\nthree", "page 4 4\nfour"]
+    replies = simulate(only: [], () => {
+      (received, _) = tasks.all(
+        () => tasks.map_index(3, n => {
+          send("caller{n}", "hello {caller_token}\nrejoin {marks[n]}\n") + receive("caller{n}")
+        }),
+        () => tell("a", "page 1 4 4\nfour"),
+      )
+      received
+    })
+
+    expect replies.count(reply => reply.ends_with("failed replaced\n")) == 2
+    for n, reply in replies {
+      text = unmark(reply.trim_suffix("failed replaced\n")).text
+      whole = "kept\n" + pages[n..].join("")
+      expect if reply.ends_with("failed replaced\n") {
+        whole.starts_with(text)
+      } else {
+        text == whole
+      }
+    }
+  })
+}
+
+test "only its owner can rejoin an answer, and only from a copy that it could have" with scenarios {
+  with_relay(() => {
+    marks = begin_kept()
+    expect_unknown("rejoin {marks[3]}", other_token)
+    for word in [
+      "nonsense",
+      marks[3][..marks[3].size - 1],
+      "4{marks[3][1..]}",
+      "3.1{marks[3][3..]}",
+    ] {
+      expect_unknown("rejoin {word}")
+    }
+
+    tell("a", "page 1 4 4\nfour")
+    expect unmark(receive("caller")).text == "page 4 4\nfour"
+  })
+}
+
+test "a bookmark from before a restart names nothing" with scenarios {
+  with_relay(() => {
+    marks = begin_kept()
+    send_sigterm()
+    for name in ["caller", "a"] { close(name) }
+    start([])
+    _ = begin_kept()
+    for mark in marks { expect_unknown("rejoin {mark}") }
+  })
+}

@@ -39,18 +39,17 @@ pub type WorkerId = distinct Int
 pub fn notify_caller(id: JobId) -> tasks.Notify { notice_added.derive(Int(id)) }
 pub fn notify_worker(id: WorkerId) -> tasks.Notify { order_added.derive(Int(id)) }
 
-// What lets an answer outlast its caller's connection.
-type Keeping {
-  key: AnswerKey,
-  unattended_since: MonotonicTime? = none,  // none while it has a connection
-}
+// One connection's hold on a job. It's lost when another connection rejoins.
+pub data Seat { job: JobId, rejoins: Int = 0 }
 
 // A caller's question and its answer so far. Unless it's kept, it ends with the caller's
 // connection.
 type Job {
   caller: Text,
   question: Question,
-  keeping: Keeping?,
+  key: AnswerKey?,  // only if it's kept
+  rejoins: Int = 0,
+  unattended_since: MonotonicTime? = none,  // none while it has a connection
   answer: Answer = Answer(),
   worker: WorkerId? = none,
   is_begun: Bool = false,  // whether it has ever had a worker
@@ -65,6 +64,10 @@ type Job {
   claim @losses.paused_until is none or @worker is none
 
 fn Job.visit_tables(edit self, edit visitor: Visitor) { @answer.visit_tables(edit visitor) }
+
+fn Job.is_named_by(self, caller: Str, mark: Bookmark) -> Bool {
+  @key == mark.key and @caller == caller and @answer.transcript.has_place(mark.place)
+}
 
 fn Job.is_waiting(self) -> Bool {
   @worker is none and @answer.transcript.ending is none and @losses.paused_until is none
@@ -166,7 +169,7 @@ pub type Relay {
   }
 
   // An answer begins empty, and only a worker's message changes its pages.
-  claim every pub method except [hear, take_notice] {
+  claim every pub method except [hear, take_notice, rejoin] {
     every id: JobId {
       if @transcript_of(id) is some(after) {
         if (old self).transcript_of(id) is some(before) {
@@ -263,8 +266,7 @@ pub fn Relay.ask(
   if @job_count(caller) >= @quotas.jobs_per_caller { fail Refusal.too_many_questions }
   @last_id += 1
   id = JobId(@last_id)
-  keeping = key.map(given => Keeping { key: given })
-  @jobs.put(id, Job { caller, question, keeping, waiting_since: Clock.monotonic() })
+  @jobs.put(id, Job { caller, question, key, waiting_since: Clock.monotonic() })
   @backlog.add(id, question.input.value.size)
   @dispatch(edit tx)
 
@@ -279,29 +281,53 @@ pub fn Relay.ask(
 
 fn Relay.job_count(self, caller: Str) -> Int { @jobs.count((_, job) => job.caller == caller) }
 
-pub fn Relay.has_notice(self, id: JobId) -> Bool { @jobs.at(id).answer.transcript.has_notice() }
-
-pub fn Relay.take_notice(edit self, id: JobId) -> Notice? {
-  // The notice comes from this job's transcript, and nothing else has any bearing on it.
-  claim (old self).transcript_of(id) is some(before)
-    and identical((result, @transcript_of(id)), told(before))
-  claim same_transcripts_but(old self, self, id)
-
-  @jobs.at_to_edit(id).answer.take_notice()
+// Gives a kept answer to a new connection, whose caller has the copy that the bookmark stands for.
+pub fn Relay.rejoin(edit self, edit tx: Tx, caller: Str, mark: Bookmark) -> Seat {
+  id = @find_kept(caller, mark)
+  edit job = @jobs.at_to_edit(id)
+  job.answer.rewind(mark.place)
+  job.rejoins += 1
+  job.unattended_since = none
+  tx.wake_all(notify_caller(id))
+  Seat { job: id, rejoins: job.rejoins }
 }
 
-// Stands for the copy that the caller has just after a notice, if the answer is kept.
-pub fn Relay.bookmark(self, id: JobId) -> Bookmark? {
-  job = @jobs.at(id)
-  Bookmark { key: (try job.keeping).key, place: job.answer.transcript.callers_place() }
+fn Relay.find_kept(self, caller: Str, mark: Bookmark) -> JobId {
+  ids = @jobs.keys_where((_, job) => job.is_named_by(caller, mark))
+  ids.first() else fail Refusal.unknown_answer
+}
+
+// Why a connection no longer has its answer, if it doesn't.
+fn Relay.dismissal(self, seat: Seat) -> Refusal? {
+  if @jobs.get(seat.job)?.rejoins == seat.rejoins { none } else { :replaced }
+}
+
+// Returns whether `take_notice` would give a notice or fail.
+pub fn Relay.has_news(self, seat: Seat) -> Bool {
+  @dismissal(seat) is not none or @jobs.at(seat.job).answer.transcript.has_notice()
+}
+
+// Returns the next thing to tell a caller, with a bookmark if the answer is kept.
+pub fn Relay.take_notice(edit self, seat: Seat) -> (Notice, Bookmark?)? {
+  // The notice comes from this job's transcript, and nothing else has any bearing on it.
+  claim if succeeds {
+    (old self).transcript_of(seat.job) is some(before)
+      and identical((notice_of(result), @transcript_of(seat.job)), told(before))
+  }
+
+  claim same_transcripts_but(old self, self, seat.job)
+
+  if @dismissal(seat) is some(reason) { fail reason }
+  edit job = @jobs.at_to_edit(seat.job)
+  notice = try job.answer.take_notice()
+  (notice, job.key.map(key => Bookmark { key, place: job.answer.transcript.callers_place() }))
 }
 
 // Deals with the end of a caller's connection. It's safe to repeat.
-pub fn Relay.leave(edit self, edit tx: Tx, id: JobId) {
-  if @jobs.get(id)?.keeping is none { return @remove_job(edit tx, id) }
-  if edit @jobs.at_to_edit(id).keeping is some(keeping) {
-    keeping.unattended_since = Clock.monotonic()
-  }
+pub fn Relay.leave(edit self, edit tx: Tx, seat: Seat) {
+  if @dismissal(seat) is not none { return }
+  if @jobs.at(seat.job).key is none { return @remove_job(edit tx, seat.job) }
+  @jobs.at_to_edit(seat.job).unattended_since = Clock.monotonic()
 }
 
 // Cancels a job, and frees all that it held. It's safe to repeat.

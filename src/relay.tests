@@ -6,7 +6,7 @@ fn question(input: Str) -> Question { Question { kind: "book", input: blob(input
 
 fn Relay.notices(edit self, id: JobId) -> List<Notice> {
   var notices = List<Notice>()
-  while @take_notice(id) is some(notice) {
+  while @take_notice(Seat { job: id }) is some((notice, _)) {
     notices.push(notice)
     if notice is :done(_) | :failed(_) { break }
   }
@@ -48,7 +48,7 @@ test "a kept question with no connection still counts toward both quotas" {
     (Quotas { backlog_bytes: 1 }, Refusal.relay_full),
   )
   var state = Relay { quotas }, tx = Tx.for_test()
-  state.leave(edit tx, state.ask(edit tx, "press", question("a"), first_key))
+  state.leave(edit tx, Seat { job: state.ask(edit tx, "press", question("a"), first_key) })
   key = each(none, some(AnswerKey { high: 2, low: 2 }))
   expect state.ask(edit tx, "press", question("b"), key) fails given and given == refusal
 }
@@ -355,9 +355,10 @@ data ModelWorker {
 }
 
 data ModelCaller {
-  job: JobId,
+  seat: Seat,
   input: Text,
   pages: List<Text> = [],
+  saved: List<(Bookmark, List<Text>)> = [],  // each bookmark that it has had, with its copy then
   is_done: Bool = false,
   finishers_pages: List<Text>? = none,
 }
@@ -417,9 +418,9 @@ fn Fleet.work(edit self, index: Int) {
   number = run.pages.size + 1
   if number > worker.page_count {
     edit caller = @callers.first_where(caller => caller.input == run.input) else panic("no caller")
-    was_open = @state.jobs.at(caller.job).answer.transcript.ending is none
+    was_open = @state.jobs.at(caller.seat.job).answer.transcript.ending is none
     @state.hear(edit @tx, worker.id, :report(run.number, :output(:end(run.pages.size))), true)
-    if was_open and @state.jobs.at(caller.job).answer.transcript.ending is not none {
+    if was_open and @state.jobs.at(caller.seat.job).answer.transcript.ending is not none {
       caller.finishers_pages = run.pages
     }
 
@@ -445,19 +446,34 @@ fn Fleet.work(edit self, index: Int) {
 fn Fleet.read_notice(edit self, index: Int) {
   edit caller = @callers[index]
   if caller.is_done { return }
-  notice = @state.take_notice(caller.job) else return
+  (notice, mark) = @state.take_notice(caller.seat) else return
   expect notice is not :failed(_)
   obey(edit caller.pages, notice)
   expect caller.pages.all(page => page.starts_with(caller.input))
+  if mark is some(given) { caller.saved.push((given, caller.pages)) }
   caller.is_done = notice is :done(_)
   if caller.is_done { expect caller.finishers_pages == caller.pages }
 }
 
-test "each copy is the one that its last worker would have made alone" (seed: u64) {
+// Has a caller go back to any copy that it has saved, whether or not it has left its last seat.
+fn Fleet.rejoin(edit self, index: Int) {
+  edit caller = @callers[index]
+  (mark, pages) = copy @rng.choice(caller.saved) else return
+  old_seat = caller.seat
+  if @rng.below(2) == 0 { @state.leave(edit @tx, old_seat) }
+  caller.seat = @state.rejoin(edit @tx, "press", mark)
+  caller.pages = pages
+  caller.is_done = false
+  expect @state.take_notice(old_seat) fails :replaced
+  @state.leave(edit @tx, old_seat)
+}
+
+test "each copy is the one that its last worker would have made alone" (seed: u64, is_kept: Bool) {
   var fleet = Fleet { rng: random.new(seed) }
   for input in ["x", "y"] {
-    job = fleet.state.ask(edit fleet.tx, "press", question(input))
-    fleet.callers.push(ModelCaller { job, input })
+    key = if is_kept { some(bookmark.new_key()) } else { none }
+    job = fleet.state.ask(edit fleet.tx, "press", question(input), key)
+    fleet.callers.push(ModelCaller { seat: Seat { job }, input })
   }
 
   for _ in 0..4 { fleet.add_worker() }
@@ -475,6 +491,8 @@ test "each copy is the one that its last worker would have made alone" (seed: u6
       1 => fleet.state.wait(10s)
       2..=5 => fleet.read_orders(index)
       6..=9 => fleet.read_notice(fleet.rng.below(fleet.callers.size))
+      10 if is_kept and fleet.rng.below(10) == 0 =>
+        fleet.rejoin(fleet.rng.below(fleet.callers.size))
       else => fleet.work(index)
     }
   }

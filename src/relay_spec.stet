@@ -216,6 +216,10 @@ fn told(transcript: Transcript) -> (Notice?, Transcript?) {
   (after.take_notice(), after)
 }
 
+spec fn notice_of(taken: (Notice, Bookmark?)?) -> Notice? {
+  if taken is some((notice, _)) { notice } else { none }
+}
+
 // What a change leaves alone
 
 spec fn same_jobs_but(before: Relay, after: Relay, id: JobId) -> Bool {

@@ -16,14 +16,17 @@ pub const options: listener.Options = listener.Options {
   queues_new_callers: false,
 }
 
-// Why the relay closes a connection on a client that has done something wrong, or asks too much.
+// Why the relay closes a connection on a client that has done something wrong, asks too much, or
+// has lost its kept answer.
 pub table Refusal    | word: Str {
   bad_message        | "bad-message"
   bad_token          | "bad-token"
   relay_full         | "relay-full"
+  replaced           | "replaced"
   try_later          | "try-later"
   too_large          | "too-large"
   too_many_questions | "too-many-questions"
+  unknown_answer     | "unknown-answer"
 }
 
 pub fn refuse(edit connection: listener.Connection, refusal: Refusal) {

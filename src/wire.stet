@@ -10,7 +10,7 @@ pub const max_body_size = 64 << 20
 pub data Question { kind: Text, input: Blob }
 
 // What a caller comes for.
-pub type Request = ask(Question) | keep(Question)
+pub type Request = ask(Question) | keep(Question) | rejoin(Bookmark)
 
 // What a worker can do. It takes questions of this kind, and its restart points are in this format.
 pub data Skill { kind: Text, format: Text }
@@ -73,6 +73,7 @@ spec fn spells_request(words: [[u8]], request: Request) -> Bool {
   match request {
     :ask(question) => asks(words, "ask", question)
     :keep(question) => asks(words, "keep", question)
+    :rejoin(bookmark) => words == ["rejoin".bytes, bookmark.word().bytes]
   }
 }
 
@@ -86,6 +87,7 @@ spec fn asks(words: [[u8]], first: [u8], question: Question) -> Bool {
 spec fn input_of(request: Request) -> [u8] {
   match request {
     :ask(question) | :keep(question) => question.input.value
+    :rejoin(_) => []
   }
 }
 
@@ -101,9 +103,12 @@ pub fn read_request(edit connection: Connection) -> Request {
   match line.words().list() {
     ["ask", kind, size] => :ask(Question { kind, input: read_body(edit connection, size) })
     ["keep", kind, size] => :keep(Question { kind, input: read_body(edit connection, size) })
+    ["rejoin", word] => :rejoin(parse_bookmark(word))
     else => fail Refusal.bad_message
   }
 }
+
+fn parse_bookmark(word: Str) -> Bookmark { bookmark.parse(word) else fail Refusal.unknown_answer }
 
 pub fn read_worker_message(edit connection: Connection) -> WorkerMessage {
   // A page or a point only ever holds a body that has arrived whole.

@@ -50,7 +50,8 @@ answer has given works, any number of times and in any order, with any token of 
 limits on questions don't refuse it.
 
 If the answer still has a connection, the new one takes over at once. The old one is closed, with
-`failed replaced` if it's between messages.
+`failed replaced` if it's between messages. If it's partway through one, it has a second to finish
+reading that, and is otherwise reset.
 
 ## Workers
 

@@ -1,11 +1,15 @@
 // Handles one caller's connection: it reads the question, and streams the answer back.
 import shared_state
+import tasks
 import server/config
 import server/listener
 import ./bookmark { AnswerKey, Bookmark }
 import ./relay { Relay, Seat, Shared }
 import ./session { Refusal }
 import ./wire { Question }
+
+// How long a connection that has lost its answer has to finish the message that it's sending.
+const grace = 1s
 
 // However the connection ends, this is dropped, which frees the job and its worker unless it's
 // kept.
@@ -61,16 +65,14 @@ fn serve(edit connection: listener.Connection, tokens: config.Tokens) {
     :keep(question) => {
       key = bookmark.new_key()
       job = ask(name, question, key)
-      wire.send_kept(edit connection, Bookmark { key })
-      stream(edit connection, job.seat)
+      stream_kept(edit connection, job.seat, Bookmark { key })
     }
     :rejoin(mark) => {
       job = OpenJob {
         seat: shared_state.change(Shared, (state, tx) => state.rejoin(edit tx, name, mark)),
       }
 
-      wire.send_kept(edit connection, mark)
-      stream(edit connection, job.seat)
+      stream_kept(edit connection, job.seat, mark)
     }
   }
 }
@@ -79,6 +81,22 @@ fn ask(name: Str, question: Question, key: AnswerKey?) -> OpenJob {
   if not session.has_room_for(question.input.value.size) { fail listener.EndReason.full }
   id = shared_state.change(Shared, (state, tx) => state.ask(edit tx, name, question, key))
   OpenJob { seat: Seat { job: id } }
+}
+
+// A connection that's between messages sees for itself that it has lost its answer. One that's
+// stuck in a write doesn't, so that write is canceled, and the listener then resets the connection.
+fn stream_kept(edit connection: listener.Connection, seat: Seat, mark: Bookmark) {
+  wire.send_kept(edit connection, mark)
+  tasks.cancel_when(
+    () => stream(edit connection, seat),
+    () => {
+      _ = relay.notify_seats(seat.job).wait_until(
+        forever,
+        () => shared_state.read(Shared, state => state.dismissal(seat) is not none),
+      )
+      _ = tasks.sleep(grace)
+    },
+  )
 }
 
 // Passes on the job's notices until the answer has ended.

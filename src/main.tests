@@ -1085,3 +1085,30 @@ test "a bookmark from before a restart names nothing" with scenarios {
     for mark in marks { expect_unknown("rejoin {mark}") }
   })
 }
+
+test "a rejoin doesn't wait for a stuck connection, and no line lands inside that one's page"
+    with scenarios {
+  with_relay(() => {
+    marks = begin_kept()
+    page = "page 4 {large_body.size}\n{large_body}"
+    tell("a", "page 1 4 {large_body.size}\n{large_body}")
+    reply = write_bytes_until(
+      "second",
+      "hello {caller_token}\nrejoin {marks[3]}\n",
+      500ms,
+      reply => { reply.bytes().size > large_body.size },
+    )
+
+    expect unmark(reply.bytes().utf8_lossy()).text == "kept\n{page}"
+    if each(true, false) {
+      rest = send_last("caller", "").strip_suffix("failed replaced\n") else panic("no goodbye")
+      expect unmark(rest).text == page
+    } else {
+      wait(1.5s)
+      expect send_last("caller", "") == ""  // The reset takes the unread half of a page with it.
+    }
+
+    tell("a", "end 1 4\n")
+    expect unmark(send_last("second", "")).text == "done 4\n"
+  })
+}

@@ -22,6 +22,7 @@ const patience = 30s
 const tick_interval = 500ms
 
 const notice_added = tasks.Notify.new()
+const seat_lost = tasks.Notify.new()
 const order_added = tasks.Notify.new()
 
 // Every page stays in memory for as long as its job does, since a worker may have to repeat it.
@@ -37,6 +38,7 @@ pub type JobId = distinct Int
 pub type WorkerId = distinct Int
 
 pub fn notify_caller(id: JobId) -> tasks.Notify { notice_added.derive(Int(id)) }
+pub fn notify_seats(id: JobId) -> tasks.Notify { seat_lost.derive(Int(id)) }
 pub fn notify_worker(id: WorkerId) -> tasks.Notify { order_added.derive(Int(id)) }
 
 // One connection's hold on a job. It's lost when another connection rejoins.
@@ -288,8 +290,14 @@ pub fn Relay.rejoin(edit self, edit tx: Tx, caller: Str, mark: Bookmark) -> Seat
   job.answer.rewind(mark.place)
   job.rejoins += 1
   job.unattended_since = none
-  tx.wake_all(notify_caller(id))
+  wake_seats(edit tx, id)
   Seat { job: id, rejoins: job.rejoins }
+}
+
+// Tells a connection that it has lost its answer, whether it's waiting for a notice or sending one.
+fn wake_seats(edit tx: Tx, id: JobId) {
+  tx.wake_all(notify_caller(id))
+  tx.wake_all(notify_seats(id))
 }
 
 fn Relay.find_kept(self, caller: Str, mark: Bookmark) -> JobId {
@@ -298,7 +306,7 @@ fn Relay.find_kept(self, caller: Str, mark: Bookmark) -> JobId {
 }
 
 // Why a connection no longer has its answer, if it doesn't.
-fn Relay.dismissal(self, seat: Seat) -> Refusal? {
+pub fn Relay.dismissal(self, seat: Seat) -> Refusal? {
   if @jobs.get(seat.job)?.rejoins == seat.rejoins { none } else { :replaced }
 }
 

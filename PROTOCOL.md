@@ -21,6 +21,7 @@ is free to begin it. Its share comes back when it's begun or canceled.
 | `ask KIND SIZE` + input | Have a worker of this kind answer this input. |
 | `keep KIND SIZE` + input | The same, but keep the answer if my connection ends. |
 | `rejoin BOOKMARK` | Carry on with a kept answer, from the copy that this stands for. |
+| `forget BOOKMARK` | Cancel a kept answer, and free all that it held. |
 
 | The relay sends | What the caller does |
 |-|-|
@@ -29,6 +30,7 @@ is free to begin it. Its share comes back when it's begun or canceled.
 | `discard FIRST LAST` | Removes those pages and all between. LAST is always the last one that it has. |
 | `done COUNT` | Keeps its copy, which is finished and has COUNT pages. The connection closes. |
 | `failed REASON` | Treats its copy as unfinished. The connection closes. |
+| `forgotten` | Nothing. It's the reply to `forget`, and the connection closes. |
 
 Any page may be discarded until `done` has come. If the connection ends without `done`, the copy is
 unfinished, and so is a last page that's shorter than its SIZE.
@@ -52,6 +54,9 @@ limits on questions don't refuse it.
 If the answer still has a connection, the new one takes over at once. The old one is closed, with
 `failed replaced` if it's between messages. If it's partway through one, it has a second to finish
 reading that, and is otherwise reset.
+
+`forget` takes any of the answer's bookmarks, with a token of the same owner. A connection that was
+receiving the answer is closed in the same way, with `failed forgotten`.
 
 ## Workers
 
@@ -110,6 +115,6 @@ free workers may go to other questions, and afterward it has its old place in li
 | `too-many-questions` | The token's owner already has 1,000 open. |
 | `relay-full` | The relay is short of memory or connections, or has no room for the question to wait. |
 | `unknown-answer` | The word names none of this owner's kept answers. Nothing has changed. |
-| `replaced` | Another connection has rejoined the answer. |
+| `replaced`, `forgotten` | Another connection has rejoined the answer, or had it forgotten. |
 | `timed-out` | A worker was silent for too long, or a caller for a minute before it had asked. |
 | `shutting-down` | The relay is stopping. |

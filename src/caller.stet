@@ -28,6 +28,7 @@ pub fn handle_connection(edit connection: listener.Connection, tokens: config.To
     session.refuse,
     wire.read_request,
     wire.send_kept,
+    wire.send_forgotten,
     wire.send_notice,
     listener.Connection.wait_for_input_or,
   ]
@@ -54,7 +55,7 @@ fn serve(edit connection: listener.Connection, tokens: config.Tokens) {
     pass_on_notice never failed and pass_on_notice never returned true
   }
 
-  claim if succeeds { pass_on_notice returned true }
+  claim if succeeds { pass_on_notice returned true or Relay.forget returned _ }
 
   name = session.sign_in(edit connection, tokens)
   match wire.read_request(edit connection) {
@@ -73,6 +74,10 @@ fn serve(edit connection: listener.Connection, tokens: config.Tokens) {
       }
 
       stream_kept(edit connection, job.seat, mark)
+    }
+    :forget(mark) => {
+      shared_state.change(Shared, (state, tx) => state.forget(edit tx, name, mark))
+      wire.send_forgotten(edit connection)
     }
   }
 }

@@ -160,7 +160,15 @@ test "a worker that breaks the protocol is dropped, and the caller gets nothing 
 
 test "a caller has to send one question, and nothing after it" with scenarios {
   with_relay(() => {
-    message = each("ask book\n", "ask book x\n", "tell book 0\n", "ask book 1\nab")
+    message = each(
+      "ask book\n",
+      "ask book x\n",
+      "tell book 0\n",
+      "ask book 1\nab",
+      "keep book\n",
+      "rejoin\n",
+      "forget a b\n",
+    )
     expect send_last("caller", "hello {caller_token}\n{message}") == "welcome\nfailed bad-message\n"
     expect add_worker("a") == ""
   })
@@ -1057,17 +1065,19 @@ test "of several that rejoin at the same time, one is left with the whole book" 
   })
 }
 
-test "only its owner can rejoin an answer, and only from a copy that it could have" with scenarios {
+test "only its owner can rejoin or forget an answer, and only from a copy that it could have"
+    with scenarios {
   with_relay(() => {
     marks = begin_kept()
-    expect_unknown("rejoin {marks[3]}", other_token)
+    verb = each("rejoin", "forget")
+    expect_unknown("{verb} {marks[3]}", other_token)
     for word in [
       "nonsense",
       marks[3][..marks[3].size - 1],
       "4{marks[3][1..]}",
       "3.1{marks[3][3..]}",
     ] {
-      expect_unknown("rejoin {word}")
+      expect_unknown("{verb} {word}")
     }
 
     tell("a", "page 1 4 4\nfour")
@@ -1110,5 +1120,41 @@ test "a rejoin doesn't wait for a stuck connection, and no line lands inside tha
 
     tell("a", "end 1 4\n")
     expect unmark(send_last("second", "")).text == "done 4\n"
+  })
+}
+
+fn forget(mark: Str, token: Str = caller_token) {
+  expect send_last("forgetter", "hello {token}\nforget {mark}\n") == "welcome\nforgotten\n"
+  close("forgetter")
+}
+
+test "forgetting an answer stops its worker and ends its connection" with scenarios {
+  with_relay(() => {
+    marks = begin_kept()
+    forget(marks[each(0..4)])
+    expect receive("a") == "stop 1\n"
+    expect send_last("caller", "") == "failed forgotten\n"
+    expect_unknown("rejoin {marks[3]}")
+    expect_unknown("forget {marks[3]}")
+  })
+}
+
+test "forgetting an answer resets a connection that's stuck" with scenarios {
+  with_relay(() => {
+    marks = begin_kept()
+    tell("a", "page 1 4 {large_body.size}\n{large_body}")
+    forget(marks[0])
+    wait(1.5s)
+    expect send_last("caller", "") == ""
+  })
+}
+
+test "a second token of the same owner can rejoin and forget" with scenarios {
+  settings = ["CALLER_TOKENS=press:{caller_token},press:{other_token}"] + relay_settings[1..]
+  scenarios.run(main, settings: settings, () => {
+    mark = keep("caller")
+    expect send("second", "hello {other_token}\nrejoin {mark}\n") == "welcome\nkept {mark}\n"
+    forget(mark, other_token)
+    expect add_worker("a") == ""
   })
 }

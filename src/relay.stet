@@ -294,6 +294,12 @@ pub fn Relay.rejoin(edit self, edit tx: Tx, caller: Str, mark: Bookmark) -> Seat
   Seat { job: id, rejoins: job.rejoins }
 }
 
+pub fn Relay.forget(edit self, edit tx: Tx, caller: Str, mark: Bookmark) {
+  id = @find_kept(caller, mark)
+  @remove_job(edit tx, id)
+  wake_seats(edit tx, id)
+}
+
 // Tells a connection that it has lost its answer, whether it's waiting for a notice or sending one.
 fn wake_seats(edit tx: Tx, id: JobId) {
   tx.wake_all(notify_caller(id))
@@ -307,7 +313,8 @@ fn Relay.find_kept(self, caller: Str, mark: Bookmark) -> JobId {
 
 // Why a connection no longer has its answer, if it doesn't.
 pub fn Relay.dismissal(self, seat: Seat) -> Refusal? {
-  if @jobs.get(seat.job)?.rejoins == seat.rejoins { none } else { :replaced }
+  job = @jobs.get(seat.job) else return :forgotten
+  if job.rejoins == seat.rejoins { none } else { :replaced }
 }
 
 // Returns whether `take_notice` would give a notice or fail.

@@ -42,7 +42,7 @@ test "one caller's questions don't use up another's quota" {
 
 const first_key = AnswerKey { high: 1, low: 1 }
 
-test "a kept question with no connection still counts toward both quotas" {
+test "a kept question counts toward both quotas until it's forgotten, and a rejoin doesn't" {
   (quotas, refusal) = each(
     (Quotas { jobs_per_caller: 1 }, Refusal.too_many_questions),
     (Quotas { backlog_bytes: 1 }, Refusal.relay_full),
@@ -50,7 +50,11 @@ test "a kept question with no connection still counts toward both quotas" {
   var state = Relay { quotas }, tx = Tx.for_test()
   state.leave(edit tx, Seat { job: state.ask(edit tx, "press", question("a"), first_key) })
   key = each(none, some(AnswerKey { high: 2, low: 2 }))
-  expect state.ask(edit tx, "press", question("b"), key) fails given and given == refusal
+  var draft = copy state
+  expect draft.ask(edit tx, "press", question("b"), key) fails given and given == refusal
+  _ = state.rejoin(edit tx, "press", Bookmark { key: first_key })
+  state.forget(edit tx, "press", Bookmark { key: first_key })
+  _ = state.ask(edit tx, "press", question("b"), key)
 }
 
 // These tests have no timer to dispatch for them, so they see an order that only a tick would give.

@@ -21,6 +21,7 @@ pub const options: listener.Options = listener.Options {
 pub table Refusal    | word: Str {
   bad_message        | "bad-message"
   bad_token          | "bad-token"
+  forgotten          | "forgotten"
   relay_full         | "relay-full"
   replaced           | "replaced"
   try_later          | "try-later"

@@ -10,7 +10,7 @@ pub const max_body_size = 64 << 20
 pub data Question { kind: Text, input: Blob }
 
 // What a caller comes for.
-pub type Request = ask(Question) | keep(Question) | rejoin(Bookmark)
+pub type Request = ask(Question) | keep(Question) | rejoin(Bookmark) | forget(Bookmark)
 
 // What a worker can do. It takes questions of this kind, and its restart points are in this format.
 pub data Skill { kind: Text, format: Text }
@@ -74,6 +74,7 @@ spec fn spells_request(words: [[u8]], request: Request) -> Bool {
     :ask(question) => asks(words, "ask", question)
     :keep(question) => asks(words, "keep", question)
     :rejoin(bookmark) => words == ["rejoin".bytes, bookmark.word().bytes]
+    :forget(bookmark) => words == ["forget".bytes, bookmark.word().bytes]
   }
 }
 
@@ -87,7 +88,7 @@ spec fn asks(words: [[u8]], first: [u8], question: Question) -> Bool {
 spec fn input_of(request: Request) -> [u8] {
   match request {
     :ask(question) | :keep(question) => question.input.value
-    :rejoin(_) => []
+    :rejoin(_) | :forget(_) => []
   }
 }
 
@@ -104,6 +105,7 @@ pub fn read_request(edit connection: Connection) -> Request {
     ["ask", kind, size] => :ask(Question { kind, input: read_body(edit connection, size) })
     ["keep", kind, size] => :keep(Question { kind, input: read_body(edit connection, size) })
     ["rejoin", word] => :rejoin(parse_bookmark(word))
+    ["forget", word] => :forget(parse_bookmark(word))
     else => fail Refusal.bad_message
   }
 }
@@ -220,6 +222,8 @@ pub proof fn page_reads_back(number: Size, page: Blob, later: [u8]) {
 pub fn send_kept(edit connection: Connection, bookmark: Bookmark) {
   connection.send("kept {bookmark.word()}\n")
 }
+
+pub fn send_forgotten(edit connection: Connection) { connection.send("forgotten\n") }
 
 pub fn send_notice(edit connection: Connection, notice: Notice, bookmark: Bookmark?) {
   // It sends just those parts, in order, and only succeeds if all of them were sent.

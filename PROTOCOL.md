@@ -58,6 +58,9 @@ reading that, and is otherwise reset.
 `forget` takes any of the answer's bookmarks, with a token of the same owner. A connection that was
 receiving the answer is closed in the same way, with `failed forgotten`.
 
+An answer, ended or not, is also forgotten once it has had no connection for `--keep` at a stretch,
+and within 2 s of that.
+
 ## Workers
 
 A worker does one *run* at a time, and its runs are numbered from 1 on each connection. KIND says

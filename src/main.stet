@@ -1,4 +1,4 @@
-// relay --callers HOST:PORT --workers HOST:PORT [--silence 30s]
+// relay --callers HOST:PORT --workers HOST:PORT [--silence 30s] [--keep 10m]
 //
 // Streams an answer's pages from a worker to a caller, and has another worker finish the answer if
 // the first one dies. PROTOCOL.md says what callers and workers send.
@@ -20,16 +20,18 @@ data Options is cli.Cli {
   callers: net.Address,     // where callers connect, with a token from CALLER_TOKENS
   workers: net.Address,     // where workers connect, with a token from WORKER_TOKENS
   silence: Duration = 30s,  // how long a worker may send nothing before it counts as dead
+  keep: Duration = 10m,     // how long a kept answer may have no connection before it's forgotten
 }
 
 fn main() {
   options = cli.read<Options>("relay")
   if options.silence <= 0s { fail cli.invalid("relay", "--silence has to be more than 0") }
+  if options.keep <= 0s { fail cli.invalid("relay", "--keep has to be more than 0") }
   caller_tokens = config.tokens_from_env("CALLER_TOKENS")
   worker_tokens = config.tokens_from_env("WORKER_TOKENS")
 
   // Each side has a listener of its own, so that waiting callers can't keep the workers out.
-  with Shared = relay.new() {
+  with Shared = relay.new(options.keep) {
     _ = tasks.all(
       () => serve_workers(options.workers, worker_tokens, options.silence),
       () => serve_callers(options.callers, caller_tokens),

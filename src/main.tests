@@ -1158,3 +1158,61 @@ test "a second token of the same owner can rejoin and forget" with scenarios {
     expect add_worker("a") == ""
   })
 }
+
+fn with_brief_keep(scenario: fn()) {
+  scenarios.run(main, settings: relay_settings + ["--keep=3s"], scenario)
+}
+
+test "an answer is forgotten once it has had no connection for --keep at a stretch" with scenarios {
+  with_brief_keep(() => {
+    marks = begin_kept()
+    close("caller")
+    wait(2s)
+    _ = rejoin("second", marks[3])
+    wait(5s + 100ms * each(0..5))  // It mustn't matter when the relay's timer last ticked.
+    close("second")
+    expect receive_within("a", 2.99s) == ""
+    expect receive_within("a", 2s) == "stop 1\n"
+    expect_unknown("rejoin {marks[3]}")
+  })
+}
+
+test "a connection that was replaced doesn't start that time, and a refused one doesn't restart it"
+    with scenarios {
+  with_brief_keep(() => {
+    marks = begin_kept()
+    _ = rejoin("second", marks[3])
+    close("caller")
+    expect receive_within("a", 10s) == ""
+    close("second")
+    wait(2.5s)
+    expect_unknown("rejoin {marks[3]}", other_token)
+    expect receive_within("a", 2s) == "stop 1\n"
+  })
+}
+
+test "an answer is kept for ten minutes by default, whether it's waiting or has ended"
+    with scenarios {
+  with_relay(() => {
+    mark = keep("caller")
+    has_ended = each(false, true)
+    if has_ended {
+      _ = add_worker("a")
+      tell("a", "end 1 0\n")
+    }
+
+    close("caller")
+    wait(598s)
+    expect fetch(mark).text == if has_ended { "done 0\n" } else { "" }
+    wait(602s)
+    expect_unknown("rejoin {mark}")
+  })
+}
+
+test "--keep has to be more than 0" with scenarios {
+  with_relay(() => {
+    send_sigterm()
+    addresses = "--callers=127.0.0.1:8090 --workers=127.0.0.1:{worker_port}"
+    expect run_command("{addresses} --keep={each("0s", "-1s")}").exit_code == 2
+  })
+}

@@ -31,6 +31,7 @@ pub data Quotas {
   answer_pages: Int = 1_000_000,
   jobs_per_caller: Int = 1000,
   backlog_bytes: Int = Int.max_value(),  // for all the questions that no worker has begun
+  keep_time: Duration = forever,         // for a kept answer that has no connection
 }
 
 // Both count up, so a lower one is older.
@@ -190,18 +191,20 @@ fn Relay.visit_tables(edit self, edit visitor: Visitor) {
   @workers.visit(edit visitor)
 }
 
-pub fn new() -> SharedState<Relay> {
-  var quotas = Quotas {}
+pub fn new(keep_time: Duration) -> SharedState<Relay> {
+  var quotas = Quotas { keep_time }
   if runtime.read(:memory_limit) is some(limit) { quotas.backlog_bytes = limit / 4 }
   shared_state.new(Relay { quotas }, Relay.visit_tables)
 }
 
-// Pauses and patience run out with no message to prompt a dispatch, so this one is on a timer.
+// Pauses, patience and the time that an answer is kept all run out with no message to say so.
 pub fn tick_regularly() {
   while tasks.sleep(tick_interval) is :woke {
-    tasks.isolated(
-      () => shared_state.change(Shared, (state, tx) => state.tick(edit tx, Clock.monotonic()))
-    ) catch why {
+    tasks.isolated(() => shared_state.change(Shared, (state, tx) => {
+      now = Clock.monotonic()
+      state.forget_expired(edit tx, now)
+      state.tick(edit tx, now)
+    })) catch why {
       Log.line("couldn't dispatch: {why}")
     }
   }
@@ -343,6 +346,13 @@ pub fn Relay.leave(edit self, edit tx: Tx, seat: Seat) {
   if @dismissal(seat) is not none { return }
   if @jobs.at(seat.job).key is none { return @remove_job(edit tx, seat.job) }
   @jobs.at_to_edit(seat.job).unattended_since = Clock.monotonic()
+}
+
+fn Relay.forget_expired(edit self, edit tx: Tx, now: MonotonicTime) {
+  keep_time = @quotas.keep_time
+  expired =
+    @jobs.keys_where((_, job) => job.unattended_since is some(since) and now - since >= keep_time)
+  for job_id in expired { @remove_job(edit tx, job_id) }
 }
 
 // Cancels a job, and frees all that it held. It's safe to repeat.

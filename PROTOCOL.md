@@ -59,7 +59,9 @@ reading that, and is otherwise reset.
 receiving the answer is closed in the same way, with `failed forgotten`.
 
 An answer, ended or not, is also forgotten once it has had no connection for `--keep` at a stretch,
-and within 2 s of that.
+and within 2 s of that. Before the relay refuses a question or fails an answer for lack of memory, it
+forgets as many as it needs of those that have no connection and whose ending has been sent, longest
+unattended first.
 
 ## Workers
 

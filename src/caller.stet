@@ -5,6 +5,7 @@ import server/config
 import server/listener
 import ./bookmark { AnswerKey, Bookmark }
 import ./relay { Relay, Seat, Shared }
+import ./room
 import ./session { Refusal }
 import ./wire { Question }
 
@@ -30,6 +31,7 @@ pub fn handle_connection(edit connection: listener.Connection, tokens: config.To
     wire.send_kept,
     wire.send_forgotten,
     wire.send_notice,
+    listener.Connection.flush,
     listener.Connection.wait_for_input_or,
   ]
 
@@ -83,7 +85,7 @@ fn serve(edit connection: listener.Connection, tokens: config.Tokens) {
 }
 
 fn ask(name: Str, question: Question, key: AnswerKey?) -> OpenJob {
-  if not session.has_room_for(question.input.value.size) { fail listener.EndReason.full }
+  if not room.make_for(question.input.value.size) { fail listener.EndReason.full }
   id = shared_state.change(Shared, (state, tx) => state.ask(edit tx, name, question, key))
   OpenJob { seat: Seat { job: id } }
 }
@@ -93,7 +95,10 @@ fn ask(name: Str, question: Question, key: AnswerKey?) -> OpenJob {
 fn stream_kept(edit connection: listener.Connection, seat: Seat, mark: Bookmark) {
   wire.send_kept(edit connection, mark)
   tasks.cancel_when(
-    () => stream(edit connection, seat),
+    () => {
+      stream(edit connection, seat)
+      connection.flush()
+    },
     () => {
       _ = relay.notify_seats(seat.job).wait_until(
         forever,
@@ -102,6 +107,8 @@ fn stream_kept(edit connection: listener.Connection, seat: Seat, mark: Bookmark)
       _ = tasks.sleep(grace)
     },
   )
+
+  shared_state.change(Shared, (state, _) => state.note_ending_sent(seat))
 }
 
 // Passes on the job's notices until the answer has ended.

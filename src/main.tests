@@ -1,5 +1,6 @@
 // These tests run the real main on a simulated network and clock, and play its callers and workers.
 import random
+import runtime
 import tasks
 import server/scenarios {
   checkpoint, close, connect_to, run_command, send_sigterm, start, wait, write_bytes,
@@ -1214,5 +1215,55 @@ test "--keep has to be more than 0" with scenarios {
     send_sigterm()
     addresses = "--callers=127.0.0.1:8090 --workers=127.0.0.1:{worker_port}"
     expect run_command("{addresses} --keep={each("0s", "-1s")}").exit_code == 2
+  })
+}
+
+// Has "a" answer a kept question with one page, as its run with this number.
+fn finish_kept(caller: Str, run: Int, page: Str = "one") -> Text {
+  mark = keep(caller)
+  expect receive("a") == "start {run} 2\nin"
+  tell("a", "page {run} 1 {page.size}\n{page}end {run} 1\nready book v1\n")
+  mark
+}
+
+// Forgetting never ends a simulated shortage, so the relay forgets all that it may.
+test "a shortage costs only the answers that have no connection and whose ending was sent"
+    with scenarios {
+  with_patient_relay(() => {
+    _ = add_worker("a")
+    sent = finish_kept("reader", 1)
+    broken_off = finish_kept("leaver", 2, large_body)
+    close("leaver")
+    attended = finish_kept("rereader", 3, large_body)
+    _ = send_last("rereader", "")
+    expect send("slow", "hello {caller_token}\n") == "welcome\n"
+    _ = write_bytes_until("slow", "rejoin {attended}\n", 0s, _ => true)
+    running = keep("runner")
+    close("runner")
+    _ = receive("a")
+
+    runtime.simulate_memory_shortage(true)
+    if each(true, false) {
+      expect send_last("late", "hello {other_token}\n{each("ask", "keep")} book 0\n")
+        == "welcome\nfailed relay-full\n"
+    } else {
+      expect send("a", "point 4 0 1\nP") == "stop 4\n"
+      expect fetch(running).text == "failed relay-full\n"
+    }
+
+    expect_unknown("rejoin {sent}")
+    for mark in [broken_off, attended] { expect fetch(mark).text.ends_with("done 1\n") }
+  })
+}
+
+test "a shortage costs nothing while no question or answer would fail" with scenarios {
+  with_relay(() => {
+    _ = add_worker("a")
+    sent = finish_kept("reader", 1)
+    _ = keep("runner")
+    _ = receive("a")
+    runtime.simulate_memory_shortage(true)
+    tell("a", "alive\npage 1 2 4\nlateend 2 0\nready book v1\n")
+    expect fetch(sent).text == "page 1 3\nonedone 1\n"
   })
 }

@@ -53,6 +53,7 @@ type Job {
   key: AnswerKey?,  // only if it's kept
   rejoins: Int = 0,
   unattended_since: MonotonicTime? = none,  // none while it has a connection
+  is_ending_sent: Bool = false,
   answer: Answer = Answer(),
   worker: WorkerId? = none,
   is_begun: Bool = false,  // whether it has ever had a worker
@@ -71,6 +72,9 @@ fn Job.visit_tables(edit self, edit visitor: Visitor) { @answer.visit_tables(edi
 fn Job.is_named_by(self, caller: Str, mark: Bookmark) -> Bool {
   @key == mark.key and @caller == caller and @answer.transcript.has_place(mark.place)
 }
+
+// Whether it may be forgotten to make room for another.
+fn Job.is_spare(self) -> Bool { @is_ending_sent and @unattended_since is not none }
 
 fn Job.is_waiting(self) -> Bool {
   @worker is none and @answer.transcript.ending is none and @losses.paused_until is none
@@ -341,6 +345,10 @@ pub fn Relay.take_notice(edit self, seat: Seat) -> (Notice, Bookmark?)? {
   (notice, job.key.map(key => Bookmark { key, place: job.answer.transcript.callers_place() }))
 }
 
+pub fn Relay.note_ending_sent(edit self, seat: Seat) {
+  if @dismissal(seat) is none { @jobs.at_to_edit(seat.job).is_ending_sent = true }
+}
+
 // Deals with the end of a caller's connection. It's safe to repeat.
 pub fn Relay.leave(edit self, edit tx: Tx, seat: Seat) {
   if @dismissal(seat) is not none { return }
@@ -353,6 +361,18 @@ fn Relay.forget_expired(edit self, edit tx: Tx, now: MonotonicTime) {
   expired =
     @jobs.keys_where((_, job) => job.unattended_since is some(since) and now - since >= keep_time)
   for job_id in expired { @remove_job(edit tx, job_id) }
+}
+
+// Returns the jobs that may be forgotten to make room, longest unattended first.
+pub fn Relay.spare_jobs(self) -> List<JobId> {
+  ids = @jobs.keys_where((_, job) => job.is_spare())
+  ids.sorted_by(id => @jobs.at(id).unattended_since else panic("a spare job is unattended"))
+}
+
+pub fn Relay.forget_spare(edit self, edit tx: Tx, id: JobId) {
+  if not (@jobs.get(id)?.is_spare() else false) { return }
+  tx.log_after_commit("job {Int(id)} was forgotten to make room")
+  @remove_job(edit tx, id)
 }
 
 // Cancels a job, and frees all that it held. It's safe to repeat.
@@ -387,6 +407,16 @@ pub fn Relay.take_orders(edit self, id: WorkerId) -> List<Order> {
   edit worker = @workers.at_to_edit(id)
   worker.last_taken = proof_only(worker.last_order())
   replace(edit worker.orders, [])
+}
+
+// Returns whether the message would fail an answer if memory were short.
+pub fn Relay.needs_room(self, id: WorkerId, message: WorkerMessage) -> Bool {
+  worker = @workers.at(id)
+  :working(job_id) = worker.activity else return false
+  :report(run, report) = message else return false
+  last_page = @jobs.at(job_id).answer.transcript.page_count
+  is_ending = report is :bad_input or report == :output(:end(last_page))
+  run == worker.run and not is_ending
 }
 
 // Fails with a Refusal if the message breaks the protocol. `has_room` says whether the process has

@@ -57,6 +57,29 @@ test "a kept question counts toward both quotas until it's forgotten, and a rejo
   _ = state.ask(edit tx, "press", question("b"), key)
 }
 
+test "spare answers go longest unattended first, and a rejoin sends one to the back" {
+  var state = Relay {}, tx = Tx.for_test()
+  seats = List.filled_by(3, n => {
+    job = state.ask(edit tx, "press", question("a"), AnswerKey { high: 1, low: n })
+    state.say(state.add_ready_worker(), :report(1, :output(:end(0))))
+    state.note_ending_sent(Seat { job })
+    Seat { job }
+  })
+
+  for n in [1, 2, 0] {
+    _ = tasks.sleep(1s)
+    state.leave(edit tx, seats[n])
+  }
+
+  expect state.spare_jobs() == [seats[1].job, seats[2].job, seats[0].job]
+  seat = state.rejoin(edit tx, "press", Bookmark { key: first_key })
+  state.forget_spare(edit tx, seat.job)
+  expect state.spare_jobs() == [seats[2].job, seats[0].job]
+  _ = tasks.sleep(1s)
+  state.leave(edit tx, seat)
+  expect state.spare_jobs() == [seats[2].job, seats[0].job, seats[1].job]
+}
+
 // These tests have no timer to dispatch for them, so they see an order that only a tick would give.
 
 const book_skill = Skill { kind: "book", format: "v1" }
@@ -192,6 +215,33 @@ test "the newest worker is only chosen among those that suit the answer equally 
   for worker in [best, dissenter] { state.say(worker, :ready(book_skill)) }
   state.say(third, :report(1, :bad_point))
   expect state.has_orders(best)
+}
+
+test "a message needs room just if a shortage would fail its answer" {
+  var state = after_first_loss(), tx = Tx.for_test()
+  worker = state.add_ready_worker()
+  state.say(worker, :report(1, :bad_point))
+  if each(true, false) { state.say(worker, :ready(book_skill)) }
+  run = state.workers.at(worker).run
+  reached = each(2, 3)
+  for number in 2..=reached {
+    state.say_page(worker, run, number, ["a", "b", "c"][number - 1])
+  }
+
+  report: Report = each(
+    :output(:page(reached + 1, blob("new"))),
+    :output(:point(reached, blob(""))),
+    :output(:end(reached)),
+    :bad_point,
+    :bad_input,
+  )
+  message: WorkerMessage = each(:alive, :report(1, report), :report(run, report))
+
+  // With this one free, an early end leaves the answer unfinished.
+  _ = state.add_ready_worker()
+  needs_room = state.needs_room(worker, message)
+  state.hear(edit tx, worker, message, false)
+  expect needs_room == (state.notices(first_job).last() == :failed(:relay_full))
 }
 
 test "a point that one worker can't load sends the answer to a free one at once" {

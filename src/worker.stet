@@ -3,6 +3,7 @@ import shared_state
 import server/config
 import server/listener
 import ./relay { Relay, Shared, WorkerId }
+import ./room
 import ./session { Refusal }
 import ./wire
 
@@ -112,5 +113,7 @@ fn pass_on_message(edit connection: listener.Connection, id: WorkerId) {
 
   message = wire.read_worker_message(edit connection)
   has_room = session.has_room_for(message.body_size())
+    or (shared_state.read(Shared, state => state.needs_room(id, message))
+      and room.make_for(message.body_size()))
   shared_state.change(Shared, (state, tx) => state.hear(edit tx, id, message, has_room))
 }

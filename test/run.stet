@@ -1,20 +1,14 @@
 // Runs the built relay on real sockets, at the largest sizes that it allows and with many clients.
 import exec
-import net
-import settings
 import tasks
 import server/listener { Connection }
-
-const caller_token = "caller-token-0123456789"
-const other_token = "other-token-0123456789"
-const worker_token = "worker-token-0123456789"
-const max_body_size = 64 << 20
-
-data Ports { callers: net.Port, workers: net.Port }
+import ./harness {
+  Book, Client, Ports, caller_token, expect_message, expect_refusal, expect_silence, max_body_size,
+  other_token, send_pages, sign_in, with_client, with_relay, worker_token,
+}
 
 fn main() {
-  port = settings.port("PORT") else panic("PORT isn't set")
-  ports = Ports { callers: port, workers: port + 1 }
+  ports = harness.read_ports()
   with_relay(ports, [], () => {
     fail_over(ports, Book { kind: "largest", page_count: 32, body_size: max_body_size })
     fail_over(ports, Book { kind: "longest", page_count: 1_000_000, body_size: 16 })
@@ -47,41 +41,6 @@ fn main() {
   half_a_gib = exec.Variable { name: "STET_MEMORY", value: "512M" }
   with_relay(ports, [half_a_gib], () => answer_beside_a_full_backlog(ports))
   with_relay(ports, [half_a_gib], () => make_room_in_a_full_backlog(ports))
-}
-
-fn with_relay<E>(ports: Ports, variables: [exec.Variable], use: fn() fails E) {
-  program = Env.get("PROGRAM") else panic("PROGRAM isn't set")
-  command = exec.any_program(program, [
-    "--callers",
-    "127.0.0.1:{ports.callers}",
-    "--workers",
-    "127.0.0.1:{ports.workers}",
-  ])
-  var env: List<exec.Variable> = [
-    exec.Variable { name: "CALLER_TOKENS", value: "press:{caller_token},school:{other_token}" },
-    exec.Variable { name: "WORKER_TOKENS", value: "layout:{worker_token}" },
-  ]
-  env.extend(variables)
-  start = exec.Start { output: :pipe, error: :inherit, env }
-
-  :started(relay) = exec.start(command, start) else panic("the relay didn't start")
-  output = Exec.stream(relay, :output) else panic("the relay has no output")
-  var printed = ""
-  while printed.count("listening") < 2 {
-    printed.add((output.next() else panic("the relay didn't start")).utf8_lossy())
-  }
-
-  use()
-  if exec.stop(relay, :term, 10s) is not :exited(0) { panic("the relay didn't stop cleanly") }
-}
-
-// Its input, its pages and its restart point all have the same size.
-data Book { kind: Text, page_count: Int, body_size: Size }
-
-fn Book.body(self, number: Int) -> List<u8> {
-  var bytes = List.filled(@body_size - 8, u8.wrap(number))
-  bytes.put_be64(u64(number))
-  bytes
 }
 
 // One worker dies halfway through a page near the book's end, and another finishes the book.
@@ -222,47 +181,4 @@ fn expect_pages(edit caller: Connection, book: Book) {
   }
 
   expect_message(edit caller, "done {book.page_count}", [])
-}
-
-fn send_pages(edit worker: Connection, book: Book, first: Int, last: Int) {
-  for number in first..=last {
-    worker.send(concat(["page 1 {number} {book.body_size}\n", book.body(number)]))
-  }
-}
-
-// Dropping this closes the connection.
-type Client { socket: net.Conn, connection: Connection }
-
-fn sign_in(port: net.Port, token: Str) -> Client {
-  socket = net.connect("127.0.0.1", port)
-  var connection = listener.wrap_outgoing(socket.id(), 120s)
-  connection.send("hello {token}\n")
-  expect_message(edit connection, "welcome", [])
-  Client { socket, connection }
-}
-
-fn with_client(port: net.Port, token: Str, talk: fn(edit Connection) fails listener.EndReason) {
-  var client = sign_in(port, token)
-  talk(edit client.connection)
-}
-
-fn has_input_within(edit client: Client, time: Duration) -> Bool {
-  client.connection.wait_for_input_or(tasks.Notify.new(), time, () => false) is :input
-}
-
-fn expect_silence(edit client: Client, time: Duration) {
-  if has_input_within(edit client, time) {
-    panic("expected nothing, but got {client.connection.read_line(1024).utf8_lossy()}")
-  }
-}
-
-fn expect_refusal(take caller: Client) {
-  if not has_input_within(edit caller, 10s) { panic("a question was left waiting") }
-  expect_message(edit caller.connection, "failed relay-full", [])
-}
-
-fn expect_message(edit connection: Connection, line: Str, body: [u8]) {
-  received = connection.read_line(1024).utf8_lossy()
-  if received != line { panic("expected {line}, but got {received}") }
-  if connection.read_exact(body.size) != body { panic("the wrong body came after {line}") }
 }

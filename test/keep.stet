@@ -1,0 +1,124 @@
+// Runs the built relay with kept answers, at the largest sizes and with its memory full of them.
+import exec
+import tasks
+import server/listener { Connection }
+import ./harness {
+  Book, Client, Ports, caller_token, expect_message, max_body_size, send_pages, sign_in,
+  with_client, with_relay, worker_token,
+}
+
+const textbook = Book { kind: "book", page_count: 900, body_size: 100_000 }
+
+fn main() {
+  ports = harness.read_ports()
+  with_relay(ports, [], () => {
+    take_over_from_a_stuck_caller(ports)
+    come_back_later(ports, Book { kind: "largest", page_count: 32, body_size: max_body_size })
+    come_back_later(ports, Book { kind: "longest", page_count: 1_000_000, body_size: 16 })
+  })
+
+  half_a_gib = exec.Variable { name: "STET_MEMORY", value: "512M" }
+  with_relay(ports, [half_a_gib], () => make_room_for_new_books(ports))
+}
+
+fn take_over_from_a_stuck_caller(ports: Ports) {
+  book = Book { kind: "book", page_count: 1, body_size: max_body_size }
+  var (stuck, mark) = keep(ports, book)
+  write_book(ports, book)
+  _ = expect_marked(edit stuck.connection, "page 1 {book.body_size}", [])
+  :whole(_) = tasks.within(30s, () => fetch(ports, book, mark)) else panic("the rejoin had to wait")
+
+  // It's reset long before a caller that has only stopped reading would be.
+  _ = tasks.sleep(3s)
+  _ = stuck.connection.read_exact(book.body_size) catch _ { return }
+  panic("the stuck connection was left open")
+}
+
+fn come_back_later(ports: Ports, book: Book) {
+  mark = keep_unread(ports, book)
+  fetch(ports, book, mark)
+  with_client(ports.callers, caller_token, caller => {
+    caller.send("forget {mark}\n")
+    expect_message(edit caller, "forgotten", [])
+  })
+}
+
+// Three of these books fit, so the one that was never read leaves room for just the latest two.
+fn make_room_for_new_books(ports: Ports) {
+  unread = keep_unread(ports, textbook)
+  marks = List.filled_by(8, _ => keep_and_read(ports, textbook))
+  for mark in marks[..6] { expect_forgotten(ports, mark) }
+  for mark in [marks[6], marks[7], unread] { fetch(ports, textbook, mark) }
+}
+
+// Returns the connection, and the answer's first bookmark.
+fn keep(ports: Ports, book: Book) -> (Client, Text) {
+  var caller = sign_in(ports.callers, caller_token)
+  caller.connection.send("keep {book.kind} {book.body_size}\n")
+  caller.connection.send(book.body(0))
+  mark = expect_marked(edit caller.connection, "kept", [])
+  (caller, mark)
+}
+
+fn keep_and_close(ports: Ports, book: Book) -> Text {
+  (_, mark) = keep(ports, book)
+  mark
+}
+
+fn keep_unread(ports: Ports, book: Book) -> Text {
+  mark = keep_and_close(ports, book)
+  write_book(ports, book)
+  mark
+}
+
+fn keep_and_read(ports: Ports, book: Book) -> Text {
+  var (caller, mark) = keep(ports, book)
+  _ = tasks.all(
+    () => expect_marked_pages(edit caller.connection, book),
+    () => write_book(ports, book),
+  )
+  mark
+}
+
+fn write_book(ports: Ports, book: Book) {
+  with_client(ports.workers, worker_token, worker => {
+    worker.send("ready {book.kind} v1\n")
+    expect_message(edit worker, "start 1 {book.body_size}", book.body(0))
+    send_pages(edit worker, book, 1, book.page_count)
+
+    // The refusal shows that the relay has heard all that came before.
+    worker.send("end 1 {book.page_count}\ngoodbye\n")
+    expect_message(edit worker, "failed bad-message", [])
+  })
+}
+
+fn fetch(ports: Ports, book: Book, mark: Str) {
+  with_client(ports.callers, caller_token, caller => {
+    caller.send("rejoin {mark}\n")
+    expect_message(edit caller, "kept {mark}", [])
+    expect_marked_pages(edit caller, book)
+  })
+}
+
+fn expect_forgotten(ports: Ports, mark: Str) {
+  with_client(ports.callers, caller_token, caller => {
+    caller.send("rejoin {mark}\n")
+    expect_message(edit caller, "failed unknown-answer", [])
+  })
+}
+
+fn expect_marked_pages(edit caller: Connection, book: Book) {
+  for number in 1..=book.page_count {
+    _ = expect_marked(edit caller, "page {number} {book.body_size}", book.body(number))
+  }
+
+  _ = expect_marked(edit caller, "done {book.page_count}", [])
+}
+
+// Returns the line's bookmark.
+fn expect_marked(edit connection: Connection, line: Str, body: [u8]) -> Text {
+  received = connection.read_line(1024).utf8_lossy()
+  mark = received.strip_prefix("{line} ") else panic("expected {line}, but got {received}")
+  if connection.read_exact(body.size) != body { panic("the wrong body came after {line}") }
+  mark
+}

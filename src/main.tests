@@ -1263,7 +1263,8 @@ test "a shortage costs nothing while no question or answer would fail" with scen
     _ = keep("runner")
     _ = receive("a")
     runtime.simulate_memory_shortage(true)
-    tell("a", "alive\npage 1 2 4\nlateend 2 0\nready book v1\n")
+    tell("a", "alive\npage 1 2 4\nlateend 2 0\n")
+    tell("a", "page 2 1 {large_body.size}\n{large_body}ready book v1\n")
     expect fetch(sent).text == "page 1 3\nonedone 1\n"
   })
 }

@@ -397,6 +397,8 @@ pub fn Relay.add_worker(edit self) -> WorkerId {
   id
 }
 
+pub fn Relay.is_working(self, id: WorkerId) -> Bool { @workers.at(id).activity is :working(_) }
+
 pub fn Relay.has_orders(self, id: WorkerId) -> Bool { not @workers.at(id).orders.is_empty() }
 
 pub fn Relay.take_orders(edit self, id: WorkerId) -> List<Order> {

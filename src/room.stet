@@ -5,7 +5,7 @@ import ./session
 
 // Forgets spare answers until there's room for a body of this size, and returns whether there is.
 // Only the runtime knows how much each one frees, so it's asked after each.
-pub fn make_for(body_size: Size) -> Bool {
+pub fn make_for(body_size: Size) -> ignorable Bool {
   claim last session.has_room_for(body_size) returned result
   claim before Relay.forget_spare(_, _, _) { last session.has_room_for(body_size) returned false }
 

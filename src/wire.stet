@@ -7,6 +7,9 @@ import ./transcript { Blob, Notice }
 
 pub const max_body_size = 64 << 20
 
+// The listener reads this much without asking for memory.
+const max_small_body_size = 64 << 10
+
 pub data Question { kind: Text, input: Blob }
 
 // What a caller comes for.
@@ -92,7 +95,7 @@ spec fn input_of(request: Request) -> [u8] {
   }
 }
 
-pub fn read_request(edit connection: Connection) -> Request {
+pub fn read_request(edit connection: Connection, make_room: fn(Size)) -> Request {
   claim if succeeds {
     last session.read_line returned line
       and spells_request(line.word_list(), result)
@@ -102,8 +105,10 @@ pub fn read_request(edit connection: Connection) -> Request {
 
   line = session.read_line(edit connection)
   match line.words().list() {
-    ["ask", kind, size] => :ask(Question { kind, input: read_body(edit connection, size) })
-    ["keep", kind, size] => :keep(Question { kind, input: read_body(edit connection, size) })
+    ["ask", kind, size] =>
+      :ask(Question { kind, input: read_body(edit connection, size, make_room) })
+    ["keep", kind, size] =>
+      :keep(Question { kind, input: read_body(edit connection, size, make_room) })
     ["rejoin", word] => :rejoin(parse_bookmark(word))
     ["forget", word] => :forget(parse_bookmark(word))
     else => fail Refusal.bad_message
@@ -112,7 +117,7 @@ pub fn read_request(edit connection: Connection) -> Request {
 
 fn parse_bookmark(word: Str) -> Bookmark { bookmark.parse(word) else fail Refusal.unknown_answer }
 
-pub fn read_worker_message(edit connection: Connection) -> WorkerMessage {
+pub fn read_worker_message(edit connection: Connection, make_room: fn(Size)) -> WorkerMessage {
   // A page or a point only ever holds a body that has arrived whole.
   claim if succeeds {
     if result is :report(_, :output(:page(_, body) | :point(_, body))) {
@@ -133,9 +138,9 @@ pub fn read_worker_message(edit connection: Connection) -> WorkerMessage {
     ["ready", kind, format] => :ready(Skill { kind, format })
     ["alive"] => :alive
     ["page", run, number, size] =>
-      output(run, :page(parse_number(number), read_body(edit connection, size)))
+      output(run, :page(parse_number(number), read_body(edit connection, size, make_room)))
     ["point", run, after, size] =>
-      output(run, :point(parse_number(after), read_body(edit connection, size)))
+      output(run, :point(parse_number(after), read_body(edit connection, size, make_room)))
     ["end", run, page_count] => output(run, :end(parse_number(page_count)))
     ["bad-input", run] => :report(parse_number(run), :bad_input)
     ["bad-point", run] => :report(parse_number(run), :bad_point)
@@ -152,8 +157,9 @@ fn parse_number(word: Str) -> Size {
   Size.of(number) else fail Refusal.bad_message
 }
 
-// Fails unless the whole body arrives.
-fn read_body(edit connection: Connection, size_word: Str) -> Blob {
+// Fails unless the whole body arrives. A large one can't be read while memory is full, so
+// `make_room` is first told its size.
+fn read_body(edit connection: Connection, size_word: Str, make_room: fn(Size)) -> Blob {
   claim if succeeds {
     size_word.parse_digits(10) == result.value.size
       and connection.consumed == old connection.consumed + result.value
@@ -161,6 +167,7 @@ fn read_body(edit connection: Connection, size_word: Str) -> Blob {
 
   size = parse_number(size_word)
   if size > max_body_size { fail Refusal.too_large }
+  if size > max_small_body_size { make_room(size) }
   Frozen.of(connection.read_exact(size))
 }
 

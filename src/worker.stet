@@ -111,7 +111,10 @@ fn pass_on_message(edit connection: listener.Connection, id: WorkerId) {
 
   claim if succeeds { Relay.hear returned _ }
 
-  message = wire.read_worker_message(edit connection)
+  message = wire.read_worker_message(edit connection, size => {
+    if shared_state.read(Shared, state => state.is_working(id)) { room.make_for(size) }
+  })
+
   has_room = session.has_room_for(message.body_size())
     or (shared_state.read(Shared, state => state.needs_room(id, message))
       and room.make_for(message.body_size()))

@@ -19,6 +19,7 @@ fn main() {
 
   half_a_gib = exec.Variable { name: "STET_MEMORY", value: "512M" }
   with_relay(ports, [half_a_gib], () => make_room_for_new_books(ports))
+  with_relay(ports, [half_a_gib], () => make_room_for_the_largest_bodies(ports))
 }
 
 fn take_over_from_a_stuck_caller(ports: Ports) {
@@ -49,6 +50,22 @@ fn make_room_for_new_books(ports: Ports) {
   marks = List.filled_by(8, _ => keep_and_read(ports, textbook))
   for mark in marks[..6] { expect_forgotten(ports, mark) }
   for mark in [marks[6], marks[7], unread] { fetch(ports, textbook, mark) }
+}
+
+// The memory is so full of finished books that these couldn't even be read.
+fn make_room_for_the_largest_bodies(ports: Ports) {
+  booklet = Book { kind: "booklet", page_count: 20, body_size: 100_000 }
+  largest = Book { kind: "largest", page_count: 1, body_size: max_body_size }
+  for _ in 0..200 { _ = keep_and_read(ports, booklet) }
+  mark = keep_and_close(ports, largest)
+  var worker = sign_in(ports.workers, worker_token)
+  worker.connection.send("ready {largest.kind} v1\n")
+  expect_message(edit worker.connection, "start 1 {largest.body_size}", largest.body(0))
+  for _ in 0..200 { _ = keep_and_read(ports, booklet) }
+  send_pages(edit worker.connection, largest, 1, 1)
+  worker.connection.send("end 1 1\n")
+  worker.connection.flush()
+  fetch(ports, largest, mark)
 }
 
 // Returns the connection, and the answer's first bookmark.

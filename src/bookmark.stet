@@ -31,6 +31,25 @@ pub fn parse(word: Str) -> Bookmark? {
   if bookmark.word() == word { bookmark } else { none }
 }
 
+// Every bookmark that the relay writes can be read.
+pub proof fn word_reads_back(bookmark: Bookmark) {
+  claim parse(bookmark.word()) == bookmark
+
+  a = signed_decimal(bookmark.place.page_count)
+  b = signed_decimal(bookmark.place.cut_count)
+  c = signed_decimal(bookmark.key.high)
+  d = signed_decimal(bookmark.key.low)
+  int_reads_back(bookmark.place.page_count, 0)
+  int_reads_back(bookmark.place.cut_count, 0)
+  int_reads_back(bookmark.key.high, 0)
+  int_reads_back(bookmark.key.low, 0)
+  prove every digit in a + b + c + d { '0' <= digit <= '9' }
+  parts_join(a, '.', b)
+  parts_join(a + ['.'] + b, '.', c)
+  parts_join(a + ['.'] + b + ['.'] + c, '.', d)
+  prove bookmark.word().bytes.parts('.') == [a, b, c, d]
+}
+
 fn parse_size(digits: Str) -> Size? { Size.of(try digits.parse_digits(10)) }
 
 test "a bookmark's word reads back, and doesn't if it's cut short or added to" (

@@ -39,7 +39,8 @@ pub fn handle_connection(edit connection: listener.Connection, tokens: config.To
 }
 
 fn serve(edit connection: listener.Connection, tokens: config.Tokens) {
-  // A caller asks the question that it sent, and is only ever told about the job that that made.
+  // A caller asks the question that it sent, and is only ever told about the job that that made,
+  // or the one that it rejoined.
   claim before Relay.ask(_, _, _, question, key) {
     last wire.read_request returned sent
       and sent == if key is none { :ask(question) } else { :keep(question) }
@@ -50,7 +51,30 @@ fn serve(edit connection: listener.Connection, tokens: config.Tokens) {
       and session.has_room_for(question.input.value.size) returned true
   }
 
-  claim before pass_on_notice(_, seat) { Relay.ask returned seat.job or Relay.rejoin returned seat }
+  claim before pass_on_notice(_, seat) {
+    (Relay.ask returned seat.job and seat.rejoins == 0) or Relay.rejoin returned seat
+  }
+
+  // It rejoins or forgets in its own name, with the bookmark that it sent.
+  claim before Relay.rejoin(_, _, caller, mark) {
+    session.sign_in returned caller
+      and last wire.read_request returned sent
+      and sent == :rejoin(mark)
+  }
+
+  claim before Relay.forget(_, _, caller, mark) {
+    session.sign_in returned caller
+      and last wire.read_request returned sent
+      and sent == :forget(mark)
+  }
+
+  // `kept` comes before any notice, and stands for the copy that the notices will go on from.
+  claim before wire.send_kept(_, mark) {
+    pass_on_notice never called
+      and (Relay.rejoin(_, _, _, mark) returned _
+        or (Relay.ask(_, _, _, _, some(mark.key)) returned _
+          and mark == Bookmark { key: mark.key }))
+  }
 
   // It goes on until the answer has ended, and sends nothing more after a write has failed.
   claim before pass_on_notice(_, _) {
@@ -93,6 +117,13 @@ fn ask(name: Str, question: Question, key: AnswerKey?) -> OpenJob {
 // A connection that's between messages sees for itself that it has lost its answer. One that's
 // stuck in a write doesn't, so that write is canceled, and the listener then resets the connection.
 fn stream_kept(edit connection: listener.Connection, seat: Seat, mark: Bookmark) {
+  // The ending only counts as sent once all of it has been written.
+  claim before Relay.note_ending_sent(_, noted) {
+    noted == seat
+      and pass_on_notice(_, seat) returned true
+      and last listener.Connection.flush returned _
+  }
+
   wire.send_kept(edit connection, mark)
   tasks.cancel_when(
     () => {

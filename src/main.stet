@@ -16,6 +16,18 @@ import ./worker
 // Only a job that already has a worker gets one without standing in line.
 claim never uses Relay.assign except [Relay.dispatch, Relay.settle_difference]
 
+// A job is only forgotten in these ways, and each has a claim that says when.
+claim never uses Relay.remove_job except [
+  Relay.leave,
+  Relay.forget,
+  Relay.forget_expired,
+  Relay.forget_spare,
+]
+
+claim never uses Relay.note_ending_sent except [caller.stream_kept]
+claim never uses Relay.rejoin except [caller.serve]
+claim never uses Relay.forget except [caller.serve]
+
 data Options is cli.Cli {
   callers: net.Address,     // where callers connect, with a token from CALLER_TOKENS
   workers: net.Address,     // where workers connect, with a token from WORKER_TOKENS

@@ -7,7 +7,7 @@ import ./backlog { Backlog }
 import ./bookmark { AnswerKey, Bookmark }
 import ./losses { Losses }
 import ./session { Refusal }
-import ./transcript { Blob, Ending, Failure, Notice, Transcript }
+import ./transcript { Blob, Ending, Failure, Notice, Place, Transcript }
 import ./wire { Order, Output, Question, Report, Skill, WorkerMessage }
 
 part relay_spec
@@ -70,6 +70,11 @@ type Job {
 fn Job.visit_tables(edit self, edit visitor: Visitor) { @answer.visit_tables(edit visitor) }
 
 fn Job.is_named_by(self, caller: Str, mark: Bookmark) -> Bool {
+  claim result
+    == (@key == mark.key
+      and @caller == caller
+      and @answer.transcript.copy_at(mark.place) is not none)
+
   @key == mark.key and @caller == caller and @answer.transcript.has_place(mark.place)
 }
 
@@ -164,6 +169,18 @@ pub type Relay {
   claim every method {
     @quotas == old @quotas and if (old self).backlog_fits() and succeeds { @backlog_fits() }
   }
+
+  // Nothing else adds or forgets a job, or changes whose it is and who has it.
+  claim every method except [
+    ask,
+    rejoin,
+    note_ending_sent,
+    leave,
+    forget,
+    forget_expired,
+    forget_spare,
+    remove_job,
+  ] { same_custody_but(old self, self, none) }
 
   // Only a loss begins a pause, and only a tick ends it.
   claim every method except [remove_worker, tick, end_pause] {
@@ -272,6 +289,10 @@ pub fn Relay.ask(
     not (old @jobs).has(result) and @jobs.get(result)?.question == question
   }
 
+  claim if succeeds {
+    @custody_of(result) == Custody { caller, key } and same_custody_but(old self, self, result)
+  }
+
   if @job_count(caller) >= @quotas.jobs_per_caller { fail Refusal.too_many_questions }
   @last_id += 1
   id = JobId(@last_id)
@@ -292,6 +313,28 @@ fn Relay.job_count(self, caller: Str) -> Int { @jobs.count((_, job) => job.calle
 
 // Gives a kept answer to a new connection, whose caller has the copy that the bookmark stands for.
 pub fn Relay.rejoin(edit self, edit tx: Tx, caller: Str, mark: Bookmark) -> Seat {
+  // The owner always gets its answer, and nobody else gets or changes anything.
+  claim succeeds == any id: JobId { (old self).owns(caller, mark, id) }
+  claim if fails { fails :unknown_answer and identical(self, old self) }
+  claim if succeeds {
+    (old self).owns(caller, mark, result.job) and same_jobs_but(old self, self, result.job)
+  }
+
+  // The caller is taken to have the bookmark's copy, and the seat is newer than any other.
+  claim if succeeds {
+    (old @jobs).get(result.job) is some(before)
+      and @jobs.get(result.job) is some(job)
+      and identical(job.answer.transcript, rewound(before.answer.transcript, mark.place))
+      and job.worker == before.worker
+      and result.rejoins == job.rejoins == before.rejoins + 1
+      and @custody_of(result.job) == Custody {
+        caller,
+        key: mark.key,
+        rejoins: result.rejoins,
+        is_ending_sent: before.is_ending_sent,
+      }
+  }
+
   id = @find_kept(caller, mark)
   edit job = @jobs.at_to_edit(id)
   job.answer.rewind(mark.place)
@@ -302,6 +345,14 @@ pub fn Relay.rejoin(edit self, edit tx: Tx, caller: Str, mark: Bookmark) -> Seat
 }
 
 pub fn Relay.forget(edit self, edit tx: Tx, caller: Str, mark: Bookmark) {
+  claim succeeds == any id: JobId { (old self).owns(caller, mark, id) }
+  claim if fails { fails :unknown_answer and identical(self, old self) }
+  claim if succeeds {
+    any id: JobId {
+      (old self).owns(caller, mark, id) and not @jobs.has(id) and same_jobs_but(old self, self, id)
+    }
+  }
+
   id = @find_kept(caller, mark)
   @remove_job(edit tx, id)
   wake_seats(edit tx, id)
@@ -314,7 +365,14 @@ fn wake_seats(edit tx: Tx, id: JobId) {
 }
 
 fn Relay.find_kept(self, caller: Str, mark: Bookmark) -> JobId {
+  claim if succeeds {
+    @owns(caller, mark, result)
+  } else {
+    every id: JobId { not @owns(caller, mark, id) }
+  }
+
   ids = @jobs.keys_where((_, job) => job.is_named_by(caller, mark))
+  prove every id: JobId { ids.has(id) == @owns(caller, mark, id) }
   ids.first() else fail Refusal.unknown_answer
 }
 
@@ -339,6 +397,19 @@ pub fn Relay.take_notice(edit self, seat: Seat) -> (Notice, Bookmark?)? {
 
   claim same_transcripts_but(old self, self, seat.job)
 
+  // Only the answer's latest connection gets one.
+  claim succeeds == (old self).is_seated(seat)
+  claim if fails { identical(self, old self) }
+
+  // A kept answer's notices each have a bookmark, which stands for the copy that they leave.
+  claim if succeeds and result is some((_, mark)) {
+    @jobs.get(seat.job) is some(job)
+      and mark?.key == job.key
+      and (if mark is some(given) {
+        job.answer.transcript.copy_at(given.place) == job.answer.transcript.callers_copy
+      })
+  }
+
   if @dismissal(seat) is some(reason) { fail reason }
   edit job = @jobs.at_to_edit(seat.job)
   notice = try job.answer.take_notice()
@@ -346,21 +417,65 @@ pub fn Relay.take_notice(edit self, seat: Seat) -> (Notice, Bookmark?)? {
 }
 
 pub fn Relay.note_ending_sent(edit self, seat: Seat) {
+  claim same_custody_but(old self, self, seat.job)
+  claim if (old self).is_seated(seat) and (old self).custody_of(seat.job) is some(before) {
+    @custody_of(seat.job) == Custody { ..before, is_ending_sent: true }
+  } else {
+    identical(self, old self)
+  }
+
   if @dismissal(seat) is none { @jobs.at_to_edit(seat.job).is_ending_sent = true }
 }
 
 // Deals with the end of a caller's connection. It's safe to repeat.
 pub fn Relay.leave(edit self, edit tx: Tx, seat: Seat) {
+  claim same_jobs_but(old self, self, seat.job)
+
+  // The going of a connection that has been replaced has no effect.
+  claim (old self).is_seated(seat) or identical(self, old self)
+
+  // Otherwise a kept answer goes on just as it was, with its worker, and any other is canceled.
+  claim if (old self).is_seated(seat) and (old @jobs).get(seat.job) is some(before) {
+    if before.key is none {
+      not @jobs.has(seat.job)
+    } else {
+      @jobs.get(seat.job) is some(job)
+        and job.unattended_since is not none
+        and identical(job, Job { ..before, unattended_since: job.unattended_since })
+        and same_workers_but(old self, self, none)
+    }
+  }
+
   if @dismissal(seat) is not none { return }
   if @jobs.at(seat.job).key is none { return @remove_job(edit tx, seat.job) }
   @jobs.at_to_edit(seat.job).unattended_since = Clock.monotonic()
 }
 
 fn Relay.forget_expired(edit self, edit tx: Tx, now: MonotonicTime) {
+  // It forgets just the answers that have had no connection for the whole time.
+  claim every id: JobId {
+    identical(
+      @jobs.get(id),
+      if (old self).has_expired(id, now) { none } else { (old @jobs).get(id) },
+    )
+  }
+
+  claim if (old self).is_dispatched() { @is_dispatched() }
+
   keep_time = @quotas.keep_time
   expired =
     @jobs.keys_where((_, job) => job.unattended_since is some(since) and now - since >= keep_time)
-  for job_id in expired { @remove_job(edit tx, job_id) }
+  prove every id: JobId { expired.has(id) == @has_expired(id, now) }
+  for at, job_id in expired {
+    invariant every id: JobId {
+      identical(@jobs.get(id), if expired[..at].has(id) { none } else { (old @jobs).get(id) })
+    }
+
+    invariant if (old self).is_dispatched() { @is_dispatched() }
+    invariant keeps_questions(old self, self) and keeps_run_numbers(old self, self)
+
+    @remove_job(edit tx, job_id)
+  }
 }
 
 // Returns the jobs that may be forgotten to make room, longest unattended first.
@@ -370,6 +485,16 @@ pub fn Relay.spare_jobs(self) -> List<JobId> {
 }
 
 pub fn Relay.forget_spare(edit self, edit tx: Tx, id: JobId) {
+  // An answer is never forgotten for room while it has a connection, or before its ending is sent.
+  claim same_jobs_but(old self, self, id)
+  claim if (old self).custody_of(id) is some(before)
+      and before.is_ending_sent
+      and before.unattended_since is not none {
+    not @jobs.has(id)
+  } else {
+    identical(self, old self)
+  }
+
   if not (@jobs.get(id)?.is_spare() else false) { return }
   tx.log_after_commit("job {Int(id)} was forgotten to make room")
   @remove_job(edit tx, id)
@@ -378,6 +503,7 @@ pub fn Relay.forget_spare(edit self, edit tx: Tx, id: JobId) {
 // Cancels a job, and frees all that it held. It's safe to repeat.
 fn Relay.remove_job(edit self, edit tx: Tx, id: JobId) {
   claim not @jobs.has(id) and same_jobs_but(old self, self, id)
+  claim if (old self).is_dispatched() { @is_dispatched() }
 
   if not @jobs.has(id) { return }
   @stop_worker(edit tx, id)

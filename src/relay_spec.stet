@@ -37,6 +37,48 @@ spec fn frees_shares(before: Relay, after: Relay) -> Bool {
 
 spec fn Relay.backlog_fits(self) -> Bool { @backlog.byte_count <= @quotas.backlog_bytes }
 
+// Kept answers
+
+// All that decides who may read a job, and when it may be forgotten.
+spec data Custody {
+  caller: Text,
+  key: AnswerKey?,
+  rejoins: Int = 0,
+  unattended_since: MonotonicTime? = none,
+  is_ending_sent: Bool = false,
+}
+
+spec fn Relay.custody_of(self, id: JobId) -> Custody? {
+  job = try @jobs.get(id)
+  Custody {
+    caller: job.caller,
+    key: job.key,
+    rejoins: job.rejoins,
+    unattended_since: job.unattended_since,
+    is_ending_sent: job.is_ending_sent,
+  }
+}
+
+// Whether the job is this caller's, and the bookmark stands for a copy of its answer.
+spec fn Relay.owns(self, caller: Str, mark: Bookmark, id: JobId) -> Bool {
+  @jobs.get(id) is some(job)
+    and job.caller == caller
+    and job.key == mark.key
+    and job.answer.transcript.copy_at(mark.place) is not none
+}
+
+spec fn Relay.is_seated(self, seat: Seat) -> Bool { @jobs.get(seat.job)?.rejoins == seat.rejoins }
+
+spec fn Relay.has_expired(self, id: JobId, now: MonotonicTime) -> Bool {
+  @jobs.get(id)?.unattended_since is some(since) and now - since >= @quotas.keep_time
+}
+
+fn rewound(transcript: Transcript, place: Place) -> Transcript {
+  var after = copy transcript
+  after.rewind(place)
+  after
+}
+
 // Who gets a worker
 
 spec fn Relay.is_waiting(self, id: JobId) -> Bool {
@@ -138,6 +180,22 @@ spec fn is_rewritten(before: Transcript, after: Transcript, kept: Int, added: [B
     and after.pages == before.pages[..kept] + added
     and after.fewest_pages == min(before.fewest_pages, kept)
     and after.callers_copy == before.callers_copy
+    and if kept < before.pages.size {
+      transcript.records_cut(before, after, kept)
+    } else {
+      after.cuts == before.cuts
+    }
+}
+
+// No rewrite changes the copy that a bookmark stands for.
+pub proof fn rewriting_keeps_places(
+  before: Transcript,
+  after: Transcript,
+  kept: Int,
+  added: [Blob],
+) {
+  require is_rewritten(before, after, kept, added)
+  claim transcript.keeps_places(before, after)
 }
 
 // Whether the transcript has kept its pages, and hasn't been completed.
@@ -244,6 +302,12 @@ spec fn same_points_and_losses(before: Relay, after: Relay) -> Bool {
   every id: JobId {
     identical(after.jobs.get(id)?.answer.points, before.jobs.get(id)?.answer.points)
       and identical(after.jobs.get(id)?.losses, before.jobs.get(id)?.losses)
+  }
+}
+
+spec fn same_custody_but(before: Relay, after: Relay, id: JobId?) -> Bool {
+  every other: JobId {
+    other == id or after.custody_of(other) == before.custody_of(other)
   }
 }
 

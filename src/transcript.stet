@@ -75,6 +75,14 @@ pub spec fn Transcript.copy_at(self, place: Place) -> [Blob]? {
   pages[..place.page_count]
 }
 
+pub spec fn records_cut(before: Transcript, after: Transcript, kept: Int) -> Bool {
+  after.cuts.value.size == before.cuts.value.size + 1
+    and before.cuts.value.is_prefix_of(after.cuts.value)
+    and after.cuts.value.last() is some(cut)
+    and cut.kept == kept
+    and cut.pages == before.pages
+}
+
 pub spec fn keeps_places(before: Transcript, after: Transcript) -> Bool {
   every place: Place {
     before.copy_at(place) is none or after.copy_at(place) == before.copy_at(place)
@@ -116,6 +124,7 @@ pub fn Transcript.add(edit self, bytes: Blob) {
 pub fn Transcript.cut_back(edit self, kept: Size) {
   require @ending is none and kept <= @page_count
   claim @pages == (old @pages)[..kept]
+  claim records_cut(old self, self, kept)
 
   cut = Cut { page_count: @page_count, kept, pages: @pages }
   @cuts.edit_value(cuts => cuts.push(cut))
@@ -159,17 +168,28 @@ pub fn Transcript.has_place(self, place: Place) -> Bool {
 pub fn Transcript.rewind(edit self, place: Place) {
   require @has_place(place)
   claim (old self).copy_at(place) == @callers_copy
+  claim @pages == old @pages and @cuts == old @cuts and @ending == old @ending
 
   // The pages that it will be told to discard are just those that a later cut took.
   claim every number in 1..=place.page_count {
-    (number > @fewest_pages) == any cut in @cuts.value[place.cut_count..] { number > cut.kept }
+    (number > @fewest_pages)
+      == any at in place.cut_count..@cuts.value.size { number > @cuts.value[at].kept }
   }
 
   var standing = place.page_count
-  for cut in @cuts.value[place.cut_count..] { standing = min(standing, cut.kept) }
+  for index in place.cut_count..@cuts.value.size {
+    invariant standing <= place.page_count and standing <= @edition(index).size
+    invariant @edition(index)[..standing] == @edition(place.cut_count)[..standing]
+    invariant every at in place.cut_count..index { standing <= @cuts.value[at].kept }
+    invariant standing == place.page_count
+      or any at in place.cut_count..index { standing == @cuts.value[at].kept }
+
+    standing = min(standing, @cuts.value[index].kept)
+  }
+
+  @callers_copy = proof_only(@edition(place.cut_count)[..place.page_count])
   @held = place.page_count
   @standing = standing
-  @callers_copy = proof_only(@edition(place.cut_count)[..@held])
   @fewest_pages = proof_only(standing)
 }
 

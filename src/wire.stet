@@ -226,7 +226,40 @@ pub proof fn page_reads_back(number: Size, page: Blob, later: [u8]) {
   prove line.word_list() == ["page".bytes, a, b]
 }
 
+// The same goes for a page of a kept answer, whose bookmark is one more word.
+pub proof fn marked_page_reads_back(number: Size, page: Blob, bookmark: Bookmark, later: [u8]) {
+  spec parts = notice_parts(:page(number, page), bookmark)
+  spec stream = parts[0] + parts[1] + later
+  claim stream.find_where(byte => byte == '\n') is some(end)
+    and stream[..end].word_list() is [word, first, second, third]
+    and word == "page"
+    and parsed_int(first) == number
+    and parsed_int(second) == page.value.size
+    and third == bookmark.word().bytes
+    and stream[end + 1..] == page.value + later
+
+  a = signed_decimal(number)
+  b = signed_decimal(page.value.size)
+  mark = bookmark.word().bytes
+  int_reads_back(number, 0)
+  int_reads_back(page.value.size, 0)
+  line = "page".bytes + [' '] + a + [' '] + b + [' '] + mark
+  prove parts[0] == line + ['\n']
+  prove every c in a + b { '0' <= c <= '9' }
+  prove every c in line { c != '\n' }
+  prove stream.find_where(byte => byte == '\n') == line.size
+  prove stream[..line.size] == line
+  prove mark.word_list() == [mark]
+  prove ([' '] + mark).word_list() == [mark]
+  prove ([' '] + b + [' '] + mark).word_list() == [b, mark]
+  prove ([' '] + a + [' '] + b + [' '] + mark).word_list() == [a, b, mark]
+  prove line.word_list() == ["page".bytes, a, b, mark]
+}
+
 pub fn send_kept(edit connection: Connection, bookmark: Bookmark) {
+  claim Connection.send.calls.size == 1
+  claim before Connection.send(_, bytes) { bytes == "kept ".bytes + bookmark.word().bytes + ['\n'] }
+
   connection.send("kept {bookmark.word()}\n")
 }
 

@@ -101,12 +101,13 @@ fn pass_on_orders(edit connection: listener.Connection, id: WorkerId) {
 
 fn pass_on_message(edit connection: listener.Connection, id: WorkerId) {
   // The relay hears just what was read, from this worker, and is told whether there's room for it.
-  claim shared_state.change.calls.size <= 1
+  claim never uses Relay.hear except [tell_relay]
+  claim tell_relay.calls.size <= 1
   claim before Relay.hear(_, _, worker, message, has_room) {
     worker == id
       and last wire.read_worker_message returned sent
       and sent == message
-      and session.has_room_for(message.body_size()) returned has_room
+      and last session.has_room_for(message.body_size()) returned has_room
   }
 
   claim if succeeds { Relay.hear returned _ }
@@ -118,5 +119,12 @@ fn pass_on_message(edit connection: listener.Connection, id: WorkerId) {
   has_room = session.has_room_for(message.body_size())
     or (shared_state.read(Shared, state => state.needs_room(id, message))
       and room.make_for(message.body_size()))
+  tell_relay(id, message, has_room)
+}
+
+fn tell_relay(id: WorkerId, message: wire.WorkerMessage, has_room: Bool) {
+  claim shared_state.change.calls.size == 1
+  claim if succeeds { Relay.hear returned _ }
+
   shared_state.change(Shared, (state, tx) => state.hear(edit tx, id, message, has_room))
 }

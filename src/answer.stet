@@ -83,7 +83,7 @@ pub type Answer {
       }
   }
 
-  claim every method except [offer_point, discard_unmatched, distrust_point] {
+  claim every method except [offer_point, discard_unmatched, distrust_point, give_up] {
     identical(@points, old @points)
   }
 
@@ -261,9 +261,13 @@ pub fn Answer.distrust_point(edit self) -> ignorable Bool {
   run.after > 0
 }
 
+// A kept answer may stay for minutes after this, and its points are no use to anyone. If it failed
+// for lack of memory, the latest may be what there was no room for.
 pub fn Answer.give_up(edit self, failure: Failure) {
   require @transcript.ending is none
+  claim @points.is_empty()
 
   @run = none
+  @points.clear()
   @transcript.end(:failed(failure))
 }

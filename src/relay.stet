@@ -610,12 +610,30 @@ fn Relay.hear_report(edit self, edit tx: Tx, id: JobId, worker_id: WorkerId, rep
 
   match report {
     :output(output) => @hear_output(edit tx, id, worker_id, output)
-    :bad_input => @jobs.at_to_edit(id).answer.give_up(:bad_input)
+    :bad_input => @hear_bad_input(id)
     :bad_point => @hear_bad_point(edit tx, id)
   }
 
-  if @jobs.at(id).answer.transcript.ending is not none { _ = @release_worker(id) }
+  @release_if_ended(id)
   tx.wake_all(notify_caller(id))
+}
+
+fn Relay.release_if_ended(edit self, id: JobId) {
+  claim if (old self).is_dispatched() { @is_dispatched() }
+  claim same_transcripts_but(old self, self, none)
+  claim identical(@jobs.get(id)?.answer, (old @jobs).get(id)?.answer)
+
+  if @jobs.at(id).answer.transcript.ending is not none { _ = @release_worker(id) }
+}
+
+fn Relay.hear_bad_input(edit self, id: JobId) {
+  claim if (old self).is_dispatched() { @is_dispatched() }
+  claim same_transcripts_but(old self, self, id)
+  claim (old self).transcript_of(id) is some(before)
+    and @transcript_of(id) is some(after)
+    and is_left_alone(before, after)
+
+  @jobs.at_to_edit(id).answer.give_up(:bad_input)
 }
 
 fn Relay.hear_bad_point(edit self, edit tx: Tx, id: JobId) {
@@ -717,7 +735,8 @@ fn Job.offer(edit self, output: Output) -> Verdict {
 }
 
 fn Relay.enforce_quotas(edit self, edit tx: Tx, id: JobId, has_room: Bool) {
-  claim same_points_and_losses(old self, self)
+  claim identical(@jobs.get(id)?.losses, (old @jobs).get(id)?.losses)
+  claim identical(self, old self) or @transcript_of(id)?.ending is some(:failed(_))
   claim if (old self).is_dispatched() { @is_dispatched() }
   claim same_jobs_but(old self, self, id)
 

@@ -142,7 +142,8 @@ spec fn bears_a_loss(before: Job, after: Job) -> Bool {
   count = after.losses.count
   is_counted = count == before.losses.count + 1
   (is_counted or count == before.losses.count)
-    and (identical(after.answer.points, before.answer.points) or (is_counted and count % 3 == 0))
+    and (identical(after.answer.points, before.answer.points)
+      or (is_counted and (count % 3 == 0 or count >= 10)))
     and (after.answer.transcript.ending == before.answer.transcript.ending
       or (is_counted and count >= 10))
     and after.losses.total == before.losses.total + 1
@@ -254,8 +255,8 @@ spec fn has_output(answer: Answer, output: Output) -> Bool {
   match output {
     :page(number, bytes) => answer.transcript.pages.get(number - 1) == bytes
     :end(_) => answer.transcript.ending is some(:complete)
-    :point(after, state) =>
-      answer.points.last() is some(point) and point.after == after and point.state == state
+    :point(after, state) => answer.transcript.ending is some(:failed(_))
+      or (answer.points.last() is some(point) and point.after == after and point.state == state)
   }
 }
 

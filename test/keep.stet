@@ -20,6 +20,11 @@ fn main() {
   half_a_gib = exec.Variable { name: "STET_MEMORY", value: "512M" }
   with_relay(ports, [half_a_gib], () => make_room_for_new_books(ports))
   with_relay(ports, [half_a_gib], () => make_room_for_the_largest_bodies(ports))
+  with_relay(
+    ports,
+    [exec.Variable { name: "STET_MEMORY", value: "128M" }],
+    () => come_back_after_a_shortage(ports),
+  )
 }
 
 fn take_over_from_a_stuck_caller(ports: Ports) {
@@ -66,6 +71,31 @@ fn make_room_for_the_largest_bodies(ports: Ports) {
   worker.connection.send("end 1 1\n")
   worker.connection.flush()
   fetch(ports, largest, mark)
+}
+
+// Each of these answers sends a restart point, and the later ones fail for lack of memory. Between
+// them, those points would be enough to stop the relay from making any change at all.
+fn come_back_after_a_shortage(ports: Ports) {
+  unread = Book { kind: "unread", page_count: 700, body_size: 100_000 }
+  mark = keep_unread(ports, unread)
+  book = Book { kind: "book", page_count: 1, body_size: 8 }
+  var workers = List.filled_by(400, _ => {
+    _ = keep_and_close(ports, book)
+    var worker = sign_in(ports.workers, worker_token)
+    worker.connection.send("ready book v1\n")
+    expect_message(edit worker.connection, "start 1 {book.body_size}", book.body(0))
+    send_pages(edit worker.connection, book, 1, 1)
+    worker
+  })
+
+  for edit worker in workers {
+    worker.connection.send(concat(["point 1 1 {unread.body_size}\n", unread.body(1)]))
+    worker.connection.flush()
+    _ = tasks.sleep(1ms)
+  }
+
+  expect_message(edit workers[399].connection, "stop 1", [])
+  fetch(ports, unread, mark)
 }
 
 // Returns the connection, and the answer's first bookmark.

@@ -10,6 +10,7 @@ import server/config
 import server/listener
 import ./caller
 import ./relay { Relay, Shared }
+import ./room
 import ./session
 import ./worker
 
@@ -24,6 +25,7 @@ claim never uses Relay.remove_job except [
   Relay.forget_spare,
 ]
 
+claim never uses Relay.forget_spare except [room.make_for]
 claim never uses Relay.note_ending_sent except [caller.stream_kept]
 claim never uses Relay.rejoin except [caller.serve]
 claim never uses Relay.forget except [caller.serve]

@@ -87,7 +87,7 @@ fn Job.is_waiting(self) -> Bool {
 
 fn Job.bear_loss(edit self, last_seen: MonotonicTime, now: MonotonicTime) {
   proved require @worker is none
-  claim bears_a_loss(old self, self)
+  claim bears_a_loss(old self, self) and is_left_alone(old @answer.transcript, @answer.transcript)
   claim if @losses.paused_until is some(end) { now + 1s <= end <= now + 1.5s }
 
   match @losses.add(last_seen, now) {
@@ -471,7 +471,6 @@ fn Relay.forget_expired(edit self, edit tx: Tx, now: MonotonicTime) {
       identical(@jobs.get(id), if expired[..at].has(id) { none } else { (old @jobs).get(id) })
     }
 
-    invariant if (old self).is_dispatched() { @is_dispatched() }
     invariant keeps_questions(old self, self) and keeps_run_numbers(old self, self)
 
     @remove_job(edit tx, job_id)
@@ -789,6 +788,13 @@ pub fn Relay.remove_worker(
     _ = @release_worker(job_id)
     now = Clock.monotonic()
     @jobs.at_to_edit(job_id).bear_loss(silent_since else now, now)
+
+    // Saying this before the dispatch keeps the proof short.
+    prove same_transcripts_but(old self, self, job_id)
+      and is_left_alone(
+        (old @jobs).at(job_id).answer.transcript,
+        @jobs.at(job_id).answer.transcript,
+      )
     tx.wake_all(notify_caller(job_id))
     @dispatch(edit tx)
   }

@@ -178,11 +178,7 @@ pub fn Transcript.rewind(edit self, place: Place) {
 
   var standing = place.page_count
   for index in place.cut_count..@cuts.value.size {
-    invariant standing <= place.page_count and standing <= @edition(index).size
     invariant @edition(index)[..standing] == @edition(place.cut_count)[..standing]
-    invariant every at in place.cut_count..index { standing <= @cuts.value[at].kept }
-    invariant standing == place.page_count
-      or any at in place.cut_count..index { standing == @cuts.value[at].kept }
 
     standing = min(standing, @cuts.value[index].kept)
   }

@@ -2,7 +2,12 @@
 
 ## Open questions about the spec
 
-None.
+- **Should one owner be able to fill the memory with kept answers that it never reads?** Rule 12
+  protects them, so everyone's questions are then refused until `--keep` runs out. So it is for an
+  answer that has failed with `relay-full`, whose pages wait for its caller.
+- **Should a question that's refused anyway still cost finished answers?** It does, since the ticket
+  has them forgotten before any refusal for memory. One that's too large for the relay costs them
+  all. Room for a body over 64 KiB is made when its line arrives, even if the body never does.
 
 ## Rules that must always hold
 
@@ -39,8 +44,15 @@ PROTOCOL.md has the rules of the wire. Beyond those:
   counted losses fail the answer, even if each of those workers added pages.
 - An answer to `ask` ends with its caller's connection. One to `keep` goes on, and is forgotten when
   its owner says so, or after `--keep` with no connection. Both end with the relay.
-- Before the relay refuses a question or fails an answer for lack of memory, it forgets kept answers
-  that have no connection and whose ending has been sent, longest unattended first.
+- An ending has been *sent* once all of it was written to the answer's connection, whether or not it
+  arrived. It stays sent, even if the caller then rejoins from an earlier bookmark and leaves again.
+- Finished answers are forgotten to make room for an input, a page or a point. They aren't forgotten
+  for a new connection, for the quarter in rule 8, or for an owner's 1,000 questions.
+- A page that was cut is discarded on a rejoin, even if the same bytes have taken its place.
+- A word that isn't spelled exactly as a bookmark, or is for pages that the answer never had, gets
+  `unknown-answer`.
+- A connection that was replaced is told `failed forgotten` if the answer has gone by the time that
+  it's between messages.
 - An answer keeps its three newest restart points. One from before page 1, or from a worker that's
   still repeating pages, isn't kept.
 - An answer that has waited 30 s for a compatible worker may go to one of the same kind with another
@@ -67,6 +79,8 @@ PROTOCOL.md has the rules of the wire. Beyond those:
   refused unless a worker is free.
 - While memory is short, each answer that a worker reports on fails, whatever its size. A failed or
   finished answer keeps its memory until its caller has been sent all of it, or if it's kept, until
-  it's forgotten.
+  it's forgotten. A failed one's restart points are freed at once.
+- If the pages that failed those answers take the memory from 70% of the limit to 75%, a worker that
+  adds another is disconnected, and no new one is let in. Rejoining and forgetting still work.
 - A worker that sends a page or a point over the size limit is lost like any other, so the caller
   ends up with `workers-failing`, and not `too-large`.

@@ -46,10 +46,10 @@ obeyed that whole message.
 However its connection ends, a kept answer goes on, with its place in line and its worker. It counts
 among its owner's 1,000 questions until it's forgotten, and toward the quarter until it's begun.
 
-`rejoin` gets `kept` with the same bookmark. If pages of that copy have been cut since, one `discard`
-names exactly those. Then come the pages that it lacks, and the ending. Every bookmark that the
-answer has given works, any number of times and in any order, with any token of the same owner. The
-limits on questions don't refuse it.
+`rejoin` gets `kept` with the same bookmark. If pages of that copy have been cut since, one
+`discard` names exactly those. Then come the pages that it lacks, and the ending. Every bookmark
+that the answer has given works, any number of times and in any order, with any token of the same
+owner. The limits on questions don't refuse it.
 
 If the answer still has a connection, the new one takes over at once. The old one is closed, with
 `failed replaced` if it's between messages. If it's partway through one, it has a second to finish
@@ -59,9 +59,9 @@ reading that, and is otherwise reset.
 receiving the answer is closed in the same way, with `failed forgotten`.
 
 An answer, ended or not, is also forgotten once it has had no connection for `--keep` at a stretch,
-and within 2 s of that. Before the relay refuses a question or fails an answer for lack of memory, it
-forgets as many as it needs of those that have no connection and whose ending has been sent, longest
-unattended first.
+and within 2 s of that. Before the relay refuses a question or fails an answer for lack of memory,
+it forgets as many as it needs of those that have no connection and whose ending has been sent,
+longest unattended first.
 
 ## Workers
 

@@ -3,7 +3,8 @@
 A TCP relay that streams a long answer, page by page, from a worker to a caller. If the worker
 dies, the relay gives another the latest usable restart point, compares the pages that it repeats,
 and only then joins the two. If they differ, it tries another worker, or tells the caller exactly
-which pages to discard. [PROTOCOL.md](PROTOCOL.md) has the messages and the limits.
+which pages to discard. A caller can also have its answer kept, and come back to it if its own
+connection drops. [PROTOCOL.md](PROTOCOL.md) has the messages and the limits.
 
 ## Running it
 
@@ -14,8 +15,9 @@ which pages to discard. [PROTOCOL.md](PROTOCOL.md) has the messages and the limi
 Each variable holds `name:token` pairs, separated by commas. Make real tokens from 16 random bytes.
 Nothing is encrypted, so keep the relay on a private network or behind a TLS tunnel. `--silence 2m`
 changes how long a worker may send nothing before it counts as dead, which is 30 s by default.
-Answers are held in memory, so they end with the relay. `STET_MEMORY=2G` sets its memory limit,
-which is otherwise the container's or the machine's.
+`--keep 1h` changes how long a kept answer may have no connection, which is 10 minutes by default.
+Answers are held in memory. `STET_MEMORY=2G` sets the relay's memory limit, which is otherwise the
+container's or the machine's.
 
 To see a failover, run this in bash while the relay is up:
 
@@ -35,12 +37,37 @@ To see a failover, run this in bash while the relay is up:
 
     cat <&3    # prints welcome, pages 1 to 3 once each, and done 3
 
-## Two limits
+To see a rejoin, run this next:
 
+    exec 3<>/dev/tcp/127.0.0.1/7400    # a caller that has its answer kept
+    printf 'hello demo-caller-token-01\nkeep book 0\n' >&3
+
+    exec 4<>/dev/tcp/127.0.0.1/7401    # a worker
+    printf 'hello demo-worker-token-01\nready book v1\n' >&4
+    read -r <&4; read -r <&4
+    printf 'page 1 1 4\none\n' >&4
+
+    read -r <&3; read -r <&3           # welcome, and kept
+    read -r _ _ _ bookmark <&3         # the line of page 1
+    read -r page <&3                   # Its bookmark is only good once the whole page is saved.
+    exec 3>&-                          # The connection drops, and the worker goes on.
+    printf 'page 1 2 4\ntwo\nend 1 2\n' >&4
+
+    exec 3<>/dev/tcp/127.0.0.1/7400
+    printf 'hello demo-caller-token-01\nrejoin %s\n' "$bookmark" >&3
+    cat <&3    # prints welcome, kept, page 2 and done 2
+
+## Limits
+
+- A kept answer is forgotten once it has had no connection for `--keep` at a stretch. If its ending
+  has been sent, it may go sooner, to make room for others.
+- Answers end with the relay, even kept ones. A bookmark from before a restart gets
+  `failed unknown-answer`, and never names a later answer.
 - The relay can't tell a bad question from a worker that keeps crashing while all the others are
   busy. Either one fails the answer with `workers-failing`.
 - Questions that haven't begun only get a quarter of the memory, but running answers can still fill
-  it between them. Then any of them may fail with `relay-full`.
+  it between them, along with kept ones whose ending hasn't been sent. Then any running one may fail
+  with `relay-full`.
 
 ## What's proved
 
@@ -54,8 +81,8 @@ rules in [NOTES.md](NOTES.md).
    is always accepted if that contradicts nothing.
 3. A page or a restart point is only passed on once a body of the size that its line states has been
    read in full. Each notice and order is written as PROTOCOL.md spells it, and a page reads back
-   whatever bytes it holds. A connection that breaks off gets no `failed` line, since that could
-   land inside a page.
+   whatever bytes it holds, with a bookmark or without. A connection that breaks off gets no
+   `failed` line, since that could land inside a page.
 4. Pages are cut only from the first one that the answer's worker contradicts or leaves out. A
    discard names exactly the pages that were cut after the caller got them, and comes before any
    that replace them.
@@ -75,6 +102,19 @@ rules in [NOTES.md](NOTES.md).
    timer after that ends it.
 8. The inputs of questions that no worker has begun never add up to more than their quota. That
    quota only gets a question refused if it doesn't fit and no worker of its kind is left free.
+
+Rule 9 is only tested. For kept answers:
+
+10. Each notice has a bookmark that stands for the copy which it leaves, and no later page or cut
+    changes which copy that is. A bookmark is at most 100 digits and dots, and reads back. A rejoin
+    goes on from exactly its copy, so 1 and 4 hold however often the caller rejoins. Its discard is
+    of just the pages that a later cut took. A connection that has been replaced can take no more
+    notices, and its going changes nothing.
+11. `rejoin` and `forget` succeed just when the bookmark is for an answer of the owner who signed
+    in. Otherwise they change nothing.
+12. The end of its connection leaves a kept answer as it was, with its worker. It's only forgotten
+    if its owner asks, or while it has no connection. Then either its time has run out, or
+    memory is short and its ending has been written in full.
 
 Also, a client can't ask or work until its token has been accepted, and a question is only taken on
 if there's memory for it. When a connection ends for lack of memory or connections, the goodbye
@@ -105,15 +145,23 @@ are also checked at run time. A failed check drops that change.
   next loss a first one.
 - Which losses are counted, that a good point stays kept, falling back from a bad one, and that the
   relay gives up when it should and not before. That includes rule 9's eleven workers.
+- That the time for which answers are kept is `--keep`, counted from the end of the last connection,
+  and that they go within 2 s of it. Closing a connection that has lost its answer, even a stuck
+  one.
+- Forgetting finished answers before a question or an answer fails, longest unattended first, and no
+  more than are needed.
+- That no two answers have the same bookmarks, even across a restart. That rests on 112 random bits.
 - That a well-formed line is accepted, and the other words that follow `failed`.
 - That rule 8's quota is a quarter of the memory limit. The other quotas and size limits, running
   short of memory for a page or a point, and shutting down.
 - That the log holds no token, question, page or point.
 
 The tests play callers and workers against the real program on a simulated network, and run a random
-fleet of workers that die and disagree. test/run.stet fails over on real sockets, with a 2 GiB
-answer, a million pages, and 200 answers at once. It also goes past each of those two limits, runs
-the relay out of memory, and fills the quarter that waiting questions may have.
+fleet of workers that die and disagree, for callers that rejoin from any of their bookmarks.
+test/run.stet fails over on real sockets, with a 2 GiB answer, a million pages, and 200 answers at
+once. It also goes past each of those two limits, runs the relay out of memory, and fills the
+quarter that waiting questions may have. test/keep.stet rejoins answers of both those sizes, takes
+over from a caller that's stuck in a 64 MiB page, and fills the memory with finished books.
 
 No test has a client get `try-later`, which only a public address can, or be turned away for lack
 of connections.

@@ -1268,3 +1268,28 @@ test "a shortage costs nothing while no question or answer would fail" with scen
     expect fetch(sent).text == "page 1 3\nonedone 1\n"
   })
 }
+
+test "a kept answer goes on when its caller is dropped for not reading" with scenarios {
+  with_patient_relay(() => {
+    marks = begin_kept()
+    tell("a", "page 1 4 {large_body.size}\n{large_body}")
+    wait(62s)
+    expect send_last("caller", "") == ""
+    tell("a", "end 1 4\n")
+    expect fetch(marks[3]).text == "page 4 {large_body.size}\n{large_body}done 4\n"
+  })
+}
+
+test "a shutdown waits for a kept answer's caller to finish its page too" with scenarios {
+  with_relay(() => {
+    _ = begin_kept()
+    tell("a", "page 1 4 {large_body.size}\n{large_body}")
+    (_, received) = tasks.all(send_sigterm, () => {
+      wait(2s)
+      send_last("caller", "")
+    })
+
+    page = received.strip_suffix("failed shutting-down\n") else panic("no goodbye")
+    expect unmark(page).text == "page 4 {large_body.size}\n{large_body}"
+  })
+}

@@ -94,8 +94,8 @@ rules in [NOTES.md](NOTES.md).
 7. No change leaves an answer waiting while a compatible worker is free, and a free worker never
    goes to a newer question while an older one that it's compatible with is left waiting. Compatible
    here means with the worker that last added a page. A worker is given the latest kept point that's
-   in its format and has a page after it. Losing a worker costs an answer points only on every third
-   counted loss, and fails it only on the tenth.
+   in its format and has a page after it. Losing a worker fails an answer only on the tenth counted
+   loss, and until then costs it points only on every third.
 
    The one exception is a pause, during which no worker has the answer. Each loss but the first
    begins one, and nothing else does. It's set for 1 to 1.5 s, and the first tick of the relay's

@@ -2,12 +2,10 @@
 
 ## Open questions about the spec
 
-- **Should one owner be able to fill the memory with kept answers that it never reads?** Rule 12
-  protects them, so everyone's questions are then refused until `--keep` runs out. So it is for an
-  answer that has failed with `relay-full`, whose pages wait for its caller.
-- **Should a question that's refused anyway still cost finished answers?** It does, since the ticket
-  has them forgotten before any refusal for memory. One that's too large for the relay costs them
-  all. Room for a body over 64 KiB is made when its line arrives, even if the body never does.
+- **Should a new question also take the place of an answer whose ending hasn't been sent?** The
+  ticket lets any that has ended and has no connection go, but rule 12 protects one that its owner
+  has never read to the end, and the ticket doesn't name that rule. So such an answer is passed
+  over, and an owner with 1,000 of them gets `too-many-questions` until it reads or forgets one.
 
 ## Rules that must always hold
 
@@ -30,6 +28,8 @@
     once and in order, and none that was cut.
 11. Only its owner can read or cancel a kept answer.
 12. Until its ending has been sent, a kept answer is never forgotten early unless I ask.
+13. An owner never has more than 1,000 questions.
+14. Making a place for my question never costs another owner an answer.
 
 ## Other rules
 
@@ -46,8 +46,17 @@ PROTOCOL.md has the rules of the wire. Beyond those:
   its owner says so, or after `--keep` with no connection. Both end with the relay.
 - An ending has been *sent* once all of it was written to the answer's connection, whether or not it
   arrived. It stays sent, even if the caller then rejoins from an earlier bookmark and leaves again.
-- Finished answers are forgotten to make room for an input, a page or a point. They aren't forgotten
-  for a new connection, for the quarter in rule 8, or for an owner's 1,000 questions.
+- Finished answers are forgotten to make room in memory for an input, a page or a point. They aren't
+  forgotten for a new connection, or for the quarter in rule 8.
+- One owner can fill the memory with kept answers that it never reads, even ones that have failed
+  with `relay-full`. Everyone's questions are then refused until `--keep` runs out.
+- Finished answers that go to make room in memory stay gone, even if the question is then refused.
+  One that's too large for the relay costs them all. Room for a body over 64 KiB is made when its
+  line arrives, even if the body never does.
+- A question from an owner that has 1,000 takes the place of one of that owner's finished answers:
+  the one that has had no connection for longest, of those whose ending has been sent. A question
+  that's refused takes no place.
+- Room in memory is made first. If that costs the owner an answer, it needs no other place.
 - A page that was cut is discarded on a rejoin, even if the same bytes have taken its place.
 - A word that isn't spelled exactly as a bookmark, or is for pages that the answer never had, gets
   `unknown-answer`.

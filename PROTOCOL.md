@@ -63,6 +63,12 @@ and within 2 s of that. Before the relay refuses a question or fails an answer f
 it forgets as many as it needs of those that have no connection and whose ending has been sent,
 longest unattended first.
 
+When an owner that has 1,000 questions sends `ask` or `keep`, the relay makes a place by forgetting
+one of that owner's own: the longest unattended of those that have no connection and whose ending,
+`done` or `failed`, has been sent. The new question joins the back of the line. If no answer can go,
+it gets `failed too-many-questions`. If it has no room to wait, it gets `failed relay-full`, and no
+place is made.
+
 ## Workers
 
 A worker does one *run* at a time, and its runs are numbered from 1 on each connection. KIND says
@@ -117,7 +123,7 @@ free workers may go to other questions, and afterward it has its old place in li
 | `bad-input` | A worker rejected the question. |
 | `workers-failing` | The answer lost ten workers without getting any further. |
 | `too-large` | A line is over 1,024 bytes, or a body over 64 MiB. Or the answer has passed 2 GiB or a million pages. |
-| `too-many-questions` | The token's owner already has 1,000 open. |
+| `too-many-questions` | The token's owner already has 1,000, and none of them can be forgotten to make a place. |
 | `relay-full` | The relay is short of memory or connections, or has no room for the question to wait. |
 | `unknown-answer` | The word names none of this owner's kept answers. Nothing has changed. |
 | `replaced`, `forgotten` | Another connection has rejoined the answer, or had it forgotten. |

@@ -23,8 +23,10 @@ claim never uses Relay.remove_job except [
   Relay.forget,
   Relay.forget_expired,
   Relay.forget_spare,
+  Relay.make_place,
 ]
 
+claim never uses Relay.make_place except [Relay.ask]
 claim never uses Relay.forget_spare except [room.make_for]
 claim never uses Relay.note_ending_sent except [caller.stream_kept]
 claim never uses Relay.rejoin except [caller.serve]

@@ -78,8 +78,12 @@ fn Job.is_named_by(self, caller: Str, mark: Bookmark) -> Bool {
   @key == mark.key and @caller == caller and @answer.transcript.has_place(mark.place)
 }
 
-// Whether it may be forgotten to make room for another.
+// Whether it may be forgotten to make room or a place for another.
 fn Job.is_spare(self) -> Bool { @is_ending_sent and @unattended_since is not none }
+
+fn Job.spare_since(self) -> MonotonicTime {
+  @unattended_since else panic("a spare job is unattended")
+}
 
 fn Job.is_waiting(self) -> Bool {
   @worker is none and @answer.transcript.ending is none and @losses.paused_until is none
@@ -173,6 +177,7 @@ pub type Relay {
   // Nothing else adds or forgets a job, or changes whose it is and who has it.
   claim every method except [
     ask,
+    make_place,
     rejoin,
     note_ending_sent,
     leave,
@@ -275,8 +280,11 @@ pub fn Relay.ask(
   question: Question,
   key: AnswerKey? = none,
 ) -> JobId {
-  // A question is only refused for its owner's quota, or if it would have to wait and doesn't fit.
-  claim if (old self).job_count(caller) >= old @quotas.jobs_per_caller {
+  spec is_full = (old self).job_count(caller) >= old @quotas.jobs_per_caller
+
+  // A question is only refused if its owner has no place and none can be made, or if it would have
+  // to wait and doesn't fit.
+  claim if is_full and (old self).has_no_spare_of(caller) {
     fails :too_many_questions
   } else {
     succeeds
@@ -289,11 +297,22 @@ pub fn Relay.ask(
     not (old @jobs).has(result) and @jobs.get(result)?.question == question
   }
 
+  claim if succeeds { @custody_of(result) == Custody { caller, key } }
+
+  // If its owner is full, it takes the place of just one answer. Otherwise it costs none.
   claim if succeeds {
-    @custody_of(result) == Custody { caller, key } and same_custody_but(old self, self, result)
+    if is_full {
+      any gone: JobId {
+        (old self).is_first_spare_of(caller, gone) and not @jobs.has(gone) and every id: JobId {
+          id == result or id == gone or @custody_of(id) == (old self).custody_of(id)
+        }
+      }
+    } else {
+      same_custody_but(old self, self, result)
+    }
   }
 
-  if @job_count(caller) >= @quotas.jobs_per_caller { fail Refusal.too_many_questions }
+  if @job_count(caller) >= @quotas.jobs_per_caller { @make_place(edit tx, caller) }
   @last_id += 1
   id = JobId(@last_id)
   @jobs.put(id, Job { caller, question, key, waiting_since: Clock.monotonic() })
@@ -304,12 +323,21 @@ pub fn Relay.ask(
     @unbegun_size(id) is not none and @is_waiting(id)
   }
 
-  // Only now is it known whether a free worker began it. Failing drops the whole change.
+  // Only now is it known whether a free worker began it. Failing drops the whole change, so an
+  // answer that made a place for it is kept after all.
   if @backlog.byte_count > @quotas.backlog_bytes { fail Refusal.relay_full }
   id
 }
 
 fn Relay.job_count(self, caller: Str) -> Int { @jobs.count((_, job) => job.caller == caller) }
+
+// Forgets the caller's spare answer that has been unattended longest, and fails if it has none.
+fn Relay.make_place(edit self, edit tx: Tx, caller: Str) {
+  ids = @jobs.keys_where((_, job) => job.caller == caller and job.is_spare())
+  id = ids.min_by(id => @jobs.at(id).spare_since()) else fail Refusal.too_many_questions
+  tx.log_after_commit("job {Int(id)} was forgotten to make a place")
+  @remove_job(edit tx, id)
+}
 
 // Gives a kept answer to a new connection, whose caller has the copy that the bookmark stands for.
 pub fn Relay.rejoin(edit self, edit tx: Tx, caller: Str, mark: Bookmark) -> Seat {
@@ -480,7 +508,7 @@ fn Relay.forget_expired(edit self, edit tx: Tx, now: MonotonicTime) {
 // Returns the jobs that may be forgotten to make room, longest unattended first.
 pub fn Relay.spare_jobs(self) -> List<JobId> {
   ids = @jobs.keys_where((_, job) => job.is_spare())
-  ids.sorted_by(id => @jobs.at(id).unattended_since else panic("a spare job is unattended"))
+  ids.sorted_by(id => @jobs.at(id).spare_since())
 }
 
 pub fn Relay.forget_spare(edit self, edit tx: Tx, id: JobId) {

@@ -80,6 +80,50 @@ test "spare answers go longest unattended first, and a rejoin sends one to the b
   expect state.spare_jobs() == [seats[2].job, seats[0].job, seats[1].job]
 }
 
+// Keeps a question, which a worker ends at once. Its connection is left open.
+fn Relay.finish_kept(edit self, caller: Str, n: Size) -> Seat {
+  var tx = Tx.for_test()
+  job = @ask(edit tx, caller, question("a"), AnswerKey { high: 1, low: n })
+  @say(@add_ready_worker(), :report(1, :output(:end(0))))
+  Seat { job }
+}
+
+test "an answer only gives up its place if it's the asker's, has been sent and has no connection" {
+  var state = Relay { quotas: Quotas { jobs_per_caller: 2 } }, tx = Tx.for_test()
+  (caller, is_sent, has_left) = (each("press", "school"), each(true, false), each(true, false))
+  seat = state.finish_kept(caller, 1)
+  if is_sent { state.note_ending_sent(seat) }
+  if has_left { state.leave(edit tx, seat) }
+  while state.job_count("press") < 2 { _ = state.ask(edit tx, "press", question("b")) }
+  expect state.jobs.has(seat.job)
+
+  if caller == "press" and is_sent and has_left {
+    _ = state.ask(edit tx, "press", question("c"))
+    expect not state.jobs.has(seat.job) and state.job_count("press") == 2
+  } else {
+    expect state.ask(edit tx, "press", question("c")) fails :too_many_questions
+    expect state.jobs.has(seat.job)
+  }
+}
+
+test "of answers that were left at the same moment, one goes for each question, which waits its turn" {
+  var state = Relay { quotas: Quotas { jobs_per_caller: 2 } }, tx = Tx.for_test()
+  seats = List.filled_by(2, n => state.finish_kept("press", n))
+  for seat in seats {
+    state.note_ending_sent(seat)
+    state.leave(edit tx, seat)
+  }
+
+  _ = state.ask(edit tx, "school", question("older"))
+  for left in [1, 0] {
+    _ = state.ask(edit tx, "press", question("newer"))
+    expect seats.count(seat => state.jobs.has(seat.job)) == left
+  }
+
+  expect state.take_orders(state.add_ready_worker()) is [:start(1, input)]
+    and input == blob("older")
+}
+
 // These tests have no timer to dispatch for them, so they see an order that only a tick would give.
 
 const book_skill = Skill { kind: "book", format: "v1" }

@@ -67,6 +67,23 @@ spec fn Relay.owns(self, caller: Str, mark: Bookmark, id: JobId) -> Bool {
     and job.answer.transcript.copy_at(mark.place) is not none
 }
 
+// Since when the job has had no connection, if it's this caller's and its ending has been sent.
+spec fn Relay.spare_since(self, caller: Str, id: JobId) -> MonotonicTime? {
+  job = try @jobs.get(id)
+  if job.caller == caller and job.is_ending_sent { job.unattended_since } else { none }
+}
+
+spec fn Relay.has_no_spare_of(self, caller: Str) -> Bool {
+  every id: JobId { @spare_since(caller, id) is none }
+}
+
+// Whether the job is a spare one of this caller's, and no other has been unattended for longer.
+spec fn Relay.is_first_spare_of(self, caller: Str, id: JobId) -> Bool {
+  @spare_since(caller, id) is some(since) and every other: JobId {
+    if @spare_since(caller, other) is some(other_since) { since <= other_since }
+  }
+}
+
 spec fn Relay.is_seated(self, seat: Seat) -> Bool { @jobs.get(seat.job)?.rejoins == seat.rejoins }
 
 spec fn Relay.has_expired(self, id: JobId, now: MonotonicTime) -> Bool {

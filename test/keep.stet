@@ -7,6 +7,7 @@ import ./harness {
   with_client, with_relay, worker_token,
 }
 
+const leaflet = Book { kind: "book", page_count: 1, body_size: 8 }
 const textbook = Book { kind: "book", page_count: 900, body_size: 100_000 }
 
 fn main() {
@@ -17,9 +18,12 @@ fn main() {
     come_back_later(ports, Book { kind: "longest", page_count: 1_000_000, body_size: 16 })
   })
 
+  with_relay(ports, [], () => make_places(ports))
+
   half_a_gib = exec.Variable { name: "STET_MEMORY", value: "512M" }
   with_relay(ports, [half_a_gib], () => make_room_for_new_books(ports))
   with_relay(ports, [half_a_gib], () => make_room_for_the_largest_bodies(ports))
+  with_relay(ports, [half_a_gib], () => make_no_place_for_a_refused_question(ports))
   with_relay(
     ports,
     [exec.Variable { name: "STET_MEMORY", value: "128M" }],
@@ -47,6 +51,45 @@ fn come_back_later(ports: Ports, book: Book) {
     caller.send("forget {mark}\n")
     expect_message(edit caller, "forgotten", [])
   })
+}
+
+// On a real clock these books end a fraction of a millisecond apart, and still go in that order.
+fn make_places(ports: Ports) {
+  marks = List.filled_by(1000, _ => keep_and_read(ports, leaflet))
+  for mark in marks[..500] {
+    _ = keep_and_read(ports, leaflet)
+    expect_forgotten(ports, mark)
+  }
+
+  _ = tasks.map_index(10, _ => keep_and_close(ports, leaflet))
+  _ = keep_and_close(ports, Book { kind: "largest", page_count: 1, body_size: max_body_size })
+  for mark in marks[500..511] { expect_forgotten(ports, mark) }
+  for mark in marks[511..] { fetch(ports, leaflet, mark) }
+}
+
+// The typos fill both their owner's last places and the quarter that waiting questions may have.
+fn make_no_place_for_a_refused_question(ports: Ports) {
+  marks = List.filled_by(872, _ => keep_and_read(ports, leaflet))
+  var worker = sign_in(ports.workers, worker_token)
+  worker.connection.send("ready book v1\n")
+  worker.connection.flush()
+  typo = Book { kind: "typo", page_count: 0, body_size: 1 << 20 }
+  var typos = List.filled_by(128, _ => keep(ports, typo))
+  with_client(ports.callers, caller_token, caller => {
+    caller.send("keep typo 1\nx")
+    expect_message(edit caller, "failed relay-full", [])
+  })
+
+  fetch(ports, leaflet, marks[0])
+  with_client(ports.callers, caller_token, caller => {
+    caller.send("keep book 0\n")
+    _ = expect_marked(edit caller, "kept", [])
+    expect_message(edit worker.connection, "start 1 0", [])
+  })
+
+  expect_forgotten(ports, marks[1])
+  for mark in [marks[0], marks[2]] { fetch(ports, leaflet, mark) }
+  for edit waiting in typos { harness.expect_silence(edit waiting.0, 1ms) }
 }
 
 // Three of these books fit, so the one that was never read leaves room for just the latest two.

@@ -95,7 +95,7 @@ rules in [NOTES.md](NOTES.md).
    goes to a newer question while an older one that it's compatible with is left waiting. Compatible
    here means with the worker that last added a page. A worker is given the latest kept point that's
    in its format and has a page after it. Losing a worker fails an answer only on the tenth counted
-   loss, and until then costs it points only on every third.
+   loss. An answer that goes on loses a point only on every third.
 
    The one exception is a pause, during which no worker has the answer. Each loss but the first
    begins one, and nothing else does. It's set for 1 to 1.5 s, and the first tick of the relay's

@@ -803,8 +803,8 @@ pub fn Relay.remove_worker(
 
   claim same_pauses_but(old self, self, (old self).job_of(id))
 
-  // Only every third loss in a row costs the job a point, and only the tenth fails it. Each but the
-  // first pauses it.
+  // If the job goes on, only every third loss in a row costs it a point. Only the tenth fails it,
+  // and each but the first pauses it.
   claim if (old self).job_of(id) is some(job_id) {
     (old @jobs).get(job_id) is some(before)
       and @jobs.get(job_id) is some(job)

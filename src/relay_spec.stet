@@ -160,7 +160,8 @@ spec fn bears_a_loss(before: Job, after: Job) -> Bool {
   is_counted = count == before.losses.count + 1
   (is_counted or count == before.losses.count)
     and (identical(after.answer.points, before.answer.points)
-      or (is_counted and (count % 3 == 0 or count >= 10)))
+      or (is_counted and count % 3 == 0)
+      or (is_counted and count >= 10 and after.answer.transcript.ending is some(:failed(_))))
     and (after.answer.transcript.ending == before.answer.transcript.ending
       or (is_counted and count >= 10))
     and after.losses.total == before.losses.total + 1

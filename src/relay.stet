@@ -303,22 +303,29 @@ pub fn Relay.ask(
   claim if succeeds {
     if is_full {
       any gone: JobId {
-        (old self).is_first_spare_of(caller, gone) and not @jobs.has(gone) and every id: JobId {
-          id == result or id == gone or @custody_of(id) == (old self).custody_of(id)
-        }
+        (old self).is_first_spare_of(caller, gone) and takes_place_of(old self, self, result, gone)
       }
     } else {
       same_custody_but(old self, self, result)
     }
   }
 
+  // Nobody else loses an answer, and nor does its owner lose one that it's reading or has yet to.
+  claim every id: JobId {
+    if (old @jobs).get(id) is some(job) and not @jobs.has(id) {
+      job.caller == caller and job.is_ending_sent and job.unattended_since is not none
+    }
+  }
+
   if @job_count(caller) >= @quotas.jobs_per_caller { @make_place(edit tx, caller) }
+  spec placed = self
   @last_id += 1
   id = JobId(@last_id)
   @jobs.put(id, Job { caller, question, key, waiting_since: Clock.monotonic() })
   @backlog.add(id, question.input.value.size)
   @dispatch(edit tx)
 
+  prove same_custody_but(placed, self, id)
   prove if (old self).backlog_fits() and not @backlog_fits() {
     @unbegun_size(id) is not none and @is_waiting(id)
   }
@@ -333,10 +340,29 @@ fn Relay.job_count(self, caller: Str) -> Int { @jobs.count((_, job) => job.calle
 
 // Forgets the caller's spare answer that has been unattended longest, and fails if it has none.
 fn Relay.make_place(edit self, edit tx: Tx, caller: Str) {
-  ids = @jobs.keys_where((_, job) => job.caller == caller and job.is_spare())
-  id = ids.min_by(id => @jobs.at(id).spare_since()) else fail Refusal.too_many_questions
+  claim if (old self).is_dispatched() { @is_dispatched() }
+  claim @backlog.byte_count <= old @backlog.byte_count
+  claim if (old self).has_no_spare_of(caller) {
+    fails :too_many_questions and identical(self, old self)
+  } else {
+    succeeds and any id: JobId {
+      (old self).is_first_spare_of(caller, id)
+        and not @jobs.has(id)
+        and same_jobs_but(old self, self, id)
+    }
+  }
+
+  id = @first_spare_of(caller) else fail Refusal.too_many_questions
   tx.log_after_commit("job {Int(id)} was forgotten to make a place")
   @remove_job(edit tx, id)
+}
+
+fn Relay.first_spare_of(self, caller: Str) -> JobId? {
+  claim if result is some(id) { @is_first_spare_of(caller, id) } else { @has_no_spare_of(caller) }
+
+  ids = @jobs.keys_where((_, job) => job.caller == caller and job.is_spare())
+  prove every id: JobId { ids.has(id) == (@spare_since(caller, id) is not none) }
+  ids.min_by(id => @jobs.at(id).spare_since())
 }
 
 // Gives a kept answer to a new connection, whose caller has the copy that the bookmark stands for.

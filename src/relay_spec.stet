@@ -84,6 +84,14 @@ spec fn Relay.is_first_spare_of(self, caller: Str, id: JobId) -> Bool {
   }
 }
 
+// Whether one job has gone, and no other has come, gone or changed hands but the one that was
+// added.
+spec fn takes_place_of(before: Relay, after: Relay, added: JobId, gone: JobId) -> Bool {
+  not after.jobs.has(gone) and every id: JobId {
+    id == added or id == gone or after.custody_of(id) == before.custody_of(id)
+  }
+}
+
 spec fn Relay.is_seated(self, seat: Seat) -> Bool { @jobs.get(seat.job)?.rejoins == seat.rejoins }
 
 spec fn Relay.has_expired(self, id: JobId, now: MonotonicTime) -> Bool {

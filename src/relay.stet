@@ -29,7 +29,7 @@ const order_added = tasks.Notify.new()
 pub data Quotas {
   answer_bytes: Int = 2 << 30,
   answer_pages: Int = 1_000_000,
-  jobs_per_caller: Int = 1000,
+  jobs_per_caller: Size = 1000,
   backlog_bytes: Int = Int.max_value(),  // for all the questions that no worker has begun
   keep_time: Duration = forever,         // for a kept answer that has no connection
 }
@@ -139,6 +139,9 @@ pub type Relay {
   workers: Table<WorkerId, Worker> = Table(),
   backlog: Backlog = Backlog(),
   last_id: Int = 0,
+
+  // For proofs: whose each job is, in a form that they can count.
+  owners: ProofOnly<SpecMap<JobId, Text>> = proof_only(SpecMap<JobId, Text>()),
 }
   // A job and its worker agree that they're paired, so neither has a second.
   claim every id: JobId {
@@ -173,6 +176,10 @@ pub type Relay {
   claim every method {
     @quotas == old @quotas and if (old self).backlog_fits() and succeeds { @backlog_fits() }
   }
+
+  // An owner never has more questions than its quota.
+  claim every id: JobId { @owners.get(id) == @jobs.get(id)?.caller }
+  claim every caller: Text { @owned_count(caller) <= @quotas.jobs_per_caller }
 
   // Nothing else adds or forgets a job, or changes whose it is and who has it.
   claim every method except [
@@ -322,6 +329,7 @@ pub fn Relay.ask(
   @last_id += 1
   id = JobId(@last_id)
   @jobs.put(id, Job { caller, question, key, waiting_since: Clock.monotonic() })
+  @owners = proof_only(@owners.with_entry(id, caller))
   @backlog.add(id, question.input.value.size)
   @dispatch(edit tx)
 
@@ -336,12 +344,24 @@ pub fn Relay.ask(
   id
 }
 
-fn Relay.job_count(self, caller: Str) -> Int { @jobs.count((_, job) => job.caller == caller) }
+fn Relay.job_count(self, caller: Str) -> Int {
+  claim result >= @owned_count(caller)
+
+  ids = @jobs.keys_where((_, job) => job.caller == caller)
+  prove every id: JobId { ids.has(id) == (@owners.get(id) == caller) }
+  proof pigeonhole(
+    @owners.entry_list().filter(entry => entry.value == caller),
+    entry => entry.key,
+    ids,
+  )
+  ids.size
+}
 
 // Forgets the caller's spare answer that has been unattended longest, and fails if it has none.
 fn Relay.make_place(edit self, edit tx: Tx, caller: Str) {
   claim if (old self).is_dispatched() { @is_dispatched() }
   claim @backlog.byte_count <= old @backlog.byte_count
+  claim if succeeds { @owned_count(caller) == (old self).owned_count(caller) - 1 }
   claim if (old self).has_no_spare_of(caller) {
     fails :too_many_questions and identical(self, old self)
   } else {
@@ -557,12 +577,16 @@ pub fn Relay.forget_spare(edit self, edit tx: Tx, id: JobId) {
 fn Relay.remove_job(edit self, edit tx: Tx, id: JobId) {
   claim not @jobs.has(id) and same_jobs_but(old self, self, id)
   claim if (old self).is_dispatched() { @is_dispatched() }
+  claim if (old @jobs).get(id)?.caller is some(caller) {
+    @owned_count(caller) == (old self).owned_count(caller) - 1
+  }
 
   if not @jobs.has(id) { return }
   @stop_worker(edit tx, id)
   job = @jobs.at(id)
   if not job.is_begun { @backlog.remove(id, job.question.input.value.size) }
   @jobs.remove(id)
+  @owners = proof_only(@owners.without(id))
 }
 
 // Workers

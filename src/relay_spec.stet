@@ -37,6 +37,12 @@ spec fn frees_shares(before: Relay, after: Relay) -> Bool {
 
 spec fn Relay.backlog_fits(self) -> Bool { @backlog.byte_count <= @quotas.backlog_bytes }
 
+// An owner's quota
+
+spec fn Relay.owned_count(self, caller: Str) -> Int {
+  @owners.entry_list().count(entry => entry.value == caller)
+}
+
 // Kept answers
 
 // All that decides who may read a job, and when it may be forgotten.

@@ -61,6 +61,9 @@ To see a rejoin, run this next:
 
 - A kept answer is forgotten once it has had no connection for `--keep` at a stretch. If its ending
   has been sent, it may go sooner, to make room for others.
+- An owner may have 1,000 questions, kept answers included. Its next one takes the place of the
+  finished answer of its own that has had no connection for longest. Only one whose ending has been
+  sent can go, and if there's none, the question gets `failed too-many-questions`.
 - Answers end with the relay, even kept ones. A bookmark from before a restart gets
   `failed unknown-answer`, and never names a later answer.
 - The relay can't tell a bad question from a worker that keeps crashing while all the others are
@@ -68,6 +71,11 @@ To see a rejoin, run this next:
 - Questions that haven't begun only get a quarter of the memory, but running answers can still fill
   it between them, along with kept ones whose ending hasn't been sent. Then any running one may fail
   with `relay-full`.
+- One owner can fill the memory with kept answers that it never reads. Everyone's questions are then
+  refused until `--keep` runs out.
+- Finished answers that are forgotten to make room in memory stay gone, even if the question is
+  refused anyway. One that's too large for the relay costs them all. Room for a body over 64 KiB is
+  made when its line arrives, even if the body never does.
 
 ## What's proved
 
@@ -113,8 +121,14 @@ Rule 9 is only tested. For kept answers:
 11. `rejoin` and `forget` succeed just when the bookmark is for an answer of the owner who signed
     in. Otherwise they change nothing.
 12. The end of its connection leaves a kept answer as it was, with its worker. It's only forgotten
-    if its owner asks, or while it has no connection. Then either its time has run out, or
-    memory is short and its ending has been written in full.
+    if its owner asks, or while it has no connection. Then either its time has run out, or its
+    ending has been written in full and it goes for memory that's short or for its owner's new
+    question.
+13. An owner never has more questions than its quota. One that the relay counts as full only gets
+    `too-many-questions` if none of its answers can go. Otherwise, if its question is taken on,
+    exactly one goes: the longest unattended of those whose ending has been sent. None goes for an
+    owner that isn't counted as full.
+14. Making a place never costs another owner an answer. Making room in memory still can.
 
 Also, a client can't ask or work until its token has been accepted, and a question is only taken on
 if there's memory for it. When a connection ends for lack of memory or connections, the goodbye
@@ -150,6 +164,8 @@ are also checked at run time. A failed check drops that change.
   one.
 - Forgetting finished answers before a question or an answer fails, longest unattended first, and no
   more than are needed.
+- That an owner's quota is 1,000, and that it isn't counted as full with fewer. That a question
+  which is refused with `relay-full` takes no answer's place.
 - That no two answers have the same bookmarks, even across a restart. That rests on 112 random bits.
 - That a well-formed line is accepted, and the other words that follow `failed`.
 - That rule 8's quota is a quarter of the memory limit. The other quotas and size limits, running
@@ -161,7 +177,8 @@ fleet of workers that die and disagree, for callers that rejoin from any of thei
 test/run.stet fails over on real sockets, with a 2 GiB answer, a million pages, and 200 answers at
 once. It also goes past each of those two limits, runs the relay out of memory, and fills the
 quarter that waiting questions may have. test/keep.stet rejoins answers of both those sizes, takes
-over from a caller that's stuck in a 64 MiB page, and fills the memory with finished books.
+over from a caller that's stuck in a 64 MiB page, and fills the memory with finished books. It also
+fills an owner's 1,000 places, and then asks with the largest input, and with the quarter full.
 
 No test has a client get `try-later`, which only a public address can, or be turned away for lack
 of connections.

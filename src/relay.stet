@@ -875,6 +875,7 @@ pub fn Relay.remove_worker(
       )
     tx.wake_all(notify_caller(job_id))
     @dispatch(edit tx)
+    prove @is_served(job_id) or @pause_of(job_id) is not none  // This steadies the proof.
   }
 
   @workers.remove(id)

@@ -80,13 +80,14 @@ To see a rejoin, run this next:
 ## What's proved
 
 These hold for any number of callers and workers, whatever they send. The numbers are those of the
-rules in [NOTES.md](NOTES.md).
+rules in [NOTES.md](NOTES.md). An *owner* is the name that goes with a caller's token, and a
+*notice* is a `page`, a `discard` or an answer's ending.
 
 1. A caller that obeys the relay's notices has, at `done`, every page of its answer once and in
    order.
-2. A worker can add a page or finish the answer only when every page past its restart point matches
-   its own byte for byte. There's at least one such page, unless it began at page 1. Its next page
-   is always accepted if that contradicts nothing.
+2. A worker can add a page or finish the answer only when every page that's kept past its restart
+   point matches its own byte for byte. There's at least one such page, unless it began at page 1.
+   Once its next page has been read, that's accepted if it contradicts nothing.
 3. A page or a restart point is only passed on once a body of the size that its line states has been
    read in full. Each notice and order is written as PROTOCOL.md spells it, and a page reads back
    whatever bytes it holds, with a bookmark or without. A connection that breaks off gets no
@@ -102,14 +103,17 @@ rules in [NOTES.md](NOTES.md).
 7. No change leaves an answer waiting while a compatible worker is free, and a free worker never
    goes to a newer question while an older one that it's compatible with is left waiting. Compatible
    here means with the worker that last added a page. A worker is given the latest kept point that's
-   in its format and has a page after it. Losing a worker fails an answer only on the tenth counted
-   loss. An answer that goes on loses a point only on every third.
+   in its format and has a page after it.
 
-   The one exception is a pause, during which no worker has the answer. Each loss but the first
-   begins one, and nothing else does. It's set for 1 to 1.5 s, and the first tick of the relay's
-   timer after that ends it.
-8. The inputs of questions that no worker has begun never add up to more than their quota. That
-   quota only gets a question refused if it doesn't fit and no worker of its kind is left free.
+   The one exception is a pause, during which no worker has the answer. Each loss of a worker but
+   the first begins one, and nothing else does. It's set for 1 to 1.5 s, and the first tick of the
+   relay's timer after that ends it.
+
+   Losing a worker fails an answer only on the tenth counted loss. If the answer goes on, only every
+   third counted loss can cost it any restart points.
+8. The inputs of questions that no worker has begun never add up to more than their quota, leaving
+   out those that are still arriving. That quota only gets a question refused if it doesn't fit and
+   no worker of its kind is left free.
 
 Rule 9 is only tested. For kept answers:
 
@@ -120,26 +124,30 @@ Rule 9 is only tested. For kept answers:
     notices, and its going changes nothing.
 11. `rejoin` and `forget` succeed just when the bookmark is for an answer of the owner who signed
     in. Otherwise they change nothing.
-12. The end of its connection leaves a kept answer as it was, with its worker. It's only forgotten
-    if its owner asks, or while it has no connection. Then either its time has run out, or its
-    ending has been written in full and it goes for memory that's short or for its owner's new
-    question.
-13. An owner never has more questions than its quota. One that the relay counts as full only gets
-    `too-many-questions` if none of its answers can go. Otherwise, if its question is taken on,
-    exactly one goes: the longest unattended of those whose ending has been sent. None goes for an
-    owner that isn't counted as full.
-14. Making a place never costs another owner an answer. Making room in memory still can.
+12. The end of its connection leaves a kept answer as it was, with its worker. Unless its owner
+    asks, it's never forgotten while it has a connection. Without one, it goes only when its time
+    has run out, or after its ending has been sent, to free memory or to make a place for its
+    owner's new question. *Sent* means written to the connection in full, even if it never arrived.
+13. An owner never has more questions than its quota. When the relay counts an owner as full, taking
+    on its question costs it exactly one answer: of those whose ending has been sent, the one that
+    has had no connection for longest. It gets `too-many-questions` only if it has no such answer.
+    No place is made for an owner that isn't counted as full.
+14. Making a place never costs another owner an answer. Making room in memory can cost any owner
+    its answers, and is done first.
 
 Also, a client can't ask or work until its token has been accepted, and a question is only taken on
-if there's memory for it. When a connection ends for lack of memory or connections, the goodbye
-that's written is `failed relay-full`.
+after a check that there's memory for it. If a client that's turned away for lack of memory or
+connections gets a goodbye, it's `failed relay-full`.
 
 The proofs stop here:
 
 - They show that a finished copy is right, and not that you'll get one. They'd still hold if a
   worker's report failed an answer, or dropped its points, for no good reason.
 - They say what a step does if it finishes. They don't show that nothing panics, or that a waiting
-  connection is ever woken.
+  connection is ever woken. A step that runs out of memory is dropped, and its connection may be
+  reset with no goodbye.
+- They don't say when memory counts as short, so they'd still hold if the relay refused questions or
+  forgot finished answers with room to spare.
 - They assume the claims of Stet's libraries, and don't cover what the listener does with the bytes
   that it's given, or how a token is checked.
 - They follow each change to the shared state, and each connection's loop. That the state starts
@@ -157,13 +165,15 @@ are also checked at run time. A failed check drops that change.
   another format may start over, and choosing between another worker and a discard.
 - That the timer ticks often enough to end a pause within 2 s, and that getting further makes the
   next loss a first one.
-- Which losses are counted, that a good point stays kept, falling back from a bad one, and that the
-  relay gives up when it should and not before. That includes rule 9's eleven workers.
-- That the time for which answers are kept is `--keep`, counted from the end of the last connection,
-  and that they go within 2 s of it. Closing a connection that has lost its answer, even a stuck
-  one.
+- Which losses are counted, and that every third costs just the point that the worker was given.
+  That a good point stays kept, falling back from a bad one, and that the relay gives up when it
+  should and not before. That includes rule 9's eleven workers.
+- That an answer's time with no connection is counted from the end of its last one. Both `--keep`
+  and the order in rule 13 rest on that.
+- That the time for which answers are kept is `--keep`, and that they go within 2 s of it. Closing a
+  connection that has lost its answer, even a stuck one.
 - Forgetting finished answers before a question or an answer fails, longest unattended first, and no
-  more than are needed.
+  more than are needed. [REVIEWS.md](REVIEWS.md) has two cases in which too few are forgotten.
 - That an owner's quota is 1,000, and that it isn't counted as full with fewer. That a question
   which is refused with `relay-full` takes no answer's place.
 - That no two answers have the same bookmarks, even across a restart. That rests on 112 random bits.

@@ -17,13 +17,20 @@ pub fn read_ports() -> Ports {
   Ports { callers: port, workers: port + 1 }
 }
 
-pub fn with_relay<E>(ports: Ports, variables: [exec.Variable], use: fn() fails E) {
+pub fn with_relay<E>(
+  ports: Ports,
+  variables: [exec.Variable],
+  silence: Duration = 30s,
+  use: fn() fails E,
+) {
   program = Env.get("PROGRAM") else panic("PROGRAM isn't set")
   command = exec.any_program(program, [
     "--callers",
     "127.0.0.1:{ports.callers}",
     "--workers",
     "127.0.0.1:{ports.workers}",
+    "--silence",
+    "{silence}",
   ])
   var env: List<exec.Variable> = [
     exec.Variable { name: "CALLER_TOKENS", value: "press:{caller_token},school:{other_token}" },
@@ -43,8 +50,17 @@ pub fn with_relay<E>(ports: Ports, variables: [exec.Variable], use: fn() fails E
   if exec.stop(relay, :term, 10s) is not :exited(0) { panic("the relay didn't stop cleanly") }
 }
 
-// Its input, its pages and its restart point all have the same size.
-pub data Book { kind: Text, page_count: Int, body_size: Size }
+// Runs a relay with this many MiB, whose workers needn't say that they're alive.
+pub fn with_memory<E>(ports: Ports, mib: Int, use: fn() fails E) {
+  with_relay(ports, [exec.Variable { name: "STET_MEMORY", value: "{mib}M" }], 10m, use)
+}
+
+// Its pages, its restart point and any input all have the same size.
+pub data Book { kind: Text, page_count: Int, body_size: Size, has_input: Bool = true }
+
+pub fn Book.input(self) -> List<u8> {
+  if @has_input { @body(0) } else { [] }
+}
 
 pub fn Book.body(self, number: Int) -> List<u8> {
   var bytes = List.filled(@body_size - 8, u8.wrap(number))

@@ -1,0 +1,17 @@
+// Runs the built relay with its memory full of finished books, which mustn't cost it any work.
+import ./harness { Book, with_memory }
+import ./loads { shelve }
+
+fn main() {
+  ports = harness.read_ports()
+  with_memory(ports, 512, () => {
+    _ = shelve(ports, 220)
+    loads.cut_back(ports, long_book(400_000), 0)
+  })
+
+  with_memory(ports, 128, () => loads.cut_back(ports, long_book(1_000_000), 0))
+}
+
+fn long_book(page_count: Int) -> Book {
+  Book { kind: "big", page_count, body_size: 16, has_input: false }
+}

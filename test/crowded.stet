@@ -1,0 +1,32 @@
+// Finished books must never cost any work. Each round fills a small relay with them, and draws a
+// load that would fit if they weren't there.
+import random { Rng }
+import ./harness { Book, Ports, with_memory }
+import ./loads { shelve }
+
+const memory_mib = 128
+
+type Load = discard
+
+fn main() {
+  ports = harness.read_ports()
+  for load in Load.all {
+    for seed in 0..3 {
+      Log.line("drawing {load.name} with seed {seed}")
+      var rng = random.new(u64(seed))
+      with_memory(ports, memory_mib, () => run(ports, load, edit rng))
+    }
+  }
+}
+
+fn run(ports: Ports, load: Load, edit rng: Rng) {
+  _ = shelve(ports, 60)
+  match load {
+    :discard => {
+      body_size = 8 << rng.below(6)
+      page_count = (rng.between(20, 50) << 20) / (body_size + 64)
+      book = Book { kind: "cut", page_count, body_size, has_input: false }
+      loads.cut_back(ports, book, rng.below(page_count / 4))
+    }
+  }
+}

@@ -1,5 +1,8 @@
 // Work that has to finish however many finished books the relay holds.
-import ./harness { Book, Ports, expect_message, send_pages, with_client, worker_token }
+import ./harness {
+  Book, Ports, caller_token, expect_message, other_token, send_pages, sign_in, with_client,
+  worker_token,
+}
 import ./kept { expect_marked, keep_and_close, keep_and_read }
 
 pub const booklet = Book { kind: "booklet", page_count: 20, body_size: 100_000, has_input: false }
@@ -28,7 +31,7 @@ pub fn cut_back(ports: Ports, book: Book, repeats: Size) {
     expect_message(edit second, "failed bad-message", [])
   })
 
-  with_client(ports.callers, harness.caller_token, caller => {
+  with_client(ports.callers, caller_token, caller => {
     caller.send("rejoin {mark}\n")
     expect_message(edit caller, "kept {mark}", [])
     for number in 1..=repeats {
@@ -38,4 +41,51 @@ pub fn cut_back(ports: Ports, book: Book, repeats: Size) {
     _ = expect_marked(edit caller, "page {repeats + 1} 5", "other")
     _ = expect_marked(edit caller, "done {repeats + 1}", [])
   })
+}
+
+// Keeps `count` of this book. Another owner's answer gets a page for each `stride` of theirs, and
+// then a restart point and a last page. Returns the books' bookmarks.
+pub fn interleave(
+  ports: Ports,
+  book: Book,
+  count: Size,
+  stride: Size,
+  point_size: Size,
+) -> List<Text> {
+  var caller = sign_in(ports.callers, other_token), worker = sign_in(ports.workers, worker_token)
+  caller.connection.send("ask long 0\n")
+  worker.connection.send("ready long v1\n")
+  expect_message(edit worker.connection, "start 1 0", [])
+
+  var marks = List<Text>(), last = 0
+  for _ in 0..count {
+    var (reader, mark) = kept.keep(ports, book)
+    var writer = sign_in(ports.workers, worker_token)
+    writer.connection.send("ready {book.kind} v1\n")
+    expect_message(edit writer.connection, "start 1 0", [])
+    for first in 1..=book.page_count by stride {
+      send_pages(edit writer.connection, book, first, first + stride - 1)
+      for number in first..first + stride {
+        page = book.body(number)
+        _ = expect_marked(edit reader.connection, "page {number} {page.size}", page)
+      }
+
+      last += 1
+      send_pages(edit worker.connection, book, last, last)
+      expect_message(edit caller.connection, "page {last} {book.body_size}", book.body(last))
+    }
+
+    writer.connection.send("end 1 {book.page_count}\n")
+    _ = expect_marked(edit reader.connection, "done {book.page_count}", [])
+    marks.push(mark)
+  }
+
+  worker.connection.send("point 1 {last} {point_size}\n")
+  worker.connection.send(List.filled(point_size, u8('s')))
+  last += 1
+  send_pages(edit worker.connection, book, last, last)
+  worker.connection.send("end 1 {last}\n")
+  expect_message(edit caller.connection, "page {last} {book.body_size}", book.body(last))
+  expect_message(edit caller.connection, "done {last}", [])
+  marks
 }

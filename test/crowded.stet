@@ -6,7 +6,7 @@ import ./loads { shelve }
 
 const memory_mib = 128
 
-type Load = discard
+type Load = interleaved | discard
 
 fn main() {
   ports = harness.read_ports()
@@ -22,6 +22,14 @@ fn main() {
 fn run(ports: Ports, load: Load, edit rng: Rng) {
   _ = shelve(ports, 60)
   match load {
+    :interleaved => {
+      stride = rng.between(12, 30)
+      body_size = rng.between(700, 7000)
+      page_count = stride * rng.between(5, 20)
+      book = Book { kind: "book", page_count, body_size, has_input: false }
+      count = (120 << 20) / (page_count * body_size)
+      _ = loads.interleave(ports, book, count, stride, rng.between(12 << 20, 14 << 20))
+    }
     :discard => {
       body_size = 8 << rng.below(6)
       page_count = (rng.between(20, 50) << 20) / (body_size + 64)

@@ -1,6 +1,7 @@
 // One answer's pages, and how far its caller has been told of them. Workers write at their own
 // pace and the caller reads at its own, so a slow caller holds up nobody.
-import shared_state { Table, Visitor }
+import shared_state { Visitor }
+import ./page_store { PageStore }
 
 pub type Blob = Frozen<List<u8>>
 
@@ -28,7 +29,7 @@ pub data Place { cut_count: Size = 0, page_count: Size = 0 }
 pub data Cut { page_count: Size, kept: Size, pages: ProofOnly<List<Blob>> }
 
 pub type Transcript {
-  by_number: Table<Int, Blob> = Table(),
+  store: PageStore = PageStore(),
   pub readonly cuts: Frozen<List<Cut>> = Frozen.of([]),  // oldest first
   pub readonly page_count: Size = 0,
   pub readonly byte_count: Int = 0,
@@ -44,7 +45,7 @@ pub type Transcript {
   pub readonly fewest_pages: ProofOnly<Int> = proof_only(0),
 }
   claim @pages.size == @page_count and @fewest_pages <= @page_count
-  claim every index in 0..@pages.size { @by_number.get(index + 1) == @pages[index] }
+  claim @store.pages == @pages
   claim @callers_copy.size == @held and @standing <= @held and @standing <= @page_count
   claim every index in 0..@standing { @callers_copy[index] == @pages[index] }
   claim @byte_count == @pages.sum(page => page.value.size)
@@ -100,14 +101,16 @@ spec fn obeyed(pages: [Blob], notice: Notice?) -> [Blob] {
 
 pub fn Transcript.new() -> Transcript { Transcript {} }
 
-pub fn Transcript.visit_tables(edit self, edit visitor: Visitor) { @by_number.visit(edit visitor) }
+pub fn Transcript.visit_tables(edit self, edit visitor: Visitor) {
+  @store.visit_tables(edit visitor)
+}
 
 // Returns whether the page with this number has exactly these bytes.
 pub fn Transcript.matches(self, number: Int, bytes: Blob) -> Bool {
   require 1 <= number <= @page_count
   claim result == (@pages[number - 1].value == bytes.value)
 
-  @by_number.at(number).value == bytes.value
+  @store.page(number - 1).value == bytes.value
 }
 
 pub fn Transcript.add(edit self, bytes: Blob) {
@@ -117,7 +120,7 @@ pub fn Transcript.add(edit self, bytes: Blob) {
   @pages = proof_only(@pages + [bytes])
   @page_count += 1
   @byte_count += bytes.value.size
-  @by_number.put(@page_count, bytes)
+  @store.add(bytes)
 }
 
 // Removes all but the first `kept` pages.
@@ -128,17 +131,8 @@ pub fn Transcript.cut_back(edit self, kept: Size) {
 
   cut = Cut { page_count: @page_count, kept, pages: @pages }
   @cuts.edit_value(cuts => cuts.push(cut))
-  for number in kept + 1..@page_count + 1 {
-    invariant every index in 0..kept { @by_number.get(index + 1) == @pages[index] }
-    invariant every index in number - 1..@pages.size { @by_number.get(index + 1) == @pages[index] }
-    invariant @byte_count
-      == @pages[..kept].sum(page => page.value.size)
-        + @pages[number - 1..].sum(page => page.value.size)
-
-    @byte_count -= @by_number.at(number).value.size
-    @by_number.remove(number)
-  }
-
+  @store.truncate(kept)
+  @byte_count = @store.byte_count
   @pages = proof_only(@pages[..kept])
   @fewest_pages = proof_only(min(@fewest_pages, kept))
   @page_count = kept
@@ -148,6 +142,7 @@ pub fn Transcript.cut_back(edit self, kept: Size) {
 pub fn Transcript.end(edit self, ending: Ending) {
   require @ending is none
 
+  @store.pack()
   @ending = ending
 }
 
@@ -244,7 +239,7 @@ pub fn Transcript.take_notice(edit self) -> Notice? {
     @callers_copy = proof_only(@callers_copy + [@pages[@held]])
     @held += 1
     @standing = @held
-    return :page(@held, @by_number.at(@held))
+    return :page(@held, @store.page(@held - 1))
   }
 
   match try @ending {

@@ -110,3 +110,11 @@ pub fn expect_message(edit connection: Connection, line: Str, body: [u8]) {
   if received != line { panic("expected {line}, but got {received}") }
   if connection.read_exact(body.size) != body { panic("the wrong body came after {line}") }
 }
+
+pub fn expect_pages(edit caller: Connection, book: Book) {
+  for number in 1..=book.page_count {
+    expect_message(edit caller, "page {number} {book.body_size}", book.body(number))
+  }
+
+  expect_message(edit caller, "done {book.page_count}", [])
+}

@@ -1,7 +1,8 @@
 // Work that has to finish however many finished books the relay holds.
+import tasks
 import ./harness {
-  Book, Ports, caller_token, expect_message, other_token, send_pages, sign_in, with_client,
-  worker_token,
+  Book, Ports, caller_token, expect_message, expect_pages, other_token, send_pages, sign_in,
+  with_client, worker_token,
 }
 import ./kept { expect_marked, keep_and_close, keep_and_read }
 
@@ -88,4 +89,43 @@ pub fn interleave(
   expect_message(edit caller.connection, "page {last} {book.body_size}", book.body(last))
   expect_message(edit caller.connection, "done {last}", [])
   marks
+}
+
+// A worker with one thread sends a page of the book for each `step` bytes of its order that it has
+// read. With a `point_size`, it has taken over after page 1, from a worker that sent two.
+pub fn lay_out_while_reading(ports: Ports, book: Book, step: Size, point_size: Size? = none) {
+  input = List.filled(book.page_count * step - (point_size else 0), u8('i'))
+  after = if point_size is none { 0 } else { 1 }
+  var caller = sign_in(ports.callers, caller_token)
+  caller.connection.send(concat(["ask {book.kind} {input.size}\n", input]))
+  caller.connection.flush()
+  var order = "start 1 {input.size}"
+  if point_size is some(size) {
+    with_client(ports.workers, worker_token, first => {
+      first.send("ready {book.kind} v1\n")
+      expect_message(edit first, order, input)
+      send_pages(edit first, book, 1, 1)
+      first.send(concat(["point 1 1 {size}\n", List.filled(size, u8('i'))]))
+      send_pages(edit first, book, 2, 2)
+    })
+
+    order = "resume 1 1 {input.size} {size}"
+  }
+
+  last = after + book.page_count
+  _ = tasks.all(
+    () => expect_pages(edit caller.connection, Book { ..book, page_count: last }),
+    () => with_client(ports.workers, worker_token, worker => {
+      worker.send("ready {book.kind} v1\n")
+      expect_message(edit worker, order, [])
+      piece = List.filled(step, u8('i'))
+      for number in after + 1..=last {
+        if worker.read_exact(step) != piece { panic("the order was damaged") }
+        send_pages(edit worker, book, number, number)
+        worker.flush()
+      }
+
+      worker.send("end 1 {last}\n")
+    }),
+  )
 }

@@ -6,7 +6,7 @@ import ./loads { shelve }
 
 const memory_mib = 128
 
-type Load = interleaved | discard
+type Load = early_pages | interleaved | discard
 
 fn main() {
   ports = harness.read_ports()
@@ -22,6 +22,13 @@ fn main() {
 fn run(ports: Ports, load: Load, edit rng: Rng) {
   _ = shelve(ports, 60)
   match load {
+    :early_pages => {
+      step = rng.between(1000, 300_000)
+      page_count = rng.between(10 << 20, 14 << 20) / step
+      book = Book { kind: "eager", page_count, body_size: rng.between(step, 2 * step) }
+      loads.lay_out_while_reading(ports, book, step)
+      loads.lay_out_while_reading(ports, book, step, rng.below(page_count * step))
+    }
     :interleaved => {
       stride = rng.between(12, 30)
       body_size = rng.between(700, 7000)

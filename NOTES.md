@@ -9,7 +9,7 @@
 
 ## Rules that must always hold
 
-1. My finished copy has every page exactly once and in order.
+1. My finished copy has every page exactly once and in order, whenever its worker sends them.
 2. Two workers' pages are joined only when the second has repeated at least one page of mine, and
    every repeated page that I keep matches byte for byte.
 3. I never get half a page, and no worker is restarted from half a restart point.
@@ -79,7 +79,8 @@ PROTOCOL.md has the rules of the wire. Beyond those:
 - A question waits for a worker for as long as its caller stays or it's kept, and a worker that
   keeps saying `alive` keeps its run.
 - The time spent sending a worker an order doesn't count toward its silence, but doesn't restart it
-  either. One that reads none of an order for `--silence` counts as dead.
+  either. If it stops partway through a message of its own meanwhile, reading the order only excuses
+  that on Linux, and for 150 s.
 - A caller that's behind is told to discard only the pages that it was sent. One that reads nothing
   for a minute while pages are waiting is dropped, and so may be one that reads under 6 KB a second.
 - An answer fails just after the page that takes it over a quota, so its caller gets that page.

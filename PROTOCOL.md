@@ -94,6 +94,10 @@ same KIND and FORMAT are *compatible*.
 
 Whatever a worker says about a run that's over is ignored.
 
+A worker may send any number of messages before it has read all of a `start` or a `resume`, and
+each takes effect as it arrives. But one that reads none of an order for `--silence` counts as dead,
+whatever it sends meanwhile.
+
 ## When a worker is lost
 
 1. The answer goes to a compatible worker, with the latest restart point that has at least one page

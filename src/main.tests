@@ -792,6 +792,79 @@ test "a worker that hangs while it's sent its input or its point is replaced as 
   })
 }
 
+// Sends text, and reads only what has already arrived.
+fn blurt(connection: Str, text: Str) -> Text {
+  write_bytes_until(connection, text, 0s, _ => true).bytes().utf8_lossy()
+}
+
+const large_order = "start 1 {large_body.size}\n{large_body}"
+
+// Leaves "a" with most of its order still to be sent.
+fn begin_large_order() {
+  expect add_worker("a") == ""
+  ask("caller", large_body)
+}
+
+test "a worker can finish before it has read its order, and its next order comes after that one"
+    with scenarios {
+  with_relay(() => {
+    begin_large_order()
+    begun = blurt("a", "page 1 1 3\noneend 1 1\nready book v1\n")
+    expect send_last("caller", "") == "page 1 3\nonedone 1\n"
+    ask("second", "other")
+    expect begun + receive("a") == "{large_order}start 2 5\nother"
+  })
+}
+
+test "the pages of a worker that stops reading its order stay" with scenarios {
+  with_relay(() => {
+    begin_large_order()
+    _ = blurt("a", "page 1 1 1\napoint 1 1 1\nPpage 1 2 1\nb" + each("", "page 1 3 2\nc"))
+    wait(25s)
+    expect add_worker("b") == ""
+    wait(6s)
+    expect receive("b") == "resume 1 1 {large_body.size} 1\n{large_body}P"
+    expect receive("caller") == "page 1 1\napage 2 1\nb"
+    expect send_last("a", "") == ""
+  })
+}
+
+test "a message during an order restarts a worker's time" with scenarios {
+  with_relay(() => {
+    expect add_worker("a") == ""
+    wait(25s)
+    ask("caller", large_body)
+    begun = blurt("a", "alive\n")
+    wait(20s)
+    expect begun + receive("a") == large_order
+    wait(28s)
+    tell("a", "end 1 0\n")
+    expect send_last("caller", "") == "done 0\n"
+  })
+}
+
+test "a refusal never lands inside an order" with scenarios {
+  with_relay(() => {
+    begin_large_order()
+    begun = blurt("a", "hurry\n")
+    wait(2s)
+    expect begun + send_last("a", "") == "{large_order}failed bad-message\n"
+  })
+}
+
+test "a shutdown waits for a worker to read the order that it's partway through" with scenarios {
+  with_relay(() => {
+    begin_large_order()
+    (_, received) = tasks.all(send_sigterm, () => {
+      wait(2s)
+      send_last("a", "")
+    })
+
+    expect received.trim_suffix("failed shutting-down\n").trim_suffix("stop 1\n") == large_order
+    expect received.ends_with("failed shutting-down\n")
+  })
+}
+
 test "a caller that stops reading holds up no worker, and is dropped after a minute"
     with scenarios {
   with_relay(() => {

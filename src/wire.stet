@@ -1,5 +1,7 @@
 // The messages of PROTOCOL.md, as bytes. Each is a line, and then the bodies whose sizes it gives.
-import server/listener { Connection }
+import net
+import tasks
+import server/listener { Connection, EndReason }
 import ./answer { Point }
 import ./bookmark { Bookmark }
 import ./session { Refusal }
@@ -289,25 +291,28 @@ pub fn send_notice(edit connection: Connection, notice: Notice, bookmark: Bookma
   }
 }
 
-pub fn send_order(edit connection: Connection, order: Order) {
-  claim before Connection.send(_, bytes) {
-    order_parts(order).get(Connection.send.calls.size) == bytes and Connection.send never failed
-  }
-
-  claim if succeeds {
-    Connection.send.calls.size == order_parts(order).size and Connection.send never failed
-  }
+// Writes to the socket itself, so that another task can go on reading from the connection. It fails
+// if the worker reads none of the order for `patience`.
+pub fn send_order(socket: net.ConnId, order: Order, patience: Duration) {
+  claim before write_whole(to, parts, _) { to == socket and parts == order_parts(order) }
+  claim write_whole.calls.size == 1 and if succeeds { write_whole returned _ }
 
   match order {
-    :start(run, input) => {
-      connection.send("start {run} {input.value.size}\n")
-      connection.send(input.value)
-    }
+    :start(run, input) =>
+      write_whole(socket, ["start {run} {input.value.size}\n".bytes, input.value], patience)
     :resume(run, input, point) => {
-      connection.send("resume {run} {point.after} {input.value.size} {point.state.value.size}\n")
-      connection.send(input.value)
-      connection.send(point.state.value)
+      line = "resume {run} {point.after} {input.value.size} {point.state.value.size}\n"
+      write_whole(socket, [line.bytes, input.value, point.state.value], patience)
     }
-    :stop(run) => connection.send("stop {run}\n")
+    :stop(run) => write_whole(socket, ["stop {run}\n".bytes], patience)
   }
+}
+
+// It's a single write, so if that's broken off, the socket takes no goodbye after it.
+fn write_whole(socket: net.ConnId, parts: [[u8]], patience: Duration) {
+  claim before Net.write_pieces(to, pieces) { to == socket and pieces == parts }
+  claim Net.write_pieces.calls.size == 1 and succeeds == (Net.write_pieces returned :sent)
+
+  written = tasks.idle_write_timeout(patience, () => Net.write_pieces(socket, parts))
+  if written is not :sent { fail EndReason.aborted }
 }

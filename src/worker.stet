@@ -1,11 +1,25 @@
 // Handles one worker's connection: it passes on the relay's orders and the worker's messages.
 import shared_state
+import tasks
 import server/config
 import server/listener
 import ./relay { Relay, Shared, WorkerId }
 import ./room
 import ./session { Refusal }
 import ./wire
+
+// Whether the order that a connection is sending has all gone.
+shared port Delivery = Progress { finish, is_finished }
+
+type Progress { is_done: Bool = false }
+
+fn Progress.finish(edit self) { @is_done = true }
+fn Progress.is_finished(self) -> Bool { @is_done }
+
+// Only the worker's own messages restart its time. Sending it an order just pauses that.
+type Silence { since: MonotonicTime, time_left: Duration }
+
+fn Silence.new(time_left: Duration) -> Silence { Silence { since: Clock.monotonic(), time_left } }
 
 // However the connection ends, this is dropped, which is how the relay learns of a worker's death.
 unique type OnlineWorker { id: WorkerId } cleanup remove_worker(id)
@@ -27,6 +41,8 @@ pub fn handle_connection(edit connection: listener.Connection, tokens: config.To
     session.refuse,
     wire.read_worker_message,
     wire.send_order,
+    listener.Connection.flush,
+    listener.Connection.wait_for,
     listener.Connection.wait_for_input_or,
   ]
   claim never uses Relay.hear except [pass_on_message]
@@ -38,55 +54,54 @@ fn serve(edit connection: listener.Connection, tokens: config.Tokens) {
   claim before Relay.add_worker(_) { session.sign_in returned _ }
 
   // A connection only ever acts as the worker that it added.
-  claim before pass_on_orders(_, id) { Relay.add_worker returned id }
+  claim before pass_on_orders(_, id, _) { Relay.add_worker returned id }
   claim before pass_on_message(_, id) { Relay.add_worker returned id }
   claim before remove_silent_worker(id, _) { Relay.add_worker returned id }
 
   _ = session.sign_in(edit connection, tokens)
   worker = OnlineWorker { id: shared_state.change(Shared, (state, _) => state.add_worker()) }
 
-  var heard_at = Clock.monotonic()
-  talk(edit connection, worker.id, edit heard_at) catch listener.EndReason(reason) {
+  var silence = Silence(connection.idle_timeout)
+  talk(edit connection, worker.id, edit silence) catch listener.EndReason(reason) {
     // A read that times out ends as :idle, and a write as :aborted. Either way, the worker may have
     // been dead for all that time.
-    if reason is :idle | :aborted and Clock.monotonic() - heard_at >= connection.idle_timeout {
-      remove_silent_worker(worker.id, heard_at)
+    if reason is :idle | :aborted and Clock.monotonic() - silence.since >= connection.idle_timeout {
+      remove_silent_worker(worker.id, silence.since)
     }
 
     fail reason
   }
 }
 
-// Goes on until the connection fails, and keeps `heard_at` at the worker's latest message.
-fn talk(edit connection: listener.Connection, id: WorkerId, edit heard_at: MonotonicTime) {
-  // Only the worker's own messages restart its time. Sending it an order just pauses that.
-  var time_left = connection.idle_timeout
+// Goes on until the connection fails.
+fn talk(edit connection: listener.Connection, id: WorkerId, edit silence: Silence) {
   loop {
-    pass_on_orders(edit connection, id)
+    pass_on_orders(edit connection, id, edit silence)
     connection.mark_idle()
     waiting_since = Clock.monotonic()
     woken_by = connection.wait_for_input_or(
       relay.notify_worker(id),
-      time_left,
+      silence.time_left,
       () => shared_state.read(Shared, state => state.has_orders(id)),
     )
     match woken_by {
-      :condition_met => time_left = max(time_left - (Clock.monotonic() - waiting_since), 0s)
+      :condition_met =>
+        silence.time_left = max(silence.time_left - (Clock.monotonic() - waiting_since), 0s)
       :timed_out => fail listener.EndReason.idle
       :input => {
-        heard_at = Clock.monotonic()
-        time_left = connection.idle_timeout
+        silence = Silence(connection.idle_timeout)
         pass_on_message(edit connection, id)
       }
     }
   }
 }
 
-fn pass_on_orders(edit connection: listener.Connection, id: WorkerId) {
+fn pass_on_orders(edit connection: listener.Connection, id: WorkerId, edit silence: Silence) {
   // The orders that are taken are this worker's, and each is sent once and in turn.
-  claim shared_state.change.calls.size == 1
+  claim never uses Relay.take_orders except [take_orders]
+  claim take_orders.calls.size == 1
   claim before Relay.take_orders(_, worker) { worker == id }
-  claim before wire.send_order(_, order) {
+  claim before wire.send_order(_, order, _) {
     last Relay.take_orders returned taken and taken.get(wire.send_order.calls.size) == order
   }
 
@@ -94,8 +109,46 @@ fn pass_on_orders(edit connection: listener.Connection, id: WorkerId) {
     last Relay.take_orders returned taken and wire.send_order.calls.size == taken.size
   }
 
-  for order in shared_state.change(Shared, (state, _) => state.take_orders(id)) {
-    wire.send_order(edit connection, order)
+  (socket, patience) = (connection.socket, connection.idle_timeout)
+  for order in take_orders(id) {
+    connection.flush()
+    with Delivery = Progress {} {
+      _ = tasks.all(
+        () => listen_during_order(edit connection, id, edit silence),
+        () => {
+          wire.send_order(socket, order, patience)
+          Delivery.finish()
+          relay.notify_worker(id).wake_all()
+        },
+      )
+    }
+  }
+}
+
+fn take_orders(id: WorkerId) -> List<wire.Order> {
+  claim shared_state.change.calls.size == 1
+
+  shared_state.change(Shared, (state, _) => state.take_orders(id))
+}
+
+// A worker may read no more of its order until its own messages have been taken.
+fn listen_during_order(edit connection: listener.Connection, id: WorkerId, edit silence: Silence) {
+  notify = relay.notify_worker(id)
+  {
+    // Until the worker speaks, the listener counts it as idle, and if this waited for its input, a
+    // shutdown would break off the order.
+    while connection.buffered_size() == 0
+      and connection.wait_for(notify, 100ms, () => Delivery.is_finished()) is :timed_out {}
+
+    while not Delivery.is_finished()
+        and connection.wait_for_input_or(notify, forever, () => Delivery.is_finished()) is :input {
+      silence = Silence(connection.idle_timeout)
+      pass_on_message(edit connection, id)
+    }
+  } catch why {
+    // Any goodbye has to come after the order.
+    _ = notify.wait_until(forever, () => Delivery.is_finished())
+    fail why
   }
 }
 

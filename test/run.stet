@@ -5,7 +5,6 @@ import ./harness {
   Book, Client, Ports, caller_token, expect_message, expect_pages, expect_refusal, expect_silence,
   max_body_size, other_token, send_pages, sign_in, with_client, with_relay, worker_token,
 }
-import ./loads
 
 fn main() {
   ports = harness.read_ports()
@@ -27,12 +26,6 @@ fn main() {
     _ = tasks.map_index(200, n => {
       fail_over(ports, Book { kind: "crowd{n}", page_count: 100, body_size: 10_000 })
     })
-  })
-
-  with_relay(ports, [], () => {
-    for (page_count, body_size) in [(128, 64 << 10), (1024, 32 << 10), (1024, 128 << 10)] {
-      loads.lay_out_while_reading(ports, Book { kind: "eager", page_count, body_size }, 64 << 10)
-    }
   })
 
   with_relay(ports, [exec.Variable { name: "STET_MEMORY", value: "128M" }], () => {

@@ -1,0 +1,60 @@
+// Runs the built relay with workers that send messages before they have read all of an order.
+import tasks
+import ./harness {
+  Book, Client, Ports, caller_token, expect_message, expect_silence, max_body_size, sign_in,
+  with_relay, worker_token,
+}
+import ./loads
+
+fn main() {
+  ports = harness.read_ports()
+  with_relay(ports, [], () => {
+    for (page_count, body_size) in [(128, 64 << 10), (1024, 32 << 10), (1024, 128 << 10)] {
+      loads.lay_out_while_reading(ports, Book { kind: "eager", page_count, body_size }, 64 << 10)
+    }
+  })
+
+  with_relay(ports, [], 2s, () => {
+    talk_without_reading(ports)
+    read_slowly_partway_through_a_page(ports)
+  })
+}
+
+// Returns a caller, and a worker that has read just the line of its large order.
+fn begin_large_order(ports: Ports) -> (Client, Client) {
+  var caller = sign_in(ports.callers, caller_token), worker = sign_in(ports.workers, worker_token)
+  caller.connection.send(concat(["ask book {max_body_size}\n", List.filled(max_body_size, u8(0))]))
+  worker.connection.send("ready book v1\n")
+  expect_message(edit worker.connection, "start 1 {max_body_size}", [])
+  (caller, worker)
+}
+
+fn talk_without_reading(ports: Ports) {
+  var (caller, worker) = begin_large_order(ports)
+  for _ in 0..100 {
+    _ = tasks.sleep(100ms)
+    {
+      worker.connection.send("alive\n")
+      worker.connection.flush()
+    } catch :aborted {
+      return expect_silence(edit caller, 1ms)
+    }
+  }
+
+  panic("a worker that read nothing was left connected")
+}
+
+// That takes longer than --silence, but isn't silence.
+fn read_slowly_partway_through_a_page(ports: Ports) {
+  var (caller, worker) = begin_large_order(ports)
+  worker.connection.send("page 1 1 3\no")
+  worker.connection.flush()
+  for _ in 0..32 {
+    _ = tasks.sleep(100ms)
+    _ = worker.connection.read_exact(max_body_size / 32)
+  }
+
+  worker.connection.send("ne")
+  worker.connection.flush()
+  expect_message(edit caller.connection, "page 1 3", "one")
+}

@@ -6,6 +6,11 @@ import ./loads { shelve }
 fn main() {
   ports = harness.read_ports()
   with_memory(ports, 512, () => {
+    _ = shelve(ports, 220)
+    loads.pause_callers(ports, 8, 8 << 20, 5s)
+  })
+
+  with_memory(ports, 512, () => {
     book = Book { kind: "book", page_count: 400, body_size: 2000, has_input: false }
     marks = loads.interleave(ports, book, 600, 20, 8 << 20)
     for mark in marks.last_items(50) { fetch(ports, book, mark) }

@@ -129,3 +129,16 @@ pub fn lay_out_while_reading(ports: Ports, book: Book, step: Size, point_size: S
     }),
   )
 }
+
+// Each of these callers is sent a one-page book at the same time, and reads nothing for a while.
+pub fn pause_callers(ports: Ports, count: Size, page_size: Size, pause: Duration) {
+  book = Book { kind: "big", page_count: 1, body_size: page_size, has_input: false }
+  _ = tasks.map_index(count, _ => {
+    var caller = sign_in(ports.callers, other_token)
+    caller.connection.send("ask big 0\n")
+    caller.connection.flush()
+    kept.write_book(ports, book)
+    _ = tasks.sleep(pause)
+    expect_pages(edit caller.connection, book)
+  })
+}

@@ -32,6 +32,10 @@ claim never uses Relay.note_ending_sent except [caller.stream_kept]
 claim never uses Relay.rejoin except [caller.serve]
 claim never uses Relay.forget except [caller.serve]
 
+// While memory is low, the listener only gives a client 2 s to read a larger send than this. So no
+// client's time depends on how much the relay holds.
+claim before listener.Connection.send(_, bytes) { bytes.size <= 64 << 10 }
+
 data Options is cli.Cli {
   callers: net.Address,     // where callers connect, with a token from CALLER_TOKENS
   workers: net.Address,     // where workers connect, with a token from WORKER_TOKENS

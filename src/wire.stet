@@ -12,6 +12,9 @@ pub const max_body_size = 64 << 20
 // The listener reads this much without asking for memory.
 const max_small_body_size = 64 << 10
 
+// The listener gives a client its full time to read this much, even while memory is low.
+const max_send_size = 64 << 10
+
 pub data Question { kind: Text, input: Blob }
 
 // What a caller comes for.
@@ -269,25 +272,41 @@ pub fn send_forgotten(edit connection: Connection) { connection.send("forgotten\
 
 pub fn send_notice(edit connection: Connection, notice: Notice, bookmark: Bookmark?) {
   // It sends just those parts, in order, and only succeeds if all of them were sent.
-  claim before Connection.send(_, bytes) {
-    notice_parts(notice, bookmark).get(Connection.send.calls.size) == bytes
-      and Connection.send never failed
+  claim never uses Connection.send except [send_part]
+  claim before send_part(_, bytes) {
+    notice_parts(notice, bookmark).get(send_part.calls.size) == bytes and send_part never failed
   }
 
   claim if succeeds {
-    Connection.send.calls.size == notice_parts(notice, bookmark).size
-      and Connection.send never failed
+    send_part.calls.size == notice_parts(notice, bookmark).size and send_part never failed
   }
 
   mark = if bookmark is some(given) { " {given.word()}" } else { "" }
   match notice {
     :page(number, bytes) => {
-      connection.send("page {number} {bytes.value.size}{mark}\n")
-      connection.send(bytes.value)
+      send_part(edit connection, "page {number} {bytes.value.size}{mark}\n")
+      send_part(edit connection, bytes.value)
     }
-    :discard(first, last) => connection.send("discard {first} {last}{mark}\n")
-    :done(page_count) => connection.send("done {page_count}{mark}\n")
-    :failed(failure) => connection.send("failed {failure.word}{mark}\n")
+    :discard(first, last) => send_part(edit connection, "discard {first} {last}{mark}\n")
+    :done(page_count) => send_part(edit connection, "done {page_count}{mark}\n")
+    :failed(failure) => send_part(edit connection, "failed {failure.word}{mark}\n")
+  }
+}
+
+// Sends the bytes in pieces, so that a caller has its full time to read them.
+fn send_part(edit connection: Connection, bytes: [u8]) {
+  claim before Connection.send(_, piece) {
+    start = Connection.send.calls.size * max_send_size
+    piece == bytes[start..min(start + max_send_size, bytes.size)] and Connection.send never failed
+  }
+
+  claim if succeeds {
+    Connection.send.calls.size * max_send_size >= bytes.size and Connection.send never failed
+  }
+
+  for index in 0..bytes.size.ceil_div(max_send_size) {
+    start = index * max_send_size
+    connection.send(bytes[start..min(start + max_send_size, bytes.size)])
   }
 }
 

@@ -1,7 +1,7 @@
 // Runs the built relay with its memory full of finished books, which mustn't cost it any work.
 import ./harness { Book, with_memory }
 import ./kept { fetch }
-import ./loads { shelve }
+import ./loads { booklet, shelve }
 
 fn main() {
   ports = harness.read_ports()
@@ -22,6 +22,13 @@ fn main() {
   })
 
   with_memory(ports, 128, () => loads.cut_back(ports, long_book(1_000_000), 0))
+
+  with_memory(ports, 512, () => {
+    unread = kept.keep_unread(ports, booklet)
+    _ = shelve(ports, 220)
+    loads.rush(ports, loads.twenty_large(:input), 30s)
+    fetch(ports, booklet, unread)
+  })
 }
 
 fn long_book(page_count: Int) -> Book {

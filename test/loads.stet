@@ -1,5 +1,6 @@
 // Work that has to finish however many finished books the relay holds.
 import tasks
+import server/listener { Connection }
 import ./harness {
   Book, Ports, caller_token, expect_message, expect_pages, other_token, send_pages, sign_in,
   with_client, worker_token,
@@ -141,4 +142,46 @@ pub fn pause_callers(ports: Ports, count: Size, page_size: Size, pause: Duration
     _ = tasks.sleep(pause)
     expect_pages(edit caller.connection, book)
   })
+}
+
+pub type BodyKind = input | page
+
+// Bodies that all arrive together, each in equal pieces with a gap after each but the last.
+pub data Rush { kind: BodyKind, count: Size, body_size: Size, pieces: Size, gap: Duration }
+
+pub fn twenty_large(kind: BodyKind) -> Rush {
+  Rush { kind, count: 20, body_size: 8 << 20, pieces: 100, gap: 100ms }
+}
+
+pub fn rush(ports: Ports, load: Rush, time_limit: Duration) {
+  book = Book { kind: "big", page_count: 1, body_size: load.body_size }
+  :whole(_) = tasks.within(1s + time_limit, () => tasks.map_index(load.count, _ => {
+    var caller = sign_in(ports.callers, other_token), worker = sign_in(ports.workers, worker_token)
+    worker.connection.send("ready big v1\n")
+    _ = tasks.sleep(1s)  // By then they've all been welcomed.
+    match load.kind {
+      :input => {
+        caller.connection.send("ask big {load.body_size}\n")
+        trickle(edit caller.connection, book.input(), load)
+        expect_message(edit worker.connection, "start 1 {load.body_size}", book.input())
+        worker.connection.send("end 1 0\n")
+        expect_message(edit caller.connection, "done 0", [])
+      }
+      :page => {
+        caller.connection.send("ask big 0\n")
+        expect_message(edit worker.connection, "start 1 0", [])
+        worker.connection.send("page 1 1 {load.body_size}\n")
+        trickle(edit worker.connection, book.body(1), load)
+        worker.connection.send("end 1 1\n")
+        expect_pages(edit caller.connection, book)
+      }
+    }
+  })) else panic("the bodies took too long")
+}
+
+fn trickle(edit connection: Connection, body: [u8], load: Rush) {
+  for n in 0..load.pieces {
+    if n > 0 { _ = tasks.sleep(load.gap) }
+    connection.send(body[n * body.size / load.pieces..(n + 1) * body.size / load.pieces])
+  }
 }

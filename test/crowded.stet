@@ -2,11 +2,12 @@
 // load that would fit if they weren't there.
 import random { Rng }
 import ./harness { Book, Ports, with_memory }
-import ./loads { shelve }
+import ./kept
+import ./loads { BodyKind, Rush, shelve }
 
 const memory_mib = 128
 
-type Load = early_pages | interleaved | discard
+type Load = rush | early_pages | interleaved | discard
 
 fn main() {
   ports = harness.read_ports()
@@ -22,6 +23,16 @@ fn main() {
 fn run(ports: Ports, load: Load, edit rng: Rng) {
   _ = shelve(ports, 60)
   match load {
+    :rush => {
+      // With these, leaving the finished books just a quarter of the memory isn't enough.
+      for _ in 0..12 { _ = kept.keep_unread(ports, loads.booklet) }
+      for kind in BodyKind.all {
+        body_size = rng.between(50_000, 64_000) << (2 * rng.below(3))
+        count = min((24 << 20) / body_size, 450)
+        loads.rush(ports, Rush { kind, count, body_size, pieces: 2, gap: 1.5s }, 8s)
+        _ = shelve(ports, 20)
+      }
+    }
     :early_pages => {
       step = rng.between(1000, 300_000)
       page_count = rng.between(10 << 20, 14 << 20) / step

@@ -84,6 +84,7 @@ fn serve(edit connection: listener.Connection, tokens: config.Tokens) {
   claim if succeeds { pass_on_notice returned true or Relay.forget returned _ }
 
   name = session.sign_in(edit connection, tokens)
+  _share = room.share_for_connection()
   match wire.read_request(edit connection, size => room.make_for(size)) {
     :ask(question) => {
       job = ask(name, question, none)

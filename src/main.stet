@@ -51,7 +51,7 @@ fn main() {
   worker_tokens = config.tokens_from_env("WORKER_TOKENS")
 
   // Each side has a listener of its own, so that waiting callers can't keep the workers out.
-  with Shared = relay.new(options.keep) {
+  with Shared = relay.new(options.keep), room.Demand = room.Tally() {
     _ = tasks.all(
       () => serve_workers(options.workers, worker_tokens, options.silence),
       () => serve_callers(options.callers, caller_tokens),

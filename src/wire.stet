@@ -4,6 +4,7 @@ import tasks
 import server/listener { Connection, EndReason }
 import ./answer { Point }
 import ./bookmark { Bookmark }
+import ./room
 import ./session { Refusal }
 import ./transcript { Blob, Notice }
 
@@ -173,6 +174,11 @@ fn read_body(edit connection: Connection, size_word: Str, make_room: fn(Size)) -
   size = parse_number(size_word)
   if size > max_body_size { fail Refusal.too_large }
   if size > max_small_body_size { make_room(size) }
+  if size <= connection.buffered_size() { return Frozen.of(connection.read_exact(size)) }
+
+  // Bodies only need room side by side once they have begun to arrive.
+  _ = connection.peek(1)
+  _share = room.share_for_body(size)
   Frozen.of(connection.read_exact(size))
 }
 

@@ -59,6 +59,7 @@ fn serve(edit connection: listener.Connection, tokens: config.Tokens) {
   claim before remove_silent_worker(id, _) { Relay.add_worker returned id }
 
   _ = session.sign_in(edit connection, tokens)
+  _share = room.share_for_connection()
   worker = OnlineWorker { id: shared_state.change(Shared, (state, _) => state.add_worker()) }
 
   var silence = Silence(connection.idle_timeout)
@@ -169,10 +170,13 @@ fn pass_on_message(edit connection: listener.Connection, id: WorkerId) {
     if shared_state.read(Shared, state => state.is_working(id)) { room.make_for(size) }
   })
 
-  has_room = session.has_room_for(message.body_size())
-    or (shared_state.read(Shared, state => state.needs_room(id, message))
-      and room.make_for(message.body_size()))
-  tell_relay(id, message, has_room)
+  size = message.body_size()
+  if not room.is_ample_for(size)
+      and shared_state.read(Shared, state => state.needs_room(id, message)) {
+    room.make_for(size)
+  }
+
+  tell_relay(id, message, session.has_room_for(size))
 }
 
 fn tell_relay(id: WorkerId, message: wire.WorkerMessage, has_room: Bool) {

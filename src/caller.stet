@@ -18,6 +18,7 @@ unique type OpenJob { seat: Seat } cleanup leave(seat)
 
 fn leave(seat: Seat) {
   shared_state.change(Shared, (state, tx) => state.leave(edit tx, seat))
+  if shared_state.read(Shared, state => state.is_spare(seat.job)) { room.trim() }
 }
 
 pub fn handle_connection(edit connection: listener.Connection, tokens: config.Tokens) {

@@ -27,7 +27,7 @@ claim never uses Relay.remove_job except [
 ]
 
 claim never uses Relay.make_place except [Relay.ask]
-claim never uses Relay.forget_spare except [room.make_for]
+claim never uses Relay.forget_spare except [room.make_for, room.trim]
 claim never uses Relay.note_ending_sent except [caller.stream_kept]
 claim never uses Relay.rejoin except [caller.serve]
 claim never uses Relay.forget except [caller.serve]

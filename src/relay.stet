@@ -31,6 +31,7 @@ pub data Quotas {
   answer_pages: Int = 1_000_000,
   jobs_per_caller: Size = 1000,
   backlog_bytes: Int = Int.max_value(),  // for all the questions that no worker has begun
+  spare_bytes: Int = Int.max_value(),    // for spare answers, until their room is needed
   keep_time: Duration = forever,         // for a kept answer that has no connection
 }
 
@@ -83,6 +84,13 @@ fn Job.is_spare(self) -> Bool { @is_ending_sent and @unattended_since is not non
 
 fn Job.spare_since(self) -> MonotonicTime {
   @unattended_since else panic("a spare job is unattended")
+}
+
+// The bytes of its input, its pages and its restart points.
+fn Job.byte_count(self) -> Int {
+  @question.input.value.size
+    + @answer.transcript.byte_count
+    + @answer.points.sum(point => point.state.value.size)
 }
 
 fn Job.is_waiting(self) -> Bool {
@@ -226,7 +234,11 @@ fn Relay.visit_tables(edit self, edit visitor: Visitor) {
 
 pub fn new(keep_time: Duration) -> SharedState<Relay> {
   var quotas = Quotas { keep_time }
-  if runtime.read(:memory_limit) is some(limit) { quotas.backlog_bytes = limit / 4 }
+  if runtime.read(:memory_limit) is some(limit) {
+    quotas.backlog_bytes = limit / 4
+    quotas.spare_bytes = limit / 4
+  }
+
   shared_state.new(Relay { quotas }, Relay.visit_tables)
 }
 
@@ -557,6 +569,36 @@ pub fn Relay.spare_jobs(self) -> List<JobId> {
   ids.sorted_by(id => @jobs.at(id).spare_since())
 }
 
+pub fn Relay.is_spare(self, id: JobId) -> Bool { @jobs.get(id)?.is_spare() else false }
+
+// Returns the spare jobs that may go before their room is needed, longest unattended first.
+pub fn Relay.surplus_jobs(self) -> List<JobId> {
+  // There are usually none, and then nothing has to be sorted.
+  var total = 0
+  @jobs.each((_, job) => if job.is_spare() { total += job.byte_count() })
+  if total <= @quotas.spare_bytes { return [] }
+
+  var ids = @spare_jobs()
+  ids.truncate(surplus_count(ids.map(id => @jobs.at(id).byte_count()), @quotas.spare_bytes))
+  ids
+}
+
+// Returns how many of the first can go, and still leave more than the quota.
+fn surplus_count(sizes: [Int], quota: Int) -> Size {
+  claim result <= sizes.size and every count in 1..=result { sizes[count..].sum() > quota }
+  claim result == sizes.size or sizes[result + 1..].sum() <= quota
+
+  var left = sizes.sum()
+  for at, size in sizes {
+    invariant left == sizes[at..].sum() and every count in 1..=at { sizes[count..].sum() > quota }
+
+    left -= size
+    if left <= quota { return at }
+  }
+
+  sizes.size
+}
+
 pub fn Relay.forget_spare(edit self, edit tx: Tx, id: JobId) {
   // An answer is never forgotten for room while it has a connection, or before its ending is sent.
   claim same_jobs_but(old self, self, id)
@@ -568,7 +610,7 @@ pub fn Relay.forget_spare(edit self, edit tx: Tx, id: JobId) {
     identical(self, old self)
   }
 
-  if not (@jobs.get(id)?.is_spare() else false) { return }
+  if not @is_spare(id) { return }
   tx.log_after_commit("job {Int(id)} was forgotten to make room")
   @remove_job(edit tx, id)
 }

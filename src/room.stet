@@ -25,10 +25,27 @@ pub fn share_for_body(size: Size) -> Share { take_share(session.room_per_byte * 
 fn take_share(bytes: Int) -> Share {
   Demand.add(bytes)
   share = Share { bytes }
+  meet_demand()
+  share
+}
 
+fn meet_demand() {
   // Answers always leave this much free, so a little demand costs no finished answer.
   if runtime.read(:memory_limit) is some(limit) and Demand.total() > limit / 32 { make_for(0) }
-  share
+}
+
+// Call this when an answer has become spare. It leaves room for work that hasn't arrived yet, and
+// for any that was held up by that answer.
+pub fn trim() {
+  claim before Relay.forget_spare(_, _, id) {
+    (last Relay.surplus_jobs returned ids and ids.has(id)) or last is_ample_for(0) returned false
+  }
+
+  for id in shared_state.read(Shared, state => state.surplus_jobs()) {
+    shared_state.change(Shared, (state, tx) => state.forget_spare(edit tx, id))
+  }
+
+  meet_demand()
 }
 
 // Returns whether there's room for a body of this size, and for the whole demand besides.

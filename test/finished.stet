@@ -1,7 +1,8 @@
 // Runs the built relay with its memory full of finished books, which mustn't cost it any work.
-import ./harness { Book, with_memory }
+import tasks
+import ./harness { Book, Ports, other_token, sign_in, with_memory }
 import ./kept { fetch }
-import ./loads { booklet, shelve }
+import ./loads { Rush, booklet, shelve }
 
 fn main() {
   ports = harness.read_ports()
@@ -29,6 +30,46 @@ fn main() {
     loads.rush(ports, loads.twenty_large(:input), 30s)
     fetch(ports, booklet, unread)
   })
+
+  with_memory(ports, 512, () => keep_a_quarter(ports))
+  with_memory(ports, 512, () => announce_inputs(ports))
+  with_memory(ports, 128, () => finish_a_book_while_an_input_waits(ports))
+}
+
+// A quarter of the memory is a little over 67 of these books.
+fn keep_a_quarter(ports: Ports) {
+  marks = shelve(ports, 220)
+  for mark in marks[..152] { kept.expect_forgotten(ports, mark) }
+  for mark in marks[152..] { fetch(ports, booklet, mark) }
+}
+
+// These inputs never begin to arrive, so they aren't added up.
+fn announce_inputs(ports: Ports) {
+  marks = shelve(ports, 50)
+  var callers = List.filled_by(20, _ => sign_in(ports.callers, other_token))
+  for edit caller in callers {
+    caller.connection.send("ask big {8 << 20}\n")
+    harness.expect_silence(edit caller, 10ms)
+  }
+
+  for mark in marks { fetch(ports, booklet, mark) }
+}
+
+// The input can't be read until the book has gone, and that can't go until its caller has read it.
+fn finish_a_book_while_an_input_waits(ports: Ports) {
+  book = Book { kind: "book", page_count: 700, body_size: 100_000 }
+  var (reader, _) = kept.keep(ports, book)
+  kept.write_book(ports, book)
+  _ = tasks.all(
+    () => {
+      _ = tasks.sleep(2s)
+      kept.expect_marked_pages(edit reader.connection, book)
+    },
+    () => {
+      load = Rush { kind: :input, count: 1, body_size: 20 << 20, pieces: 1, gap: 0s }
+      loads.rush(ports, load, 10s)
+    },
+  )
 }
 
 fn long_book(page_count: Int) -> Book {

@@ -20,6 +20,10 @@ pub unique type Share { bytes: Int } cleanup Demand.add(-bytes)
 
 pub fn share_for_connection() -> Share { take_share(session.options.memory_per_connection) }
 
+// While the listener waits for a body, it counts the connection's own memory as part of that body,
+// so the connection needs three times its usual share.
+pub fn share_for_wait() -> Share { take_share(2 * session.options.memory_per_connection) }
+
 pub fn share_for_body(size: Size) -> Share { take_share(session.room_per_byte * size) }
 
 fn take_share(bytes: Int) -> Share {

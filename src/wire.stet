@@ -177,8 +177,9 @@ fn read_body(edit connection: Connection, size_word: Str, make_room: fn(Size)) -
   if size <= connection.buffered_size() { return Frozen.of(connection.read_exact(size)) }
 
   // Bodies only need room side by side once they have begun to arrive.
+  _wait_share = room.share_for_wait()
   _ = connection.peek(1)
-  _share = room.share_for_body(size)
+  _body_share = room.share_for_body(size)
   Frozen.of(connection.read_exact(size))
 }
 

@@ -7,7 +7,7 @@ import ./loads { BodyKind, Rush, shelve }
 
 const memory_mib = 128
 
-type Load = rush | early_pages | interleaved | discard
+type Load = rush | stall | early_pages | interleaved | discard
 
 fn main() {
   ports = harness.read_ports()
@@ -32,6 +32,11 @@ fn run(ports: Ports, load: Load, edit rng: Rng) {
         loads.rush(ports, Rush { kind, count, body_size, pieces: 2, gap: 1.5s }, 8s)
         _ = shelve(ports, 20)
       }
+    }
+    :stall => {
+      for _ in 0..rng.between(6, 12) { _ = kept.keep_unread(ports, loads.booklet) }
+      page_size = rng.between(8, 4000)
+      loads.stall_workers(ports, 900, page_size, rng.below(2) * rng.below(page_size))
     }
     :early_pages => {
       step = rng.between(1000, 300_000)

@@ -185,3 +185,25 @@ fn trickle(edit connection: Connection, body: [u8], load: Rush) {
     connection.send(body[n * body.size / load.pieces..(n + 1) * body.size / load.pieces])
   }
 }
+
+// Each of these workers stops for 2 s partway through a page of a kept answer.
+pub fn stall_workers(ports: Ports, count: Size, page_size: Size, sent: Size) {
+  book = Book { kind: "stalled", page_count: 1, body_size: page_size, has_input: false }
+  var workers = List.filled_by(count, _ => {
+    _ = keep_and_close(ports, book)
+    var worker = sign_in(ports.workers, worker_token)
+    worker.connection.send("ready {book.kind} v1\n")
+    expect_message(edit worker.connection, "start 1 0", [])
+    worker
+  })
+
+  for edit worker in workers {
+    worker.connection.send(concat(["page 1 1 {page_size}\n", book.body(1)[..sent]]))
+  }
+
+  _ = tasks.sleep(2s)
+  for edit worker in workers {
+    worker.connection.send(concat([book.body(1)[sent..], "end 1 1\ngoodbye\n"]))
+    expect_message(edit worker.connection, "failed bad-message", [])
+  }
+}

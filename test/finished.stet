@@ -1,6 +1,6 @@
 // Runs the built relay with its memory full of finished books, which mustn't cost it any work.
 import tasks
-import ./harness { Book, Ports, other_token, sign_in, with_memory }
+import ./harness { Book, Ports, expect_message, other_token, sign_in, with_memory, worker_token }
 import ./kept { fetch }
 import ./loads { Rush, booklet, shelve }
 
@@ -34,6 +34,12 @@ fn main() {
   with_memory(ports, 512, () => keep_a_quarter(ports))
   with_memory(ports, 512, () => announce_inputs(ports))
   with_memory(ports, 128, () => finish_a_book_while_an_input_waits(ports))
+  with_memory(ports, 128, () => {
+    for _ in 0..30 { _ = kept.keep_unread(ports, booklet) }
+    for mib in [16, 12, 32, 64] {
+      for word in ["page 1 2", "point 1 1"] { send_too_much(ports, word, mib << 20) }
+    }
+  })
 }
 
 // A quarter of the memory is a little over 67 of these books.
@@ -74,4 +80,16 @@ fn finish_a_book_while_an_input_waits(ports: Ports) {
 
 fn long_book(page_count: Int) -> Book {
   Book { kind: "big", page_count, body_size: 16, has_input: false }
+}
+
+// Nothing can be forgotten, and the worker isn't to blame.
+fn send_too_much(ports: Ports, start: Str, size: Size) {
+  var caller = sign_in(ports.callers, other_token), worker = sign_in(ports.workers, worker_token)
+  caller.connection.send("ask big 0\n")
+  worker.connection.send("ready big v1\n")
+  expect_message(edit worker.connection, "start 1 0", [])
+  worker.connection.send(concat(["page 1 1 1\na{start} {size}\n", List.filled(size, u8('?'))]))
+  expect_message(edit worker.connection, "stop 1", [])
+  expect_message(edit caller.connection, "page 1 1", "a")
+  expect_message(edit caller.connection, "failed relay-full", [])
 }

@@ -1342,6 +1342,22 @@ test "a shortage costs nothing while no question or answer would fail" with scen
   })
 }
 
+test "a body that there's no memory to read fails just its own run's answer, and keeps its worker"
+    with scenarios {
+  with_relay(() => {
+    _ = begin_answer("end 1 0\n")
+    ask("second")
+    expect send("a", "ready book v1\n") == "start 2 3\ntex"
+    runtime.simulate_memory_shortage(true)
+    (word, after) = each(("page", 1), ("point", 0))
+    tell("a", "{word} 1 {after} {large_body.size}\n{large_body}")
+    expect receive("second") == ""
+    expect send("a", "{word} 2 {after} {large_body.size}\n{large_body}") == "stop 2\n"
+    expect send_last("second", "") == "failed relay-full\n"
+    tell("a", "ready book v1\n")
+  })
+}
+
 test "a kept answer goes on when its caller is dropped for not reading" with scenarios {
   with_patient_relay(() => {
     marks = begin_kept()

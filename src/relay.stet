@@ -716,6 +716,24 @@ pub fn Relay.hear(edit self, edit tx: Tx, id: WorkerId, message: WorkerMessage, 
   }
 }
 
+// Deals with a page or a point that there was no memory to read.
+pub fn Relay.miss_output(edit self, edit tx: Tx, id: WorkerId, run: Int) {
+  // It fails just the answer that the worker is doing in that run, and counts no loss.
+  claim if (old @workers).get(id)?.run == run and (old self).job_of(id) is some(job_id) {
+    @transcript_of(job_id)?.ending is not none
+      and identical(@jobs.get(job_id)?.losses, (old @jobs).get(job_id)?.losses)
+      and same_jobs_but(old self, self, job_id)
+  } else {
+    identical(self, old self)
+  }
+
+  worker = @workers.at(id)
+  if run == worker.run and worker.activity is :working(job_id) {
+    @enforce_quotas(edit tx, job_id, false)
+    tx.wake_all(notify_caller(job_id))
+  }
+}
+
 fn Relay.hear_report(edit self, edit tx: Tx, id: JobId, worker_id: WorkerId, report: Report) {
   proved require @job_of(worker_id) == id
   claim if (old self).is_dispatched() and succeeds { @is_dispatched() }

@@ -70,6 +70,9 @@ pub fn has_room_for(body_size: Size) -> Bool {
   config.has_memory_for_growth(room_per_byte * body_size)
 }
 
+// Returns whether the process can read a body of this size at all, which takes twice that.
+pub fn can_read(body_size: Size) -> Bool { config.has_memory_for_growth(2 * body_size) }
+
 // The listener calls this when a connection ends in any way but by its handler returning.
 pub fn send_goodbye(socket: net.Conn, reason: listener.EndReason) {
   // These are the endings that can come partway through a message.

@@ -123,6 +123,9 @@ pub fn read_request(edit connection: Connection, make_room: fn(Size)) -> Request
 
 fn parse_bookmark(word: Str) -> Bookmark { bookmark.parse(word) else fail Refusal.unknown_answer }
 
+// A page or a point of this run was too large for the memory, and has been read past.
+pub data Skipped { run: Int }
+
 pub fn read_worker_message(edit connection: Connection, make_room: fn(Size)) -> WorkerMessage {
   // A page or a point only ever holds a body that has arrived whole.
   claim if succeeds {
@@ -144,9 +147,9 @@ pub fn read_worker_message(edit connection: Connection, make_room: fn(Size)) -> 
     ["ready", kind, format] => :ready(Skill { kind, format })
     ["alive"] => :alive
     ["page", run, number, size] =>
-      output(run, :page(parse_number(number), read_body(edit connection, size, make_room)))
+      output(run, :page(parse_number(number), read_output(edit connection, run, size, make_room)))
     ["point", run, after, size] =>
-      output(run, :point(parse_number(after), read_body(edit connection, size, make_room)))
+      output(run, :point(parse_number(after), read_output(edit connection, run, size, make_room)))
     ["end", run, page_count] => output(run, :end(parse_number(page_count)))
     ["bad-input", run] => :report(parse_number(run), :bad_input)
     ["bad-point", run] => :report(parse_number(run), :bad_point)
@@ -158,6 +161,24 @@ fn output(run: Str, take sent: Output) -> WorkerMessage {
   :report(parse_number(run), :output(sent))
 }
 
+// The listener would end the connection over a body that it can't hold, though the worker has done
+// nothing wrong.
+fn read_output(edit connection: Connection, run: Str, size_word: Str, make_room: fn(Size)) -> Blob {
+  read_body(edit connection, size_word, size => {
+    make_room(size)
+    if not session.can_read(size) { fail TooShort { size } }
+  }) catch TooShort(short) {
+    var left = short.size
+    while left > 0 {
+      left -= connection.read_some(min(left, max_small_body_size)).size
+    }
+
+    fail Skipped { run: parse_number(run) }
+  }
+}
+
+data TooShort { size: Size }
+
 fn parse_number(word: Str) -> Size {
   number = word.parse_digits(10) else fail Refusal.bad_message
   Size.of(number) else fail Refusal.bad_message
@@ -165,7 +186,7 @@ fn parse_number(word: Str) -> Size {
 
 // Fails unless the whole body arrives. A large one can't be read while memory is full, so
 // `make_room` is first told its size.
-fn read_body(edit connection: Connection, size_word: Str, make_room: fn(Size)) -> Blob {
+fn read_body<E>(edit connection: Connection, size_word: Str, make_room: fn(Size) fails E) -> Blob {
   claim if succeeds {
     size_word.parse_digits(10) == result.value.size
       and connection.consumed == old connection.consumed + result.value

@@ -46,6 +46,7 @@ pub fn handle_connection(edit connection: listener.Connection, tokens: config.To
     listener.Connection.wait_for_input_or,
   ]
   claim never uses Relay.hear except [pass_on_message]
+  claim never uses Relay.miss_output except [pass_on_message]
 
   serve(edit connection, tokens) catch Refusal(refusal) { session.refuse(edit connection, refusal) }
 }
@@ -164,11 +165,18 @@ fn pass_on_message(edit connection: listener.Connection, id: WorkerId) {
       and last session.has_room_for(message.body_size()) returned has_room
   }
 
-  claim if succeeds { Relay.hear returned _ }
+  claim if succeeds { Relay.hear returned _ or Relay.miss_output returned _ }
+
+  // Its answer only fails unheard if its body had to be skipped.
+  claim before Relay.miss_output(_, _, worker, _) {
+    worker == id and wire.read_worker_message failed _ and last session.can_read returned false
+  }
 
   message = wire.read_worker_message(edit connection, size => {
     if shared_state.read(Shared, state => state.is_working(id)) { room.make_for(size) }
-  })
+  }) catch wire.Skipped(skipped) {
+    return shared_state.change(Shared, (state, tx) => state.miss_output(edit tx, id, skipped.run))
+  }
 
   size = message.body_size()
   if not room.is_ample_for(size)

@@ -2,10 +2,7 @@
 
 ## Open questions about the spec
 
-- **Should a new question also take the place of an answer whose ending hasn't been sent?** The
-  ticket lets any that has ended and has no connection go, but rule 12 protects one that its owner
-  has never read to the end, and the ticket doesn't name that rule. So such an answer is passed
-  over, and an owner with 1,000 of them gets `too-many-questions` until it reads or forgets one.
+None.
 
 ## Rules that must always hold
 
@@ -27,9 +24,14 @@
 10. However often I rejoin, and from whichever bookmark, my finished copy has every page exactly
     once and in order, and none that was cut.
 11. Only its owner can read or cancel a kept answer.
-12. Until its ending has been sent, a kept answer is never forgotten early unless I ask.
+12. Until its ending has been sent, a kept answer is never forgotten early unless I ask. So it keeps
+    its place, and an owner with 1,000 of those gets `too-many-questions`.
 13. An owner never has more than 1,000 questions.
 14. Making a place for my question never costs another owner an answer.
+15. Finished books that could be forgotten never get a question refused, an answer failed, or a
+    caller or a worker cut off.
+16. No finished book goes for work that hasn't arrived yet while together they hold a quarter of the
+    memory limit or less.
 
 ## Other rules
 
@@ -46,8 +48,11 @@ PROTOCOL.md has the rules of the wire. Beyond those:
   its owner says so, or after `--keep` with no connection. Both end with the relay.
 - An ending has been *sent* once all of it was written to the answer's connection, whether or not it
   arrived. It stays sent, even if the caller then rejoins from an earlier bookmark and leaves again.
-- Finished answers are forgotten to make room in memory for an input, a page or a point. They aren't
-  forgotten for a new connection, or for the quarter in rule 8.
+- Finished answers are forgotten to make room in memory for an input, a page or a point, and for all
+  the connections that have signed in and the bodies that have begun to arrive on them. So in a
+  crowd, even a rejoin can cost some. They aren't forgotten for the quarter in rule 8.
+- Rule 16 counts the bytes of those books' inputs, pages and restart points. A book only goes early
+  if the newer ones hold more than the quarter without it.
 - One owner can fill the memory with kept answers that it never reads, even ones that have failed
   with `relay-full`. Everyone's questions are then refused until `--keep` runs out.
 - Finished answers that go to make room in memory stay gone, even if the question is then refused.
@@ -92,5 +97,9 @@ PROTOCOL.md has the rules of the wire. Beyond those:
   it's forgotten. A failed one's restart points are freed at once.
 - If the pages that failed those answers take the memory from 70% of the limit to 75%, a worker that
   adds another is disconnected, and no new one is let in. Rejoining and forgetting still work.
+- A page or a point over 64 KiB that there's no memory to read is skipped. Its answer fails with
+  `relay-full` without it, and its worker is only stopped.
+- If more bodies arrive together than fit with no finished books left, their senders wait or get
+  `failed relay-full`. A worker that's dropped in that way is lost like any other.
 - A worker that sends a page or a point over the size limit is lost like any other, so the caller
   ends up with `workers-failing`, and not `too-large`.

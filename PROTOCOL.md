@@ -59,9 +59,10 @@ reading that, and is otherwise reset.
 receiving the answer is closed in the same way, with `failed forgotten`.
 
 An answer, ended or not, is also forgotten once it has had no connection for `--keep` at a stretch,
-and within 2 s of that. Before the relay refuses a question or fails an answer for lack of memory,
-it forgets as many as it needs of those that have no connection and whose ending has been sent,
-longest unattended first.
+and within 2 s of that. Before the relay refuses a question, fails an answer or drops a client for
+lack of memory, it forgets as many as it needs of those that have no connection and whose ending has
+been sent, longest unattended first. It also forgets those in advance, in the same order, but only
+while the rest of them hold more than a quarter of its memory limit.
 
 When an owner that has 1,000 questions sends `ask` or `keep`, the relay makes a place by forgetting
 one of that owner's own: the longest unattended of those that have no connection and whose ending,
@@ -95,8 +96,9 @@ same KIND and FORMAT are *compatible*.
 Whatever a worker says about a run that's over is ignored.
 
 A worker may send any number of messages before it has read all of a `start` or a `resume`, and
-each takes effect as it arrives. But one that reads none of an order for `--silence` counts as dead,
-whatever it sends meanwhile.
+each takes effect as it arrives. It still has to read the rest, even if the run is over. One that
+reads none of an order for `--silence` counts as dead, whatever it sends meanwhile, and one that
+closes with some unread may lose its last messages.
 
 ## When a worker is lost
 

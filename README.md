@@ -61,6 +61,12 @@ To see a rejoin, run this next:
 
 - A kept answer is forgotten once it has had no connection for `--keep` at a stretch. If its ending
   has been sent, it may go sooner, to make room for others.
+- Expect a quarter of the memory limit's worth of finished books to stay, those that were read most
+  recently. With 512M, that's 68 books of 2 MB. Fewer stay, or none, when other work needs their
+  room. That's once all the answers, the connections and three times the bodies that are arriving
+  come to 70% of the limit. Twenty inputs of 8 MiB at once are enough to take them all from 512M.
+- Books of under about 16 KB share blocks of memory with other small data, so forgetting them may
+  free less than they held.
 - An owner may have 1,000 questions, kept answers included. Its next one takes the place of the
   finished answer of its own that has had no connection for longest. Only one whose ending has been
   sent can go, and if there's none, the question gets `failed too-many-questions`.
@@ -135,9 +141,14 @@ Rule 9 is only tested. For kept answers:
 14. Making a place never costs another owner an answer. Making room in memory can cost any owner
     its answers, and is done first.
 
+Rules 15 and 16 are only tested, apart from the arithmetic of 16: given the sizes of the finished
+books, oldest first, just those are chosen that leave more than the quota.
+
 Also, a client can't ask or work until its token has been accepted, and a question is only taken on
 after a check that there's memory for it. If a client that's turned away for lack of memory or
-connections gets a goodbye, it's `failed relay-full`.
+connections gets a goodbye, it's `failed relay-full`. Small pages are packed together in memory, and
+each comes back as it was added. Skipping a body for lack of memory ends one answer at most, and
+counts no loss.
 
 The proofs stop here:
 
@@ -172,8 +183,10 @@ are also checked at run time. A failed check drops that change.
   and the order in rule 13 rest on that.
 - That the time for which answers are kept is `--keep`, and that they go within 2 s of it. Closing a
   connection that has lost its answer, even a stuck one.
-- Forgetting finished answers before a question or an answer fails, longest unattended first, and no
-  more than are needed. [REVIEWS.md](REVIEWS.md) has two cases in which too few are forgotten.
+- Forgetting finished answers before a question or an answer fails or a client is cut off, longest
+  unattended first. How much room that takes is an estimate, which errs toward forgetting.
+- That a worker is heard while it's sent an order, that no `failed` line lands inside one, and that
+  a caller has its minute while memory is low. That just a skipped body's own bytes are read past.
 - That an owner's quota is 1,000, and that it isn't counted as full with fewer. That a question
   which is refused with `relay-full` takes no answer's place.
 - That no two answers have the same bookmarks, even across a restart. That rests on 112 random bits.
@@ -189,6 +202,10 @@ once. It also goes past each of those two limits, runs the relay out of memory, 
 quarter that waiting questions may have. test/keep.stet rejoins answers of both those sizes, takes
 over from a caller that's stuck in a 64 MiB page, and fills the memory with finished books. It also
 fills an owner's 1,000 places, and then asks with the largest input, and with the quarter full.
+test/finished.stet and test/together.stet fill the memory with finished books, and then send bodies
+together, pause callers, mix answers' pages and cut a long answer. test/crowded.stet draws loads of
+those kinds, but for the pauses. test/eager.stet has workers send up to 128 MiB of pages while they
+read their orders.
 
 No test has a client get `try-later`, which only a public address can, or be turned away for lack
 of connections.

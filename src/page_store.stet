@@ -40,7 +40,6 @@ fn Sheaf.new(first: Size, pages: [Blob]) -> Sheaf {
   bytes.reserve(pages.sum(page => page.value.size))
   for at, page in pages {
     invariant ends.size == at and bytes.size == (ends.last() else 0) == total_size(pages[..at])
-    invariant every index in 0..at { holds(bytes, ends, index, pages[index]) }
 
     bytes.extend(page.value)
     ends.push(bytes.size)

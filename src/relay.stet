@@ -832,6 +832,7 @@ fn Relay.believe_worker(edit self, edit tx: Tx, id: JobId, output: Output) {
     and @transcript_of(id) is some(after)
     and follows_output(before.answer, after, output)
 
+  prove @pause_of(id) is none  // It has a worker.
   edit job = @jobs.at_to_edit(id)
   job.dissenters.clear()
   if job.answer.discard_unmatched() {
@@ -840,6 +841,7 @@ fn Relay.believe_worker(edit self, edit tx: Tx, id: JobId, output: Output) {
     verdict = job.offer(output)
     prove verdict is :accepted  // So no claim rests on this panic.
     if verdict is not :accepted { panic("nothing is left to differ from") }
+    prove same_jobs_but(old self, self, id) and @pause_of(id) is none  // This steadies the proof.
     return
   }
 

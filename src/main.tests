@@ -6,12 +6,14 @@ import server/scenarios {
   checkpoint, close, connect_to, run_command, send_sigterm, start, wait, write_bytes,
   write_bytes_until,
 }
-import ./bookmark
-
-const caller_token = "caller-token-0123456789"
-const other_token = "other-token-0123456789"
-const worker_token = "worker-token-0123456789"
-const worker_port = 9000
+import ./scenes/bookmarks {
+  begin_kept, expect_unknown, fetch, finish_kept, keep, read_kept, rejoin, unmark, whole_book,
+}
+import ./scenes/clients {
+  add_worker, ask, begin_answer, begin_with_point, blurt, caller_token, large_body,
+  lose_first_worker, other_token, receive, receive_within, resume_at_point, send, send_last, tell,
+  worker_port, worker_token,
+}
 
 const relay_settings: List<Text> = [
   "CALLER_TOKENS=press:{caller_token},school:{other_token}",
@@ -27,46 +29,8 @@ fn with_patient_relay(scenario: fn()) {
   scenarios.run(main, settings: relay_settings + ["--silence=1h"], scenario)
 }
 
-// Sends text on the named connection, which stays open, and returns what arrives within a second.
-fn send(connection: Str, text: Str) -> Text {
-  write_bytes(connection, text, 1s).bytes().utf8_lossy()
-}
-
-// Sends text, and expects the relay to close the connection. Returns what it said first.
-fn send_last(connection: Str, text: Str) -> Text {
-  reply = write_bytes(connection, text, 1s)
-  expect reply.is_closed()
-  reply.bytes().utf8_lossy()
-}
-
-fn receive(connection: Str) -> Text { send(connection, "") }
-
-// Returns whatever arrives first within this time, and expects the connection to stay open.
-fn receive_within(connection: Str, time: Duration) -> Text {
-  reply = write_bytes_until(connection, "", time, reply => not reply.bytes().is_empty())
-  expect not reply.is_closed()
-  reply.bytes().utf8_lossy()
-}
-
-fn tell(connection: Str, text: Str) { expect send(connection, text) == "" }
-
-// Connects a worker that's ready to lay out a book, and returns any order that it gets at once.
-fn add_worker(name: Str, format: Str = "v1") -> Text {
-  connect_to(name, worker_port)
-  send(name, "hello {worker_token}\nready book {format}\n").trim_prefix("welcome\n")
-}
-
-fn ask(caller: Str, input: Str = "tex", token: Str = caller_token) {
-  expect send(caller, "hello {token}\nask book {input.size}\n{input}") == "welcome\n"
-}
-
-// Has the worker "a" begin an answer for "caller", and send these messages. Returns what the caller
-// gets.
-fn begin_answer(messages: Str) -> Text {
-  ask("caller")
-  expect add_worker("a") == "start 1 3\ntex"
-  tell("a", messages)
-  receive("caller")
+fn with_brief_keep(scenario: fn()) {
+  scenarios.run(main, settings: relay_settings + ["--keep=3s"], scenario)
 }
 
 test "callers and workers sign in on their own ports" with scenarios {
@@ -203,14 +167,6 @@ test "the caller discards from the first page that differs" with scenarios {
     tell("b", "page 1 1 1\napage 1 2 1\nBend 1 2\n")
     expect send_last("caller", "") == "discard 2 3\npage 2 1\nBdone 2\n"
   })
-}
-
-// Has "a" send the pages a to d, with the points P and Q after the first two, and then die.
-fn lose_first_worker() {
-  _ = begin_answer(
-    "page 1 1 1\napoint 1 1 1\nPpage 1 2 1\nbpoint 1 2 1\nQpage 1 3 1\ncpage 1 4 1\nd"
-  )
-  close("a")
 }
 
 test "the next worker resumes from the latest point, and its repeats aren't forwarded"
@@ -509,16 +465,6 @@ test "workers that crash one after another all count, though none has spoken in 
   })
 }
 
-// Has "a" send page 1, the point P and page 2, for a caller that asked "in".
-fn begin_with_point() {
-  ask("caller", "in")
-  expect add_worker("a") == "start 1 2\nin"
-  tell("a", "page 1 1 1\napoint 1 1 1\nPpage 1 2 1\nb")
-  expect receive("caller") == "page 1 1\napage 2 1\nb"
-}
-
-const resume_at_point = "resume 1 1 2 1\ninP"
-
 // Restarts each worker of a fleet once, while the oldest, numbered 0, is busy with a slow page. The
 // answer has to end up on a fresh worker, with its restart point.
 fn expect_to_survive_restarts(order: [Int], interval: Duration) {
@@ -773,9 +719,6 @@ test "callers that lose their workers at the same time each get their own pages"
   })
 }
 
-// The simulated network holds 64 KB for a client that isn't reading.
-const large_body = "x".repeat(300_000)
-
 test "a worker that hangs while it's sent its input or its point is replaced as soon as a silent one"
     with scenarios {
   with_relay(() => {
@@ -790,11 +733,6 @@ test "a worker that hangs while it's sent its input or its point is replaced as 
     wait(6s)
     expect receive("b") == "resume 1 1 {input.size} {state.size}\n{input}{state}"
   })
-}
-
-// Sends text, and reads only what has already arrived.
-fn blurt(connection: Str, text: Str) -> Text {
-  write_bytes_until(connection, text, 0s, _ => true).bytes().utf8_lossy()
 }
 
 const large_order = "start 1 {large_body.size}\n{large_body}"
@@ -937,45 +875,6 @@ test "a token's owner may have a thousand questions open, whatever others have" 
 
 // Kept answers
 
-// What a caller got, with the last word taken off each line that has a bookmark.
-data Marked { text: Text = "", bookmarks: List<Text> = [] }
-
-// Expects a bookmark on every line, but for `welcome`.
-fn unmark(received: Str) -> Marked {
-  var marked = Marked {}, rest = received.trim_prefix("welcome\n")
-  while not rest.is_empty() {
-    (line, after) = rest.cut('\n')
-    (start, last) = line.cut_last(' ')
-    mark = last else panic("no bookmark in {line}")
-    expect bookmark.parse(mark) is not none
-    size = if start.words().list() is ["page", _, digits] { digits.to_int() else 0 } else { 0 }
-    rest = after else panic("half a line")
-    marked.text.add("{start}\n{rest[..size]}")
-    marked.bookmarks.push(mark)
-    rest = rest[size..]
-  }
-
-  marked
-}
-
-// Returns the first bookmark.
-fn keep(caller: Str, token: Str = caller_token) -> Text {
-  reply = unmark(send(caller, "hello {token}\nkeep book 2\nin"))
-  expect reply.text == "kept\n"
-  reply.bookmarks[0]
-}
-
-// Has "a" send three pages of a kept answer to "caller", and the point P after the first. Returns
-// the bookmark for each number of pages.
-fn begin_kept() -> List<Text> {
-  first = keep("caller")
-  expect add_worker("a") == "start 1 2\nin"
-  tell("a", "page 1 1 3\nonepoint 1 1 1\nPpage 1 2 3\ntwopage 1 3 5\nthree")
-  reply = unmark(receive("caller"))
-  expect reply.text == "page 1 3\nonepage 2 3\ntwopage 3 5\nthree"
-  [first] + reply.bookmarks
-}
-
 test "each notice of a kept answer has a bookmark" with scenarios {
   with_relay(() => {
     _ = begin_kept()
@@ -1011,24 +910,6 @@ test "a shutdown doesn't wait for a kept answer" with scenarios {
     expect since.exit_codes() == [0] and checkpoint().at - since.at < 3000
     expect send_last("caller", "") == "failed shutting-down\n"
   })
-}
-
-// Rejoins on a new connection, and returns what comes after `kept`.
-fn rejoin(connection: Str, mark: Str) -> Marked {
-  reply = send(connection, "hello {caller_token}\nrejoin {mark}\n")
-  unmark(reply.strip_prefix("welcome\nkept {mark}\n") else panic("the reply was {reply}"))
-}
-
-// Rejoins, and closes the connection once it has gone quiet.
-fn fetch(mark: Str) -> Marked {
-  marked = rejoin("fetcher", mark)
-  close("fetcher")
-  marked
-}
-
-fn expect_unknown(message: Str, token: Str = caller_token) {
-  expect send_last("stranger", "hello {token}\n{message}\n") == "welcome\nfailed unknown-answer\n"
-  close("stranger")
 }
 
 test "a caller carries on from any of its bookmarks" with scenarios {
@@ -1233,10 +1114,6 @@ test "a second token of the same owner can rejoin and forget" with scenarios {
   })
 }
 
-fn with_brief_keep(scenario: fn()) {
-  scenarios.run(main, settings: relay_settings + ["--keep=3s"], scenario)
-}
-
 test "an answer is forgotten once it has had no connection for --keep at a stretch" with scenarios {
   with_brief_keep(() => {
     marks = begin_kept()
@@ -1289,14 +1166,6 @@ test "--keep has to be more than 0" with scenarios {
     addresses = "--callers=127.0.0.1:8090 --workers=127.0.0.1:{worker_port}"
     expect run_command("{addresses} --keep={each("0s", "-1s")}").exit_code == 2
   })
-}
-
-// Has "a" answer a kept question with one page, as its run with this number.
-fn finish_kept(caller: Str, run: Int, page: Str = "one") -> Text {
-  mark = keep(caller)
-  expect receive("a") == "start {run} 2\nin"
-  tell("a", "page {run} 1 {page.size}\n{page}end {run} 1\nready book v1\n")
-  mark
 }
 
 // Forgetting never ends a simulated shortage, so the relay forgets all that it may.
@@ -1384,22 +1253,6 @@ test "a shutdown waits for a kept answer's caller to finish its page too" with s
 }
 
 // Making a place
-
-const whole_book = "page 1 3\nonedone 1\n"
-const rejected_book = "page 1 3\nonefailed bad-input\n"
-
-// Has "a" give a kept question one page as this run, and the caller read it to its end and close.
-// Returns the first bookmark.
-fn read_kept(run: Int, token: Str = caller_token, is_rejected: Bool = false) -> Text {
-  mark = keep("reader", token)
-  expect receive("a") == "start {run} 2\nin"
-  ending = if is_rejected { "bad-input {run}" } else { "end {run} 1" }
-  _ = write_bytes("a", "page {run} 1 3\none{ending}\nready book v1\n", 0s)
-  expect unmark(send_last("reader", "")).text
-    == if is_rejected { rejected_book } else { whole_book }
-  close("reader")
-  mark
-}
 
 // Reads a kept book for each of these runs. Returns their bookmarks.
 fn read_books(first_run: Int, last_run: Int) -> List<Text> {

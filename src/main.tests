@@ -10,8 +10,8 @@ import ./scenes/bookmarks {
   begin_kept, expect_unknown, fetch, finish_kept, keep, read_kept, rejoin, unmark, whole_book,
 }
 import ./scenes/clients {
-  add_worker, ask, begin_answer, begin_with_point, blurt, caller_token, large_body,
-  lose_first_worker, other_token, receive, receive_within, resume_at_point, send, send_last, tell,
+  add_worker, ask, begin_answer, blurt, caller_token, first_two_pages, large_body, other_token,
+  receive, receive_within, resume_at_point, send, send_last, tell, with_one_point, with_two_points,
   worker_port, worker_token,
 }
 
@@ -87,7 +87,7 @@ test "a page is held back until its last byte has come" with scenarios {
 
 test "a caller that leaves stops its worker, whose late pages go to nobody" with scenarios {
   with_relay(() => {
-    _ = begin_answer("")
+    begin_answer("")
     ask("second", "other")
     close("caller")
     expect receive("a") == "stop 1\n"
@@ -100,7 +100,7 @@ test "a caller that leaves stops its worker, whose late pages go to nobody" with
 test "a worker that breaks the protocol is dropped, and the caller gets nothing of it"
     with scenarios {
   with_relay(() => {
-    _ = begin_answer("page 1 1 3\none")
+    begin_answer("page 1 1 3\none")
     message = each(
       "page 1 1 3\none",
       "page 1 3 5\nthree",
@@ -118,7 +118,7 @@ test "a worker that breaks the protocol is dropped, and the caller gets nothing 
       "\n",
     )
     expect send_last("a", message) == "failed bad-message\n"
-    expect add_worker("b") == "start 1 3\ntex"
+    expect add_worker("b") == "start 1 2\nin"
     expect receive("caller") == ""
   })
 }
@@ -153,7 +153,7 @@ test "a second worker finishes a dead one's answer, and half a page is never see
     expect begin_answer("page 1 1 3\nonepage 1 2 3\ntw") == "page 1 3\none"
     expect add_worker("b") == ""
     close("a")
-    expect receive("b") == "start 1 3\ntex"
+    expect receive("b") == "start 1 2\nin"
     tell("b", "page 1 1 3\nonepage 1 2 3\nTWOend 1 2\n")
     expect send_last("caller", "") == "page 2 3\nTWOdone 2\n"
   })
@@ -161,7 +161,7 @@ test "a second worker finishes a dead one's answer, and half a page is never see
 
 test "the caller discards from the first page that differs" with scenarios {
   with_relay(() => {
-    _ = begin_answer("page 1 1 1\napage 1 2 1\nbpage 1 3 1\nc")
+    begin_answer("page 1 1 1\napage 1 2 1\nbpage 1 3 1\nc")
     close("a")
     _ = add_worker("b")
     tell("b", "page 1 1 1\napage 1 2 1\nBend 1 2\n")
@@ -172,8 +172,9 @@ test "the caller discards from the first page that differs" with scenarios {
 test "the next worker resumes from the latest point, and its repeats aren't forwarded"
     with scenarios {
   with_relay(() => {
-    lose_first_worker()
-    expect add_worker("b") == "resume 1 2 3 1\ntexQ"
+    begin_answer(with_two_points)
+    close("a")
+    expect add_worker("b") == "resume 1 2 2 1\ninQ"
     tell("b", "page 1 3 1\ncpage 1 4 1\nd")
     expect receive("caller") == ""
     tell("b", "page 1 5 1\neend 1 5\n")
@@ -183,19 +184,20 @@ test "the next worker resumes from the latest point, and its repeats aren't forw
 
 test "half a restart point is never used" with scenarios {
   with_relay(() => {
-    _ = begin_answer("page 1 1 1\napoint 1 1 1\nPpage 1 2 1\nbpoint 1 2 2\nQ")
+    begin_answer(with_one_point + "point 1 2 2\nQ")
     close("a")
-    expect add_worker("b") == "resume 1 1 3 1\ntexP"
+    expect add_worker("b") == resume_at_point
   })
 }
 
 test "a worker whose first repeat differs is sent back to an earlier point" with scenarios {
   with_relay(() => {
-    lose_first_worker()
+    begin_answer(with_two_points)
+    close("a")
     _ = add_worker("b")
     expect send("b", "page 1 3 1\nCpage 1 4 1\nD") == "stop 1\n"
     expect receive("caller") == ""
-    expect send("b", "ready book v1\n") == "resume 2 1 3 1\ntexP"
+    expect send("b", "ready book v1\n") == "resume 2 1 2 1\ninP"
     tell("b", "page 2 2 1\nbpage 2 3 1\nCend 2 3\n")
     expect send_last("caller", "") == "discard 3 4\npage 3 1\nCdone 3\n"
   })
@@ -203,11 +205,12 @@ test "a worker whose first repeat differs is sent back to an earlier point" with
 
 test "another worker is tried before the caller is told to discard" with scenarios {
   with_relay(() => {
-    lose_first_worker()
+    begin_answer(with_two_points)
+    close("a")
     _ = add_worker("b")
     expect add_worker("c") == ""
     expect send("b", "page 1 3 1\ncpage 1 4 1\nDpage 1 5 1\nEend 1 5\n") == "stop 1\n"
-    expect receive("c") == "resume 1 2 3 1\ntexQ"
+    expect receive("c") == "resume 1 2 2 1\ninQ"
     tell("c", "page 1 3 1\ncpage 1 4 1\ndpage 1 5 1\neend 1 5\n")
     expect send_last("caller", "") == "page 5 1\nedone 5\n"
   })
@@ -215,7 +218,8 @@ test "another worker is tried before the caller is told to discard" with scenari
 
 test "the third worker to differ is believed, though more are free" with scenarios {
   with_relay(() => {
-    lose_first_worker()
+    begin_answer(with_two_points)
+    close("a")
     for name in ["b", "c", "d", "e"] { _ = add_worker(name) }
     for name in ["b", "c", "d"] {
       _ = receive(name)
@@ -230,11 +234,12 @@ test "the third worker to differ is believed, though more are free" with scenari
 test "a worker that differed isn't asked for a second opinion, but can be the last resort"
     with scenarios {
   with_relay(() => {
-    lose_first_worker()
+    begin_answer(with_two_points)
+    close("a")
     for name in ["b", "c"] { _ = add_worker(name) }
     expect send("b", "page 1 3 1\ncpage 1 4 1\nDready book v1\n") == "stop 1\n"
     close("c")
-    expect receive_within("b", 2s) == "resume 2 2 3 1\ntexQ"
+    expect receive_within("b", 2s) == "resume 2 2 2 1\ninQ"
     tell("b", "page 2 3 1\ncpage 2 4 1\nD")
     expect receive("caller") == "discard 4 4\npage 4 1\nD"
   })
@@ -242,21 +247,23 @@ test "a worker that differed isn't asked for a second opinion, but can be the la
 
 test "a compatible worker is chosen over one that has waited longer" with scenarios {
   with_relay(() => {
-    lose_first_worker()
+    begin_answer(with_two_points)
+    close("a")
     expect add_worker("other", "v2") == ""
-    expect add_worker("b") == "resume 1 2 3 1\ntexQ"
+    expect add_worker("b") == "resume 1 2 2 1\ninQ"
   })
 }
 
 test "after half a minute, a worker with another format starts over and is compared"
     with scenarios {
   with_relay(() => {
-    lose_first_worker()
+    begin_answer(with_two_points)
+    close("a")
     expect add_worker("other", "v2") == ""
     wait(24s)
     expect send("other", "alive\n") == ""
     wait(6s)
-    expect receive("other") == "start 1 3\ntex"
+    expect receive("other") == "start 1 2\nin"
     tell("other", "page 1 1 1\napage 1 2 1\nBend 1 2\n")
     expect send_last("caller", "") == "discard 2 4\npage 2 1\nBdone 2\n"
   })
@@ -264,13 +271,11 @@ test "after half a minute, a worker with another format starts over and is compa
 
 test "a worker that goes silent is replaced, even partway through a page" with scenarios {
   with_relay(() => {
-    _ = begin_answer(
-      "page 1 1 1\napoint 1 1 1\nPpage 1 2 1\nb" + each("", "page 1", "page 1 3 2\nc")
-    )
+    begin_answer(with_one_point + each("", "page 1", "page 1 3 2\nc"))
     wait(20s)
     expect add_worker("b") == ""
     wait(10s)
-    expect receive("b") == "resume 1 1 3 1\ntexP"
+    expect receive("b") == resume_at_point
     expect send_last("a", "") == "failed timed-out\n"
     expect receive("caller") == ""
   })
@@ -279,7 +284,7 @@ test "a worker that goes silent is replaced, even partway through a page" with s
 test "a slow worker keeps its answer by saying that it's alive, and the caller waits"
     with scenarios {
   with_relay(() => {
-    _ = begin_answer("")
+    begin_answer("")
     for _ in 0..20 {
       wait(25s)
       tell("a", "alive\n")
@@ -306,8 +311,8 @@ test "being given a run doesn't restart a silent worker's time" with scenarios {
     ask("caller")
     expect add_worker("b") == ""
     wait(5s)
-    expect receive("b") == "start 1 3\ntex"
-    expect send_last("a", "") == "start 1 3\ntexfailed timed-out\n"
+    expect receive("b") == "start 1 2\nin"
+    expect send_last("a", "") == "start 1 2\ninfailed timed-out\n"
   })
 }
 
@@ -316,7 +321,7 @@ test "a worker that speaks after it's given a run has its full time again" with 
     _ = add_worker("a")
     wait(25s)
     ask("caller")
-    expect send("a", "alive\n") == "start 1 3\ntex"
+    expect send("a", "alive\n") == "start 1 2\nin"
     wait(28s)
     tell("a", "end 1 0\n")
     expect send_last("caller", "") == "done 0\n"
@@ -325,16 +330,17 @@ test "a worker that speaks after it's given a run has its full time again" with 
 
 test "a point that a worker can't load gives way to an earlier one" with scenarios {
   with_relay(() => {
-    lose_first_worker()
+    begin_answer(with_two_points)
+    close("a")
     _ = add_worker("b")
-    expect send("b", "bad-point 1\nready book v1\n") == "resume 2 1 3 1\ntexP"
-    expect send("b", "bad-point 2\nready book v1\n") == "start 3 3\ntex"
+    expect send("b", "bad-point 1\nready book v1\n") == "resume 2 1 2 1\ninP"
+    expect send("b", "bad-point 2\nready book v1\n") == "start 3 2\nin"
   })
 }
 
 test "a question that a worker rejects goes to no other" with scenarios {
   with_relay(() => {
-    _ = begin_answer("page 1 1 1\na")
+    begin_answer("page 1 1 1\na")
     _ = add_worker("b")
     tell("a", "bad-input 1\nready book v1\n")
     expect send_last("caller", "") == "failed bad-input\n"
@@ -345,7 +351,8 @@ test "a question that a worker rejects goes to no other" with scenarios {
 test "an answer that crashes every worker falls back to earlier points, and then fails"
     with scenarios {
   with_relay(() => {
-    lose_first_worker()
+    begin_answer(with_two_points)
+    close("a")
     var orders = List<Text>()
     for _ in 0..9 {
       wait(2s)
@@ -354,27 +361,27 @@ test "an answer that crashes every worker falls back to earlier points, and then
     }
 
     expect orders
-      == List<Text>.filled(2, "resume 1 2 3 1")
-        + List<Text>.filled(3, "resume 1 1 3 1")
-        + List<Text>.filled(4, "start 1 3")
+      == List<Text>.filled(2, "resume 1 2 2 1")
+        + List<Text>.filled(3, "resume 1 1 2 1")
+        + List<Text>.filled(4, "start 1 2")
     expect send_last("caller", "") == "failed workers-failing\n"
   })
 }
 
 test "a machine that takes a dozen workers down costs no restart point" with scenarios {
   with_relay(() => {
-    _ = begin_answer("page 1 1 1\napoint 1 1 1\nPpage 1 2 1\nb")
+    begin_answer(with_one_point)
     for n in 0..12 { _ = add_worker("w{n}") }
     close("a")
     for n in 0..12 { close("w{n}") }
     wait(2s)
-    expect add_worker("b") == "resume 1 1 3 1\ntexP"
+    expect add_worker("b") == resume_at_point
   })
 }
 
 test "nor does one that loses power, though its workers time out one by one" with scenarios {
   with_relay(() => {
-    _ = begin_answer("page 1 1 1\napoint 1 1 1\nPpage 1 2 1\nb")
+    begin_answer(with_one_point)
     for n in 0..12 {
       wait(1.5s)
       _ = add_worker("w{n}")
@@ -382,7 +389,7 @@ test "nor does one that loses power, though its workers time out one by one" wit
 
     wait(31s)
     expect receive("caller") == ""
-    expect add_worker("b") == "resume 1 1 3 1\ntexP"
+    expect add_worker("b") == resume_at_point
   })
 }
 
@@ -398,11 +405,11 @@ test "workers that go down together are one loss, however and whenever the relay
   is_healthy_busy: Bool,
 ) with scenarios {
   with_relay(() => {
-    input = if has_large_input { large_body } else { "tex" }
+    input = if has_large_input { large_body } else { "in" }
     order = "resume 1 1 {input.size} 1\n{input}P"
     ask("caller", input)
     _ = add_worker("a")
-    tell("a", "page 1 1 1\napoint 1 1 1\nPpage 1 2 1\nb")
+    tell("a", with_one_point)
 
     // After this loss, the point survives just one more.
     close("a")
@@ -436,12 +443,12 @@ test "workers that go down together are one loss, however and whenever the relay
 
 test "an answer that hangs one worker after another still fails at the tenth" with scenarios {
   with_relay(() => {
-    _ = begin_answer("")
+    begin_answer("")
     for n in 0..9 {
       wait(20s)
       expect add_worker("w{n}") == ""
       wait(12s)
-      expect send("w{n}", "alive\n") == "start 1 3\ntex"
+      expect send("w{n}", "alive\n") == "start 1 2\nin"
     }
 
     expect receive("caller") == ""
@@ -453,7 +460,7 @@ test "an answer that hangs one worker after another still fails at the tenth" wi
 test "workers that crash one after another all count, though none has spoken in between"
     with scenarios {
   with_relay(() => {
-    _ = begin_answer("")
+    begin_answer("")
     for n in 0..9 { _ = add_worker("w{n}") }
     close("a")
     for n in [0, 8, 1, 7, 2, 6, 3, 5, 4] {
@@ -469,7 +476,7 @@ test "workers that crash one after another all count, though none has spoken in 
 // answer has to end up on a fresh worker, with its restart point.
 fn expect_to_survive_restarts(order: [Int], interval: Duration) {
   with_patient_relay(() => {
-    begin_with_point()
+    expect begin_answer(with_one_point) == first_two_pages
     for n in 1..order.size { expect add_worker("old{n}") == "" }
     var received = List<Text>()
     for step, n in order {
@@ -517,7 +524,7 @@ const moment = 10ms
 test "an answer goes on at once after its first loss, and pauses for 1 to 2 s after its second"
     with scenarios {
   with_relay(() => {
-    begin_with_point()
+    expect begin_answer(with_one_point) == first_two_pages
     for name in ["b", "c", "d"] { expect add_worker(name) == "" }
     close("a")
     expect receive_within("b", moment) == resume_at_point
@@ -539,7 +546,7 @@ test "an answer goes on at once after its first loss, and pauses for 1 to 2 s af
 test "others get the free workers during a pause, and afterward the answer has its place in line"
     with scenarios {
   with_relay(() => {
-    begin_with_point()
+    expect begin_answer(with_one_point) == first_two_pages
     for name in ["b", "c"] { expect add_worker(name) == "" }
     close("a")
     expect receive("b") == resume_at_point
@@ -555,7 +562,7 @@ test "others get the free workers during a pause, and afterward the answer has i
 
 test "a caller that leaves during a pause leaves nothing behind" with scenarios {
   with_relay(() => {
-    begin_with_point()
+    expect begin_answer(with_one_point) == first_two_pages
     for name in ["b", "c"] { expect add_worker(name) == "" }
     close("a")
     expect receive("b") == resume_at_point
@@ -569,7 +576,7 @@ test "a caller that leaves during a pause leaves nothing behind" with scenarios 
 test "an answer doesn't wait its half minute again when a worker with another format dies"
     with scenarios {
   with_patient_relay(() => {
-    begin_with_point()
+    expect begin_answer(with_one_point) == first_two_pages
     for name in ["b", "c"] { expect add_worker(name, "v2") == "" }
     close("a")
     expect receive_within("b", 29.9s) == ""
@@ -645,7 +652,7 @@ test "a body over the limit is refused before it's read" with scenarios {
     too_large = (64 << 20) + 1
     expect send_last("greedy", "hello {caller_token}\nask book {too_large}\n")
       == "welcome\nfailed too-large\n"
-    _ = begin_answer("")
+    begin_answer("")
     expect send_last("a", "page 1 1 {too_large}\n") == "failed too-large\n"
   })
 }
@@ -684,7 +691,7 @@ test "--silence sets how long a worker may be silent, and can't be 0" with scena
 
 test "a shutdown tells both sides, and doesn't wait for the answer" with scenarios {
   with_relay(() => {
-    _ = begin_answer("page 1 1 1\na")
+    begin_answer("page 1 1 1\na")
     since = checkpoint()
     send_sigterm()
     expect since.exit_codes() == [0]
@@ -722,7 +729,7 @@ test "callers that lose their workers at the same time each get their own pages"
 test "a worker that hangs while it's sent its input or its point is replaced as soon as a silent one"
     with scenarios {
   with_relay(() => {
-    (input, state) = each((large_body, "P"), ("tex", large_body))
+    (input, state) = each((large_body, "P"), ("in", large_body))
     ask("caller", input)
     _ = add_worker("a")
     tell("a", "page 1 1 1\napoint 1 1 {state.size}\n{state}page 1 2 1\nb")
@@ -757,12 +764,12 @@ test "a worker can finish before it has read its order, and its next order comes
 test "the pages of a worker that stops reading its order stay" with scenarios {
   with_relay(() => {
     begin_large_order()
-    _ = blurt("a", "page 1 1 1\napoint 1 1 1\nPpage 1 2 1\nb" + each("", "page 1 3 2\nc"))
+    _ = blurt("a", with_one_point + each("", "page 1 3 2\nc"))
     wait(25s)
     expect add_worker("b") == ""
     wait(6s)
     expect receive("b") == "resume 1 1 {large_body.size} 1\n{large_body}P"
-    expect receive("caller") == "page 1 1\napage 2 1\nb"
+    expect receive("caller") == first_two_pages
     expect send_last("a", "") == ""
   })
 }
@@ -806,7 +813,7 @@ test "a shutdown waits for a worker to read the order that it's partway through"
 test "a caller that stops reading holds up no worker, and is dropped after a minute"
     with scenarios {
   with_relay(() => {
-    _ = begin_answer("")
+    begin_answer("")
     tell("a", "page 1 1 {large_body.size}\n{large_body}page 1 2 1\nb")
     for _ in 0..2 {
       wait(25s)
@@ -821,7 +828,7 @@ test "a caller that stops reading holds up no worker, and is dropped after a min
 
 test "a shutdown waits for a caller to read the page that it's partway through" with scenarios {
   with_relay(() => {
-    _ = begin_answer("")
+    begin_answer("")
     tell("a", "page 1 1 {large_body.size}\n{large_body}")
     (_, received) = tasks.all(send_sigterm, () => {
       wait(2s)
@@ -834,11 +841,11 @@ test "a shutdown waits for a caller to read the page that it's partway through" 
 
 test "what a caller gets doesn't depend on what another has asked or been sent" with scenarios {
   with_relay(() => {
-    secret = each("tex", "other")
+    secret = each("in", "other")
     ask("other", secret, other_token)
     _ = add_worker("b")
     tell("b", "page 1 1 {secret.size}\n{secret}point 1 1 1\nSpage 1 2 1\ns")
-    expect begin_answer("page 1 1 3\ntex") == "page 1 3\ntex"
+    expect begin_answer("page 1 1 2\nin") == "page 1 2\nin"
     tell("a", "end 1 1\n")
     expect send_last("caller", "") == "done 1\n"
   })
@@ -898,7 +905,7 @@ test "a kept answer keeps its worker when its connection ends, with no bookmark 
 
     tell("a", "page 1 4 4\nfour")
     close("a")
-    expect add_worker("b") == "resume 1 1 2 1\ninP"
+    expect add_worker("b") == resume_at_point
   })
 }
 
@@ -1214,9 +1221,9 @@ test "a shortage costs nothing while no question or answer would fail" with scen
 test "a body that there's no memory to read fails just its own run's answer, and keeps its worker"
     with scenarios {
   with_relay(() => {
-    _ = begin_answer("end 1 0\n")
+    begin_answer("end 1 0\n")
     ask("second")
-    expect send("a", "ready book v1\n") == "start 2 3\ntex"
+    expect send("a", "ready book v1\n") == "start 2 2\nin"
     runtime.simulate_memory_shortage(true)
     (word, after) = each(("page", 1), ("point", 0))
     tell("a", "{word} 1 {after} {large_body.size}\n{large_body}")

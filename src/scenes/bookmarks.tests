@@ -1,7 +1,7 @@
 // Plays the callers of kept answers, whose lines end in bookmarks.
 import server/scenarios { close, start, write_bytes }
 import ../bookmark
-import ./clients { add_worker, caller_token, receive, send, send_last, tell }
+import ./clients { begin_run, caller_token, receive, send, send_last }
 
 // What a caller got, with the last word taken off each line that has a bookmark.
 pub data Marked { text: Text = "", bookmarks: List<Text> = [] }
@@ -35,31 +35,36 @@ pub fn keep(caller: Str, token: Str = caller_token) -> Text {
 // the bookmark for each number of pages.
 pub fn begin_kept() -> List<Text> {
   first = keep("caller")
-  expect add_worker("a") == "start 1 2\nin"
-  tell("a", "page 1 1 3\nonepoint 1 1 1\nPpage 1 2 3\ntwopage 1 3 5\nthree")
-  reply = unmark(receive("caller"))
+  reply = unmark(begin_run("page 1 1 3\nonepoint 1 1 1\nPpage 1 2 3\ntwopage 1 3 5\nthree"))
   expect reply.text == "page 1 3\nonepage 2 3\ntwopage 3 5\nthree"
   [first] + reply.bookmarks
 }
 
-// Has "a" answer a kept question with one page, as its run with this number.
-pub fn finish_kept(caller: Str, run: Int, page: Str = "one") -> Text {
-  mark = keep(caller)
+// Has "a" give a kept question one page as this run, end the run and say that it's ready again.
+// Returns the first bookmark, and leaves the rest unread.
+pub fn finish_kept(
+  caller: Str,
+  run: Int,
+  page: Str = "one",
+  token: Str = caller_token,
+  is_rejected: Bool = false,
+) -> Text {
+  mark = keep(caller, token)
   expect receive("a") == "start {run} 2\nin"
-  tell("a", "page {run} 1 {page.size}\n{page}end {run} 1\nready book v1\n")
+  ending = if is_rejected { "bad-input {run}" } else { "end {run} 1" }
+
+  // If this waited a second for a reply, as `tell` does, a thousand books would outlast --keep.
+  reply = write_bytes("a", "page {run} 1 {page.size}\n{page}{ending}\nready book v1\n", 100ms)
+  expect reply.bytes().is_empty()
   mark
 }
 
 pub const whole_book = "page 1 3\nonedone 1\n"
-pub const rejected_book = "page 1 3\nonefailed bad-input\n"
+const rejected_book = "page 1 3\nonefailed bad-input\n"
 
-// Has "a" give a kept question one page as this run, and the caller read it to its end and close.
-// Returns the first bookmark.
+// Finishes a kept answer, whose caller reads it to its end and closes.
 pub fn read_kept(run: Int, token: Str = caller_token, is_rejected: Bool = false) -> Text {
-  mark = keep("reader", token)
-  expect receive("a") == "start {run} 2\nin"
-  ending = if is_rejected { "bad-input {run}" } else { "end {run} 1" }
-  _ = write_bytes("a", "page {run} 1 3\none{ending}\nready book v1\n", 0s)
+  mark = finish_kept("reader", run, token: token, is_rejected: is_rejected)
   expect unmark(send_last("reader", "")).text
     == if is_rejected { rejected_book } else { whole_book }
   close("reader")

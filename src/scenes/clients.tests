@@ -43,33 +43,28 @@ pub fn add_worker(name: Str, format: Str = "v1") -> Text {
   send(name, "hello {worker_token}\nready book {format}\n").trim_prefix("welcome\n")
 }
 
-pub fn ask(caller: Str, input: Str = "tex", token: Str = caller_token) {
+pub fn ask(caller: Str, input: Str = "in", token: Str = caller_token) {
   expect send(caller, "hello {token}\nask book {input.size}\n{input}") == "welcome\n"
 }
 
-// Has the worker "a" begin an answer for "caller", and send these messages. Returns what the caller
-// gets.
-pub fn begin_answer(messages: Str) -> Text {
-  ask("caller")
-  expect add_worker("a") == "start 1 3\ntex"
+// Has the worker "a" take the question that "caller" has sent, and send these messages. Returns
+// what the caller gets.
+pub fn begin_run(messages: Str) -> Text {
+  expect add_worker("a") == "start 1 2\nin"
   tell("a", messages)
   receive("caller")
 }
 
-// Has "a" send the pages a to d, with the points P and Q after the first two, and then die.
-pub fn lose_first_worker() {
-  _ = begin_answer(
-    "page 1 1 1\napoint 1 1 1\nPpage 1 2 1\nbpoint 1 2 1\nQpage 1 3 1\ncpage 1 4 1\nd"
-  )
-  close("a")
+pub fn begin_answer(messages: Str) -> ignorable Text {
+  ask("caller")
+  begin_run(messages)
 }
 
-// Has "a" send page 1, the point P and page 2, for a caller that asked "in".
-pub fn begin_with_point() {
-  ask("caller", "in")
-  expect add_worker("a") == "start 1 2\nin"
-  tell("a", "page 1 1 1\napoint 1 1 1\nPpage 1 2 1\nb")
-  expect receive("caller") == "page 1 1\napage 2 1\nb"
-}
-
+// Two pages with the point P between them, what a caller gets of those, and the next worker's
+// order.
+pub const with_one_point = "page 1 1 1\napoint 1 1 1\nPpage 1 2 1\nb"
+pub const first_two_pages = "page 1 1\napage 2 1\nb"
 pub const resume_at_point = "resume 1 1 2 1\ninP"
+
+// The pages a to d, with the points P and Q after the first two.
+pub const with_two_points = with_one_point + "point 1 2 1\nQpage 1 3 1\ncpage 1 4 1\nd"

@@ -6,267 +6,31 @@ import server/scenarios {
   checkpoint, close, connect_to, run_command, send_sigterm, start, wait, write_bytes,
   write_bytes_until,
 }
-import ./scenes/bookmarks {
+import ./scenes/support/bookmarks {
   begin_kept, expect_unknown, fetch, finish_kept, keep, read_kept, rejoin, unmark, whole_book,
 }
-import ./scenes/clients {
+import ./scenes/support/clients {
   add_worker, ask, begin_answer, blurt, caller_token, first_two_pages, large_body, other_token,
   receive, receive_within, resume_at_point, send, send_last, tell, with_one_point, with_two_points,
   worker_port, worker_token,
 }
 
-const relay_settings: List<Text> = [
+pub const relay_settings: List<Text> = [
   "CALLER_TOKENS=press:{caller_token},school:{other_token}",
   "WORKER_TOKENS=layout:{worker_token}",
   "--callers=127.0.0.1:8090",
   "--workers=127.0.0.1:{worker_port}",
 ]
 
-fn with_relay(scenario: fn()) { scenarios.run(main, settings: relay_settings, scenario) }
+pub fn with_relay(scenario: fn()) { scenarios.run(main, settings: relay_settings, scenario) }
 
 // For a long scene, whose workers would otherwise have to keep saying that they're alive.
-fn with_patient_relay(scenario: fn()) {
+pub fn with_patient_relay(scenario: fn()) {
   scenarios.run(main, settings: relay_settings + ["--silence=1h"], scenario)
 }
 
-fn with_brief_keep(scenario: fn()) {
+pub fn with_brief_keep(scenario: fn()) {
   scenarios.run(main, settings: relay_settings + ["--keep=3s"], scenario)
-}
-
-test "callers and workers sign in on their own ports" with scenarios {
-  with_relay(() => {
-    expect send("caller", "hello {caller_token}\n") == "welcome\n"
-    connect_to("worker", worker_port)
-    expect send("worker", "hello {worker_token}\n") == "welcome\n"
-  })
-}
-
-test "one side's token is no good on the other's port" with scenarios {
-  with_relay(() => {
-    expect send_last("caller", "hello {worker_token}\n") == "failed bad-token\n"
-    connect_to("worker", worker_port)
-    expect send_last("worker", "hello {caller_token}\n") == "failed bad-token\n"
-  })
-}
-
-test "a connection has to begin by signing in" with scenarios {
-  with_relay(() => {
-    expect send_last("rude", "ask book 0\n") == "failed bad-message\n"
-    expect send_last("wordy", "hello {"x".repeat(2000)}\n") == "failed too-large\n"
-  })
-}
-
-test "pages reach the caller as they come, and the worker goes on to the next caller"
-    with scenarios {
-  with_relay(() => {
-    expect begin_answer("page 1 1 3\none") == "page 1 3\none"
-    ask("second", "other")
-    expect send("a", "page 1 2 4\nt\nwoend 1 2\nready book v1\n") == "start 2 5\nother"
-    expect send_last("caller", "") == "page 2 4\nt\nwodone 2\n"
-    tell("a", "end 2 0\n")
-    expect send_last("second", "") == "done 0\n"
-  })
-}
-
-test "a question waits for a worker of its kind" with scenarios {
-  with_relay(() => {
-    expect add_worker("a") == ""
-    expect send("caller", "hello {caller_token}\nask map 0\n") == "welcome\n"
-    expect receive("a") == ""
-    expect send("a", "ready map v1\n") == "start 1 0\n"
-  })
-}
-
-test "a page is held back until its last byte has come" with scenarios {
-  with_relay(() => {
-    expect begin_answer("page 1 1 3\non") == ""
-    tell("a", "e")
-    expect receive("caller") == "page 1 3\none"
-  })
-}
-
-test "a caller that leaves stops its worker, whose late pages go to nobody" with scenarios {
-  with_relay(() => {
-    begin_answer("")
-    ask("second", "other")
-    close("caller")
-    expect receive("a") == "stop 1\n"
-    expect send("a", "page 1 1 4\nlateready book v1\n") == "start 2 5\nother"
-    tell("a", "page 1 1 4\nlatepage 2 1 3\nnew")
-    expect receive("second") == "page 1 3\nnew"
-  })
-}
-
-test "a worker that breaks the protocol is dropped, and the caller gets nothing of it"
-    with scenarios {
-  with_relay(() => {
-    begin_answer("page 1 1 3\none")
-    message = each(
-      "page 1 1 3\none",
-      "page 1 3 5\nthree",
-      "page 2 2 3\ntwo",
-      "page 1 2 -3\n",
-      "page 1 2 99999999999999999999\n",
-      "point 1 2 1\nS",
-      "end 1 2\n",
-      "bad-point 1\n",
-      "ready book v1\n",
-      "page 0 2 3\ntwo",
-      "page 1 2\n",
-      "page 1 2 {1 << 60}\n",
-      "hurry\n",
-      "\n",
-    )
-    expect send_last("a", message) == "failed bad-message\n"
-    expect add_worker("b") == "start 1 2\nin"
-    expect receive("caller") == ""
-  })
-}
-
-test "a caller has to send one question, and nothing after it" with scenarios {
-  with_relay(() => {
-    message = each(
-      "ask book\n",
-      "ask book x\n",
-      "tell book 0\n",
-      "ask book 1\nab",
-      "keep book\n",
-      "rejoin\n",
-      "forget a b\n",
-    )
-    expect send_last("caller", "hello {caller_token}\n{message}") == "welcome\nfailed bad-message\n"
-    expect add_worker("a") == ""
-  })
-}
-
-test "a line may end in CR LF, and has to be UTF-8" with scenarios {
-  with_relay(() => {
-    expect begin_answer("page 1 1 2\r\n\r\n") == "page 1 2\n\r\n"
-    _ = add_worker("b")
-    reply = write_bytes("b", concat(["ready book ", [0xff], "\n"]), 1s)
-    expect reply.is_closed() and reply.bytes() == "failed bad-message\n".bytes
-  })
-}
-
-test "a second worker finishes a dead one's answer, and half a page is never seen" with scenarios {
-  with_relay(() => {
-    expect begin_answer("page 1 1 3\nonepage 1 2 3\ntw") == "page 1 3\none"
-    expect add_worker("b") == ""
-    close("a")
-    expect receive("b") == "start 1 2\nin"
-    tell("b", "page 1 1 3\nonepage 1 2 3\nTWOend 1 2\n")
-    expect send_last("caller", "") == "page 2 3\nTWOdone 2\n"
-  })
-}
-
-test "the caller discards from the first page that differs" with scenarios {
-  with_relay(() => {
-    begin_answer("page 1 1 1\napage 1 2 1\nbpage 1 3 1\nc")
-    close("a")
-    _ = add_worker("b")
-    tell("b", "page 1 1 1\napage 1 2 1\nBend 1 2\n")
-    expect send_last("caller", "") == "discard 2 3\npage 2 1\nBdone 2\n"
-  })
-}
-
-test "the next worker resumes from the latest point, and its repeats aren't forwarded"
-    with scenarios {
-  with_relay(() => {
-    begin_answer(with_two_points)
-    close("a")
-    expect add_worker("b") == "resume 1 2 2 1\ninQ"
-    tell("b", "page 1 3 1\ncpage 1 4 1\nd")
-    expect receive("caller") == ""
-    tell("b", "page 1 5 1\neend 1 5\n")
-    expect send_last("caller", "") == "page 5 1\nedone 5\n"
-  })
-}
-
-test "half a restart point is never used" with scenarios {
-  with_relay(() => {
-    begin_answer(with_one_point + "point 1 2 2\nQ")
-    close("a")
-    expect add_worker("b") == resume_at_point
-  })
-}
-
-test "a worker whose first repeat differs is sent back to an earlier point" with scenarios {
-  with_relay(() => {
-    begin_answer(with_two_points)
-    close("a")
-    _ = add_worker("b")
-    expect send("b", "page 1 3 1\nCpage 1 4 1\nD") == "stop 1\n"
-    expect receive("caller") == ""
-    expect send("b", "ready book v1\n") == "resume 2 1 2 1\ninP"
-    tell("b", "page 2 2 1\nbpage 2 3 1\nCend 2 3\n")
-    expect send_last("caller", "") == "discard 3 4\npage 3 1\nCdone 3\n"
-  })
-}
-
-test "another worker is tried before the caller is told to discard" with scenarios {
-  with_relay(() => {
-    begin_answer(with_two_points)
-    close("a")
-    _ = add_worker("b")
-    expect add_worker("c") == ""
-    expect send("b", "page 1 3 1\ncpage 1 4 1\nDpage 1 5 1\nEend 1 5\n") == "stop 1\n"
-    expect receive("c") == "resume 1 2 2 1\ninQ"
-    tell("c", "page 1 3 1\ncpage 1 4 1\ndpage 1 5 1\neend 1 5\n")
-    expect send_last("caller", "") == "page 5 1\nedone 5\n"
-  })
-}
-
-test "the third worker to differ is believed, though more are free" with scenarios {
-  with_relay(() => {
-    begin_answer(with_two_points)
-    close("a")
-    for name in ["b", "c", "d", "e"] { _ = add_worker(name) }
-    for name in ["b", "c", "d"] {
-      _ = receive(name)
-      _ = send(name, "page 1 3 1\ncpage 1 4 1\n{name.upper_ascii()}")
-    }
-
-    expect receive("e") == ""
-    expect receive("caller") == "discard 4 4\npage 4 1\nD"
-  })
-}
-
-test "a worker that differed isn't asked for a second opinion, but can be the last resort"
-    with scenarios {
-  with_relay(() => {
-    begin_answer(with_two_points)
-    close("a")
-    for name in ["b", "c"] { _ = add_worker(name) }
-    expect send("b", "page 1 3 1\ncpage 1 4 1\nDready book v1\n") == "stop 1\n"
-    close("c")
-    expect receive_within("b", 2s) == "resume 2 2 2 1\ninQ"
-    tell("b", "page 2 3 1\ncpage 2 4 1\nD")
-    expect receive("caller") == "discard 4 4\npage 4 1\nD"
-  })
-}
-
-test "a compatible worker is chosen over one that has waited longer" with scenarios {
-  with_relay(() => {
-    begin_answer(with_two_points)
-    close("a")
-    expect add_worker("other", "v2") == ""
-    expect add_worker("b") == "resume 1 2 2 1\ninQ"
-  })
-}
-
-test "after half a minute, a worker with another format starts over and is compared"
-    with scenarios {
-  with_relay(() => {
-    begin_answer(with_two_points)
-    close("a")
-    expect add_worker("other", "v2") == ""
-    wait(24s)
-    expect send("other", "alive\n") == ""
-    wait(6s)
-    expect receive("other") == "start 1 2\nin"
-    tell("other", "page 1 1 1\napage 1 2 1\nBend 1 2\n")
-    expect send_last("caller", "") == "discard 2 4\npage 2 1\nBdone 2\n"
-  })
 }
 
 test "a worker that goes silent is replaced, even partway through a page" with scenarios {
@@ -325,26 +89,6 @@ test "a worker that speaks after it's given a run has its full time again" with 
     wait(28s)
     tell("a", "end 1 0\n")
     expect send_last("caller", "") == "done 0\n"
-  })
-}
-
-test "a point that a worker can't load gives way to an earlier one" with scenarios {
-  with_relay(() => {
-    begin_answer(with_two_points)
-    close("a")
-    _ = add_worker("b")
-    expect send("b", "bad-point 1\nready book v1\n") == "resume 2 1 2 1\ninP"
-    expect send("b", "bad-point 2\nready book v1\n") == "start 3 2\nin"
-  })
-}
-
-test "a question that a worker rejects goes to no other" with scenarios {
-  with_relay(() => {
-    begin_answer("page 1 1 1\na")
-    _ = add_worker("b")
-    tell("a", "bad-input 1\nready book v1\n")
-    expect send_last("caller", "") == "failed bad-input\n"
-    expect receive("b") == ""
   })
 }
 
@@ -647,34 +391,6 @@ test "no fleet loses more than eleven workers to one bad question" (
   })
 }
 
-test "a body over the limit is refused before it's read" with scenarios {
-  with_relay(() => {
-    too_large = (64 << 20) + 1
-    expect send_last("greedy", "hello {caller_token}\nask book {too_large}\n")
-      == "welcome\nfailed too-large\n"
-    begin_answer("")
-    expect send_last("a", "page 1 1 {too_large}\n") == "failed too-large\n"
-  })
-}
-
-test "a line may have 1,024 bytes, and no more" with scenarios {
-  with_relay(() => {
-    _ = add_worker("a")
-    tell("a", "{"alive".pad_end(1024)}\n")
-    expect send_last("a", "{"alive".pad_end(1025)}\n") == "failed too-large\n"
-  })
-}
-
-test "a caller has a minute to ask" with scenarios {
-  with_relay(() => {
-    expect send("caller", "hello {caller_token}\n") == "welcome\n"
-    wait(58s)
-    expect receive("caller") == ""
-    wait(2s)
-    expect send_last("caller", "") == "failed timed-out\n"
-  })
-}
-
 test "--silence sets how long a worker may be silent, and can't be 0" with scenarios {
   with_relay(() => {
     addresses = "--callers=127.0.0.1:8090 --workers=127.0.0.1:{worker_port}"
@@ -698,31 +414,6 @@ test "a shutdown tells both sides, and doesn't wait for the answer" with scenari
     expect checkpoint().at - since.at < 3000
     expect send_last("caller", "") == "failed shutting-down\n"
     expect send_last("a", "").ends_with("failed shutting-down\n")
-  })
-}
-
-test "callers that lose their workers at the same time each get their own pages" with scenarios {
-  with_relay(() => {
-    for n in 0..3 {
-      ask("caller{n}", "{n}")
-      expect add_worker("first{n}") == "start 1 1\n{n}"
-    }
-
-    simulate(only: [], () => {
-      _ = tasks.map_index(3, n => {
-        tell("first{n}", "page 1 1 2\n{n}apoint 1 1 1\n{n}page 1 2 2\n{n}bpage 1 3 2\n{n}")
-        close("first{n}")
-        var order = add_worker("second{n}")
-        if order == "" { order = receive("second{n}") }
-        book = order.last_bytes(1)
-        expect order == "resume 1 1 1 1\n{book}{book}"
-        tell("second{n}", "page 1 2 2\n{book}bpage 1 3 2\n{book}cend 1 3\n")
-      })
-    })
-
-    for n in 0..3 {
-      expect send_last("caller{n}", "") == "page 1 2\n{n}apage 2 2\n{n}bpage 3 2\n{n}cdone 3\n"
-    }
   })
 }
 
@@ -836,18 +527,6 @@ test "a shutdown waits for a caller to read the page that it's partway through" 
     })
 
     expect received == "page 1 {large_body.size}\n{large_body}failed shutting-down\n"
-  })
-}
-
-test "what a caller gets doesn't depend on what another has asked or been sent" with scenarios {
-  with_relay(() => {
-    secret = each("in", "other")
-    ask("other", secret, other_token)
-    _ = add_worker("b")
-    tell("b", "page 1 1 {secret.size}\n{secret}point 1 1 1\nSpage 1 2 1\ns")
-    expect begin_answer("page 1 1 2\nin") == "page 1 2\nin"
-    tell("a", "end 1 1\n")
-    expect send_last("caller", "") == "done 1\n"
   })
 }
 

@@ -1,6 +1,6 @@
 // Plays the callers of kept answers, whose lines end in bookmarks.
 import server/scenarios { close, start, write_bytes }
-import ../bookmark
+import ../../bookmark
 import ./clients { begin_run, caller_token, receive, send, send_last }
 
 // What a caller got, with the last word taken off each line that has a bookmark.

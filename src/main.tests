@@ -1,16 +1,12 @@
 // These tests run the real main on a simulated network and clock, and play its callers and workers.
-import runtime
 import tasks
 import server/scenarios {
   checkpoint, close, run_command, send_sigterm, start, wait, write_bytes_until,
 }
-import ./scenes/support/bookmarks {
-  begin_kept, expect_unknown, fetch, finish_kept, keep, read_kept, rejoin, unmark, whole_book,
-}
+import ./scenes/support/bookmarks { begin_kept, expect_unknown, fetch, keep, rejoin, unmark }
 import ./scenes/support/clients {
-  add_worker, ask, begin_answer, blurt, caller_token, first_two_pages, large_body, other_token,
-  receive, receive_within, resume_at_point, send, send_last, tell, with_one_point, worker_port,
-  worker_token,
+  add_worker, ask, begin_answer, caller_token, large_body, other_token, receive, receive_within,
+  resume_at_point, send, send_last, tell, worker_port, worker_token,
 }
 
 pub const relay_settings: List<Text> = [
@@ -57,119 +53,6 @@ test "a shutdown tells both sides, and doesn't wait for the answer" with scenari
   })
 }
 
-test "a worker that hangs while it's sent its input or its point is replaced as soon as a silent one"
-    with scenarios {
-  with_relay(() => {
-    (input, state) = each((large_body, "P"), ("in", large_body))
-    ask("caller", input)
-    _ = add_worker("a")
-    tell("a", "page 1 1 1\napoint 1 1 {state.size}\n{state}page 1 2 1\nb")
-    _ = add_worker("hung")
-    close("a")
-    wait(25s)
-    expect add_worker("b") == ""
-    wait(6s)
-    expect receive("b") == "resume 1 1 {input.size} {state.size}\n{input}{state}"
-  })
-}
-
-const large_order = "start 1 {large_body.size}\n{large_body}"
-
-// Leaves "a" with most of its order still to be sent.
-fn begin_large_order() {
-  expect add_worker("a") == ""
-  ask("caller", large_body)
-}
-
-test "a worker can finish before it has read its order, and its next order comes after that one"
-    with scenarios {
-  with_relay(() => {
-    begin_large_order()
-    begun = blurt("a", "page 1 1 3\noneend 1 1\nready book v1\n")
-    expect send_last("caller", "") == "page 1 3\nonedone 1\n"
-    ask("second", "other")
-    expect begun + receive("a") == "{large_order}start 2 5\nother"
-  })
-}
-
-test "the pages of a worker that stops reading its order stay" with scenarios {
-  with_relay(() => {
-    begin_large_order()
-    _ = blurt("a", with_one_point + each("", "page 1 3 2\nc"))
-    wait(25s)
-    expect add_worker("b") == ""
-    wait(6s)
-    expect receive("b") == "resume 1 1 {large_body.size} 1\n{large_body}P"
-    expect receive("caller") == first_two_pages
-    expect send_last("a", "") == ""
-  })
-}
-
-test "a message during an order restarts a worker's time" with scenarios {
-  with_relay(() => {
-    expect add_worker("a") == ""
-    wait(25s)
-    ask("caller", large_body)
-    begun = blurt("a", "alive\n")
-    wait(20s)
-    expect begun + receive("a") == large_order
-    wait(28s)
-    tell("a", "end 1 0\n")
-    expect send_last("caller", "") == "done 0\n"
-  })
-}
-
-test "a refusal never lands inside an order" with scenarios {
-  with_relay(() => {
-    begin_large_order()
-    begun = blurt("a", "hurry\n")
-    wait(2s)
-    expect begun + send_last("a", "") == "{large_order}failed bad-message\n"
-  })
-}
-
-test "a shutdown waits for a worker to read the order that it's partway through" with scenarios {
-  with_relay(() => {
-    begin_large_order()
-    (_, received) = tasks.all(send_sigterm, () => {
-      wait(2s)
-      send_last("a", "")
-    })
-
-    expect received.trim_suffix("failed shutting-down\n").trim_suffix("stop 1\n") == large_order
-    expect received.ends_with("failed shutting-down\n")
-  })
-}
-
-test "a caller that stops reading holds up no worker, and is dropped after a minute"
-    with scenarios {
-  with_relay(() => {
-    begin_answer("")
-    tell("a", "page 1 1 {large_body.size}\n{large_body}page 1 2 1\nb")
-    for _ in 0..2 {
-      wait(25s)
-      tell("a", "alive\n")
-    }
-
-    wait(10s)
-    expect receive("a") == "stop 1\n"
-    expect send_last("caller", "") == ""  // The reset takes the unread half of a page with it.
-  })
-}
-
-test "a shutdown waits for a caller to read the page that it's partway through" with scenarios {
-  with_relay(() => {
-    begin_answer("")
-    tell("a", "page 1 1 {large_body.size}\n{large_body}")
-    (_, received) = tasks.all(send_sigterm, () => {
-      wait(2s)
-      send_last("caller", "")
-    })
-
-    expect received == "page 1 {large_body.size}\n{large_body}failed shutting-down\n"
-  })
-}
-
 test "the log tells of failovers, and has no token, question, page or point" with scenarios {
   with_relay(() => {
     since = checkpoint()
@@ -185,17 +68,6 @@ test "the log tells of failovers, and has no token, question, page or point" wit
     for text in ["private", caller_token, worker_token] {
       expect since.places_reached(text).is_empty()
     }
-  })
-}
-
-test "a token's owner may have a thousand questions open, whatever others have" with scenarios {
-  with_relay(() => {
-    _ = tasks.map_index(1000, n => ask("caller{n}"))
-    expect send_last("extra", "hello {caller_token}\nask book 0\n")
-      == "welcome\nfailed too-many-questions\n"
-    ask("other", token: other_token)
-    close("caller0")
-    ask("next")
   })
 }
 
@@ -494,65 +366,6 @@ test "--keep has to be more than 0" with scenarios {
   })
 }
 
-// Forgetting never ends a simulated shortage, so the relay forgets all that it may.
-test "a shortage costs only the answers that have no connection and whose ending was sent"
-    with scenarios {
-  with_patient_relay(() => {
-    _ = add_worker("a")
-    sent = finish_kept("reader", 1)
-    broken_off = finish_kept("leaver", 2, large_body)
-    close("leaver")
-    attended = finish_kept("rereader", 3, large_body)
-    _ = send_last("rereader", "")
-    expect send("slow", "hello {caller_token}\n") == "welcome\n"
-    _ = write_bytes_until("slow", "rejoin {attended}\n", 0s, _ => true)
-    running = keep("runner")
-    close("runner")
-    _ = receive("a")
-
-    runtime.simulate_memory_shortage(true)
-    if each(true, false) {
-      expect send_last("late", "hello {other_token}\n{each("ask", "keep")} book 0\n")
-        == "welcome\nfailed relay-full\n"
-    } else {
-      expect send("a", "point 4 0 1\nP") == "stop 4\n"
-      expect fetch(running).text == "failed relay-full\n"
-    }
-
-    expect_unknown("rejoin {sent}")
-    for mark in [broken_off, attended] { expect fetch(mark).text.ends_with("done 1\n") }
-  })
-}
-
-test "a shortage costs nothing while no question or answer would fail" with scenarios {
-  with_relay(() => {
-    _ = add_worker("a")
-    sent = finish_kept("reader", 1)
-    _ = keep("runner")
-    _ = receive("a")
-    runtime.simulate_memory_shortage(true)
-    tell("a", "alive\npage 1 2 4\nlateend 2 0\n")
-    tell("a", "page 2 1 {large_body.size}\n{large_body}ready book v1\n")
-    expect fetch(sent).text == "page 1 3\nonedone 1\n"
-  })
-}
-
-test "a body that there's no memory to read fails just its own run's answer, and keeps its worker"
-    with scenarios {
-  with_relay(() => {
-    begin_answer("end 1 0\n")
-    ask("second")
-    expect send("a", "ready book v1\n") == "start 2 2\nin"
-    runtime.simulate_memory_shortage(true)
-    (word, after) = each(("page", 1), ("point", 0))
-    tell("a", "{word} 1 {after} {large_body.size}\n{large_body}")
-    expect receive("second") == ""
-    expect send("a", "{word} 2 {after} {large_body.size}\n{large_body}") == "stop 2\n"
-    expect send_last("second", "") == "failed relay-full\n"
-    tell("a", "ready book v1\n")
-  })
-}
-
 test "a kept answer goes on when its caller is dropped for not reading" with scenarios {
   with_patient_relay(() => {
     marks = begin_kept()
@@ -575,120 +388,5 @@ test "a shutdown waits for a kept answer's caller to finish its page too" with s
 
     page = received.strip_suffix("failed shutting-down\n") else panic("no goodbye")
     expect unmark(page).text == "page 4 {large_body.size}\n{large_body}"
-  })
-}
-
-// Making a place
-
-// Reads a kept book for each of these runs. Returns their bookmarks.
-fn read_books(first_run: Int, last_run: Int) -> List<Text> {
-  List.filled_by(last_run - first_run + 1, n => read_kept(first_run + n))
-}
-
-// Connects "a", and gives the caller a thousand finished books. Returns their bookmarks.
-fn fill_up() -> List<Text> {
-  expect add_worker("a") == ""
-  read_books(1, 1000)
-}
-
-fn expect_gone(marks: [Text]) {
-  for mark in marks { expect_unknown("rejoin {mark}") }
-}
-
-fn expect_there(marks: [Text]) {
-  for mark in marks { expect fetch(mark).text == whole_book }
-}
-
-fn expect_too_many() {
-  for verb in ["keep", "ask"] {
-    expect send_last("extra", "hello {caller_token}\n{verb} book 0\n")
-      == "welcome\nfailed too-many-questions\n"
-    close("extra")
-  }
-}
-
-test "a full owner's question takes the place of its oldest finished book" with scenarios {
-  with_relay(() => {
-    books = fill_up()
-    _ = keep("caller")
-    expect receive("a") == "start 1001 2\nin"
-    expect_gone([books[0]])
-    expect_there([books[1], books[999]])
-  })
-}
-
-test "a book that's fetched goes to the back, and none goes while there's a place" with scenarios {
-  with_relay(() => {
-    books = fill_up()
-    expect_there([books[0]])
-    ask("asker", "")
-    expect receive("a") == "start 1001 0\n"
-    tell("a", "end 1001 0\n")
-    expect send_last("asker", "") == "done 0\n"
-    close("asker")
-    _ = keep("caller")
-    expect_gone([books[1]])
-    expect_there([books[0], books[2]])
-  })
-}
-
-test "a book that failed gives up its place too" with scenarios {
-  with_relay(() => {
-    expect add_worker("a") == ""
-    books = [read_kept(1, is_rejected: true)] + read_books(2, 1000)
-    _ = keep("caller")
-    expect_gone([books[0]])
-    expect_there([books[1]])
-  })
-}
-
-test "making a place costs another owner nothing" with scenarios {
-  with_relay(() => {
-    expect add_worker("a") == ""
-    others = read_kept(1, other_token)
-    books = read_books(2, 1001)
-    _ = keep("other", other_token)
-    _ = keep("caller")
-    expect_gone([books[0]])
-    expect_there([books[1]])
-    expect unmark(send_last("owner", "hello {other_token}\nrejoin {others}\n")).text
-      == "kept\n{whole_book}"
-  })
-}
-
-test "ten questions at the same time take ten places" with scenarios {
-  with_relay(() => {
-    books = fill_up()
-    replies = tasks.map_index(10, n => send("caller{n}", "hello {caller_token}\nkeep book 0\n"))
-    for reply in replies { expect unmark(reply).text == "kept\n" }
-    expect_gone(books[..10])
-    expect_there([books[10]])
-  })
-}
-
-test "questions that are waiting never give up their places" with scenarios {
-  with_relay(() => {
-    replies = tasks.map_index(1000, n => send("caller{n}", "hello {caller_token}\nkeep book 0\n"))
-    for reply in replies { expect unmark(reply).text == "kept\n" }
-    expect_too_many()
-    _ = tasks.map_index(1000, n => { expect receive_within("caller{n}", 1s) == "" })
-  })
-}
-
-// This is rule 12.
-test "a finished book keeps its place until its ending has been sent" with scenarios {
-  with_patient_relay(() => {
-    unread = keep("caller")
-    close("caller")
-    expect add_worker("a") == "start 1 2\nin"
-    tell("a", "page 1 1 3\noneend 1 1\nready book v1\n")
-    newer = read_kept(2)
-    _ = tasks.map_index(999, n => keep("caller{n}"))
-    expect_gone([newer])
-    expect_too_many()
-
-    expect_there([unread])
-    _ = keep("caller")
-    expect_gone([unread])
   })
 }

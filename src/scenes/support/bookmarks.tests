@@ -84,6 +84,11 @@ pub fn fetch(mark: Str) -> Marked {
   marked
 }
 
+pub fn forget(mark: Str, token: Str = caller_token) {
+  expect send_last("forgetter", "hello {token}\nforget {mark}\n") == "welcome\nforgotten\n"
+  close("forgetter")
+}
+
 pub fn expect_unknown(message: Str, token: Str = caller_token) {
   expect send_last("stranger", "hello {token}\n{message}\n") == "welcome\nfailed unknown-answer\n"
   close("stranger")

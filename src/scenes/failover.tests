@@ -1,10 +1,21 @@
 // Where a second worker begins, and whether its pages are joined to those of the first.
 import tasks
-import server/scenarios { close, wait }
+import server/scenarios { close, start, wait }
 import ../main { with_relay }
 import ./support/clients {
-  add_worker, ask, begin_answer, receive, receive_within, resume_at_point, send, send_last, tell,
-  with_one_point, with_two_points,
+  add_worker, ask, begin_answer, first_two_pages, receive, receive_within, resume_at_point, send,
+  send_last, tell, with_one_point, with_two_points,
+}
+
+// Returns these pages of a book, each after a line that begins with `start`. They have 2,000 bytes
+// and are all different.
+fn long_pages(start: Str, first: Int, last: Int) -> Text {
+  var text = ""
+  for number in first..=last {
+    text.add("{start} {number} 2000\n{"{number}".pad_end(2000)}")
+  }
+
+  text
 }
 
 test "a second worker finishes a dead one's answer, and half a page is never seen" with scenarios {
@@ -28,6 +39,29 @@ test "the caller discards from the first page that differs" with scenarios {
   })
 }
 
+test "a lone worker that says the book has no pages is believed" with scenarios {
+  with_relay(() => {
+    expect begin_answer("page 1 1 1\napage 1 2 1\nb") == first_two_pages
+    close("a")
+    expect add_worker("b") == "start 1 2\nin"
+    tell("b", "end 1 0\n")
+    expect send_last("caller", "") == "discard 1 2\ndone 0\n"
+  })
+}
+
+// The point and the difference both fall among pages that have been packed together.
+test "a difference in a page's last byte is found deep in a long book" with scenarios {
+  with_relay(() => {
+    messages = long_pages("page 1", 1, 40) + "point 1 40 1\nP" + long_pages("page 1", 41, 100)
+    expect begin_answer(messages) == long_pages("page", 1, 100)
+    close("a")
+    expect add_worker("b") == "resume 1 40 2 1\ninP"
+    other = "71".pad_end(1999) + "!"
+    tell("b", long_pages("page 1", 41, 70) + "page 1 71 2000\n{other}end 1 71\n")
+    expect send_last("caller", "") == "discard 71 100\npage 71 2000\n{other}done 71\n"
+  })
+}
+
 test "the next worker resumes from the latest point, and its repeats aren't forwarded"
     with scenarios {
   with_relay(() => {
@@ -46,6 +80,23 @@ test "half a restart point is never used" with scenarios {
     begin_answer(with_one_point + "point 1 2 2\nQ")
     close("a")
     expect add_worker("b") == resume_at_point
+  })
+}
+
+test "a point from before page 1 is neither refused nor used" with scenarios {
+  with_relay(() => {
+    expect begin_answer("point 1 0 1\nPpage 1 1 1\na") == "page 1 1\na"
+    close("a")
+    expect add_worker("b") == "start 1 2\nin"
+  })
+}
+
+test "a point over the size limit costs its worker, and leaves the earlier point" with scenarios {
+  with_relay(() => {
+    expect begin_answer(with_one_point) == first_two_pages
+    expect send_last("a", "point 1 2 67108865\n") == "failed too-large\n"
+    expect add_worker("b") == resume_at_point
+    expect receive("caller") == ""
   })
 }
 

@@ -1,11 +1,11 @@
 // Workers that are slow to read an order or speak meanwhile, and callers that are slow to read a
 // page.
 import tasks
-import server/scenarios { close, send_sigterm, wait }
+import server/scenarios { close, connect_to, send_sigterm, wait }
 import ../main { with_relay }
 import ./support/clients {
-  add_worker, ask, begin_answer, blurt, first_two_pages, large_body, receive, send_last, tell,
-  with_one_point,
+  add_worker, ask, begin_answer, blurt, first_two_pages, large_body, receive, send, send_last, tell,
+  with_one_point, worker_port, worker_token,
 }
 
 const large_order = "start 1 {large_body.size}\n{large_body}"
@@ -40,6 +40,25 @@ test "a worker can finish before it has read its order, and its next order comes
     expect send_last("caller", "") == "page 1 3\nonedone 1\n"
     ask("second", "other")
     expect begun + receive("a") == "{large_order}start 2 5\nother"
+  })
+}
+
+test "a worker can reject a point before it has read it, and still gets all of that order"
+    with scenarios {
+  with_relay(() => {
+    state = "01234567".repeat(1 << 20)
+    expect begin_answer("page 1 1 1\napoint 1 1 {state.size}\n{state}page 1 2 1\nb")
+      == first_two_pages
+    close("a")
+    connect_to("b", worker_port)
+    expect send("b", "hello {worker_token}\n") == "welcome\n"
+    expect blurt("b", "ready book v1\n") == ""
+    wait(1s)
+    begun = blurt("b", "bad-point 1\nready book v1\n")
+    expect begun.starts_with("resume 1 1 2 ") and begun.size < state.size
+    wait(1s)
+    expect begun + receive("b") == "resume 1 1 2 {state.size}\nin{state}start 2 2\nin"
+    expect receive("caller") == ""
   })
 }
 

@@ -1,21 +1,21 @@
 // Finished books must never cost any work. Each round fills a small relay with them, and draws a
 // load that would fit if they weren't there.
 import random { Rng }
-import ./harness { Book, Ports, with_memory }
-import ./kept
-import ./loads { BodyKind, Rush, shelve }
+import ./support/books { Book, booklet }
+import ./support/kept
+import ./support/loads { BodyKind, Rush, shelve }
+import ./support/relay { Ports, patient, with_relay }
 
 const memory_mib = 128
 
 type Load = rush | stall | early_pages | interleaved | discard
 
 fn main() {
-  ports = harness.read_ports()
   for load in Load.all {
     for seed in 0..3 {
       Log.line("drawing {load.name} with seed {seed}")
       var rng = random.new(u64(seed))
-      with_memory(ports, memory_mib, () => run(ports, load, edit rng))
+      with_relay(memory_mib: memory_mib, silence: patient, ports => run(ports, load, edit rng))
     }
   }
 }
@@ -25,7 +25,7 @@ fn run(ports: Ports, load: Load, edit rng: Rng) {
   match load {
     :rush => {
       // With these, leaving the finished books just a quarter of the memory isn't enough.
-      for _ in 0..12 { _ = kept.keep_unread(ports, loads.booklet) }
+      for _ in 0..12 { _ = kept.keep_unread(ports, booklet) }
       for kind in BodyKind.all {
         body_size = rng.between(50_000, 64_000) << (2 * rng.below(3))
         count = min((24 << 20) / body_size, 450)
@@ -34,7 +34,7 @@ fn run(ports: Ports, load: Load, edit rng: Rng) {
       }
     }
     :stall => {
-      for _ in 0..rng.between(6, 12) { _ = kept.keep_unread(ports, loads.booklet) }
+      for _ in 0..rng.between(6, 12) { _ = kept.keep_unread(ports, booklet) }
       page_size = rng.between(8, 4000)
       loads.stall_workers(ports, 900, page_size, rng.below(2) * rng.below(page_size))
     }

@@ -1,20 +1,18 @@
 // Runs the built relay with workers that send messages before they have read all of an order.
 import tasks
-import ./harness {
-  Book, Client, Ports, caller_token, expect_message, expect_silence, max_body_size, sign_in,
-  with_relay, worker_token,
-}
-import ./loads
+import ./support/books { Book, max_body_size }
+import ./support/clients { Client, expect_message, expect_silence, sign_in }
+import ./support/loads
+import ./support/relay { Ports, caller_token, with_relay, worker_token }
 
 fn main() {
-  ports = harness.read_ports()
-  with_relay(ports, [], () => {
+  with_relay(ports => {
     for (page_count, body_size) in [(128, 64 << 10), (1024, 32 << 10), (1024, 128 << 10)] {
       loads.lay_out_while_reading(ports, Book { kind: "eager", page_count, body_size }, 64 << 10)
     }
   })
 
-  with_relay(ports, [], 2s, () => {
+  with_relay(silence: 2s, ports => {
     talk_without_reading(ports)
     read_slowly_partway_through_a_page(ports)
   })

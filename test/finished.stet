@@ -1,40 +1,45 @@
 // Runs the built relay with its memory full of finished books, which mustn't cost it any work.
 import tasks
-import ./harness { Book, Ports, expect_message, other_token, sign_in, with_memory, worker_token }
-import ./kept { fetch }
-import ./loads { Rush, booklet, shelve }
+import ./support/books { Book, booklet }
+import ./support/clients { expect_message, expect_silence, sign_in }
+import ./support/kept { fetch }
+import ./support/loads { Rush, shelve }
+import ./support/relay { Ports, other_token, patient, with_relay, worker_token }
 
 fn main() {
-  ports = harness.read_ports()
-  with_memory(ports, 512, () => {
+  with_relay(memory_mib: 512, silence: patient, ports => {
     _ = shelve(ports, 220)
     loads.pause_callers(ports, 8, 8 << 20, 5s)
   })
 
-  with_memory(ports, 512, () => {
+  with_relay(memory_mib: 512, silence: patient, ports => {
     book = Book { kind: "book", page_count: 400, body_size: 2000, has_input: false }
     marks = loads.interleave(ports, book, 600, 20, 8 << 20)
     for mark in marks.last_items(50) { fetch(ports, book, mark) }
   })
 
-  with_memory(ports, 512, () => {
+  with_relay(memory_mib: 512, silence: patient, ports => {
     _ = shelve(ports, 220)
     loads.cut_back(ports, long_book(400_000), 0)
   })
 
-  with_memory(ports, 128, () => loads.cut_back(ports, long_book(1_000_000), 0))
+  with_relay(
+    memory_mib: 128,
+    silence: patient,
+    ports => loads.cut_back(ports, long_book(1_000_000), 0),
+  )
 
-  with_memory(ports, 512, () => {
+  with_relay(memory_mib: 512, silence: patient, ports => {
     unread = kept.keep_unread(ports, booklet)
     _ = shelve(ports, 220)
     loads.rush(ports, loads.twenty_large(:input), 30s)
     fetch(ports, booklet, unread)
   })
 
-  with_memory(ports, 512, () => keep_a_quarter(ports))
-  with_memory(ports, 512, () => announce_inputs(ports))
-  with_memory(ports, 128, () => finish_a_book_while_an_input_waits(ports))
-  with_memory(ports, 128, () => {
+  with_relay(memory_mib: 512, silence: patient, keep_a_quarter)
+  with_relay(memory_mib: 512, silence: patient, announce_inputs)
+  with_relay(memory_mib: 128, silence: patient, finish_a_book_while_an_input_waits)
+  with_relay(memory_mib: 128, silence: patient, ports => {
     for _ in 0..30 { _ = kept.keep_unread(ports, booklet) }
     for mib in [16, 12, 32, 64] {
       for word in ["page 1 2", "point 1 1"] { send_too_much(ports, word, mib << 20) }
@@ -55,7 +60,7 @@ fn announce_inputs(ports: Ports) {
   var callers = List.filled_by(20, _ => sign_in(ports.callers, other_token))
   for edit caller in callers {
     caller.connection.send("ask big {8 << 20}\n")
-    harness.expect_silence(edit caller, 10ms)
+    expect_silence(edit caller, 10ms)
   }
 
   for mark in marks { fetch(ports, booklet, mark) }

@@ -1,37 +1,28 @@
 // Runs the built relay with kept answers, at the largest sizes and with its memory full of them.
-import exec
 import tasks
-import ./harness {
-  Book, Ports, caller_token, expect_message, max_body_size, send_pages, sign_in, with_client,
-  with_relay, worker_token,
-}
-import ./kept {
+import ./support/books { Book, booklet, max_body_size, typo }
+import ./support/clients { expect_message, expect_silence, send_pages, sign_in, with_client }
+import ./support/kept {
   expect_forgotten, expect_marked, fetch, keep, keep_and_close, keep_and_read, keep_unread,
   write_book,
 }
+import ./support/relay { Ports, caller_token, with_relay, worker_token }
 
 const leaflet = Book { kind: "book", page_count: 1, body_size: 8 }
 const textbook = Book { kind: "book", page_count: 900, body_size: 100_000 }
 
 fn main() {
-  ports = harness.read_ports()
-  with_relay(ports, [], () => {
+  with_relay(ports => {
     take_over_from_a_stuck_caller(ports)
     come_back_later(ports, Book { kind: "largest", page_count: 32, body_size: max_body_size })
     come_back_later(ports, Book { kind: "longest", page_count: 1_000_000, body_size: 16 })
   })
 
-  with_relay(ports, [], () => make_places(ports))
-
-  half_a_gib = exec.Variable { name: "STET_MEMORY", value: "512M" }
-  with_relay(ports, [half_a_gib], () => make_room_for_new_books(ports))
-  with_relay(ports, [half_a_gib], () => make_room_for_the_largest_bodies(ports))
-  with_relay(ports, [half_a_gib], () => make_no_place_for_a_refused_question(ports))
-  with_relay(
-    ports,
-    [exec.Variable { name: "STET_MEMORY", value: "128M" }],
-    () => come_back_after_a_shortage(ports),
-  )
+  with_relay(make_places)
+  with_relay(memory_mib: 512, make_room_for_new_books)
+  with_relay(memory_mib: 512, make_room_for_the_largest_bodies)
+  with_relay(memory_mib: 512, make_no_place_for_a_refused_question)
+  with_relay(memory_mib: 128, come_back_after_a_shortage)
 }
 
 fn take_over_from_a_stuck_caller(ports: Ports) {
@@ -76,7 +67,6 @@ fn make_no_place_for_a_refused_question(ports: Ports) {
   var worker = sign_in(ports.workers, worker_token)
   worker.connection.send("ready book v1\n")
   worker.connection.flush()
-  typo = Book { kind: "typo", page_count: 0, body_size: 1 << 20 }
   var typos = List.filled_by(128, _ => keep(ports, typo))
   with_client(ports.callers, caller_token, caller => {
     caller.send("keep typo 1\nx")
@@ -92,7 +82,7 @@ fn make_no_place_for_a_refused_question(ports: Ports) {
 
   expect_forgotten(ports, marks[1])
   for mark in [marks[0], marks[2]] { fetch(ports, leaflet, mark) }
-  for edit waiting in typos { harness.expect_silence(edit waiting.0, 1ms) }
+  for edit waiting in typos { expect_silence(edit waiting.0, 1ms) }
 }
 
 // Three of these books fit, so the one that was never read leaves room for just the latest two.
@@ -105,7 +95,6 @@ fn make_room_for_new_books(ports: Ports) {
 
 // The memory is so full of finished books that these couldn't even be read.
 fn make_room_for_the_largest_bodies(ports: Ports) {
-  booklet = Book { kind: "booklet", page_count: 20, body_size: 100_000 }
   largest = Book { kind: "largest", page_count: 1, body_size: max_body_size }
   for _ in 0..200 { _ = keep_and_read(ports, booklet) }
   mark = keep_and_close(ports, largest)

@@ -1,14 +1,14 @@
 // Runs the built relay on real sockets, at the largest sizes that it allows and with many clients.
-import exec
 import tasks
-import ./harness {
-  Book, Client, Ports, caller_token, expect_message, expect_pages, expect_refusal, expect_silence,
-  max_body_size, other_token, send_pages, sign_in, with_client, with_relay, worker_token,
+import ./support/books { Book, max_body_size, typo }
+import ./support/clients {
+  Client, expect_message, expect_pages, expect_refusal, expect_silence, send_pages, sign_in,
+  with_client,
 }
+import ./support/relay { Ports, caller_token, other_token, with_relay, worker_token }
 
 fn main() {
-  ports = harness.read_ports()
-  with_relay(ports, [], () => {
+  with_relay(ports => {
     fail_over(ports, Book { kind: "largest", page_count: 32, body_size: max_body_size })
     fail_over(ports, Book { kind: "longest", page_count: 1_000_000, body_size: 16 })
     overrun(
@@ -28,7 +28,7 @@ fn main() {
     })
   })
 
-  with_relay(ports, [exec.Variable { name: "STET_MEMORY", value: "128M" }], () => {
+  with_relay(memory_mib: 128, ports => {
     ask_too_much(ports, 40 << 20)
     overrun(ports, Book { kind: "endless", page_count: 200, body_size: 1 << 20 }, "relay-full", 64)
 
@@ -37,9 +37,8 @@ fn main() {
     fail_over(ports, Book { kind: "next", page_count: 40, body_size: 1 << 20 })
   })
 
-  half_a_gib = exec.Variable { name: "STET_MEMORY", value: "512M" }
-  with_relay(ports, [half_a_gib], () => answer_beside_a_full_backlog(ports))
-  with_relay(ports, [half_a_gib], () => make_room_in_a_full_backlog(ports))
+  with_relay(memory_mib: 512, answer_beside_a_full_backlog)
+  with_relay(memory_mib: 512, make_room_in_a_full_backlog)
 }
 
 // One worker dies halfway through a page near the book's end, and another finishes the book.
@@ -143,8 +142,6 @@ fn make_room_in_a_full_backlog(ports: Ports) {
   expect_refusal(ask_typo(ports, 131))
   for edit client in waiting { expect_silence(edit client, 1ms) }
 }
-
-const typo = Book { kind: "typo", page_count: 0, body_size: 1 << 20 }
 
 // Leaves 128 MiB of questions waiting. Nothing says when the relay has taken one on, so this waits
 // after the two whose place in line matters.

@@ -1,13 +1,10 @@
 // Work that has to finish however many finished books the relay holds.
 import tasks
 import server/listener { Connection }
-import ./harness {
-  Book, Ports, caller_token, expect_message, expect_pages, other_token, send_pages, sign_in,
-  with_client, worker_token,
-}
+import ./books { Book, booklet }
+import ./clients { expect_message, expect_pages, send_pages, sign_in, with_client }
 import ./kept { expect_marked, keep_and_close, keep_and_read }
-
-pub const booklet = Book { kind: "booklet", page_count: 20, body_size: 100_000, has_input: false }
+import ./relay { Ports, caller_token, other_token, worker_token }
 
 // Leaves this many finished books, and returns their bookmarks.
 pub fn shelve(ports: Ports, count: Size) -> List<Text> {

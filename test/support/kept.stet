@@ -1,9 +1,9 @@
 // What the scripts do with kept answers.
 import tasks
 import server/listener { Connection }
-import ./harness {
-  Book, Client, Ports, caller_token, expect_message, send_pages, sign_in, with_client, worker_token,
-}
+import ./books { Book }
+import ./clients { Client, expect_message, send_pages, sign_in, with_client }
+import ./relay { Ports, caller_token, worker_token }
 
 // Returns the connection, and the answer's first bookmark.
 pub fn keep(ports: Ports, book: Book) -> (Client, Text) {

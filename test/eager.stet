@@ -1,7 +1,7 @@
 // Runs the built relay with workers that send messages before they have read all of an order.
 import tasks
 import ./support/books { Book, max_body_size }
-import ./support/clients { Client, expect_message, expect_silence, sign_in }
+import ./support/clients { Client, sign_in }
 import ./support/loads
 import ./support/relay { Ports, caller_token, with_relay, worker_token }
 
@@ -21,9 +21,9 @@ fn main() {
 // Returns a caller, and a worker that has read just the line of its large order.
 fn begin_large_order(ports: Ports) -> (Client, Client) {
   var caller = sign_in(ports.callers, caller_token), worker = sign_in(ports.workers, worker_token)
-  caller.connection.send(concat(["ask book {max_body_size}\n", List.filled(max_body_size, u8(0))]))
-  worker.connection.send("ready book v1\n")
-  expect_message(edit worker.connection, "start 1 {max_body_size}", [])
+  caller.send(concat(["ask book {max_body_size}\n", List.filled(max_body_size, u8(0))]))
+  worker.send("ready book v1\n")
+  worker.expect_message("start 1 {max_body_size}")
   (caller, worker)
 }
 
@@ -31,12 +31,7 @@ fn talk_without_reading(ports: Ports) {
   var (caller, worker) = begin_large_order(ports)
   for _ in 0..100 {
     _ = tasks.sleep(100ms)
-    {
-      worker.connection.send("alive\n")
-      worker.connection.flush()
-    } catch :aborted {
-      return expect_silence(edit caller, 1ms)
-    }
+    worker.send("alive\n") catch :aborted { return caller.expect_silence(1ms) }
   }
 
   panic("a worker that read nothing was left connected")
@@ -45,14 +40,12 @@ fn talk_without_reading(ports: Ports) {
 // That takes longer than --silence, but isn't silence.
 fn read_slowly_partway_through_a_page(ports: Ports) {
   var (caller, worker) = begin_large_order(ports)
-  worker.connection.send("page 1 1 3\no")
-  worker.connection.flush()
+  worker.send("page 1 1 3\no")
   for _ in 0..32 {
     _ = tasks.sleep(100ms)
     _ = worker.connection.read_exact(max_body_size / 32)
   }
 
-  worker.connection.send("ne")
-  worker.connection.flush()
-  expect_message(edit caller.connection, "page 1 3", "one")
+  worker.send("ne")
+  caller.expect_message("page 1 3", "one")
 }

@@ -1,7 +1,7 @@
 // Runs the built relay with its memory full of finished books, which mustn't cost it any work.
 import tasks
 import ./support/books { Book, booklet }
-import ./support/clients { expect_message, expect_silence, sign_in }
+import ./support/clients { sign_in }
 import ./support/kept { fetch }
 import ./support/loads { Rush, shelve }
 import ./support/relay { Ports, other_token, patient, with_relay, worker_token }
@@ -59,8 +59,8 @@ fn announce_inputs(ports: Ports) {
   marks = shelve(ports, 50)
   var callers = List.filled_by(20, _ => sign_in(ports.callers, other_token))
   for edit caller in callers {
-    caller.connection.send("ask big {8 << 20}\n")
-    expect_silence(edit caller, 10ms)
+    caller.send("ask big {8 << 20}\n")
+    caller.expect_silence(10ms)
   }
 
   for mark in marks { fetch(ports, booklet, mark) }
@@ -74,7 +74,7 @@ fn finish_a_book_while_an_input_waits(ports: Ports) {
   _ = tasks.all(
     () => {
       _ = tasks.sleep(2s)
-      kept.expect_marked_pages(edit reader.connection, book)
+      reader.expect_marked_pages(book)
     },
     () => {
       load = Rush { kind: :input, count: 1, body_size: 20 << 20, pieces: 1, gap: 0s }
@@ -90,11 +90,11 @@ fn long_book(page_count: Int) -> Book {
 // Nothing can be forgotten, and the worker isn't to blame.
 fn send_too_much(ports: Ports, start: Str, size: Size) {
   var caller = sign_in(ports.callers, other_token), worker = sign_in(ports.workers, worker_token)
-  caller.connection.send("ask big 0\n")
-  worker.connection.send("ready big v1\n")
-  expect_message(edit worker.connection, "start 1 0", [])
-  worker.connection.send(concat(["page 1 1 1\na{start} {size}\n", List.filled(size, u8('?'))]))
-  expect_message(edit worker.connection, "stop 1", [])
-  expect_message(edit caller.connection, "page 1 1", "a")
-  expect_message(edit caller.connection, "failed relay-full", [])
+  caller.send("ask big 0\n")
+  worker.send("ready big v1\n")
+  worker.expect_message("start 1 0")
+  worker.send(concat(["page 1 1 1\na{start} {size}\n", List.filled(size, u8('?'))]))
+  worker.expect_message("stop 1")
+  caller.expect_message("page 1 1", "a")
+  caller.expect_message("failed relay-full")
 }

@@ -1,10 +1,9 @@
 // Runs the built relay with kept answers, at the largest sizes and with its memory full of them.
 import tasks
 import ./support/books { Book, booklet, max_body_size, typo }
-import ./support/clients { expect_message, expect_silence, send_pages, sign_in, with_client }
+import ./support/clients { sign_in, with_client }
 import ./support/kept {
-  expect_forgotten, expect_marked, fetch, keep, keep_and_close, keep_and_read, keep_unread,
-  write_book,
+  expect_forgotten, fetch, keep, keep_and_close, keep_and_read, keep_unread, write_book,
 }
 import ./support/relay { Ports, caller_token, with_relay, worker_token }
 
@@ -29,7 +28,7 @@ fn take_over_from_a_stuck_caller(ports: Ports) {
   book = Book { kind: "book", page_count: 1, body_size: max_body_size }
   var (stuck, mark) = keep(ports, book)
   write_book(ports, book)
-  _ = expect_marked(edit stuck.connection, "page 1 {book.body_size}", [])
+  stuck.expect_marked("page 1 {book.body_size}")
   :whole(_) = tasks.within(30s, () => fetch(ports, book, mark)) else panic("the rejoin had to wait")
 
   // It's reset long before a caller that has only stopped reading would be.
@@ -43,7 +42,7 @@ fn come_back_later(ports: Ports, book: Book) {
   fetch(ports, book, mark)
   with_client(ports.callers, caller_token, caller => {
     caller.send("forget {mark}\n")
-    expect_message(edit caller, "forgotten", [])
+    caller.expect_message("forgotten")
   })
 }
 
@@ -65,24 +64,23 @@ fn make_places(ports: Ports) {
 fn make_no_place_for_a_refused_question(ports: Ports) {
   marks = List.filled_by(872, _ => keep_and_read(ports, leaflet))
   var worker = sign_in(ports.workers, worker_token)
-  worker.connection.send("ready book v1\n")
-  worker.connection.flush()
+  worker.send("ready book v1\n")
   var typos = List.filled_by(128, _ => keep(ports, typo))
   with_client(ports.callers, caller_token, caller => {
     caller.send("keep typo 1\nx")
-    expect_message(edit caller, "failed relay-full", [])
+    caller.expect_message("failed relay-full")
   })
 
   fetch(ports, leaflet, marks[0])
   with_client(ports.callers, caller_token, caller => {
     caller.send("keep book 0\n")
-    _ = expect_marked(edit caller, "kept", [])
-    expect_message(edit worker.connection, "start 1 0", [])
+    caller.expect_marked("kept")
+    worker.expect_message("start 1 0")
   })
 
   expect_forgotten(ports, marks[1])
   for mark in [marks[0], marks[2]] { fetch(ports, leaflet, mark) }
-  for edit waiting in typos { expect_silence(edit waiting.0, 1ms) }
+  for edit waiting in typos { waiting.0.expect_silence(1ms) }
 }
 
 // Three of these books fit, so the one that was never read leaves room for just the latest two.
@@ -99,12 +97,11 @@ fn make_room_for_the_largest_bodies(ports: Ports) {
   for _ in 0..200 { _ = keep_and_read(ports, booklet) }
   mark = keep_and_close(ports, largest)
   var worker = sign_in(ports.workers, worker_token)
-  worker.connection.send("ready {largest.kind} v1\n")
-  expect_message(edit worker.connection, "start 1 {largest.body_size}", largest.body(0))
+  worker.send("ready {largest.kind} v1\n")
+  worker.expect_message("start 1 {largest.body_size}", largest.body(0))
   for _ in 0..200 { _ = keep_and_read(ports, booklet) }
-  send_pages(edit worker.connection, largest, 1, 1)
-  worker.connection.send("end 1 1\n")
-  worker.connection.flush()
+  worker.send_pages(largest, 1, 1)
+  worker.send("end 1 1\n")
   fetch(ports, largest, mark)
 }
 
@@ -117,18 +114,17 @@ fn come_back_after_a_shortage(ports: Ports) {
   var workers = List.filled_by(400, _ => {
     _ = keep_and_close(ports, book)
     var worker = sign_in(ports.workers, worker_token)
-    worker.connection.send("ready book v1\n")
-    expect_message(edit worker.connection, "start 1 {book.body_size}", book.body(0))
-    send_pages(edit worker.connection, book, 1, 1)
+    worker.send("ready book v1\n")
+    worker.expect_message("start 1 {book.body_size}", book.body(0))
+    worker.send_pages(book, 1, 1)
     worker
   })
 
   for edit worker in workers {
-    worker.connection.send(concat(["point 1 1 {unread.body_size}\n", unread.body(1)]))
-    worker.connection.flush()
+    worker.send(concat(["point 1 1 {unread.body_size}\n", unread.body(1)]))
     _ = tasks.sleep(1ms)
   }
 
-  expect_message(edit workers[399].connection, "stop 1", [])
+  workers[399].expect_message("stop 1")
   fetch(ports, unread, mark)
 }

@@ -1,10 +1,7 @@
 // Runs the built relay on real sockets, at the largest sizes that it allows and with many clients.
 import tasks
 import ./support/books { Book, max_body_size, typo }
-import ./support/clients {
-  Client, expect_message, expect_pages, expect_refusal, expect_silence, send_pages, sign_in,
-  with_client,
-}
+import ./support/clients { Client, sign_in, with_client }
 import ./support/relay { Ports, caller_token, other_token, with_relay, worker_token }
 
 fn main() {
@@ -50,11 +47,11 @@ fn fail_over(ports: Ports, book: Book) {
     () => {
       with_client(ports.workers, worker_token, first => {
         first.send("ready {book.kind} v1\n")
-        expect_message(edit first, "start 1 {book.body_size}", book.body(0))
-        send_pages(edit first, book, 1, point)
+        first.expect_message("start 1 {book.body_size}", book.body(0))
+        first.send_pages(book, 1, point)
         first.send("point 1 {point} {book.body_size}\n")
         first.send(book.body(point))
-        send_pages(edit first, book, point + 1, torn_page - 1)
+        first.send_pages(book, point + 1, torn_page - 1)
         first.send("page 1 {torn_page} {book.body_size}\n")
         first.send(List.filled(book.body_size / 2, u8('?')))
       })
@@ -62,8 +59,8 @@ fn fail_over(ports: Ports, book: Book) {
       with_client(ports.workers, worker_token, second => {
         second.send("ready {book.kind} v1\n")
         order = "resume 1 {point} {book.body_size} {book.body_size}"
-        expect_message(edit second, order, book.body(0) + book.body(point))
-        send_pages(edit second, book, point + 1, book.page_count)
+        second.expect_message(order, book.body(0) + book.body(point))
+        second.send_pages(book, point + 1, book.page_count)
         second.send("end 1 {book.page_count}\n")
       })
     },
@@ -77,19 +74,19 @@ fn overrun(ports: Ports, book: Book, reason: Str, fewest_pages: Int) {
     () => with_client(ports.callers, caller_token, caller => {
       caller.send("ask {book.kind} 0\n")
       var received = 0
-      while caller.peek(4) == "page".bytes {
+      while caller.connection.peek(4) == "page".bytes {
         received += 1
-        expect_message(edit caller, "page {received} {book.body_size}", book.body(received))
+        caller.expect_message("page {received} {book.body_size}", book.body(received))
       }
 
-      expect_message(edit caller, "failed {reason}", [])
+      caller.expect_message("failed {reason}")
       if received < fewest_pages { panic("{book.kind} failed after only {received} pages") }
     }),
     () => with_client(ports.workers, worker_token, worker => {
       worker.send("ready {book.kind} v1\n")
-      expect_message(edit worker, "start 1 0", [])
-      send_pages(edit worker, book, 1, book.page_count)
-      expect_message(edit worker, "stop 1", [])
+      worker.expect_message("start 1 0")
+      worker.send_pages(book, 1, book.page_count)
+      worker.expect_message("stop 1")
     }),
   )
 }
@@ -97,32 +94,30 @@ fn overrun(ports: Ports, book: Book, reason: Str, fewest_pages: Int) {
 // There's no memory for this input, so a free worker doesn't help.
 fn ask_too_much(ports: Ports, size: Size) {
   var worker = sign_in(ports.workers, worker_token)
-  worker.connection.send("ready book v1\n")
-  expect_silence(edit worker, 500ms)
+  worker.send("ready book v1\n")
+  worker.expect_silence(500ms)
   var caller = sign_in(ports.callers, caller_token)
-  caller.connection.send(concat(["ask book {size}\n", List.filled(size, u8('?'))]))
-  expect_refusal(caller)
-  expect_silence(edit worker, 500ms)
+  caller.send(concat(["ask book {size}\n", List.filled(size, u8('?'))]))
+  caller.expect_refusal()
+  worker.expect_silence(500ms)
 }
 
 // Questions for a kind that nobody answers don't get in the way of someone else's answer.
 fn answer_beside_a_full_backlog(ports: Ports) {
   var waiting = fill_backlog(ports)
-  expect_refusal(ask_typo(ports, 129))
+  ask_typo(ports, 129).expect_refusal()
 
   book = Book { kind: "book", page_count: 900, body_size: 100_000 }
   var worker = sign_in(ports.workers, worker_token)
-  worker.connection.send("ready book v1\n")
-  expect_silence(edit worker, 500ms)
+  worker.send("ready book v1\n")
+  worker.expect_silence(500ms)
   var caller = sign_in(ports.callers, other_token)
-  caller.connection.send(concat(["ask book {typo.body_size}\n", typo.body(0)]))
-  caller.connection.flush()
-  expect_message(edit worker.connection, "start 1 {typo.body_size}", typo.body(0))
-  send_pages(edit worker.connection, book, 1, book.page_count)
-  worker.connection.send("end 1 {book.page_count}\n")
-  worker.connection.flush()
-  expect_pages(edit caller.connection, book)
-  for edit client in waiting { expect_silence(edit client, 1ms) }
+  caller.send(concat(["ask book {typo.body_size}\n", typo.body(0)]))
+  worker.expect_message("start 1 {typo.body_size}", typo.body(0))
+  worker.send_pages(book, 1, book.page_count)
+  worker.send("end 1 {book.page_count}\n")
+  caller.expect_pages(book)
+  for edit client in waiting { client.expect_silence(1ms) }
 }
 
 // A question's share comes back when it's canceled, and when it's begun.
@@ -131,16 +126,16 @@ fn make_room_in_a_full_backlog(ports: Ports) {
   _ = waiting.pop()
   _ = tasks.sleep(500ms)
   waiting.push(ask_typo(ports, 128))
-  expect_silence(edit waiting[127], 500ms)
-  expect_refusal(ask_typo(ports, 129))
+  waiting[127].expect_silence(500ms)
+  ask_typo(ports, 129).expect_refusal()
 
   var worker = sign_in(ports.workers, worker_token)
-  worker.connection.send("ready typo v1\n")
-  expect_message(edit worker.connection, "start 1 {typo.body_size}", typo.body(1))
+  worker.send("ready typo v1\n")
+  worker.expect_message("start 1 {typo.body_size}", typo.body(1))
   waiting.push(ask_typo(ports, 130))
-  expect_silence(edit waiting[128], 500ms)
-  expect_refusal(ask_typo(ports, 131))
-  for edit client in waiting { expect_silence(edit client, 1ms) }
+  waiting[128].expect_silence(500ms)
+  ask_typo(ports, 131).expect_refusal()
+  for edit client in waiting { client.expect_silence(1ms) }
 }
 
 // Leaves 128 MiB of questions waiting. Nothing says when the relay has taken one on, so this waits
@@ -149,7 +144,7 @@ fn fill_backlog(ports: Ports) -> List<Client> {
   var waiting = List<Client>()
   for number in 1..=128 {
     var client = ask_typo(ports, number)
-    expect_silence(edit client, if number is 1 | 128 { 500ms } else { 1ms })
+    client.expect_silence(if number is 1 | 128 { 500ms } else { 1ms })
     waiting.push(client)
   }
 
@@ -158,8 +153,7 @@ fn fill_backlog(ports: Ports) -> List<Client> {
 
 fn ask_typo(ports: Ports, number: Int) -> Client {
   var client = sign_in(ports.callers, caller_token)
-  client.connection.send(concat(["ask typo {typo.body_size}\n", typo.body(number)]))
-  client.connection.flush()
+  client.send(concat(["ask typo {typo.body_size}\n", typo.body(number)]))
   client
 }
 
@@ -167,6 +161,6 @@ fn read_book(ports: Ports, book: Book) {
   with_client(ports.callers, caller_token, caller => {
     caller.send("ask {book.kind} {book.body_size}\n")
     caller.send(book.body(0))
-    expect_pages(edit caller, book)
+    caller.expect_pages(book)
   })
 }

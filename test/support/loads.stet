@@ -1,9 +1,8 @@
 // Work that has to finish however many finished books the relay holds.
 import tasks
-import server/listener { Connection }
 import ./books { Book, booklet }
-import ./clients { expect_message, expect_pages, send_pages, sign_in, with_client }
-import ./kept { expect_marked, keep_and_close, keep_and_read }
+import ./clients { Client, sign_in, with_client }
+import ./kept { keep_and_close, keep_and_read }
 import ./relay { Ports, caller_token, other_token, worker_token }
 
 // Leaves this many finished books, and returns their bookmarks.
@@ -16,29 +15,29 @@ pub fn cut_back(ports: Ports, book: Book, repeats: Size) {
   mark = keep_and_close(ports, book)
   with_client(ports.workers, worker_token, first => {
     first.send("ready {book.kind} v1\n")
-    expect_message(edit first, "start 1 0", [])
-    send_pages(edit first, book, 1, book.page_count)
+    first.expect_message("start 1 0")
+    first.send_pages(book, 1, book.page_count)
     first.send("goodbye\n")
-    expect_message(edit first, "failed bad-message", [])
+    first.expect_message("failed bad-message")
   })
 
   with_client(ports.workers, worker_token, second => {
     second.send("ready {book.kind} v1\n")
-    expect_message(edit second, "start 1 0", [])
-    send_pages(edit second, book, 1, repeats)
+    second.expect_message("start 1 0")
+    second.send_pages(book, 1, repeats)
     second.send("page 1 {repeats + 1} 5\notherend 1 {repeats + 1}\ngoodbye\n")
-    expect_message(edit second, "failed bad-message", [])
+    second.expect_message("failed bad-message")
   })
 
   with_client(ports.callers, caller_token, caller => {
     caller.send("rejoin {mark}\n")
-    expect_message(edit caller, "kept {mark}", [])
+    caller.expect_message("kept {mark}")
     for number in 1..=repeats {
-      _ = expect_marked(edit caller, "page {number} {book.body_size}", book.body(number))
+      caller.expect_marked("page {number} {book.body_size}", book.body(number))
     }
 
-    _ = expect_marked(edit caller, "page {repeats + 1} 5", "other")
-    _ = expect_marked(edit caller, "done {repeats + 1}", [])
+    caller.expect_marked("page {repeats + 1} 5", "other")
+    caller.expect_marked("done {repeats + 1}")
   })
 }
 
@@ -52,40 +51,40 @@ pub fn interleave(
   point_size: Size,
 ) -> List<Text> {
   var caller = sign_in(ports.callers, other_token), worker = sign_in(ports.workers, worker_token)
-  caller.connection.send("ask long 0\n")
-  worker.connection.send("ready long v1\n")
-  expect_message(edit worker.connection, "start 1 0", [])
+  caller.send("ask long 0\n")
+  worker.send("ready long v1\n")
+  worker.expect_message("start 1 0")
 
   var marks = List<Text>(), last = 0
   for _ in 0..count {
     var (reader, mark) = kept.keep(ports, book)
     var writer = sign_in(ports.workers, worker_token)
-    writer.connection.send("ready {book.kind} v1\n")
-    expect_message(edit writer.connection, "start 1 0", [])
+    writer.send("ready {book.kind} v1\n")
+    writer.expect_message("start 1 0")
     for first in 1..=book.page_count by stride {
-      send_pages(edit writer.connection, book, first, first + stride - 1)
+      writer.send_pages(book, first, first + stride - 1)
       for number in first..first + stride {
         page = book.body(number)
-        _ = expect_marked(edit reader.connection, "page {number} {page.size}", page)
+        reader.expect_marked("page {number} {page.size}", page)
       }
 
       last += 1
-      send_pages(edit worker.connection, book, last, last)
-      expect_message(edit caller.connection, "page {last} {book.body_size}", book.body(last))
+      worker.send_pages(book, last, last)
+      caller.expect_message("page {last} {book.body_size}", book.body(last))
     }
 
-    writer.connection.send("end 1 {book.page_count}\n")
-    _ = expect_marked(edit reader.connection, "done {book.page_count}", [])
+    writer.send("end 1 {book.page_count}\n")
+    reader.expect_marked("done {book.page_count}")
     marks.push(mark)
   }
 
-  worker.connection.send("point 1 {last} {point_size}\n")
-  worker.connection.send(List.filled(point_size, u8('s')))
+  worker.send("point 1 {last} {point_size}\n")
+  worker.send(List.filled(point_size, u8('s')))
   last += 1
-  send_pages(edit worker.connection, book, last, last)
-  worker.connection.send("end 1 {last}\n")
-  expect_message(edit caller.connection, "page {last} {book.body_size}", book.body(last))
-  expect_message(edit caller.connection, "done {last}", [])
+  worker.send_pages(book, last, last)
+  worker.send("end 1 {last}\n")
+  caller.expect_message("page {last} {book.body_size}", book.body(last))
+  caller.expect_message("done {last}")
   marks
 }
 
@@ -95,16 +94,15 @@ pub fn lay_out_while_reading(ports: Ports, book: Book, step: Size, point_size: S
   input = List.filled(book.page_count * step - (point_size else 0), u8('i'))
   after = if point_size is none { 0 } else { 1 }
   var caller = sign_in(ports.callers, caller_token)
-  caller.connection.send(concat(["ask {book.kind} {input.size}\n", input]))
-  caller.connection.flush()
+  caller.send(concat(["ask {book.kind} {input.size}\n", input]))
   var order = "start 1 {input.size}"
   if point_size is some(size) {
     with_client(ports.workers, worker_token, first => {
       first.send("ready {book.kind} v1\n")
-      expect_message(edit first, order, input)
-      send_pages(edit first, book, 1, 1)
+      first.expect_message(order, input)
+      first.send_pages(book, 1, 1)
       first.send(concat(["point 1 1 {size}\n", List.filled(size, u8('i'))]))
-      send_pages(edit first, book, 2, 2)
+      first.send_pages(book, 2, 2)
     })
 
     order = "resume 1 1 {input.size} {size}"
@@ -112,15 +110,14 @@ pub fn lay_out_while_reading(ports: Ports, book: Book, step: Size, point_size: S
 
   last = after + book.page_count
   _ = tasks.all(
-    () => expect_pages(edit caller.connection, Book { ..book, page_count: last }),
+    () => caller.expect_pages(Book { ..book, page_count: last }),
     () => with_client(ports.workers, worker_token, worker => {
       worker.send("ready {book.kind} v1\n")
-      expect_message(edit worker, order, [])
+      worker.expect_message(order)
       piece = List.filled(step, u8('i'))
       for number in after + 1..=last {
-        if worker.read_exact(step) != piece { panic("the order was damaged") }
-        send_pages(edit worker, book, number, number)
-        worker.flush()
+        if worker.connection.read_exact(step) != piece { panic("the order was damaged") }
+        worker.send_pages(book, number, number)
       }
 
       worker.send("end 1 {last}\n")
@@ -133,11 +130,10 @@ pub fn pause_callers(ports: Ports, count: Size, page_size: Size, pause: Duration
   book = Book { kind: "big", page_count: 1, body_size: page_size, has_input: false }
   _ = tasks.map_index(count, _ => {
     var caller = sign_in(ports.callers, other_token)
-    caller.connection.send("ask big 0\n")
-    caller.connection.flush()
+    caller.send("ask big 0\n")
     kept.write_book(ports, book)
     _ = tasks.sleep(pause)
-    expect_pages(edit caller.connection, book)
+    caller.expect_pages(book)
   })
 }
 
@@ -154,32 +150,32 @@ pub fn rush(ports: Ports, load: Rush, time_limit: Duration) {
   book = Book { kind: "big", page_count: 1, body_size: load.body_size }
   :whole(_) = tasks.within(1s + time_limit, () => tasks.map_index(load.count, _ => {
     var caller = sign_in(ports.callers, other_token), worker = sign_in(ports.workers, worker_token)
-    worker.connection.send("ready big v1\n")
+    worker.send("ready big v1\n")
     _ = tasks.sleep(1s)  // By then they've all been welcomed.
     match load.kind {
       :input => {
-        caller.connection.send("ask big {load.body_size}\n")
-        trickle(edit caller.connection, book.input(), load)
-        expect_message(edit worker.connection, "start 1 {load.body_size}", book.input())
-        worker.connection.send("end 1 0\n")
-        expect_message(edit caller.connection, "done 0", [])
+        caller.send("ask big {load.body_size}\n")
+        trickle(edit caller, book.input(), load)
+        worker.expect_message("start 1 {load.body_size}", book.input())
+        worker.send("end 1 0\n")
+        caller.expect_message("done 0")
       }
       :page => {
-        caller.connection.send("ask big 0\n")
-        expect_message(edit worker.connection, "start 1 0", [])
-        worker.connection.send("page 1 1 {load.body_size}\n")
-        trickle(edit worker.connection, book.body(1), load)
-        worker.connection.send("end 1 1\n")
-        expect_pages(edit caller.connection, book)
+        caller.send("ask big 0\n")
+        worker.expect_message("start 1 0")
+        worker.send("page 1 1 {load.body_size}\n")
+        trickle(edit worker, book.body(1), load)
+        worker.send("end 1 1\n")
+        caller.expect_pages(book)
       }
     }
   })) else panic("the bodies took too long")
 }
 
-fn trickle(edit connection: Connection, body: [u8], load: Rush) {
+fn trickle(edit client: Client, body: [u8], load: Rush) {
   for n in 0..load.pieces {
     if n > 0 { _ = tasks.sleep(load.gap) }
-    connection.send(body[n * body.size / load.pieces..(n + 1) * body.size / load.pieces])
+    client.send(body[n * body.size / load.pieces..(n + 1) * body.size / load.pieces])
   }
 }
 
@@ -189,18 +185,18 @@ pub fn stall_workers(ports: Ports, count: Size, page_size: Size, sent: Size) {
   var workers = List.filled_by(count, _ => {
     _ = keep_and_close(ports, book)
     var worker = sign_in(ports.workers, worker_token)
-    worker.connection.send("ready {book.kind} v1\n")
-    expect_message(edit worker.connection, "start 1 0", [])
+    worker.send("ready {book.kind} v1\n")
+    worker.expect_message("start 1 0")
     worker
   })
 
   for edit worker in workers {
-    worker.connection.send(concat(["page 1 1 {page_size}\n", book.body(1)[..sent]]))
+    worker.send(concat(["page 1 1 {page_size}\n", book.body(1)[..sent]]))
   }
 
   _ = tasks.sleep(2s)
   for edit worker in workers {
-    worker.connection.send(concat([book.body(1)[sent..], "end 1 1\ngoodbye\n"]))
-    expect_message(edit worker.connection, "failed bad-message", [])
+    worker.send(concat([book.body(1)[sent..], "end 1 1\ngoodbye\n"]))
+    worker.expect_message("failed bad-message")
   }
 }

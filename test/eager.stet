@@ -1,9 +1,9 @@
 // Runs the built relay with workers that send messages before they have read all of an order.
 import tasks
 import ./support/books { Book, max_body_size }
-import ./support/clients { Client, sign_in }
+import ./support/clients { Client, ready_worker, sign_in }
 import ./support/loads
-import ./support/relay { Ports, caller_token, with_relay, worker_token }
+import ./support/relay { Ports, caller_token, with_relay }
 
 fn main() {
   with_relay(ports => {
@@ -20,9 +20,9 @@ fn main() {
 
 // Returns a caller, and a worker that has read just the line of its large order.
 fn begin_large_order(ports: Ports) -> (Client, Client) {
-  var caller = sign_in(ports.callers, caller_token), worker = sign_in(ports.workers, worker_token)
+  var caller = sign_in(ports.callers, caller_token)
   caller.send(concat(["ask book {max_body_size}\n", List.filled(max_body_size, u8(0))]))
-  worker.send("ready book v1\n")
+  var worker = ready_worker(ports, "book")
   worker.expect_message("start 1 {max_body_size}")
   (caller, worker)
 }

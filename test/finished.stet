@@ -1,10 +1,10 @@
 // Runs the built relay with its memory full of finished books, which mustn't cost it any work.
 import tasks
 import ./support/books { Book, booklet }
-import ./support/clients { sign_in }
+import ./support/clients { sign_in, start_worker }
 import ./support/kept { fetch }
 import ./support/loads { Rush, shelve }
-import ./support/relay { Ports, other_token, patient, with_relay, worker_token }
+import ./support/relay { Ports, other_token, patient, with_relay }
 
 fn main() {
   with_relay(memory_mib: 512, silence: patient, ports => {
@@ -89,10 +89,9 @@ fn long_book(page_count: Int) -> Book {
 
 // Nothing can be forgotten, and the worker isn't to blame.
 fn send_too_much(ports: Ports, start: Str, size: Size) {
-  var caller = sign_in(ports.callers, other_token), worker = sign_in(ports.workers, worker_token)
+  var caller = sign_in(ports.callers, other_token)
   caller.send("ask big 0\n")
-  worker.send("ready big v1\n")
-  worker.expect_message("start 1 0")
+  var worker = start_worker(ports, "big")
   worker.send(concat(["page 1 1 1\na{start} {size}\n", List.filled(size, u8('?'))]))
   worker.expect_message("stop 1")
   caller.expect_message("page 1 1", "a")

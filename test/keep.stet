@@ -1,11 +1,11 @@
 // Runs the built relay with kept answers, at the largest sizes and with its memory full of them.
 import tasks
 import ./support/books { Book, booklet, max_body_size, typo }
-import ./support/clients { sign_in, with_client }
+import ./support/clients { ready_worker, start_worker, with_caller }
 import ./support/kept {
   expect_forgotten, fetch, keep, keep_and_close, keep_and_read, keep_unread, write_book,
 }
-import ./support/relay { Ports, caller_token, with_relay, worker_token }
+import ./support/relay { Ports, with_relay }
 
 const leaflet = Book { kind: "book", page_count: 1, body_size: 8 }
 const textbook = Book { kind: "book", page_count: 900, body_size: 100_000 }
@@ -40,7 +40,7 @@ fn take_over_from_a_stuck_caller(ports: Ports) {
 fn come_back_later(ports: Ports, book: Book) {
   mark = keep_unread(ports, book)
   fetch(ports, book, mark)
-  with_client(ports.callers, caller_token, caller => {
+  with_caller(ports, caller => {
     caller.send("forget {mark}\n")
     caller.expect_message("forgotten")
   })
@@ -63,16 +63,15 @@ fn make_places(ports: Ports) {
 // The typos fill both their owner's last places and the quarter that waiting questions may have.
 fn make_no_place_for_a_refused_question(ports: Ports) {
   marks = List.filled_by(872, _ => keep_and_read(ports, leaflet))
-  var worker = sign_in(ports.workers, worker_token)
-  worker.send("ready book v1\n")
+  var worker = ready_worker(ports, "book")
   var typos = List.filled_by(128, _ => keep(ports, typo))
-  with_client(ports.callers, caller_token, caller => {
+  with_caller(ports, caller => {
     caller.send("keep typo 1\nx")
     caller.expect_message("failed relay-full")
   })
 
   fetch(ports, leaflet, marks[0])
-  with_client(ports.callers, caller_token, caller => {
+  with_caller(ports, caller => {
     caller.send("keep book 0\n")
     caller.expect_marked("kept")
     worker.expect_message("start 1 0")
@@ -96,9 +95,7 @@ fn make_room_for_the_largest_bodies(ports: Ports) {
   largest = Book { kind: "largest", page_count: 1, body_size: max_body_size }
   for _ in 0..200 { _ = keep_and_read(ports, booklet) }
   mark = keep_and_close(ports, largest)
-  var worker = sign_in(ports.workers, worker_token)
-  worker.send("ready {largest.kind} v1\n")
-  worker.expect_message("start 1 {largest.body_size}", largest.body(0))
+  var worker = start_worker(ports, largest.kind, largest.body(0))
   for _ in 0..200 { _ = keep_and_read(ports, booklet) }
   worker.send_pages(largest, 1, 1)
   worker.send("end 1 1\n")
@@ -113,9 +110,7 @@ fn come_back_after_a_shortage(ports: Ports) {
   book = Book { kind: "book", page_count: 1, body_size: 8 }
   var workers = List.filled_by(400, _ => {
     _ = keep_and_close(ports, book)
-    var worker = sign_in(ports.workers, worker_token)
-    worker.send("ready book v1\n")
-    worker.expect_message("start 1 {book.body_size}", book.body(0))
+    var worker = start_worker(ports, "book", book.body(0))
     worker.send_pages(book, 1, 1)
     worker
   })

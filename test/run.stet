@@ -1,8 +1,8 @@
 // Runs the built relay on real sockets, at the largest sizes that it allows and with many clients.
 import tasks
 import ./support/books { Book, max_body_size, typo }
-import ./support/clients { Client, sign_in, with_client }
-import ./support/relay { Ports, caller_token, other_token, with_relay, worker_token }
+import ./support/clients { Client, ready_worker, sign_in, start_worker, with_caller }
+import ./support/relay { Ports, caller_token, other_token, with_relay }
 
 fn main() {
   with_relay(ports => {
@@ -45,24 +45,20 @@ fn fail_over(ports: Ports, book: Book) {
   _ = tasks.all(
     () => read_book(ports, book),
     () => {
-      with_client(ports.workers, worker_token, first => {
-        first.send("ready {book.kind} v1\n")
-        first.expect_message("start 1 {book.body_size}", book.body(0))
-        first.send_pages(book, 1, point)
-        first.send("point 1 {point} {book.body_size}\n")
-        first.send(book.body(point))
-        first.send_pages(book, point + 1, torn_page - 1)
-        first.send("page 1 {torn_page} {book.body_size}\n")
-        first.send(List.filled(book.body_size / 2, u8('?')))
-      })
+      var first = start_worker(ports, book.kind, book.body(0))
+      first.send_pages(book, 1, point)
+      first.send("point 1 {point} {book.body_size}\n")
+      first.send(book.body(point))
+      first.send_pages(book, point + 1, torn_page - 1)
+      first.send("page 1 {torn_page} {book.body_size}\n")
+      first.send(List.filled(book.body_size / 2, u8('?')))
+      first.close()
 
-      with_client(ports.workers, worker_token, second => {
-        second.send("ready {book.kind} v1\n")
-        order = "resume 1 {point} {book.body_size} {book.body_size}"
-        second.expect_message(order, book.body(0) + book.body(point))
-        second.send_pages(book, point + 1, book.page_count)
-        second.send("end 1 {book.page_count}\n")
-      })
+      var second = ready_worker(ports, book.kind)
+      order = "resume 1 {point} {book.body_size} {book.body_size}"
+      second.expect_message(order, book.body(0) + book.body(point))
+      second.send_pages(book, point + 1, book.page_count)
+      second.send("end 1 {book.page_count}\n")
     },
   )
 }
@@ -71,7 +67,7 @@ fn fail_over(ports: Ports, book: Book) {
 // are told.
 fn overrun(ports: Ports, book: Book, reason: Str, fewest_pages: Int) {
   _ = tasks.all(
-    () => with_client(ports.callers, caller_token, caller => {
+    () => with_caller(ports, caller => {
       caller.send("ask {book.kind} 0\n")
       var received = 0
       while caller.connection.peek(4) == "page".bytes {
@@ -82,19 +78,17 @@ fn overrun(ports: Ports, book: Book, reason: Str, fewest_pages: Int) {
       caller.expect_message("failed {reason}")
       if received < fewest_pages { panic("{book.kind} failed after only {received} pages") }
     }),
-    () => with_client(ports.workers, worker_token, worker => {
-      worker.send("ready {book.kind} v1\n")
-      worker.expect_message("start 1 0")
+    () => {
+      var worker = start_worker(ports, book.kind)
       worker.send_pages(book, 1, book.page_count)
       worker.expect_message("stop 1")
-    }),
+    },
   )
 }
 
 // There's no memory for this input, so a free worker doesn't help.
 fn ask_too_much(ports: Ports, size: Size) {
-  var worker = sign_in(ports.workers, worker_token)
-  worker.send("ready book v1\n")
+  var worker = ready_worker(ports, "book")
   worker.expect_silence(500ms)
   var caller = sign_in(ports.callers, caller_token)
   caller.send(concat(["ask book {size}\n", List.filled(size, u8('?'))]))
@@ -108,8 +102,7 @@ fn answer_beside_a_full_backlog(ports: Ports) {
   ask_typo(ports, 129).expect_refusal()
 
   book = Book { kind: "book", page_count: 900, body_size: 100_000 }
-  var worker = sign_in(ports.workers, worker_token)
-  worker.send("ready book v1\n")
+  var worker = ready_worker(ports, "book")
   worker.expect_silence(500ms)
   var caller = sign_in(ports.callers, other_token)
   caller.send(concat(["ask book {typo.body_size}\n", typo.body(0)]))
@@ -129,9 +122,7 @@ fn make_room_in_a_full_backlog(ports: Ports) {
   waiting[127].expect_silence(500ms)
   ask_typo(ports, 129).expect_refusal()
 
-  var worker = sign_in(ports.workers, worker_token)
-  worker.send("ready typo v1\n")
-  worker.expect_message("start 1 {typo.body_size}", typo.body(1))
+  var worker = start_worker(ports, "typo", typo.body(1))
   waiting.push(ask_typo(ports, 130))
   waiting[128].expect_silence(500ms)
   ask_typo(ports, 131).expect_refusal()
@@ -158,7 +149,7 @@ fn ask_typo(ports: Ports, number: Int) -> Client {
 }
 
 fn read_book(ports: Ports, book: Book) {
-  with_client(ports.callers, caller_token, caller => {
+  with_caller(ports, caller => {
     caller.send("ask {book.kind} {book.body_size}\n")
     caller.send(book.body(0))
     caller.expect_pages(book)

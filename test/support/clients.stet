@@ -3,6 +3,7 @@ import net
 import tasks
 import server/listener { Connection }
 import ./books { Book }
+import ./relay { Ports, caller_token, worker_token }
 
 // Dropping this closes the connection.
 pub type Client { socket: net.Conn, pub connection: Connection }
@@ -14,6 +15,34 @@ pub fn sign_in(port: net.Port, token: Str) -> Client {
   client.send("hello {token}\n")
   client.expect_message("welcome")
   client
+}
+
+// Returns a worker that has said that it's ready for this kind.
+pub fn ready_worker(ports: Ports, kind: Str) -> Client {
+  var worker = sign_in(ports.workers, worker_token)
+  worker.send("ready {kind} v1\n")
+  worker
+}
+
+// Returns a worker that has been told to start on this input, as its run 1.
+pub fn start_worker(ports: Ports, kind: Str, input: [u8] = []) -> Client {
+  var worker = ready_worker(ports, kind)
+  worker.expect_message("start 1 {input.size}", input)
+  worker
+}
+
+pub fn with_caller(ports: Ports, talk: fn(edit Client) fails listener.EndReason) {
+  var caller = sign_in(ports.callers, caller_token)
+  talk(edit caller)
+}
+
+pub fn Client.close(take self) {}
+
+// Returns once the relay has heard all that this worker has sent, and has dropped it. No message
+// asks for that, so this sends one that doesn't exist, and waits for it to be refused.
+pub fn Client.leave_once_heard(edit self) {
+  @send("goodbye\n")
+  @expect_message("failed bad-message")
 }
 
 pub fn Client.send(edit self, bytes: [u8]) {
@@ -70,9 +99,4 @@ pub fn Client.expect_marked_pages(edit self, book: Book) {
   }
 
   @expect_marked("done {book.page_count}")
-}
-
-pub fn with_client(port: net.Port, token: Str, talk: fn(edit Client) fails listener.EndReason) {
-  var client = sign_in(port, token)
-  talk(edit client)
 }

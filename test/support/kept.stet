@@ -1,8 +1,8 @@
 // What the scripts do with kept answers.
 import tasks
 import ./books { Book }
-import ./clients { Client, sign_in, with_client }
-import ./relay { Ports, caller_token, worker_token }
+import ./clients { Client, sign_in, start_worker, with_caller }
+import ./relay { Ports, caller_token }
 
 // Returns the connection, and the answer's first bookmark.
 pub fn keep(ports: Ports, book: Book) -> (Client, Text) {
@@ -31,19 +31,14 @@ pub fn keep_and_read(ports: Ports, book: Book) -> Text {
 }
 
 pub fn write_book(ports: Ports, book: Book) {
-  with_client(ports.workers, worker_token, worker => {
-    worker.send("ready {book.kind} v1\n")
-    worker.expect_message("start 1 {book.input().size}", book.input())
-    worker.send_pages(book, 1, book.page_count)
-
-    // The refusal shows that the relay has heard all that came before.
-    worker.send("end 1 {book.page_count}\ngoodbye\n")
-    worker.expect_message("failed bad-message")
-  })
+  var worker = start_worker(ports, book.kind, book.input())
+  worker.send_pages(book, 1, book.page_count)
+  worker.send("end 1 {book.page_count}\n")
+  worker.leave_once_heard()
 }
 
 pub fn fetch(ports: Ports, book: Book, mark: Str) {
-  with_client(ports.callers, caller_token, caller => {
+  with_caller(ports, caller => {
     caller.send("rejoin {mark}\n")
     caller.expect_message("kept {mark}")
     caller.expect_marked_pages(book)
@@ -51,7 +46,7 @@ pub fn fetch(ports: Ports, book: Book, mark: Str) {
 }
 
 pub fn expect_forgotten(ports: Ports, mark: Str) {
-  with_client(ports.callers, caller_token, caller => {
+  with_caller(ports, caller => {
     caller.send("rejoin {mark}\n")
     caller.expect_message("failed unknown-answer")
   })

@@ -1,9 +1,9 @@
 // Work that has to finish however many finished books the relay holds.
 import tasks
 import ./books { Book, booklet }
-import ./clients { Client, sign_in, with_client }
+import ./clients { Client, ready_worker, sign_in, start_worker, with_caller }
 import ./kept { keep_and_close, keep_and_read }
-import ./relay { Ports, caller_token, other_token, worker_token }
+import ./relay { Ports, caller_token, other_token }
 
 // Leaves this many finished books, and returns their bookmarks.
 pub fn shelve(ports: Ports, count: Size) -> List<Text> {
@@ -13,23 +13,16 @@ pub fn shelve(ports: Ports, count: Size) -> List<Text> {
 // A worker sends the book and is lost. The next repeats `repeats` pages, and ends with another.
 pub fn cut_back(ports: Ports, book: Book, repeats: Size) {
   mark = keep_and_close(ports, book)
-  with_client(ports.workers, worker_token, first => {
-    first.send("ready {book.kind} v1\n")
-    first.expect_message("start 1 0")
-    first.send_pages(book, 1, book.page_count)
-    first.send("goodbye\n")
-    first.expect_message("failed bad-message")
-  })
+  var first = start_worker(ports, book.kind)
+  first.send_pages(book, 1, book.page_count)
+  first.leave_once_heard()
 
-  with_client(ports.workers, worker_token, second => {
-    second.send("ready {book.kind} v1\n")
-    second.expect_message("start 1 0")
-    second.send_pages(book, 1, repeats)
-    second.send("page 1 {repeats + 1} 5\notherend 1 {repeats + 1}\ngoodbye\n")
-    second.expect_message("failed bad-message")
-  })
+  var second = start_worker(ports, book.kind)
+  second.send_pages(book, 1, repeats)
+  second.send("page 1 {repeats + 1} 5\notherend 1 {repeats + 1}\n")
+  second.leave_once_heard()
 
-  with_client(ports.callers, caller_token, caller => {
+  with_caller(ports, caller => {
     caller.send("rejoin {mark}\n")
     caller.expect_message("kept {mark}")
     for number in 1..=repeats {
@@ -50,17 +43,14 @@ pub fn interleave(
   stride: Size,
   point_size: Size,
 ) -> List<Text> {
-  var caller = sign_in(ports.callers, other_token), worker = sign_in(ports.workers, worker_token)
+  var caller = sign_in(ports.callers, other_token)
   caller.send("ask long 0\n")
-  worker.send("ready long v1\n")
-  worker.expect_message("start 1 0")
+  var worker = start_worker(ports, "long")
 
   var marks = List<Text>(), last = 0
   for _ in 0..count {
     var (reader, mark) = kept.keep(ports, book)
-    var writer = sign_in(ports.workers, worker_token)
-    writer.send("ready {book.kind} v1\n")
-    writer.expect_message("start 1 0")
+    var writer = start_worker(ports, book.kind)
     for first in 1..=book.page_count by stride {
       writer.send_pages(book, first, first + stride - 1)
       for number in first..first + stride {
@@ -97,13 +87,11 @@ pub fn lay_out_while_reading(ports: Ports, book: Book, step: Size, point_size: S
   caller.send(concat(["ask {book.kind} {input.size}\n", input]))
   var order = "start 1 {input.size}"
   if point_size is some(size) {
-    with_client(ports.workers, worker_token, first => {
-      first.send("ready {book.kind} v1\n")
-      first.expect_message(order, input)
-      first.send_pages(book, 1, 1)
-      first.send(concat(["point 1 1 {size}\n", List.filled(size, u8('i'))]))
-      first.send_pages(book, 2, 2)
-    })
+    var first = start_worker(ports, book.kind, input)
+    first.send_pages(book, 1, 1)
+    first.send(concat(["point 1 1 {size}\n", List.filled(size, u8('i'))]))
+    first.send_pages(book, 2, 2)
+    first.close()
 
     order = "resume 1 1 {input.size} {size}"
   }
@@ -111,8 +99,8 @@ pub fn lay_out_while_reading(ports: Ports, book: Book, step: Size, point_size: S
   last = after + book.page_count
   _ = tasks.all(
     () => caller.expect_pages(Book { ..book, page_count: last }),
-    () => with_client(ports.workers, worker_token, worker => {
-      worker.send("ready {book.kind} v1\n")
+    () => {
+      var worker = ready_worker(ports, book.kind)
       worker.expect_message(order)
       piece = List.filled(step, u8('i'))
       for number in after + 1..=last {
@@ -121,7 +109,7 @@ pub fn lay_out_while_reading(ports: Ports, book: Book, step: Size, point_size: S
       }
 
       worker.send("end 1 {last}\n")
-    }),
+    },
   )
 }
 
@@ -149,8 +137,8 @@ pub fn twenty_large(kind: BodyKind) -> Rush {
 pub fn rush(ports: Ports, load: Rush, time_limit: Duration) {
   book = Book { kind: "big", page_count: 1, body_size: load.body_size }
   :whole(_) = tasks.within(1s + time_limit, () => tasks.map_index(load.count, _ => {
-    var caller = sign_in(ports.callers, other_token), worker = sign_in(ports.workers, worker_token)
-    worker.send("ready big v1\n")
+    var caller = sign_in(ports.callers, other_token)
+    var worker = ready_worker(ports, "big")
     _ = tasks.sleep(1s)  // By then they've all been welcomed.
     match load.kind {
       :input => {
@@ -184,10 +172,7 @@ pub fn stall_workers(ports: Ports, count: Size, page_size: Size, sent: Size) {
   book = Book { kind: "stalled", page_count: 1, body_size: page_size, has_input: false }
   var workers = List.filled_by(count, _ => {
     _ = keep_and_close(ports, book)
-    var worker = sign_in(ports.workers, worker_token)
-    worker.send("ready {book.kind} v1\n")
-    worker.expect_message("start 1 0")
-    worker
+    start_worker(ports, book.kind)
   })
 
   for edit worker in workers {
@@ -196,7 +181,7 @@ pub fn stall_workers(ports: Ports, count: Size, page_size: Size, sent: Size) {
 
   _ = tasks.sleep(2s)
   for edit worker in workers {
-    worker.send(concat([book.body(1)[sent..], "end 1 1\ngoodbye\n"]))
-    worker.expect_message("failed bad-message")
+    worker.send(concat([book.body(1)[sent..], "end 1 1\n"]))
+    worker.leave_once_heard()
   }
 }

@@ -197,15 +197,10 @@ are also checked at run time. A failed check drops that change.
 
 The tests play callers and workers against the real program on a simulated network, and run a random
 fleet of workers that die and disagree, for callers that rejoin from any of their bookmarks.
-test/run.stet fails over on real sockets, with a 2 GiB answer, a million pages, and 200 answers at
-once. It also goes past each of those two limits, runs the relay out of memory, and fills the
-quarter that waiting questions may have. test/keep.stet rejoins answers of both those sizes, takes
-over from a caller that's stuck in a 64 MiB page, and fills the memory with finished books. It also
-fills an owner's 1,000 places, and then asks with the largest input, and with the quarter full.
-test/finished.stet and test/together.stet fill the memory with finished books, and then send bodies
-together, pause callers, mix answers' pages and cut a long answer. test/crowded.stet draws loads of
-those kinds, but for the pauses. test/eager.stet has workers send up to 128 MiB of pages while they
-read their orders.
+The scripts in test/ run the built relay on real sockets, and each is named for what it tries. They
+fail over and rejoin with a 2 GiB answer and with a million pages, and fail over 200 answers at
+once. They also go past the limits, fill an owner's 1,000 places, run the relay out of memory, and
+give it work while its memory is full of finished books.
 
 No test has a client get `try-later`, which only a public address can, or be turned away for lack
 of connections.

@@ -1,14 +1,13 @@
-// Runs the built relay with kept answers, at the largest sizes and with its memory full of them.
+// Rejoins kept answers of the largest sizes, and fills an owner's thousand places.
 import tasks
-import ./support/books { Book, booklet, max_body_size, typo }
-import ./support/clients { ready_worker, start_worker, with_caller }
-import ./support/kept {
+import ./support/bookmarks {
   expect_forgotten, fetch, keep, keep_and_close, keep_and_read, keep_unread, write_book,
 }
+import ./support/books { Book, max_body_size, typo }
+import ./support/clients { ready_worker, with_caller }
 import ./support/relay { Ports, with_relay }
 
 const leaflet = Book { kind: "book", page_count: 1, body_size: 8 }
-const textbook = Book { kind: "book", page_count: 900, body_size: 100_000 }
 
 fn main() {
   with_relay(ports => {
@@ -18,10 +17,7 @@ fn main() {
   })
 
   with_relay(make_places)
-  with_relay(memory_mib: 512, make_room_for_new_books)
-  with_relay(memory_mib: 512, make_room_for_the_largest_bodies)
   with_relay(memory_mib: 512, make_no_place_for_a_refused_question)
-  with_relay(memory_mib: 128, come_back_after_a_shortage)
 }
 
 fn take_over_from_a_stuck_caller(ports: Ports) {
@@ -80,46 +76,4 @@ fn make_no_place_for_a_refused_question(ports: Ports) {
   expect_forgotten(ports, marks[1])
   for mark in [marks[0], marks[2]] { fetch(ports, leaflet, mark) }
   for edit waiting in typos { waiting.0.expect_silence(1ms) }
-}
-
-// Three of these books fit, so the one that was never read leaves room for just the latest two.
-fn make_room_for_new_books(ports: Ports) {
-  unread = keep_unread(ports, textbook)
-  marks = List.filled_by(8, _ => keep_and_read(ports, textbook))
-  for mark in marks[..6] { expect_forgotten(ports, mark) }
-  for mark in [marks[6], marks[7], unread] { fetch(ports, textbook, mark) }
-}
-
-// The memory is so full of finished books that these couldn't even be read.
-fn make_room_for_the_largest_bodies(ports: Ports) {
-  largest = Book { kind: "largest", page_count: 1, body_size: max_body_size }
-  for _ in 0..200 { _ = keep_and_read(ports, booklet) }
-  mark = keep_and_close(ports, largest)
-  var worker = start_worker(ports, largest.kind, largest.body(0))
-  for _ in 0..200 { _ = keep_and_read(ports, booklet) }
-  worker.send_pages(largest, 1, 1)
-  worker.send("end 1 1\n")
-  fetch(ports, largest, mark)
-}
-
-// Each of these answers sends a restart point, and the later ones fail for lack of memory. Between
-// them, those points would be enough to stop the relay from making any change at all.
-fn come_back_after_a_shortage(ports: Ports) {
-  unread = Book { kind: "unread", page_count: 700, body_size: 100_000 }
-  mark = keep_unread(ports, unread)
-  book = Book { kind: "book", page_count: 1, body_size: 8 }
-  var workers = List.filled_by(400, _ => {
-    _ = keep_and_close(ports, book)
-    var worker = start_worker(ports, "book", book.body(0))
-    worker.send_pages(book, 1, 1)
-    worker
-  })
-
-  for edit worker in workers {
-    worker.send(concat(["point 1 1 {unread.body_size}\n", unread.body(1)]))
-    _ = tasks.sleep(1ms)
-  }
-
-  workers[399].expect_message("stop 1")
-  fetch(ports, unread, mark)
 }

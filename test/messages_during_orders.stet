@@ -2,13 +2,13 @@
 import tasks
 import ./support/books { Book, max_body_size }
 import ./support/clients { Client, ready_worker, sign_in }
-import ./support/loads
 import ./support/relay { Ports, caller_token, with_relay }
+import ./support/workloads { lay_out_while_reading }
 
 fn main() {
   with_relay(ports => {
     for (page_count, body_size) in [(128, 64 << 10), (1024, 32 << 10), (1024, 128 << 10)] {
-      loads.lay_out_while_reading(ports, Book { kind: "eager", page_count, body_size }, 64 << 10)
+      lay_out_while_reading(ports, Book { kind: "eager", page_count, body_size }, 64 << 10)
     }
   })
 

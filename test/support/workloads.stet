@@ -1,8 +1,8 @@
 // Work that has to finish however many finished books the relay holds.
 import tasks
+import ./bookmarks { keep, keep_and_close, keep_and_read, write_book }
 import ./books { Book, booklet }
 import ./clients { Client, ready_worker, sign_in, start_worker, with_caller }
-import ./kept { keep_and_close, keep_and_read }
 import ./relay { Ports, caller_token, other_token }
 
 // Leaves this many finished books, and returns their bookmarks.
@@ -49,7 +49,7 @@ pub fn interleave(
 
   var marks = List<Text>(), last = 0
   for _ in 0..count {
-    var (reader, mark) = kept.keep(ports, book)
+    var (reader, mark) = keep(ports, book)
     var writer = start_worker(ports, book.kind)
     for first in 1..=book.page_count by stride {
       writer.send_pages(book, first, first + stride - 1)
@@ -119,7 +119,7 @@ pub fn pause_callers(ports: Ports, count: Size, page_size: Size, pause: Duration
   _ = tasks.map_index(count, _ => {
     var caller = sign_in(ports.callers, other_token)
     caller.send("ask big 0\n")
-    kept.write_book(ports, book)
+    write_book(ports, book)
     _ = tasks.sleep(pause)
     caller.expect_pages(book)
   })

@@ -1,4 +1,4 @@
-// What the scripts do with kept answers.
+// Keeps answers, and comes back to them by their bookmarks.
 import tasks
 import ./books { Book }
 import ./clients { Client, sign_in, start_worker, with_caller }

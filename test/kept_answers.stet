@@ -4,7 +4,7 @@ import ./support/bookmarks {
   expect_forgotten, fetch, keep, keep_and_close, keep_and_read, keep_unread, write_book,
 }
 import ./support/books { Book, max_body_size, typo }
-import ./support/clients { ready_worker, with_caller }
+import ./support/clients { Client, ready_worker, start_worker, with_caller }
 import ./support/relay { Ports, with_relay }
 
 const leaflet = Book { kind: "book", page_count: 1, body_size: 8 }
@@ -16,6 +16,7 @@ fn main() {
     come_back_later(ports, Book { kind: "longest", page_count: 1_000_000, body_size: 16 })
   })
 
+  with_relay(read_pages_of_awkward_sizes)
   with_relay(make_places)
   with_relay(memory_mib: 512, make_no_place_for_a_refused_question)
 }
@@ -40,6 +41,30 @@ fn come_back_later(ports: Ports, book: Book) {
     caller.send("forget {mark}\n")
     caller.expect_message("forgotten")
   })
+}
+
+// The relay sends a page in pieces of 64 KiB, and these sizes are on both sides of that.
+fn read_pages_of_awkward_sizes(ports: Ports) {
+  sizes = [0, 65_535, 65_536, 65_537, 0, 131_072]
+  pages = sizes.map(size => List.filled_by(size, offset => u8(offset % 251)))
+  var (caller, mark) = keep(ports, Book { ..leaflet, has_input: false })
+  var worker = start_worker(ports, leaflet.kind)
+  for index, page in pages {
+    worker.send(concat(["page 1 {index + 1} {page.size}\n", page]))
+  }
+
+  worker.send("end 1 6\n")
+  expect_whole(edit caller, pages)
+  with_caller(ports, second => {
+    second.send("rejoin {mark}\n")
+    second.expect_message("kept {mark}")
+    expect_whole(edit second, pages)
+  })
+}
+
+fn expect_whole(edit caller: Client, pages: [List<u8>]) {
+  for index, page in pages { caller.expect_marked("page {index + 1} {page.size}", page) }
+  caller.expect_marked("done {pages.size}")
 }
 
 // On a real clock these books end a fraction of a millisecond apart, and still go in that order.

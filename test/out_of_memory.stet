@@ -2,8 +2,8 @@
 import tasks
 import ./support/answers { fail_over, overrun }
 import ./support/bookmarks { fetch, keep_and_close, keep_unread }
-import ./support/books { Book, booklet }
-import ./support/clients { ready_worker, sign_in, start_worker }
+import ./support/books { Book, booklet, max_body_size }
+import ./support/clients { ready_worker, sign_in, start_worker, with_caller }
 import ./support/relay { Ports, caller_token, other_token, patient, with_relay }
 
 fn main() {
@@ -23,6 +23,7 @@ fn main() {
     }
   })
 
+  with_relay(memory_mib: 128, skip_a_page_of_a_kept_answer)
   with_relay(memory_mib: 128, come_back_after_a_shortage)
 }
 
@@ -45,6 +46,27 @@ fn send_too_much(ports: Ports, start: Str, size: Size) {
   worker.expect_message("stop 1")
   caller.expect_message("page 1 1", "a")
   caller.expect_message("failed relay-full")
+}
+
+// The failure waits for the answer's caller, and the worker can go on to another question.
+fn skip_a_page_of_a_kept_answer(ports: Ports) {
+  mark = keep_and_close(ports, Book { ..booklet, kind: "book" })
+  var worker = start_worker(ports, "book")
+  worker.send("page 1 1 1\napage 1 2 {max_body_size}\n")
+  worker.send(List.filled(max_body_size, u8('?')))
+  worker.expect_message("stop 1")
+  with_caller(ports, caller => {
+    caller.send("rejoin {mark}\n")
+    caller.expect_message("kept {mark}")
+    caller.expect_marked("page 1 1", "a")
+    caller.expect_marked("failed relay-full")
+  })
+
+  worker.send("ready book v1\n")
+  with_caller(ports, caller => {
+    caller.send("ask book 2\nin")
+    worker.expect_message("start 2 2", "in")
+  })
 }
 
 // Each of these answers sends a restart point, and the later ones fail for lack of memory. Between

@@ -15,6 +15,7 @@ fn main() {
   with_relay(memory_mib: 512, silence: patient, keep_a_quarter)
   with_relay(memory_mib: 512, silence: patient, announce_inputs)
   with_relay(memory_mib: 512, make_room_for_the_largest_bodies)
+  with_relay(memory_mib: 512, make_room_before_reading_a_page)
   with_relay(memory_mib: 128, silence: patient, finish_a_book_while_an_input_waits)
 }
 
@@ -45,7 +46,8 @@ fn announce_inputs(ports: Ports) {
   for mark in marks { fetch(ports, booklet, mark) }
 }
 
-// The memory is so full of finished books that these couldn't even be read.
+// The largest input and the largest page each arrive while finished books hold their quarter.
+// There's room to read them as it is, but some of the books have to go before the page can be kept.
 fn make_room_for_the_largest_bodies(ports: Ports) {
   largest = Book { kind: "largest", page_count: 1, body_size: max_body_size }
   for _ in 0..200 { _ = keep_and_read(ports, booklet) }
@@ -55,6 +57,19 @@ fn make_room_for_the_largest_bodies(ports: Ports) {
   worker.send_pages(largest, 1, 1)
   worker.send("end 1 1\n")
   fetch(ports, largest, mark)
+}
+
+// With the unread books beside them, the finished ones leave no room even to read this page. It
+// would be skipped, unless some of them went as soon as its line had arrived.
+fn make_room_before_reading_a_page(ports: Ports) {
+  unread = List.filled_by(100, _ => keep_unread(ports, booklet))
+  _ = shelve(ports, 220)
+  book = Book { kind: "book", page_count: 1, body_size: 32 << 20, has_input: false }
+  var caller = sign_in(ports.callers, other_token)
+  caller.send("ask book 0\n")
+  write_book(ports, book)
+  caller.expect_pages(book)
+  for mark in unread { fetch(ports, booklet, mark) }
 }
 
 // The input can't be read until the book has gone, and that can't go until its caller has read it.

@@ -3,7 +3,7 @@
 import runtime
 import server/scenarios { close, write_bytes_until }
 import ../main { with_patient_relay, with_relay }
-import ./support/bookmarks { expect_unknown, fetch, finish_kept, keep }
+import ./support/bookmarks { expect_unknown, fetch, finish_kept, keep, read_kept, whole_book }
 import ./support/clients {
   add_worker, ask, begin_answer, caller_token, large_body, other_token, receive, send, send_last,
   tell,
@@ -48,6 +48,25 @@ test "a shortage costs nothing while no question or answer would fail" with scen
     tell("a", "alive\npage 1 2 4\nlateend 2 0\n")
     tell("a", "page 2 1 {large_body.size}\n{large_body}ready book v1\n")
     expect fetch(sent).text == "page 1 3\nonedone 1\n"
+  })
+}
+
+test "room is made for a body over 64 KiB as soon as its line arrives" with scenarios {
+  with_relay(() => {
+    _ = add_worker("a")
+    sent = read_kept(1)
+    ask("caller")
+    expect receive("a") == "start 2 2\nin"
+    expect send("late", "hello {other_token}\n") == "welcome\n"
+    runtime.simulate_memory_shortage(true)
+    size = each(65_536, 65_537)
+    (sender, line) = each(("late", "ask book"), ("a", "page 2 1"), ("a", "point 2 0"))
+    tell(sender, "{line} {size}\n")
+    if size > 65_536 {
+      expect_unknown("rejoin {sent}")
+    } else {
+      expect fetch(sent).text == whole_book
+    }
   })
 }
 

@@ -1,6 +1,11 @@
+// These tests have no timer to dispatch for them, so they see an order that only a tick would give.
 import random
 import tasks
 import ./helpers { blob, obey }
+
+const book_skill = Skill { kind: "book", format: "v1" }
+const first_key = AnswerKey { high: 1, low: 1 }
+const first_job = JobId(1)
 
 fn question(input: Str) -> Question { Question { kind: "book", input: blob(input) } }
 
@@ -12,6 +17,60 @@ fn Relay.notices(edit self, id: JobId) -> List<Notice> {
   }
 
   notices
+}
+
+fn Relay.say(edit self, id: WorkerId, message: WorkerMessage) {
+  var tx = Tx.for_test()
+  @hear(edit tx, id, message, true)
+}
+
+fn Relay.add_ready_worker(edit self, format: Str = "v1") -> WorkerId {
+  id = @add_worker()
+  @say(id, :ready(Skill { ..book_skill, format }))
+  id
+}
+
+fn Relay.say_page(edit self, id: WorkerId, run: Int, number: Int, text: Str) {
+  @say(id, :report(run, :output(:page(number, blob(text)))))
+}
+
+// Lets this much time pass, and then ticks.
+fn Relay.wait(edit self, time: Duration) {
+  var tx = Tx.for_test()
+  _ = tasks.sleep(time)
+  @tick(edit tx, Clock.monotonic())
+}
+
+// Loses a worker, and waits out any pause.
+fn Relay.lose(edit self, id: WorkerId) {
+  var tx = Tx.for_test()
+  @remove_worker(edit tx, id)
+  @wait(1.5s)
+}
+
+// Keeps a question, which a worker ends at once. Its connection is left open.
+fn Relay.finish_kept(edit self, caller: Str, n: Size) -> Seat {
+  var tx = Tx.for_test()
+  job = @ask(edit tx, caller, question("a"), AnswerKey { high: 1, low: n })
+  @say(@add_ready_worker(), :report(1, :output(:end(0))))
+  Seat { job }
+}
+
+// Returns a relay whose one answer has the pages a to c, and points after the first two. Its first
+// worker has died.
+fn after_first_loss() -> Relay {
+  var state = Relay {}, tx = Tx.for_test()
+  expect state.ask(edit tx, "press", question("tex")) == first_job
+  first = state.add_ready_worker()
+  for index, page in ["a", "b", "c"] {
+    state.say_page(first, 1, index + 1, page)
+    if index < 2 {
+      state.say(first, :report(1, :output(:point(index + 1, blob("")))))
+    }
+  }
+
+  state.remove_worker(edit tx, first)
+  state
 }
 
 test "an answer fails once it's over a quota or memory is short, and its worker is stopped" {
@@ -40,8 +99,6 @@ test "one caller's questions don't use up another's quota" {
   _ = state.ask(edit tx, "press", question("b"))
 }
 
-const first_key = AnswerKey { high: 1, low: 1 }
-
 test "a kept question counts toward both quotas until it's forgotten, and a rejoin doesn't" {
   (quotas, refusal) = each(
     (Quotas { jobs_per_caller: 1 }, Refusal.too_many_questions),
@@ -59,13 +116,8 @@ test "a kept question counts toward both quotas until it's forgotten, and a rejo
 
 test "spare answers go longest unattended first, and a rejoin sends one to the back" {
   var state = Relay {}, tx = Tx.for_test()
-  seats = List.filled_by(3, n => {
-    job = state.ask(edit tx, "press", question("a"), AnswerKey { high: 1, low: n })
-    state.say(state.add_ready_worker(), :report(1, :output(:end(0))))
-    state.note_ending_sent(Seat { job })
-    Seat { job }
-  })
-
+  seats = List.filled_by(3, n => state.finish_kept("press", n))
+  for seat in seats { state.note_ending_sent(seat) }
   for n in [1, 2, 0] {
     _ = tasks.sleep(1s)
     state.leave(edit tx, seats[n])
@@ -103,14 +155,6 @@ test "spare answers only go early while those that stay hold more than their quo
   expect state.surplus_jobs() == [jobs[4], jobs[2]][..count]
 }
 
-// Keeps a question, which a worker ends at once. Its connection is left open.
-fn Relay.finish_kept(edit self, caller: Str, n: Size) -> Seat {
-  var tx = Tx.for_test()
-  job = @ask(edit tx, caller, question("a"), AnswerKey { high: 1, low: n })
-  @say(@add_ready_worker(), :report(1, :output(:end(0))))
-  Seat { job }
-}
-
 test "an answer only gives up its place if it's the asker's, has been sent and has no connection" {
   var state = Relay { quotas: Quotas { jobs_per_caller: 2 } }, tx = Tx.for_test()
   (caller, is_sent, has_left) = (each("press", "school"), each(true, false), each(true, false))
@@ -145,58 +189,6 @@ test "of answers that were left at the same moment, one goes for each question, 
 
   expect state.take_orders(state.add_ready_worker()) is [:start(1, input)]
     and input == blob("older")
-}
-
-// These tests have no timer to dispatch for them, so they see an order that only a tick would give.
-
-const book_skill = Skill { kind: "book", format: "v1" }
-
-fn Relay.say(edit self, id: WorkerId, message: WorkerMessage) {
-  var tx = Tx.for_test()
-  @hear(edit tx, id, message, true)
-}
-
-fn Relay.add_ready_worker(edit self, format: Str = "v1") -> WorkerId {
-  id = @add_worker()
-  @say(id, :ready(Skill { ..book_skill, format }))
-  id
-}
-
-fn Relay.say_page(edit self, id: WorkerId, run: Int, number: Int, text: Str) {
-  @say(id, :report(run, :output(:page(number, blob(text)))))
-}
-
-// Lets this much time pass, and then ticks.
-fn Relay.wait(edit self, time: Duration) {
-  var tx = Tx.for_test()
-  _ = tasks.sleep(time)
-  @tick(edit tx, Clock.monotonic())
-}
-
-// Loses a worker, and waits out any pause.
-fn Relay.lose(edit self, id: WorkerId) {
-  var tx = Tx.for_test()
-  @remove_worker(edit tx, id)
-  @wait(1.5s)
-}
-
-const first_job = JobId(1)
-
-// Returns a relay whose one answer has the pages a to c, and points after the first two. Its first
-// worker has died.
-fn after_first_loss() -> Relay {
-  var state = Relay {}, tx = Tx.for_test()
-  expect state.ask(edit tx, "press", question("tex")) == first_job
-  first = state.add_ready_worker()
-  for index, page in ["a", "b", "c"] {
-    state.say_page(first, 1, index + 1, page)
-    if index < 2 {
-      state.say(first, :report(1, :output(:point(index + 1, blob("")))))
-    }
-  }
-
-  state.remove_worker(edit tx, first)
-  state
 }
 
 test "questions are served oldest first, and one that has lost its worker keeps its place" {

@@ -82,9 +82,8 @@ fn Job.is_named_by(self, caller: Str, mark: Bookmark) -> Bool {
 // Whether it may be forgotten to make room or a place for another.
 fn Job.is_spare(self) -> Bool { @is_ending_sent and @unattended_since is not none }
 
-fn Job.spare_since(self) -> MonotonicTime {
-  @unattended_since else panic("a spare job is unattended")
-}
+// When a spare job lost its last connection.
+fn Job.left_at(self) -> MonotonicTime { @unattended_since else panic("a spare job is unattended") }
 
 // The bytes of its input, its pages and its restart points.
 fn Job.byte_count(self) -> Int {
@@ -394,7 +393,7 @@ fn Relay.first_spare_of(self, caller: Str) -> JobId? {
 
   ids = @jobs.keys_where((_, job) => job.caller == caller and job.is_spare())
   prove every id: JobId { ids.has(id) == (@spare_since(caller, id) is not none) }
-  ids.min_by(id => @jobs.at(id).spare_since())
+  ids.min_by(id => @jobs.at(id).left_at())
 }
 
 // Gives a kept answer to a new connection, whose caller has the copy that the bookmark stands for.
@@ -566,7 +565,7 @@ fn Relay.forget_expired(edit self, edit tx: Tx, now: MonotonicTime) {
 // Returns the jobs that may be forgotten to make room, longest unattended first.
 pub fn Relay.spare_jobs(self) -> List<JobId> {
   ids = @jobs.keys_where((_, job) => job.is_spare())
-  ids.sorted_by(id => @jobs.at(id).spare_since())
+  ids.sorted_by(id => @jobs.at(id).left_at())
 }
 
 pub fn Relay.is_spare(self, id: JobId) -> Bool { @jobs.get(id)?.is_spare() else false }
@@ -656,14 +655,21 @@ pub fn Relay.take_orders(edit self, id: WorkerId) -> List<Order> {
   replace(edit worker.orders, [])
 }
 
+// Returns the job that the worker is on, if this is its present run.
+fn Relay.job_in_run(self, id: WorkerId, run: Int) -> JobId? {
+  claim result == if @workers.get(id)?.run == run { @job_of(id) } else { none }
+
+  worker = @workers.at(id)
+  if run == worker.run and worker.activity is :working(job_id) { job_id } else { none }
+}
+
 // Returns whether the message would fail an answer if memory were short.
 pub fn Relay.needs_room(self, id: WorkerId, message: WorkerMessage) -> Bool {
-  worker = @workers.at(id)
-  :working(job_id) = worker.activity else return false
   :report(run, report) = message else return false
+  job_id = @job_in_run(id, run) else return false
   last_page = @jobs.at(job_id).answer.transcript.page_count
   is_ending = report is :bad_input or report == :output(:end(last_page))
-  run == worker.run and not is_ending
+  not is_ending
 }
 
 // Fails with a Refusal if the message breaks the protocol. `has_room` says whether the process has
@@ -708,7 +714,7 @@ pub fn Relay.hear(edit self, edit tx: Tx, id: WorkerId, message: WorkerMessage, 
       if not (1 <= run <= worker.run) { fail Refusal.bad_message }
 
       // Any other report is from a run that's over, and may have crossed its `stop` on the way.
-      if run == worker.run and worker.activity is :working(job_id) {
+      if @job_in_run(id, run) is some(job_id) {
         @hear_report(edit tx, job_id, id, report)
         @enforce_quotas(edit tx, job_id, has_room)
       }
@@ -720,18 +726,16 @@ pub fn Relay.hear(edit self, edit tx: Tx, id: WorkerId, message: WorkerMessage, 
 pub fn Relay.miss_output(edit self, edit tx: Tx, id: WorkerId, run: Int) {
   // It fails just the answer that the worker is doing in that run, and counts no loss.
   claim if (old @workers).get(id)?.run == run and (old self).job_of(id) is some(job_id) {
-    @transcript_of(job_id)?.ending is not none
+    @transcript_of(job_id)?.ending is some(:failed(:relay_full))
       and identical(@jobs.get(job_id)?.losses, (old @jobs).get(job_id)?.losses)
       and same_jobs_but(old self, self, job_id)
   } else {
     identical(self, old self)
   }
 
-  worker = @workers.at(id)
-  if run == worker.run and worker.activity is :working(job_id) {
-    @enforce_quotas(edit tx, job_id, false)
-    tx.wake_all(notify_caller(job_id))
-  }
+  job_id = @job_in_run(id, run) else return
+  @fail_answer(edit tx, job_id, :relay_full)
+  tx.wake_all(notify_caller(job_id))
 }
 
 fn Relay.hear_report(edit self, edit tx: Tx, id: JobId, worker_id: WorkerId, report: Report) {
@@ -887,11 +891,23 @@ fn Relay.enforce_quotas(edit self, edit tx: Tx, id: JobId, has_room: Bool) {
 
   transcript = @jobs.at(id).answer.transcript
   if transcript.ending is not none { return }
-  is_too_large =
-    transcript.byte_count > @quotas.answer_bytes or transcript.page_count > @quotas.answer_pages
-  if has_room and not is_too_large { return }
+  if transcript.byte_count > @quotas.answer_bytes or transcript.page_count > @quotas.answer_pages {
+    @fail_answer(edit tx, id, :too_large)
+  } else if not has_room {
+    @fail_answer(edit tx, id, :relay_full)
+  }
+}
 
-  failure: Failure = if is_too_large { :too_large } else { :relay_full }
+// Ends an unfinished answer, and stops its worker.
+fn Relay.fail_answer(edit self, edit tx: Tx, id: JobId, failure: Failure) {
+  claim identical(@jobs.get(id)?.losses, (old @jobs).get(id)?.losses)
+  claim if (old self).is_dispatched() { @is_dispatched() }
+  claim same_jobs_but(old self, self, id)
+  claim (old self).transcript_of(id) is some(before)
+    and @transcript_of(id) is some(after)
+    and is_left_alone(before, after)
+    and after.ending == some(:failed(failure))
+
   tx.log_after_commit("job {Int(id)} failed: {failure.word}")
   @jobs.at_to_edit(id).answer.give_up(failure)
   @stop_worker(edit tx, id)

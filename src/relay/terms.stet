@@ -1,4 +1,4 @@
-// The terms that relay.stet's claims use. None of this runs.
+// The terms that the relay's claims use. None of this runs.
 part of relay
 
 spec fn Relay.job_of(self, id: WorkerId) -> JobId? {

@@ -14,6 +14,8 @@ part relay/job
 part relay/pairing
 part relay/workers
 part relay/reports
+part relay/places
+part relay/spare
 part relay/terms
 
 // A pause lasts until the first tick after its time is up, which has to be within 2 s of the loss.
@@ -160,8 +162,6 @@ pub fn tick_regularly() {
   }
 }
 
-// Callers
-
 // With a key, the answer is kept.
 pub fn Relay.ask(
   edit self,
@@ -225,47 +225,6 @@ pub fn Relay.ask(
   // answer that made a place for it is kept after all.
   if @backlog.byte_count > @quotas.backlog_bytes { fail Refusal.relay_full }
   id
-}
-
-fn Relay.job_count(self, caller: Str) -> Int {
-  claim result >= @owned_count(caller)
-
-  ids = @jobs.keys_where((_, job) => job.caller == caller)
-  prove every id: JobId { ids.has(id) == (@owners.get(id) == caller) }
-  proof pigeonhole(
-    @owners.entry_list().filter(entry => entry.value == caller),
-    entry => entry.key,
-    ids,
-  )
-  ids.size
-}
-
-// Forgets the caller's spare answer that has been unattended longest, and fails if it has none.
-fn Relay.make_place(edit self, edit tx: Tx, caller: Str) {
-  claim if (old self).is_dispatched() { @is_dispatched() }
-  claim @backlog.byte_count <= old @backlog.byte_count
-  claim if succeeds { @owned_count(caller) == (old self).owned_count(caller) - 1 }
-  claim if (old self).has_no_spare_of(caller) {
-    fails :too_many_questions and identical(self, old self)
-  } else {
-    succeeds and any id: JobId {
-      (old self).is_first_spare_of(caller, id)
-        and not @jobs.has(id)
-        and same_jobs_but(old self, self, id)
-    }
-  }
-
-  id = @first_spare_of(caller) else fail Refusal.too_many_questions
-  tx.log_after_commit("job {Int(id)} was forgotten to make a place")
-  @remove_job(edit tx, id)
-}
-
-fn Relay.first_spare_of(self, caller: Str) -> JobId? {
-  claim if result is some(id) { @is_first_spare_of(caller, id) } else { @has_no_spare_of(caller) }
-
-  ids = @jobs.keys_where((_, job) => job.caller == caller and job.is_spare())
-  prove every id: JobId { ids.has(id) == (@spare_since(caller, id) is not none) }
-  ids.min_by(id => @jobs.at(id).left_at())
 }
 
 // Gives a kept answer to a new connection, whose caller has the copy that the bookmark stands for.
@@ -432,58 +391,6 @@ fn Relay.forget_expired(edit self, edit tx: Tx, now: MonotonicTime) {
 
     @remove_job(edit tx, job_id)
   }
-}
-
-// Returns the jobs that may be forgotten to make room, longest unattended first.
-pub fn Relay.spare_jobs(self) -> List<JobId> {
-  ids = @jobs.keys_where((_, job) => job.is_spare())
-  ids.sorted_by(id => @jobs.at(id).left_at())
-}
-
-pub fn Relay.is_spare(self, id: JobId) -> Bool { @jobs.get(id)?.is_spare() else false }
-
-// Returns the spare jobs that may go before their room is needed, longest unattended first.
-pub fn Relay.surplus_jobs(self) -> List<JobId> {
-  // There are usually none, and then nothing has to be sorted.
-  var total = 0
-  @jobs.each((_, job) => if job.is_spare() { total += job.byte_count() })
-  if total <= @quotas.spare_bytes { return [] }
-
-  var ids = @spare_jobs()
-  ids.truncate(surplus_count(ids.map(id => @jobs.at(id).byte_count()), @quotas.spare_bytes))
-  ids
-}
-
-// Returns how many of the first can go, and still leave more than the quota.
-fn surplus_count(sizes: [Int], quota: Int) -> Size {
-  claim result <= sizes.size and every count in 1..=result { sizes[count..].sum() > quota }
-  claim result == sizes.size or sizes[result + 1..].sum() <= quota
-
-  var left = sizes.sum()
-  for at, size in sizes {
-    invariant left == sizes[at..].sum() and every count in 1..=at { sizes[count..].sum() > quota }
-
-    left -= size
-    if left <= quota { return at }
-  }
-
-  sizes.size
-}
-
-pub fn Relay.forget_spare(edit self, edit tx: Tx, id: JobId) {
-  // An answer is never forgotten for room while it has a connection, or before its ending is sent.
-  claim same_jobs_but(old self, self, id)
-  claim if (old self).custody_of(id) is some(before)
-      and before.is_ending_sent
-      and before.unattended_since is not none {
-    not @jobs.has(id)
-  } else {
-    identical(self, old self)
-  }
-
-  if not @is_spare(id) { return }
-  tx.log_after_commit("job {Int(id)} was forgotten to make room")
-  @remove_job(edit tx, id)
 }
 
 // Cancels a job, and frees all that it held. It's safe to repeat.

@@ -73,15 +73,6 @@ fn after_first_loss() -> Relay {
   state
 }
 
-test "one caller's questions don't use up another's quota" {
-  var state = Relay { quotas: Quotas { jobs_per_caller: 1 } }, tx = Tx.for_test()
-  first = state.ask(edit tx, "press", question("a"))
-  expect state.ask(edit tx, "press", question("b")) fails :too_many_questions
-  _ = state.ask(edit tx, "school", question("c"))
-  state.remove_job(edit tx, first)
-  _ = state.ask(edit tx, "press", question("b"))
-}
-
 test "a kept question counts toward both quotas until it's forgotten, and a rejoin doesn't" {
   (quotas, refusal) = each(
     (Quotas { jobs_per_caller: 1 }, Refusal.too_many_questions),
@@ -95,83 +86,6 @@ test "a kept question counts toward both quotas until it's forgotten, and a rejo
   _ = state.rejoin(edit tx, "press", Bookmark { key: first_key })
   state.forget(edit tx, "press", Bookmark { key: first_key })
   _ = state.ask(edit tx, "press", question("b"), key)
-}
-
-test "spare answers go longest unattended first, and a rejoin sends one to the back" {
-  var state = Relay {}, tx = Tx.for_test()
-  seats = List.filled_by(3, n => state.finish_kept("press", n))
-  for seat in seats { state.note_ending_sent(seat) }
-  for n in [1, 2, 0] {
-    _ = tasks.sleep(1s)
-    state.leave(edit tx, seats[n])
-  }
-
-  expect state.spare_jobs() == [seats[1].job, seats[2].job, seats[0].job]
-  seat = state.rejoin(edit tx, "press", Bookmark { key: first_key })
-  state.forget_spare(edit tx, seat.job)
-  expect state.spare_jobs() == [seats[2].job, seats[0].job]
-  _ = tasks.sleep(1s)
-  state.leave(edit tx, seat)
-  expect state.spare_jobs() == [seats[2].job, seats[0].job, seats[1].job]
-}
-
-test "spare answers only go early while those that stay hold more than their quota" {
-  (spare_bytes, count) = each((30, 0), (20, 0), (19, 1), (10, 1), (9, 2), (0, 2))
-  var state = Relay { quotas: Quotas { spare_bytes } }, tx = Tx.for_test()
-
-  // Each holds ten bytes. The first was never sent its ending, and the second has a connection.
-  jobs = List.filled_by(5, n => {
-    job = state.ask(edit tx, "press", question("tex"), AnswerKey { high: 1, low: n })
-    worker = state.add_ready_worker()
-    state.say_page(worker, 1, 1, "page")
-    state.say(worker, :report(1, :output(:point(1, blob("pin")))))
-    state.say(worker, :report(1, :output(:end(1))))
-    if n != 0 { state.note_ending_sent(Seat { job }) }
-    job
-  })
-
-  for n in [0, 4, 2, 3] {
-    _ = tasks.sleep(1s)
-    state.leave(edit tx, Seat { job: jobs[n] })
-  }
-
-  expect state.surplus_jobs() == [jobs[4], jobs[2]][..count]
-}
-
-test "an answer only gives up its place if it's the asker's, has been sent and has no connection" {
-  var state = Relay { quotas: Quotas { jobs_per_caller: 2 } }, tx = Tx.for_test()
-  (caller, is_sent, has_left) = (each("press", "school"), each(true, false), each(true, false))
-  seat = state.finish_kept(caller, 1)
-  if is_sent { state.note_ending_sent(seat) }
-  if has_left { state.leave(edit tx, seat) }
-  while state.job_count("press") < 2 { _ = state.ask(edit tx, "press", question("b")) }
-  expect state.jobs.has(seat.job)
-
-  if caller == "press" and is_sent and has_left {
-    _ = state.ask(edit tx, "press", question("c"))
-    expect not state.jobs.has(seat.job) and state.job_count("press") == 2
-  } else {
-    expect state.ask(edit tx, "press", question("c")) fails :too_many_questions
-    expect state.jobs.has(seat.job)
-  }
-}
-
-test "of answers that were left at the same moment, one goes for each question, which waits its turn" {
-  var state = Relay { quotas: Quotas { jobs_per_caller: 2 } }, tx = Tx.for_test()
-  seats = List.filled_by(2, n => state.finish_kept("press", n))
-  for seat in seats {
-    state.note_ending_sent(seat)
-    state.leave(edit tx, seat)
-  }
-
-  _ = state.ask(edit tx, "school", question("older"))
-  for left in [1, 0] {
-    _ = state.ask(edit tx, "press", question("newer"))
-    expect seats.count(seat => state.jobs.has(seat.job)) == left
-  }
-
-  expect state.take_orders(state.add_ready_worker()) is [:start(1, input)]
-    and input == blob("older")
 }
 
 test "a question that doesn't fit in the backlog is refused, unless it's begun at once" {

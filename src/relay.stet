@@ -1,4 +1,5 @@
-// The state that all connections share: which worker is on which caller's answer.
+// The state that all connections share: each question with its answer so far, and each worker. This
+// file has that state and what always holds of it. The changes to it are in the parts.
 import runtime
 import shared_state { SharedState, Table, Tx, Visitor }
 import tasks
@@ -10,13 +11,15 @@ import ./session { Refusal }
 import ./transcript { Blob, Ending, Failure, Notice, Place, Transcript }
 import ./wire { Order, Output, Question, Report, Skill, WorkerMessage }
 
-part relay/job
-part relay/pairing
-part relay/workers
-part relay/reports
-part relay/places
-part relay/spare
-part relay/terms
+part relay/job        // one job's own rules
+part relay/questions  // asking, taking notices and leaving
+part relay/kept       // rejoining and forgetting kept answers
+part relay/places     // an owner's quota of questions
+part relay/spare      // which finished answers may go to free memory
+part relay/workers    // workers coming and going
+part relay/reports    // what their messages do
+part relay/pairing    // which worker gets which job
+part relay/terms      // the terms that the claims use
 
 // A pause lasts until the first tick after its time is up, which has to be within 2 s of the loss.
 const tick_interval = 500ms
@@ -42,9 +45,6 @@ pub type WorkerId = distinct Int
 pub fn notify_caller(id: JobId) -> tasks.Notify { notice_added.derive(Int(id)) }
 pub fn notify_seats(id: JobId) -> tasks.Notify { seat_lost.derive(Int(id)) }
 pub fn notify_worker(id: WorkerId) -> tasks.Notify { order_added.derive(Int(id)) }
-
-// One connection's hold on a job. It's lost when another connection rejoins.
-pub data Seat { job: JobId, rejoins: Int = 0 }
 
 pub shared port Shared = SharedState<Relay>
 
@@ -160,251 +160,4 @@ pub fn tick_regularly() {
       Log.line("couldn't dispatch: {why}")
     }
   }
-}
-
-// With a key, the answer is kept.
-pub fn Relay.ask(
-  edit self,
-  edit tx: Tx,
-  caller: Str,
-  question: Question,
-  key: AnswerKey? = none,
-) -> JobId {
-  spec is_full = (old self).job_count(caller) >= old @quotas.jobs_per_caller
-
-  // A question is only refused if its owner has no place and none can be made, or if it would have
-  // to wait and doesn't fit.
-  claim if is_full and (old self).has_no_spare_of(caller) {
-    fails :too_many_questions
-  } else {
-    succeeds
-      or (fails :relay_full
-        and old @backlog.byte_count + question.input.value.size > @quotas.backlog_bytes
-        and (if (old self).backlog_fits() { @has_no_worker_of(question.kind) }))
-  }
-
-  claim if succeeds {
-    not (old @jobs).has(result) and @jobs.get(result)?.question == question
-  }
-
-  claim if succeeds { @custody_of(result) == Custody { caller, key } }
-
-  // If its owner is full, it takes the place of just one answer. Otherwise it costs none.
-  claim if succeeds {
-    if is_full {
-      any gone: JobId {
-        (old self).is_first_spare_of(caller, gone) and takes_place_of(old self, self, result, gone)
-      }
-    } else {
-      same_custody_but(old self, self, result)
-    }
-  }
-
-  // Nobody else loses an answer, and nor does its owner lose one that it's reading or has yet to.
-  claim every id: JobId {
-    if (old @jobs).get(id) is some(job) and not @jobs.has(id) {
-      job.caller == caller and job.is_ending_sent and job.unattended_since is not none
-    }
-  }
-
-  if @job_count(caller) >= @quotas.jobs_per_caller { @make_place(edit tx, caller) }
-  spec placed = self
-  @last_id += 1
-  id = JobId(@last_id)
-  @jobs.put(id, Job { caller, question, key, waiting_since: Clock.monotonic() })
-  @owners = proof_only(@owners.with_entry(id, caller))
-  @backlog.add(id, question.input.value.size)
-  @dispatch(edit tx)
-
-  prove same_custody_but(placed, self, id)
-  prove if (old self).backlog_fits() and not @backlog_fits() {
-    @unbegun_size(id) is not none and @is_waiting(id)
-  }
-
-  // Only now is it known whether a free worker began it. Failing drops the whole change, so an
-  // answer that made a place for it is kept after all.
-  if @backlog.byte_count > @quotas.backlog_bytes { fail Refusal.relay_full }
-  id
-}
-
-// Gives a kept answer to a new connection, whose caller has the copy that the bookmark stands for.
-pub fn Relay.rejoin(edit self, edit tx: Tx, caller: Str, mark: Bookmark) -> Seat {
-  // The owner always gets its answer, and nobody else gets or changes anything.
-  claim succeeds == any id: JobId { (old self).owns(caller, mark, id) }
-  claim if fails { fails :unknown_answer and identical(self, old self) }
-  claim if succeeds {
-    (old self).owns(caller, mark, result.job) and same_jobs_but(old self, self, result.job)
-  }
-
-  // The caller is taken to have the bookmark's copy, and the seat is newer than any other.
-  claim if succeeds {
-    (old @jobs).get(result.job) is some(before)
-      and @jobs.get(result.job) is some(job)
-      and identical(job.answer.transcript, rewound(before.answer.transcript, mark.place))
-      and job.worker == before.worker
-      and result.rejoins == job.rejoins == before.rejoins + 1
-      and @custody_of(result.job) == Custody {
-        caller,
-        key: mark.key,
-        rejoins: result.rejoins,
-        is_ending_sent: before.is_ending_sent,
-      }
-  }
-
-  id = @find_kept(caller, mark)
-  edit job = @jobs.at_to_edit(id)
-  job.answer.rewind(mark.place)
-  job.rejoins += 1
-  job.unattended_since = none
-  wake_seats(edit tx, id)
-  Seat { job: id, rejoins: job.rejoins }
-}
-
-pub fn Relay.forget(edit self, edit tx: Tx, caller: Str, mark: Bookmark) {
-  claim succeeds == any id: JobId { (old self).owns(caller, mark, id) }
-  claim if fails { fails :unknown_answer and identical(self, old self) }
-  claim if succeeds {
-    any id: JobId {
-      (old self).owns(caller, mark, id) and not @jobs.has(id) and same_jobs_but(old self, self, id)
-    }
-  }
-
-  id = @find_kept(caller, mark)
-  @remove_job(edit tx, id)
-  wake_seats(edit tx, id)
-}
-
-// Tells a connection that it has lost its answer, whether it's waiting for a notice or sending one.
-fn wake_seats(edit tx: Tx, id: JobId) {
-  tx.wake_all(notify_caller(id))
-  tx.wake_all(notify_seats(id))
-}
-
-fn Relay.find_kept(self, caller: Str, mark: Bookmark) -> JobId {
-  claim if succeeds {
-    @owns(caller, mark, result)
-  } else {
-    every id: JobId { not @owns(caller, mark, id) }
-  }
-
-  ids = @jobs.keys_where((_, job) => job.is_named_by(caller, mark))
-  prove every id: JobId { ids.has(id) == @owns(caller, mark, id) }
-  ids.first() else fail Refusal.unknown_answer
-}
-
-// Why a connection no longer has its answer, if it doesn't.
-pub fn Relay.dismissal(self, seat: Seat) -> Refusal? {
-  job = @jobs.get(seat.job) else return :forgotten
-  if job.rejoins == seat.rejoins { none } else { :replaced }
-}
-
-// Returns whether `take_notice` would give a notice or fail.
-pub fn Relay.has_news(self, seat: Seat) -> Bool {
-  @dismissal(seat) is not none or @jobs.at(seat.job).answer.transcript.has_notice()
-}
-
-// Returns the next thing to tell a caller, with a bookmark if the answer is kept.
-pub fn Relay.take_notice(edit self, seat: Seat) -> (Notice, Bookmark?)? {
-  // The notice comes from this job's transcript, and nothing else has any bearing on it.
-  claim if succeeds {
-    (old self).transcript_of(seat.job) is some(before)
-      and identical((notice_of(result), @transcript_of(seat.job)), told(before))
-  }
-
-  claim same_transcripts_but(old self, self, seat.job)
-
-  // Only the answer's latest connection gets one.
-  claim succeeds == (old self).is_seated(seat)
-  claim if fails { identical(self, old self) }
-
-  // A kept answer's notices each have a bookmark, which stands for the copy that they leave.
-  claim if succeeds and result is some((_, mark)) {
-    @jobs.get(seat.job) is some(job)
-      and mark?.key == job.key
-      and (if mark is some(given) {
-        job.answer.transcript.copy_at(given.place) == job.answer.transcript.callers_copy
-      })
-  }
-
-  if @dismissal(seat) is some(reason) { fail reason }
-  edit job = @jobs.at_to_edit(seat.job)
-  notice = try job.answer.take_notice()
-  (notice, job.key.map(key => Bookmark { key, place: job.answer.transcript.callers_place() }))
-}
-
-pub fn Relay.note_ending_sent(edit self, seat: Seat) {
-  claim same_custody_but(old self, self, seat.job)
-  claim if (old self).is_seated(seat) and (old self).custody_of(seat.job) is some(before) {
-    @custody_of(seat.job) == Custody { ..before, is_ending_sent: true }
-  } else {
-    identical(self, old self)
-  }
-
-  if @dismissal(seat) is none { @jobs.at_to_edit(seat.job).is_ending_sent = true }
-}
-
-// Deals with the end of a caller's connection. It's safe to repeat.
-pub fn Relay.leave(edit self, edit tx: Tx, seat: Seat) {
-  claim same_jobs_but(old self, self, seat.job)
-
-  // The going of a connection that has been replaced has no effect.
-  claim (old self).is_seated(seat) or identical(self, old self)
-
-  // Otherwise a kept answer goes on just as it was, with its worker, and any other is canceled.
-  claim if (old self).is_seated(seat) and (old @jobs).get(seat.job) is some(before) {
-    if before.key is none {
-      not @jobs.has(seat.job)
-    } else {
-      @jobs.get(seat.job) is some(job)
-        and job.unattended_since is not none
-        and identical(job, Job { ..before, unattended_since: job.unattended_since })
-        and same_workers_but(old self, self, none)
-    }
-  }
-
-  if @dismissal(seat) is not none { return }
-  if @jobs.at(seat.job).key is none { return @remove_job(edit tx, seat.job) }
-  @jobs.at_to_edit(seat.job).unattended_since = Clock.monotonic()
-}
-
-fn Relay.forget_expired(edit self, edit tx: Tx, now: MonotonicTime) {
-  // It forgets just the answers that have had no connection for the whole time.
-  claim every id: JobId {
-    identical(
-      @jobs.get(id),
-      if (old self).has_expired(id, now) { none } else { (old @jobs).get(id) },
-    )
-  }
-
-  claim if (old self).is_dispatched() { @is_dispatched() }
-
-  keep_time = @quotas.keep_time
-  expired =
-    @jobs.keys_where((_, job) => job.unattended_since is some(since) and now - since >= keep_time)
-  prove every id: JobId { expired.has(id) == @has_expired(id, now) }
-  for at, job_id in expired {
-    invariant every id: JobId {
-      identical(@jobs.get(id), if expired[..at].has(id) { none } else { (old @jobs).get(id) })
-    }
-
-    invariant keeps_questions(old self, self) and keeps_run_numbers(old self, self)
-
-    @remove_job(edit tx, job_id)
-  }
-}
-
-// Cancels a job, and frees all that it held. It's safe to repeat.
-fn Relay.remove_job(edit self, edit tx: Tx, id: JobId) {
-  claim not @jobs.has(id) and same_jobs_but(old self, self, id)
-  claim if (old self).is_dispatched() { @is_dispatched() }
-  claim if (old @jobs).get(id)?.caller is some(caller) {
-    @owned_count(caller) == (old self).owned_count(caller) - 1
-  }
-
-  if not @jobs.has(id) { return }
-  @stop_worker(edit tx, id)
-  job = @jobs.at(id)
-  if not job.is_begun { @backlog.remove(id, job.question.input.value.size) }
-  @jobs.remove(id)
-  @owners = proof_only(@owners.without(id))
 }

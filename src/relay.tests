@@ -1,4 +1,5 @@
-// These tests have no timer to dispatch for them, so they see an order that only a tick would give.
+// The helpers that the tests in relay/ share, and a model of a whole fleet. These tests have no
+// timer, so nothing is dispatched by a tick unless they call `wait`.
 import random
 import tasks
 import ./helpers { blob, obey }
@@ -71,45 +72,6 @@ fn after_first_loss() -> Relay {
 
   state.remove_worker(edit tx, first)
   state
-}
-
-test "a kept question counts toward both quotas until it's forgotten, and a rejoin doesn't" {
-  (quotas, refusal) = each(
-    (Quotas { jobs_per_caller: 1 }, Refusal.too_many_questions),
-    (Quotas { backlog_bytes: 1 }, Refusal.relay_full),
-  )
-  var state = Relay { quotas }, tx = Tx.for_test()
-  state.leave(edit tx, Seat { job: state.ask(edit tx, "press", question("a"), first_key) })
-  key = each(none, some(AnswerKey { high: 2, low: 2 }))
-  var draft = copy state
-  expect draft.ask(edit tx, "press", question("b"), key) fails given and given == refusal
-  _ = state.rejoin(edit tx, "press", Bookmark { key: first_key })
-  state.forget(edit tx, "press", Bookmark { key: first_key })
-  _ = state.ask(edit tx, "press", question("b"), key)
-}
-
-test "a question that doesn't fit in the backlog is refused, unless it's begun at once" {
-  var state = Relay { quotas: Quotas { backlog_bytes: 3 } }, tx = Tx.for_test()
-  _ = state.ask(edit tx, "press", Question { kind: "typo", input: blob("abc") })
-  _ = state.ask(edit tx, "press", Question { kind: "typo", input: blob("") })
-  var draft = copy state
-  expect draft.ask(edit tx, "school", question("x")) fails :relay_full
-
-  // Once it has been begun, it takes no share even if it has to wait again.
-  worker = state.add_ready_worker()
-  begun = state.ask(edit tx, "school", question("larger than the quota"))
-  state.remove_worker(edit tx, worker)
-  expect state.backlog.byte_count == 3
-  state.remove_job(edit tx, begun)
-  expect state.backlog.byte_count == 3
-}
-
-test "a free worker doesn't excuse a question from the quota if an older one gets that worker" {
-  var state = after_first_loss(), tx = Tx.for_test()
-  state.quotas.backlog_bytes = 0
-  _ = state.add_ready_worker("v2")
-  _ = tasks.sleep(30s)
-  expect state.ask(edit tx, "school", question("x")) fails :relay_full
 }
 
 // A fleet of unreliable workers, written from PROTOCOL.md. A worker's state is all the pages that

@@ -48,8 +48,7 @@ fn serve(edit connection: listener.Connection, tokens: config.Tokens) {
   }
 
   claim before Relay.ask(_, _, caller, question, _) {
-    session.sign_in returned caller
-      and session.has_room_for(question.input.value.size) returned true
+    session.sign_in returned caller and room.can_keep(question.input.value.size) returned true
   }
 
   claim before pass_on_notice(_, seat) {
@@ -86,7 +85,7 @@ fn serve(edit connection: listener.Connection, tokens: config.Tokens) {
 
   name = session.sign_in(edit connection, tokens)
   _share = room.share_for_connection()
-  match wire.read_request(edit connection, size => room.make_for(size)) {
+  match wire.read_request(edit connection) {
     :ask(question) => {
       job = ask(name, question, none)
       stream(edit connection, job.seat)
@@ -111,7 +110,7 @@ fn serve(edit connection: listener.Connection, tokens: config.Tokens) {
 }
 
 fn ask(name: Str, question: Question, key: AnswerKey?) -> OpenJob {
-  if not room.make_for(question.input.value.size) { fail listener.EndReason.full }
+  if not room.admit_input(question.input.value.size) { fail listener.EndReason.full }
   id = shared_state.change(Shared, (state, tx) => state.ask(edit tx, name, question, key))
   OpenJob { seat: Seat { job: id } }
 }

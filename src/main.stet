@@ -9,7 +9,7 @@ import tasks
 import server/config
 import server/listener
 import ./caller
-import ./relay { Relay, Shared }
+import ./relay { Quotas, Relay, Shared }
 import ./room
 import ./session
 import ./worker
@@ -27,7 +27,7 @@ claim never uses Relay.remove_job except [
 ]
 
 claim never uses Relay.make_place except [Relay.ask]
-claim never uses Relay.forget_spare except [room.make_for, room.trim]
+claim never uses Relay.forget_spare except [room.forget_while_crowded, room.trim]
 claim never uses Relay.note_ending_sent except [caller.stream_kept]
 claim never uses Relay.rejoin except [caller.serve]
 claim never uses Relay.forget except [caller.serve]
@@ -49,9 +49,10 @@ fn main() {
   if options.keep <= 0s { fail cli.invalid("relay", "--keep has to be more than 0") }
   caller_tokens = config.tokens_from_env("CALLER_TOKENS")
   worker_tokens = config.tokens_from_env("WORKER_TOKENS")
+  quotas = Quotas { ..room.quotas(), keep_time: options.keep }
 
   // Each side has a listener of its own, so that waiting callers can't keep the workers out.
-  with Shared = relay.new(options.keep), room.Demand = room.Tally() {
+  with Shared = relay.new(quotas), room.Demand = room.Tally() {
     _ = tasks.all(
       () => serve_workers(options.workers, worker_tokens, options.silence),
       () => serve_callers(options.callers, caller_tokens),

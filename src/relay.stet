@@ -1,6 +1,5 @@
 // The state that all connections share: each question with its answer so far, and each worker. This
 // file has that state and what always holds of it. The changes to it are in the parts.
-import runtime
 import shared_state { SharedState, Table, Tx, Visitor }
 import tasks
 import ./answer { Answer, Point, Verdict }
@@ -139,13 +138,7 @@ fn Relay.visit_tables(edit self, edit visitor: Visitor) {
   @workers.visit(edit visitor)
 }
 
-pub fn new(keep_time: Duration) -> SharedState<Relay> {
-  var quotas = Quotas { keep_time }
-  if runtime.read(:memory_limit) is some(limit) {
-    quotas.backlog_bytes = limit / 4
-    quotas.spare_bytes = limit / 4
-  }
-
+pub fn new(quotas: Quotas) -> SharedState<Relay> {
   shared_state.new(Relay { quotas }, Relay.visit_tables)
 }
 

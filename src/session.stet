@@ -58,21 +58,6 @@ pub fn sign_in(edit connection: listener.Connection, tokens: config.Tokens) -> T
   name
 }
 
-// A body takes its size once to keep it, and twice to read it or the next one like it.
-pub const room_per_byte = 3
-
-// Returns whether the process can keep a body of this size, and still read the next one like it.
-pub fn has_room_for(body_size: Size) -> Bool {
-  claim any config.has_memory_for_growth(bytes) returned has_room {
-    bytes >= 3 * body_size and has_room == result
-  }
-
-  config.has_memory_for_growth(room_per_byte * body_size)
-}
-
-// Returns whether the process can read a body of this size at all, which takes twice that.
-pub fn can_read(body_size: Size) -> Bool { config.has_memory_for_growth(2 * body_size) }
-
 // The listener calls this when a connection ends in any way but by its handler returning.
 pub fn send_goodbye(socket: net.Conn, reason: listener.EndReason) {
   // These are the endings that can come partway through a message.

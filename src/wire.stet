@@ -4,14 +4,12 @@ import tasks
 import server/listener { Connection, EndReason }
 import ./answer { Point }
 import ./bookmark { Bookmark }
+import ./relay { WorkerId }
 import ./room
 import ./session { Refusal }
 import ./transcript { Blob, Notice }
 
 pub const max_body_size = 64 << 20
-
-// The listener reads this much without asking for memory.
-const max_small_body_size = 64 << 10
 
 // The listener gives a client its full time to read this much, even while memory is low.
 const max_send_size = 64 << 10
@@ -101,7 +99,7 @@ spec fn input_of(request: Request) -> [u8] {
   }
 }
 
-pub fn read_request(edit connection: Connection, make_room: fn(Size)) -> Request {
+pub fn read_request(edit connection: Connection) -> Request {
   claim if succeeds {
     last session.read_line returned line
       and spells_request(line.word_list(), result)
@@ -111,10 +109,8 @@ pub fn read_request(edit connection: Connection, make_room: fn(Size)) -> Request
 
   line = session.read_line(edit connection)
   match line.words().list() {
-    ["ask", kind, size] =>
-      :ask(Question { kind, input: read_body(edit connection, size, make_room) })
-    ["keep", kind, size] =>
-      :keep(Question { kind, input: read_body(edit connection, size, make_room) })
+    ["ask", kind, size] => :ask(Question { kind, input: read_input(edit connection, size) })
+    ["keep", kind, size] => :keep(Question { kind, input: read_input(edit connection, size) })
     ["rejoin", word] => :rejoin(parse_bookmark(word))
     ["forget", word] => :forget(parse_bookmark(word))
     else => fail Refusal.bad_message
@@ -126,7 +122,7 @@ fn parse_bookmark(word: Str) -> Bookmark { bookmark.parse(word) else fail Refusa
 // A page or a point of this run was too large for the memory, and has been read past.
 pub data Skipped { run: Int }
 
-pub fn read_worker_message(edit connection: Connection, make_room: fn(Size)) -> WorkerMessage {
+pub fn read_worker_message(edit connection: Connection, sender: WorkerId) -> WorkerMessage {
   // A page or a point only ever holds a body that has arrived whole.
   claim if succeeds {
     if result is :report(_, :output(:page(_, body) | :point(_, body))) {
@@ -147,9 +143,9 @@ pub fn read_worker_message(edit connection: Connection, make_room: fn(Size)) -> 
     ["ready", kind, format] => :ready(Skill { kind, format })
     ["alive"] => :alive
     ["page", run, number, size] =>
-      output(run, :page(parse_number(number), read_output(edit connection, run, size, make_room)))
+      output(run, :page(parse_number(number), read_output(edit connection, sender, run, size)))
     ["point", run, after, size] =>
-      output(run, :point(parse_number(after), read_output(edit connection, run, size, make_room)))
+      output(run, :point(parse_number(after), read_output(edit connection, sender, run, size)))
     ["end", run, page_count] => output(run, :end(parse_number(page_count)))
     ["bad-input", run] => :report(parse_number(run), :bad_input)
     ["bad-point", run] => :report(parse_number(run), :bad_point)
@@ -161,40 +157,38 @@ fn output(run: Str, take sent: Output) -> WorkerMessage {
   :report(parse_number(run), :output(sent))
 }
 
-// The listener would end the connection over a body that it can't hold, though the worker has done
-// nothing wrong.
-fn read_output(edit connection: Connection, run: Str, size_word: Str, make_room: fn(Size)) -> Blob {
-  read_body(edit connection, size_word, size => {
-    make_room(size)
-    if not session.can_read(size) { fail TooShort { size } }
-  }) catch TooShort(short) {
-    var left = short.size
-    while left > 0 {
-      left -= connection.read_some(min(left, max_small_body_size)).size
-    }
-
-    fail Skipped { run: parse_number(run) }
-  }
-}
-
-data TooShort { size: Size }
-
 fn parse_number(word: Str) -> Size {
   number = word.parse_digits(10) else fail Refusal.bad_message
   Size.of(number) else fail Refusal.bad_message
 }
 
-// Fails unless the whole body arrives. A large one can't be read while memory is full, so
-// `make_room` is first told its size.
-fn read_body<E>(edit connection: Connection, size_word: Str, make_room: fn(Size) fails E) -> Blob {
+fn parse_body_size(word: Str) -> Size {
+  claim if succeeds { word.parse_digits(10) == result }
+
+  size = parse_number(word)
+  if size > max_body_size { fail Refusal.too_large }
+  size
+}
+
+fn read_input(edit connection: Connection, size_word: Str) -> Blob {
+  size = parse_body_size(size_word)
+  room.prepare_for_input(size)
+  read_body(edit connection, size)
+}
+
+fn read_output(edit connection: Connection, sender: WorkerId, run: Str, size_word: Str) -> Blob {
+  size = parse_body_size(size_word)
+  if room.prepare_for_output(sender, size) { return read_body(edit connection, size) }
+  skip_body(edit connection, size)
+  fail Skipped { run: parse_number(run) }
+}
+
+// Fails unless the whole body arrives.
+fn read_body(edit connection: Connection, size: Size) -> Blob {
   claim if succeeds {
-    size_word.parse_digits(10) == result.value.size
-      and connection.consumed == old connection.consumed + result.value
+    result.value.size == size and connection.consumed == old connection.consumed + result.value
   }
 
-  size = parse_number(size_word)
-  if size > max_body_size { fail Refusal.too_large }
-  if size > max_small_body_size { make_room(size) }
   if size <= connection.buffered_size() { return Frozen.of(connection.read_exact(size)) }
 
   // Bodies only need room side by side once they have begun to arrive.
@@ -202,6 +196,13 @@ fn read_body<E>(edit connection: Connection, size_word: Str, make_room: fn(Size)
   _ = connection.peek(1)
   _body_share = room.share_for_body(size)
   Frozen.of(connection.read_exact(size))
+}
+
+fn skip_body(edit connection: Connection, size: Size) {
+  var left = size
+  while left > 0 {
+    left -= connection.read_some(min(left, room.max_small_body_size)).size
+  }
 }
 
 // PROTOCOL.md's two tables of what the relay sends: each message's line, and then its bodies.

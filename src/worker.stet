@@ -162,29 +162,21 @@ fn pass_on_message(edit connection: listener.Connection, id: WorkerId) {
     worker == id
       and last wire.read_worker_message returned sent
       and sent == message
-      and last session.has_room_for(message.body_size()) returned has_room
+      and last room.can_keep(message.body_size()) returned has_room
   }
 
   claim if succeeds { Relay.hear returned _ or Relay.miss_output returned _ }
 
   // Its answer only fails unheard if its body had to be skipped.
   claim before Relay.miss_output(_, _, worker, _) {
-    worker == id and wire.read_worker_message failed _ and last session.can_read returned false
+    worker == id and wire.read_worker_message failed _ and last room.can_read returned false
   }
 
-  message = wire.read_worker_message(edit connection, size => {
-    if shared_state.read(Shared, state => state.is_working(id)) { room.make_for(size) }
-  }) catch wire.Skipped(skipped) {
+  message = wire.read_worker_message(edit connection, id) catch wire.Skipped(skipped) {
     return shared_state.change(Shared, (state, tx) => state.miss_output(edit tx, id, skipped.run))
   }
 
-  size = message.body_size()
-  if not room.is_ample_for(size)
-      and shared_state.read(Shared, state => state.needs_room(id, message)) {
-    room.make_for(size)
-  }
-
-  tell_relay(id, message, session.has_room_for(size))
+  tell_relay(id, message, room.admit_message(id, message))
 }
 
 fn tell_relay(id: WorkerId, message: wire.WorkerMessage, has_room: Bool) {

@@ -1,7 +1,8 @@
 // One answer, written by one worker after another. This module decides where a worker starts, and
 // whether its pages may be joined to those that are already there.
 import shared_state { Visitor }
-import ./transcript { Blob, Failure, Notice, Place, Transcript }
+import ./blob { Blob }
+import ./transcript { Failure, Notice, Place, Transcript }
 
 // The newest may have no page after it yet, and the next may turn out to be bad.
 const max_points = 3

@@ -1,4 +1,5 @@
-import ./transcript { Blob, Notice }
+import ./blob { Blob }
+import ./transcript { Notice }
 
 pub fn blob(text: Str) -> Blob { Frozen.of(copy text.bytes) }
 

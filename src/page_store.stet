@@ -2,7 +2,7 @@
 // would share a block of memory with other answers' pages, so forgetting its answer might free
 // nothing. And a cut would take memory for each page that it removed.
 import shared_state { Table, Visitor }
-import ./transcript { Blob }
+import ./blob { Blob }
 
 // The most that a sheaf of several pages holds. Blocks of about this size aren't shared.
 const max_sheaf_size = 64_000

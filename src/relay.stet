@@ -4,10 +4,11 @@ import shared_state { SharedState, Table, Tx, Visitor }
 import tasks
 import ./answer { Answer, Point, Verdict }
 import ./backlog { Backlog }
+import ./blob { Blob }
 import ./bookmark { AnswerKey, Bookmark }
 import ./losses { Losses }
 import ./session { Refusal }
-import ./transcript { Blob, Ending, Failure, Notice, Place, Transcript }
+import ./transcript { Ending, Failure, Notice, Place, Transcript }
 import ./wire { Order, Output, Question, Report, Skill, WorkerMessage }
 
 part relay/job        // one job's own rules

@@ -1,9 +1,8 @@
 // One answer's pages, and how far its caller has been told of them. Workers write at their own
 // pace and the caller reads at its own, so a slow caller holds up nobody.
 import shared_state { Visitor }
+import ./blob { Blob }
 import ./page_store { PageStore }
-
-pub type Blob = Frozen<List<u8>>
 
 pub type Ending = complete | failed(Failure)
 

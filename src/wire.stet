@@ -3,11 +3,12 @@ import net
 import tasks
 import server/listener { Connection, EndReason }
 import ./answer { Point }
+import ./blob { Blob }
 import ./bookmark { Bookmark }
 import ./relay { WorkerId }
 import ./room
 import ./session { Refusal }
-import ./transcript { Blob, Notice }
+import ./transcript { Notice }
 
 pub const max_body_size = 64 << 20
 

@@ -37,14 +37,14 @@ pub type Answer {
   pub readonly run: Run? = none,
 }
   // Every point that's kept comes after pages that still stand.
-  claim every point in @points { begins_with(@transcript.pages, point.after, point.pages) }
+  claim every point in @points { begins_with(@transcript.pages(), point.after, point.pages) }
 
   // The running worker agrees with the transcript as far as it has got.
-  claim if @run is some(run) { begins_with(@transcript.pages, run.reached, run.pages) }
+  claim if @run is some(run) { begins_with(@transcript.pages(), run.reached, run.pages) }
 
   // It has a page to repeat, unless it began at the start and so relies on nobody.
   claim if @run is some(run) {
-    run.after <= run.reached and (run.after == 0 or run.after < @transcript.page_count)
+    run.after <= run.reached and (run.after == 0 or run.after < @transcript.page_count())
   }
 
   // Its restart point is in its own format, and the pages before that point still stand.
@@ -52,7 +52,7 @@ pub type Answer {
     match run.origin {
       some(point) => point.format == run.format
         and point.after == run.after
-        and begins_with(@transcript.pages, point.after, point.pages)
+        and begins_with(@transcript.pages(), point.after, point.pages)
       none => run.after == 0
     }
   }
@@ -60,7 +60,7 @@ pub type Answer {
   // Until it has sent a page, there's no later point that it could have been given.
   claim if @run is some(run) and run.reached == run.after {
     every point in @points {
-      if point.format == run.format and point.after < @transcript.pages.size {
+      if point.format == run.format and point.after < @transcript.pages().size {
         point.after <= run.after
       }
     }
@@ -77,7 +77,7 @@ pub type Answer {
   // The answer takes on a worker's format when that worker adds a page, and at no other time.
   claim every method {
     @format
-      == if @transcript.pages.size > (old @transcript.pages).size {
+      == if @transcript.pages().size > (old @transcript.pages()).size {
         old @run?.format
       } else {
         old @format
@@ -121,7 +121,7 @@ pub fn Answer.rewind(edit self, place: Place) { @transcript.rewind(place) }
 // A point is usable only if a page follows it, since otherwise there'd be no overlap to check.
 pub fn Answer.begin_run(edit self, format: Str) -> Point? {
   require @transcript.ending is none
-  claim @transcript.pages == old @transcript.pages
+  claim @transcript.pages() == old @transcript.pages()
   claim @run is some(run)
     and run.format == format
     and run.origin == result
@@ -129,25 +129,25 @@ pub fn Answer.begin_run(edit self, format: Str) -> Point? {
   claim if result is some(point) {
     @points.has(point)
       and point.format == format
-      and point.after < @transcript.pages.size
-      and point.pages == @transcript.pages[..point.after]
+      and point.after < @transcript.pages().size
+      and point.pages == @transcript.pages()[..point.after]
   }
 
   // No usable point is later.
   claim every other in @points {
-    if other.format == format and other.after < @transcript.pages.size {
+    if other.format == format and other.after < @transcript.pages().size {
       result is some(point) and other.after <= point.after
     }
   }
 
-  page_count = @transcript.page_count
+  page_count = @transcript.page_count()
   point = @points.last_where(point => point.format == format and point.after < page_count)
   after = point?.after else 0
   @run = Run {
     format,
     after,
     reached: after,
-    pages: proof_only(@transcript.pages[..after]),
+    pages: proof_only(@transcript.pages()[..after]),
     origin: proof_only(point),
   }
 
@@ -157,15 +157,15 @@ pub fn Answer.begin_run(edit self, format: Str) -> Point? {
 // Compares a page that's repeated, and adds one that's new.
 pub fn Answer.offer_page(edit self, number: Int, bytes: Blob) -> Verdict {
   // The only change to the pages is to add this one under its own number, after a checked join.
-  claim @transcript.pages == old @transcript.pages
+  claim @transcript.pages() == old @transcript.pages()
     or (result is :accepted
-      and @transcript.pages == old @transcript.pages + [bytes]
-      and number == @transcript.pages.size
-      and is_joined(old @run, old @transcript.pages))
+      and @transcript.pages() == old @transcript.pages() + [bytes]
+      and number == @transcript.pages().size
+      and is_joined(old @run, old @transcript.pages()))
 
   // The worker's next page is accepted, unless the transcript has other bytes under that number.
   claim if old @run is some(run) and number == run.reached + 1 {
-    if number <= (old @transcript.pages).size and (old @transcript.pages)[number - 1] != bytes {
+    if number <= (old @transcript.pages()).size and (old @transcript.pages())[number - 1] != bytes {
       result is :differs and identical(self, old self)
     } else {
       result is :accepted
@@ -179,7 +179,7 @@ pub fn Answer.offer_page(edit self, number: Int, bytes: Blob) -> Verdict {
 
   edit run = @run else return :out_of_order
   if number != run.reached + 1 { return :out_of_order }
-  if number > @transcript.page_count {
+  if number > @transcript.page_count() {
     @transcript.add(bytes)
     @format = run.format
   } else if not @transcript.matches(number, bytes) {
@@ -194,14 +194,15 @@ pub fn Answer.offer_page(edit self, number: Int, bytes: Blob) -> Verdict {
 // Completes the answer, unless the worker has left out pages that another one sent.
 pub fn Answer.offer_end(edit self, page_count: Int) -> Verdict {
   claim (result is :accepted)
-    == (is_joined(old @run, old @transcript.pages) and page_count == (old @transcript.pages).size)
-  claim @transcript.pages == old @transcript.pages
+    == (is_joined(old @run, old @transcript.pages())
+      and page_count == (old @transcript.pages()).size)
+  claim @transcript.pages() == old @transcript.pages()
   claim @transcript.ending
     == if result is :accepted { some(:complete) } else { old @transcript.ending }
 
   run = @run else return :out_of_order
   if page_count != run.reached { return :out_of_order }
-  if page_count < @transcript.page_count { return :differs }
+  if page_count < @transcript.page_count() { return :differs }
   @run = none
   @transcript.end(:complete)
   :accepted
@@ -218,7 +219,9 @@ pub fn Answer.offer_point(edit self, after: Int, state: Blob) -> Verdict {
   }
 
   // A worker that has caught up leaves its own state, in its own format, as the newest point.
-  claim if old @run is some(run) and after > 0 and after == run.reached == @transcript.page_count {
+  claim if old @run is some(run)
+      and after > 0
+      and after == run.reached == @transcript.page_count() {
     @points.last() is some(point)
       and point.after == after
       and point.state == state
@@ -229,7 +232,7 @@ pub fn Answer.offer_point(edit self, after: Int, state: Blob) -> Verdict {
 
   run = @run else return :out_of_order
   if after != run.reached { return :out_of_order }
-  if after == 0 or after < @transcript.page_count { return :accepted }
+  if after == 0 or after < @transcript.page_count() { return :accepted }
   @points.retain(point => point.after < after)
   @points.push(Point { after: run.reached, format: run.format, state, pages: run.pages })
   if @points.size > max_points { _ = @points.remove(0) }
@@ -240,8 +243,8 @@ pub fn Answer.offer_point(edit self, after: Int, state: Blob) -> Verdict {
 // repeated. It refuses if that would leave no overlap between the worker and its restart point.
 pub fn Answer.discard_unmatched(edit self) -> Bool {
   // What's left is exactly the pages that the worker agrees with.
-  claim if result { is_joined(old @run, @transcript.pages) } else { identical(self, old self) }
-  claim every point in old @points { @points.has(point) or point.after > @transcript.pages.size }
+  claim if result { is_joined(old @run, @transcript.pages()) } else { identical(self, old self) }
+  claim every point in old @points { @points.has(point) or point.after > @transcript.pages().size }
   claim result == (old @run is some(run) and (run.after == 0 or run.after < run.reached))
 
   run = @run else return false

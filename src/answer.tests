@@ -21,9 +21,9 @@ test "a second worker adds nothing until it has repeated every page" {
   expect answer.offer_page(3, blob("c")) == :out_of_order
   expect answer.offer_page(1, blob("a")) == :accepted
   expect answer.offer_page(2, blob("b")) == :accepted
-  expect answer.transcript.page_count == 2
+  expect answer.transcript.page_count() == 2
   expect answer.offer_page(3, blob("c")) == :accepted
-  expect answer.transcript.page_count == 3
+  expect answer.transcript.page_count() == 3
 }
 
 test "a repeated page differs by one byte, or by its length" {
@@ -41,7 +41,7 @@ test "a worker that ends early differs, until the rest is discarded" {
   expect answer.offer_end(1) == :differs
   expect answer.discard_unmatched()
   expect answer.offer_end(1) == :accepted
-  expect answer.transcript.page_count == 1
+  expect answer.transcript.page_count() == 1
 }
 
 test "a worker gets the latest point that leaves a page to repeat" {

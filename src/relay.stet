@@ -126,7 +126,7 @@ pub type Relay {
         if (old self).transcript_of(id) is some(before) {
           is_left_alone(before, after)
         } else {
-          after.pages.is_empty() and after.callers_copy.is_empty() and after.ending is none
+          after.pages().is_empty() and after.callers_copy.is_empty() and after.ending is none
         }
       }
     }

@@ -30,29 +30,24 @@ pub data Cut { page_count: Size, kept: Size, pages: ProofOnly<List<Blob>> }
 pub type Transcript {
   store: PageStore = PageStore(),
   pub readonly cuts: Frozen<List<Cut>> = Frozen.of([]),  // oldest first
-  pub readonly page_count: Size = 0,
-  pub readonly byte_count: Int = 0,
   pub readonly ending: Ending? = none,
   held: Size = 0,      // how many pages the caller has
   standing: Size = 0,  // how many of those haven't been cut since it got them
 
-  // For proofs: the pages as a list, and the copy of a caller that has obeyed every notice.
-  pub readonly pages: ProofOnly<List<Blob>> = proof_only([]),
+  // For proofs: the copy of a caller that has obeyed every notice.
   pub readonly callers_copy: ProofOnly<List<Blob>> = proof_only([]),
 
   // For proofs: the fewest pages that there have been since the caller was last told anything.
   pub readonly fewest_pages: ProofOnly<Int> = proof_only(0),
 }
-  claim @pages.size == @page_count and @fewest_pages <= @page_count
-  claim @store.pages == @pages
-  claim @callers_copy.size == @held and @standing <= @held and @standing <= @page_count
-  claim every index in 0..@standing { @callers_copy[index] == @pages[index] }
-  claim @byte_count == @pages.sum(page => page.value.size)
+  claim @fewest_pages <= @page_count()
+  claim @callers_copy.size == @held and @standing <= @held and @standing <= @page_count()
+  claim every index in 0..@standing { @callers_copy[index] == @pages()[index] }
 
   // A page of the caller's stands unless the transcript has been too short to hold it.
   claim @standing == min(@held, @fewest_pages)
   claim every method except [take_notice, rewind] {
-    @callers_copy == old @callers_copy and @fewest_pages == min(old @fewest_pages, @pages.size)
+    @callers_copy == old @callers_copy and @fewest_pages == min(old @fewest_pages, @pages().size)
   }
 
   // The pages that a cut kept are the first of those that came after it.
@@ -64,9 +59,11 @@ pub type Transcript {
   // A place never comes to name another copy.
   claim every method { keeps_places(old self, self) }
 
+pub spec fn Transcript.pages(self) -> [Blob] { @store.pages }
+
 // All the pages that there came to be after this many cuts, and before the next.
 pub spec fn Transcript.edition(self, cut_count: Int) -> [Blob] {
-  if @cuts.value.get(cut_count) is some(cut) { cut.pages } else { @pages }
+  if @cuts.value.get(cut_count) is some(cut) { cut.pages } else { @pages() }
 }
 
 pub spec fn Transcript.copy_at(self, place: Place) -> [Blob]? {
@@ -80,7 +77,7 @@ pub spec fn records_cut(before: Transcript, after: Transcript, kept: Int) -> Boo
     and before.cuts.value.is_prefix_of(after.cuts.value)
     and after.cuts.value.last() is some(cut)
     and cut.kept == kept
-    and cut.pages == before.pages
+    and cut.pages == before.pages()
 }
 
 pub spec fn keeps_places(before: Transcript, after: Transcript) -> Bool {
@@ -100,41 +97,47 @@ spec fn obeyed(pages: [Blob], notice: Notice?) -> [Blob] {
 
 pub fn Transcript.new() -> Transcript { Transcript {} }
 
+pub fn Transcript.page_count(self) -> Size {
+  claim result == @pages().size
+
+  @store.page_count
+}
+
+pub fn Transcript.byte_count(self) -> Int {
+  claim result == @pages().sum(page => page.value.size)
+
+  @store.byte_count
+}
+
 pub fn Transcript.visit_tables(edit self, edit visitor: Visitor) {
   @store.visit_tables(edit visitor)
 }
 
 // Returns whether the page with this number has exactly these bytes.
 pub fn Transcript.matches(self, number: Int, bytes: Blob) -> Bool {
-  require 1 <= number <= @page_count
-  claim result == (@pages[number - 1].value == bytes.value)
+  require 1 <= number <= @page_count()
+  claim result == (@pages()[number - 1].value == bytes.value)
 
   @store.page(number - 1).value == bytes.value
 }
 
 pub fn Transcript.add(edit self, bytes: Blob) {
   require @ending is none
-  claim @pages == old @pages + [bytes]
+  claim @pages() == old @pages() + [bytes]
 
-  @pages = proof_only(@pages + [bytes])
-  @page_count += 1
-  @byte_count += bytes.value.size
   @store.add(bytes)
 }
 
 // Removes all but the first `kept` pages.
 pub fn Transcript.cut_back(edit self, kept: Size) {
-  require @ending is none and kept <= @page_count
-  claim @pages == (old @pages)[..kept]
+  require @ending is none and kept <= @page_count()
+  claim @pages() == (old @pages())[..kept]
   claim records_cut(old self, self, kept)
 
-  cut = Cut { page_count: @page_count, kept, pages: @pages }
+  cut = Cut { page_count: @page_count(), kept, pages: @store.pages }
   @cuts.edit_value(cuts => cuts.push(cut))
   @store.truncate(kept)
-  @byte_count = @store.byte_count
-  @pages = proof_only(@pages[..kept])
   @fewest_pages = proof_only(min(@fewest_pages, kept))
-  @page_count = kept
   @standing = min(@standing, kept)
 }
 
@@ -155,14 +158,14 @@ pub fn Transcript.has_place(self, place: Place) -> Bool {
   claim result == (@copy_at(place) is not none)
 
   place.cut_count <= @cuts.value.size
-    and place.page_count <= (@cuts.value.get(place.cut_count)?.page_count else @page_count)
+    and place.page_count <= (@cuts.value.get(place.cut_count)?.page_count else @page_count())
 }
 
 // Takes the caller to have this copy, whatever it has been told.
 pub fn Transcript.rewind(edit self, place: Place) {
   require @has_place(place)
   claim (old self).copy_at(place) == @callers_copy
-  claim @pages == old @pages and @cuts == old @cuts and @ending == old @ending
+  claim @pages() == old @pages() and @cuts == old @cuts and @ending == old @ending
 
   // The pages that it will be told to discard are just those that a later cut took.
   claim every number in 1..=place.page_count {
@@ -184,25 +187,25 @@ pub fn Transcript.rewind(edit self, place: Place) {
 }
 
 pub fn Transcript.has_notice(self) -> Bool {
-  @standing < @held or @held < @page_count or @ending is not none
+  @standing < @held or @held < @page_count() or @ending is not none
 }
 
 // Returns the next thing to tell the caller, and counts it as told.
 pub fn Transcript.take_notice(edit self) -> Notice? {
   claim @callers_copy == obeyed(old @callers_copy, result)
-  claim @pages == old @pages and @fewest_pages == @pages.size
+  claim @pages() == old @pages() and @fewest_pages == @pages().size
 
   // A page is always the next one, and never lands on top of one that should have been discarded.
   claim if result is some(:page(number, _)) {
-    number == @callers_copy.size and number <= @pages.size and @callers_copy == @pages[..number]
+    number == @callers_copy.size and number <= @pages().size and @callers_copy == @pages()[..number]
   }
 
   // A discard runs to the end of the caller's copy, and leaves only pages that still stand.
   claim if result is some(:discard(first, last)) {
     1 <= first <= last
       and last == (old @callers_copy).size
-      and first - 1 <= @pages.size
-      and @callers_copy == @pages[..first - 1]
+      and first - 1 <= @pages().size
+      and @callers_copy == @pages()[..first - 1]
   }
 
   // It's of exactly the pages that were cut after the caller got them, and it comes first.
@@ -211,12 +214,12 @@ pub fn Transcript.take_notice(edit self) -> Notice? {
 
   // A finished copy has every page, once and in order.
   claim if result is some(:done(count)) {
-    @ending is some(:complete) and @callers_copy == @pages and count == @pages.size
+    @ending is some(:complete) and @callers_copy == @pages() and count == @pages().size
   }
 
   // A failure is reported as what it was, and after all the pages.
   claim if result is some(:failed(failure)) {
-    @ending == some(:failed(failure)) and @callers_copy == @pages
+    @ending == some(:failed(failure)) and @callers_copy == @pages()
   }
 
   // The caller can come back to the copy that it now has.
@@ -224,9 +227,9 @@ pub fn Transcript.take_notice(edit self) -> Notice? {
 
   // Nothing is held back.
   claim (result is not none) == (old self).has_notice()
-  claim if result is none { @callers_copy == @pages and @ending is none }
+  claim if result is none { @callers_copy == @pages() and @ending is none }
 
-  @fewest_pages = proof_only(@page_count)
+  @fewest_pages = proof_only(@page_count())
   if @standing < @held {
     last = @held
     @held = @standing
@@ -234,15 +237,15 @@ pub fn Transcript.take_notice(edit self) -> Notice? {
     return :discard(@standing + 1, last)
   }
 
-  if @held < @page_count {
-    @callers_copy = proof_only(@callers_copy + [@pages[@held]])
+  if @held < @page_count() {
+    @callers_copy = proof_only(@callers_copy + [@pages()[@held]])
     @held += 1
     @standing = @held
     return :page(@held, @store.page(@held - 1))
   }
 
   match try @ending {
-    :complete => :done(@page_count)
+    :complete => :done(@page_count())
     :failed(failure) => :failed(failure)
   }
 }

@@ -57,7 +57,7 @@ test "a caller ends with the transcript's pages, however far it lags" (steps: Li
 
   while transcript.take_notice() is some(notice) { obey(edit received, notice) }
   expect received == written
-  expect transcript.byte_count == written.sum(page => page.size)
+  expect transcript.byte_count() == written.sum(page => page.size)
 }
 
 test "a place is only one that the transcript has reached" {

@@ -46,7 +46,7 @@ fn Job.left_at(self) -> MonotonicTime { @unattended_since else panic("a spare jo
 // The bytes of its input, its pages and its restart points.
 fn Job.byte_count(self) -> Int {
   @question.input.value.size
-    + @answer.transcript.byte_count
+    + @answer.transcript.byte_count()
     + @answer.points.sum(point => point.state.value.size)
 }
 
@@ -70,15 +70,15 @@ fn Job.offer(edit self, output: Output) -> Verdict {
   proved require @worker is not none
   claim @losses.paused_until is none and @worker == old @worker and @question == old @question
 
-  pages_before = @answer.transcript.page_count
+  pages_before = @answer.transcript.page_count()
   verdict = match output {
     :page(number, bytes) => @answer.offer_page(number, bytes)
     :point(after, state) => @answer.offer_point(after, state)
     :end(page_count) => @answer.offer_end(page_count)
   }
 
-  if @answer.transcript.page_count > pages_before {
-    @losses.note_progress(@answer.transcript.page_count)
+  if @answer.transcript.page_count() > pages_before {
+    @losses.note_progress(@answer.transcript.page_count())
     @dissenters.clear()
     @has_waited_out = false
   }

@@ -16,7 +16,7 @@ fn Relay.job_in_run(self, id: WorkerId, run: Int) -> JobId? {
 pub fn Relay.needs_room(self, id: WorkerId, message: WorkerMessage) -> Bool {
   :report(run, report) = message else return false
   job_id = @job_in_run(id, run) else return false
-  last_page = @jobs.at(job_id).answer.transcript.page_count
+  last_page = @jobs.at(job_id).answer.transcript.page_count()
   is_ending = report is :bad_input or report == :output(:end(last_page))
   not is_ending
 }
@@ -189,7 +189,7 @@ fn Relay.believe_worker(edit self, edit tx: Tx, id: JobId, output: Output) {
   edit job = @jobs.at_to_edit(id)
   job.dissenters.clear()
   if job.answer.discard_unmatched() {
-    kept = job.answer.transcript.page_count
+    kept = job.answer.transcript.page_count()
     tx.log_after_commit("job {Int(id)} discarded the pages after {kept}")
     verdict = job.offer(output)
     prove verdict is :accepted  // So no claim rests on this panic.
@@ -220,7 +220,8 @@ fn Relay.enforce_quotas(edit self, edit tx: Tx, id: JobId, has_room: Bool) {
 
   transcript = @jobs.at(id).answer.transcript
   if transcript.ending is not none { return }
-  if transcript.byte_count > @quotas.answer_bytes or transcript.page_count > @quotas.answer_pages {
+  if transcript.byte_count() > @quotas.answer_bytes
+      or transcript.page_count() > @quotas.answer_pages {
     @fail_answer(edit tx, id, :too_large)
   } else if not has_room {
     @fail_answer(edit tx, id, :relay_full)

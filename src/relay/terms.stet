@@ -209,11 +209,11 @@ spec fn is_briefed(worker: Worker, job: Job) -> Bool {
 
 // Whether the transcript was cut to its first `kept` pages and no further, and then given `added`.
 spec fn is_rewritten(before: Transcript, after: Transcript, kept: Int, added: [Blob]) -> Bool {
-  0 <= kept <= before.pages.size
-    and after.pages == before.pages[..kept] + added
+  0 <= kept <= before.pages().size
+    and after.pages() == before.pages()[..kept] + added
     and after.fewest_pages == min(before.fewest_pages, kept)
     and after.callers_copy == before.callers_copy
-    and if kept < before.pages.size {
+    and if kept < before.pages().size {
       transcript.records_cut(before, after, kept)
     } else {
       after.cuts == before.cuts
@@ -233,14 +233,14 @@ pub proof fn rewriting_keeps_places(
 
 // Whether the transcript has kept its pages, and hasn't been completed.
 spec fn is_left_alone(before: Transcript, after: Transcript) -> Bool {
-  is_rewritten(before, after, before.pages.size, [])
+  is_rewritten(before, after, before.pages().size, [])
     and (after.ending is not some(:complete) or before.ending is some(:complete))
 }
 
 // Output is only used after all the pages that its worker agrees with, and a page only replaces
 // another that has different bytes.
 spec fn follows_output(before: Answer, after: Transcript, output: Output) -> Bool {
-  pages = before.transcript.pages
+  pages = before.transcript.pages()
   is_left_alone(before.transcript, after) or match output {
     :page(number, bytes) => is_rewritten(before.transcript, after, number - 1, [bytes])
       and answer.is_joined(before.run, pages[..number - 1])
@@ -263,7 +263,7 @@ spec fn follows_report(before: Answer, after: Transcript, report: Report) -> Boo
 // Whether it's the running worker's next page, or its end or its point after the last page, and
 // contradicts nothing.
 spec fn is_agreeable(before: Answer, output: Output) -> Bool {
-  pages = before.transcript.pages
+  pages = before.transcript.pages()
   before.run is some(run) and match output {
     :page(number, bytes) =>
       number == run.reached + 1 and (pages.get(run.reached) else bytes) == bytes
@@ -274,7 +274,7 @@ spec fn is_agreeable(before: Answer, output: Output) -> Bool {
 
 // Whether it comes next, but has other bytes than the page that's there, or ends before the last.
 spec fn contradicts(before: Answer, output: Output) -> Bool {
-  pages = before.transcript.pages
+  pages = before.transcript.pages()
   before.run is some(run) and match output {
     :page(number, bytes) =>
       number == run.reached + 1 and (pages.get(run.reached) else bytes) != bytes
@@ -285,7 +285,7 @@ spec fn contradicts(before: Answer, output: Output) -> Bool {
 
 spec fn has_output(answer: Answer, output: Output) -> Bool {
   match output {
-    :page(number, bytes) => answer.transcript.pages.get(number - 1) == bytes
+    :page(number, bytes) => answer.transcript.pages().get(number - 1) == bytes
     :end(_) => answer.transcript.ending is some(:complete)
     :point(after, state) => answer.transcript.ending is some(:failed(_))
       or (answer.points.last() is some(point) and point.after == after and point.state == state)
@@ -293,8 +293,8 @@ spec fn has_output(answer: Answer, output: Output) -> Bool {
 }
 
 spec fn quota_failure(transcript: Transcript, quotas: Quotas, has_room: Bool) -> Ending? {
-  byte_count = transcript.pages.sum(page => page.value.size)
-  if byte_count > quotas.answer_bytes or transcript.pages.size > quotas.answer_pages {
+  byte_count = transcript.pages().sum(page => page.value.size)
+  if byte_count > quotas.answer_bytes or transcript.pages().size > quotas.answer_pages {
     return :failed(:too_large)
   }
 

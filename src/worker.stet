@@ -6,15 +6,7 @@ import server/listener
 import ./relay { Relay, Shared, WorkerId }
 import ./room
 import ./session { Refusal }
-import ./wire
-
-// Whether the order that a connection is sending has all gone.
-shared port Delivery = Progress { finish, is_finished }
-
-type Progress { is_done: Bool = false }
-
-fn Progress.finish(edit self) { @is_done = true }
-fn Progress.is_finished(self) -> Bool { @is_done }
+import ./wire { Order, WorkerMessage }
 
 // Only the worker's own messages restart its time. Sending it an order just pauses that.
 type Silence { since: MonotonicTime, time_left: Duration }
@@ -56,7 +48,7 @@ fn serve(edit connection: listener.Connection, tokens: config.Tokens) {
 
   // A connection only ever acts as the worker that it added.
   claim before pass_on_orders(_, id, _) { Relay.add_worker returned id }
-  claim before pass_on_message(_, id) { Relay.add_worker returned id }
+  claim before pass_on_message(_, id, _) { Relay.add_worker returned id }
   claim before remove_silent_worker(id, _) { Relay.add_worker returned id }
 
   _ = session.sign_in(edit connection, tokens)
@@ -90,71 +82,15 @@ fn talk(edit connection: listener.Connection, id: WorkerId, edit silence: Silenc
       :condition_met =>
         silence.time_left = max(silence.time_left - (Clock.monotonic() - waiting_since), 0s)
       :timed_out => fail listener.EndReason.idle
-      :input => {
-        silence = Silence(connection.idle_timeout)
-        pass_on_message(edit connection, id)
-      }
+      :input => pass_on_message(edit connection, id, edit silence)
     }
   }
 }
 
-fn pass_on_orders(edit connection: listener.Connection, id: WorkerId, edit silence: Silence) {
-  // The orders that are taken are this worker's, and each is sent once and in turn.
-  claim never uses Relay.take_orders except [take_orders]
-  claim take_orders.calls.size == 1
-  claim before Relay.take_orders(_, worker) { worker == id }
-  claim before wire.send_order(_, order, _) {
-    last Relay.take_orders returned taken and taken.get(wire.send_order.calls.size) == order
-  }
+// Messages
 
-  claim if succeeds {
-    last Relay.take_orders returned taken and wire.send_order.calls.size == taken.size
-  }
-
-  (socket, patience) = (connection.socket, connection.idle_timeout)
-  for order in take_orders(id) {
-    connection.flush()
-    with Delivery = Progress {} {
-      _ = tasks.all(
-        () => listen_during_order(edit connection, id, edit silence),
-        () => {
-          wire.send_order(socket, order, patience)
-          Delivery.finish()
-          relay.notify_worker(id).wake_all()
-        },
-      )
-    }
-  }
-}
-
-fn take_orders(id: WorkerId) -> List<wire.Order> {
-  claim shared_state.change.calls.size == 1
-
-  shared_state.change(Shared, (state, _) => state.take_orders(id))
-}
-
-// A worker may read no more of its order until its own messages have been taken.
-fn listen_during_order(edit connection: listener.Connection, id: WorkerId, edit silence: Silence) {
-  notify = relay.notify_worker(id)
-  {
-    // Until the worker speaks, the listener counts it as idle, and if this waited for its input, a
-    // shutdown would break off the order.
-    while connection.buffered_size() == 0
-      and connection.wait_for(notify, 100ms, () => Delivery.is_finished()) is :timed_out {}
-
-    while not Delivery.is_finished()
-        and connection.wait_for_input_or(notify, forever, () => Delivery.is_finished()) is :input {
-      silence = Silence(connection.idle_timeout)
-      pass_on_message(edit connection, id)
-    }
-  } catch why {
-    // Any goodbye has to come after the order.
-    _ = notify.wait_until(forever, () => Delivery.is_finished())
-    fail why
-  }
-}
-
-fn pass_on_message(edit connection: listener.Connection, id: WorkerId) {
+// Call this once the worker has begun to speak.
+fn pass_on_message(edit connection: listener.Connection, id: WorkerId, edit silence: Silence) {
   // The relay hears just what was read, from this worker, and is told whether there's room for it.
   claim never uses Relay.hear except [tell_relay]
   claim tell_relay.calls.size <= 1
@@ -172,6 +108,7 @@ fn pass_on_message(edit connection: listener.Connection, id: WorkerId) {
     worker == id and wire.read_worker_message failed _ and last room.can_read returned false
   }
 
+  silence = Silence(connection.idle_timeout)
   message = wire.read_worker_message(edit connection, id) catch wire.Skipped(skipped) {
     return shared_state.change(Shared, (state, tx) => state.miss_output(edit tx, id, skipped.run))
   }
@@ -179,9 +116,95 @@ fn pass_on_message(edit connection: listener.Connection, id: WorkerId) {
   tell_relay(id, message, room.admit_message(id, message))
 }
 
-fn tell_relay(id: WorkerId, message: wire.WorkerMessage, has_room: Bool) {
+// `shared_state.change` may run its closure again, so a claim can't count calls of `Relay.hear` to
+// say that a message is heard once. It counts calls of this, which makes just one change.
+fn tell_relay(id: WorkerId, message: WorkerMessage, has_room: Bool) {
   claim shared_state.change.calls.size == 1
   claim if succeeds { Relay.hear returned _ }
 
   shared_state.change(Shared, (state, tx) => state.hear(edit tx, id, message, has_room))
+}
+
+// Orders
+
+fn pass_on_orders(edit connection: listener.Connection, id: WorkerId, edit silence: Silence) {
+  // The orders that are taken are this worker's, and each is sent once and in turn.
+  claim never uses Relay.take_orders except [take_orders]
+  claim take_orders.calls.size == 1
+  claim before Relay.take_orders(_, worker) { worker == id }
+  claim before wire.send_order(_, order, _) {
+    last Relay.take_orders returned taken and taken.get(wire.send_order.calls.size) == order
+  }
+
+  claim if succeeds {
+    last Relay.take_orders returned taken and wire.send_order.calls.size == taken.size
+  }
+
+  for order in take_orders(id) { deliver(edit connection, id, order, edit silence) }
+}
+
+// Like `tell_relay`, this is here so that a claim can count its calls.
+fn take_orders(id: WorkerId) -> List<Order> {
+  claim shared_state.change.calls.size == 1
+
+  shared_state.change(Shared, (state, _) => state.take_orders(id))
+}
+
+// Tells the task that listens when the one that writes has sent all of its order.
+shared port Delivery = Progress { finish, is_finished }
+
+type Progress { is_done: Bool = false }
+
+fn Progress.finish(edit self) { @is_done = true }
+fn Progress.is_finished(self) -> Bool { @is_done }
+
+// Sends an order, and hears the worker meanwhile, since it may read no more of that order until its
+// own messages have been taken.
+fn deliver(
+  edit connection: listener.Connection,
+  id: WorkerId,
+  order: Order,
+  edit silence: Silence,
+) {
+  (socket, patience) = (connection.socket, connection.idle_timeout)
+  notify = relay.notify_worker(id)
+  connection.flush()
+  with Delivery = Progress {} {
+    _ = tasks.all(
+      () => listen_until_delivered(edit connection, id, edit silence) catch why {
+        // Any goodbye has to come after the order.
+        _ = notify.wait_until(forever, () => Delivery.is_finished())
+        fail why
+      },
+      () => {
+        wire.send_order(socket, order, patience)
+        Delivery.finish()
+        notify.wake_all()
+      },
+    )
+  }
+}
+
+fn listen_until_delivered(
+  edit connection: listener.Connection,
+  id: WorkerId,
+  edit silence: Silence,
+) {
+  notify = relay.notify_worker(id)
+  poll_for_first_message(edit connection, notify)
+  while not Delivery.is_finished()
+      and connection.wait_for_input_or(notify, forever, () => Delivery.is_finished()) is :input {
+    pass_on_message(edit connection, id, edit silence)
+  }
+}
+
+// Waits until the worker speaks, it closes or the order has gone. Until it speaks, the listener
+// counts it as idle, so a shutdown would end `wait_for_input_or` and break off the order. A
+// shutdown doesn't end `wait_for`, but nor does input, which it only puts in the buffer. So this
+// has to keep looking.
+fn poll_for_first_message(edit connection: listener.Connection, notify: tasks.Notify) {
+  while connection.buffered_size() == 0 {
+    woken_by = connection.wait_for(notify, 100ms, () => Delivery.is_finished())
+    if woken_by is not :timed_out { return }
+  }
 }

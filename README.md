@@ -82,6 +82,9 @@ To see a rejoin, run this next:
 - Finished answers that are forgotten to make room in memory stay gone, even if the question is
   refused anyway. One that's too large for the relay costs them all. Room for a body over 64 KiB is
   made when its line arrives, even if the body never does.
+- A very long line of waiting questions is served slowly by a very large fleet, and holds up other
+  answers meanwhile. Serving 10,000 questions took 7 s with ten workers and 134 s with 1,000, while
+  another answer's page waited 27 s.
 
 ## What's proved
 

@@ -113,7 +113,7 @@ test "questions that are waiting never give up their places" with scenarios {
   })
 }
 
-// This is rule 12.
+// This is rule 12 of NOTES.md.
 test "a finished book keeps its place until its ending has been sent" with scenarios {
   with_patient_relay(() => {
     unread = keep("caller")
